@@ -1,0 +1,51 @@
+// An entry in the full list, such as a phone number or a contact.
+
+import json { Json }
+
+pub data Item {
+  // Tells this item from the others in its list, from one update to the next. It isn't sent.
+  id: Text,
+  // The item's type, such as "mobile", which decides what reserved slots it may use.
+  kind: Text = "",
+  // A larger number is a higher priority.
+  priority: Int = 0,
+  // Only the fields that the layout has a column for are sent.
+  fields: Map<Text, Text> = Map(),
+}
+
+pub Item is Json
+
+// A part of an item that the partner can see or change.
+pub type Field = kind | named(Text)
+
+pub Field is Json
+
+Field is Shown {
+  fn text(self) -> Text {
+    match self {
+      :kind => "kind"
+      :named(name) => name
+    }
+  }
+}
+
+// Returns "" for a field that's missing or only whitespace, since a flat record can't be trusted to
+// keep those apart.
+pub fn Item.value(self, field: Field) -> Str {
+  value: Str = match field {
+    :kind => @kind
+    :named(name) => @fields.get(name) else ""
+  }
+
+  if value.is_blank() { "" } else { value }
+}
+
+// A blank value removes the field.
+pub fn Item.set(edit self, field: Field, value: Str) {
+  claim @id == old @id
+
+  match field {
+    :kind => @kind = value
+    :named(name) => if value.is_blank() { @fields.swap_remove(name) } else { @fields[name] = value }
+  }
+}

@@ -1,0 +1,92 @@
+// The shape of the partner's record: what its slots accept, and what their keys are called.
+
+import json { Json }
+import ./item { Field, Item }
+
+// A slot is open to every kind of item, or reserved for some kinds.
+pub type Slot = open | reserved(List<Text>)
+
+pub fn Slot.accepts(self, kind: Str) -> Bool {
+  match self {
+    :open => true
+    :reserved(kinds) => kinds.has(kind)
+  }
+}
+
+// How much a column's value says about the item in its slot.
+// - identifying: it's enough to recognize the item in another slot, as a phone number is.
+// - ordinary: it shows that the slot is in use, but other items may well have the same value.
+// - incidental: it means nothing by itself, as with an extension that has no number.
+pub type Role = identifying | ordinary | incidental
+
+// One field of the items, and its key in the flat record for each slot.
+pub type Column {
+  pub readonly field: Field,
+  pub readonly keys: List<Text>,
+  pub readonly role: Role,
+}
+
+pub Column is Json
+
+pub fn Column.new(name: Str, take keys: List<Text>, role: Role = :ordinary) -> Column {
+  Column { field: :named(name), keys, role }
+}
+
+// A column for the item's kind. It's incidental, since a form often shows a type in an empty slot.
+pub fn Column.for_kind(take keys: List<Text>) -> Column {
+  Column { field: :kind, keys, role: :incidental }
+}
+
+// Makes the keys for slots 1 to `count`, by putting each number in place of the pattern's #.
+pub fn numbered(pattern: Str, count: Size) -> List<Text> {
+  List.filled_by(count, at => pattern.replace("#", "{at + 1}"))
+}
+
+pub type Layout { pub readonly slots: List<Slot>, pub readonly columns: List<Column> }
+  claim every column in @columns { column.keys.size == @slots.size }
+
+pub Layout is Json
+
+pub type LayoutError =
+  | no_content_column
+  | wrong_key_count(Field)
+  | repeated_field(Field)
+  | repeated_key(Text)
+
+LayoutError is Shown {
+  fn text(self) -> Text {
+    match self {
+      :no_content_column => "a layout needs a column that isn't incidental"
+      :wrong_key_count(field) => "the column for {field} needs exactly one key for each slot"
+      :repeated_field(field) => "there's more than one column for {field}"
+      :repeated_key(key) => "the key {key} is used more than once"
+    }
+  }
+}
+
+// The slots are numbered from 1, in the order given.
+pub fn Layout.new(take slots: List<Slot>, take columns: List<Column>) -> Layout fails LayoutError {
+  if columns.all(column => column.role == :incidental) { fail :no_content_column }
+  if columns.first_where(column => column.keys.size != slots.size) is some(column) {
+    fail :wrong_key_count(column.field)
+  }
+
+  refuse_repeats(columns)
+  Layout { slots, columns }
+}
+
+// With a repeat, one value would overwrite another on the way out or on the way back.
+fn refuse_repeats(columns: [Column]) fails LayoutError {
+  var fields = Set<Field>(), keys = Set<Text>()
+  for column in columns {
+    if not fields.add(column.field) { fail :repeated_field(column.field) }
+    for key in column.keys {
+      if not keys.add(key) { fail :repeated_key(key) }
+    }
+  }
+}
+
+// Whether the partner could tell a slot that holds this item from an empty one.
+pub fn Layout.has_content(self, item: Item) -> Bool {
+  @columns.any(column => column.role != :incidental and item.value(column.field) != "")
+}

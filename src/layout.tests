@@ -1,0 +1,44 @@
+expect numbered("phone#_ext", 2) == ["phone1_ext", "phone2_ext"]
+
+test "a reserved slot accepts only its own kinds, as they're spelled" {
+  slot = Slot.reserved(["home", "work"])
+  expect slot.accepts(each("home", "work"))
+  expect not slot.accepts(each("fax", "Home", ""))
+  expect Slot.open.accepts("")
+}
+
+test "a column needs one key for each slot" {
+  columns = [Column("number", numbered("phone#", each(0, 1, 3)))]
+  expect Layout([:open, :open], columns) fails :wrong_key_count(:named("number"))
+}
+
+test "a pattern with no number in it is refused" {
+  expect Layout([:open, :open], [Column("number", numbered("phone", 2))]) fails :repeated_key(
+    "phone"
+  )
+}
+
+test "patterns that only collide in a later slot are refused" {
+  columns = [Column("street", numbered("line#", 11)), Column("city", numbered("line1#", 11))]
+  expect Layout(List.filled(11, Slot.open), columns) fails :repeated_key("line11")
+}
+
+test "a field can't have two columns" {
+  expect Layout(
+    [:open],
+    [Column("number", ["phone"]), Column("number", ["tel"])],
+  ) fails :repeated_field(:named("number"))
+}
+
+test "a layout that could never show an item is refused" {
+  expect Layout([:open], []) fails :no_content_column
+  expect Layout([:open], [Column.for_kind(["type"])]) fails :no_content_column
+}
+
+test "incidental fields and those with no column aren't content" {
+  layout = Layout([:open], [Column("number", ["phone"]), Column("ext", ["ext"], :incidental)])
+  var item = Item { id: "a", kind: "home", fields: Map.of_pairs([("ext", "7"), ("note", "hi")]) }
+  expect not layout.has_content(item)
+  item.set(:named("number"), "100")
+  expect layout.has_content(item)
+}
