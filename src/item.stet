@@ -49,3 +49,19 @@ pub fn Item.set(edit self, field: Field, value: Str) {
     :named(name) => if value.is_blank() { @fields.swap_remove(name) } else { @fields[name] = value }
   }
 }
+
+pub data DuplicateId { id: Text }
+
+DuplicateId is Shown {
+  fn text(self) -> Text { "more than one item has the id {@id}" }
+}
+
+pub fn index_by_id(items: [Item]) -> Map<Text, Size> fails DuplicateId {
+  var indexes = Map<Text, Size>()
+  for at, item in items {
+    if indexes.has(item.id) { fail DuplicateId { id: item.id } }
+    indexes[item.id] = at
+  }
+
+  indexes
+}

@@ -1,0 +1,43 @@
+// Which item is in which slot, and which ones didn't fit.
+
+import json { Json }
+import ./item { DuplicateId, Item, index_by_id }
+import ./layout { Layout }
+import ./seating { Candidate }
+
+// Save this between updates. It has its own copy of the layout and of the items in the slots, so a
+// returned record can be compared with what was really sent, whatever has changed since.
+pub type Placement {
+  pub readonly layout: Layout,
+  // The item in each slot. Slot 1 is at index 0.
+  pub readonly slots: List<Item?>,
+  // The ids of the items that have no slot, in the list's order.
+  pub readonly overflow: List<Text>,
+} where slots.size == layout.slots.size
+
+pub Placement is Json
+
+// Returns the number of an item's slot, counting from 1.
+pub fn Placement.slot_of(self, id: Str) -> Int? { @index_of(id).map(at => at + 1) }
+
+fn Placement.index_of(self, id: Str) -> Size? {
+  try @slots.find_where(slot => slot is some(item) and item.id == id)
+}
+
+pub fn place(layout: Layout, items: [Item], previous: Placement?) -> Placement fails DuplicateId {
+  _ = index_by_id(items)
+  candidates = items.map(item => Candidate {
+    kind: item.kind,
+    priority: item.priority,
+    has_content: layout.has_content(item),
+    held_slot: if previous is some(before) { before.index_of(item.id) } else { none },
+  })
+
+  seats = seating.assign(layout.slots, candidates)
+  var overflow = List<Text>()
+  for at, item in items {
+    if not seats.has(at) { overflow.push(item.id) }
+  }
+
+  Placement { layout, slots: seats.map(seat => seat.map(at => items[at])), overflow }
+}

@@ -1,0 +1,23 @@
+// A phone book for the other tests.
+
+import ./item { Item }
+import ./layout { Column, Layout, Slot, numbered }
+import ./placement { Placement }
+
+pub fn phone(id: Str, number: Str, kind: Str = "home", priority: Int = 0) -> Item {
+  Item { id, kind, priority, fields: Map.of_pairs([("number", number)]) }
+}
+
+pub fn only(kind: Str) -> Slot { :reserved([kind]) }
+
+// Has just phone1, phone2 and so on.
+pub fn phone_layout(slots: [Slot]) -> Layout {
+  Layout(slots, [Column("number", numbered("phone#", slots.size), :identifying)])
+}
+
+// Writes the slots and then the overflow, as in "a - c | b d".
+pub fn picture(placement: Placement) -> Text {
+  var words: List<Text> = placement.slots.map(slot => "{slot?.id else "-"}")
+  if not placement.overflow.is_empty() { words.push("| {placement.overflow.join(" ")}") }
+  words.join(" ")
+}
