@@ -1,6 +1,7 @@
 // Decides which item gets which slot. Both are named here by their index, counting from 0.
 
 import ./layout { Slot }
+import ./lookahead
 
 // All that the decision needs to know about an item.
 pub data Candidate { kind: Text, priority: Int, has_content: Bool, held_slot: Size? }
@@ -13,12 +14,16 @@ pub type Move = stay | relocate | enter
 
 pub data Turn { candidate: Size, priority: Int, move: Move }
 
-// Returns the candidate in each slot.
+// Returns the candidate in each slot. The lookahead only chooses among the slots that are free for
+// a candidate, so no mistake in it could put an item where it doesn't belong.
 pub fn assign(slots: [Slot], candidates: [Candidate]) -> List<Size?> {
+  turns = turns_in_order(candidates)
+  best = lookahead.best_seats(slots, candidates, turns)
   var seats = List<Size?>.filled(slots.size, none)
-  for turn in turns_in_order(candidates) {
+  for turn in turns {
     if seats.has(turn.candidate) { continue }
-    if free_slot(slots, seats, candidates[turn.candidate], turn.move) is some(slot) {
+    preferred = best.find(turn.candidate)
+    if free_slot(slots, seats, candidates[turn.candidate], turn.move, preferred) is some(slot) {
       seats[slot] = turn.candidate
     }
   }
@@ -46,11 +51,19 @@ fn goes_before(a: Turn, b: Turn) -> Bool {
   a.priority > b.priority or (a.priority == b.priority and Int(a.move) < Int(b.move))
 }
 
-fn free_slot(slots: [Slot], seats: [Size?], candidate: Candidate, move: Move) -> Size? {
+fn free_slot(
+  slots: [Slot],
+  seats: [Size?],
+  candidate: Candidate,
+  move: Move,
+  preferred: Int?,
+) -> Size? {
+  var chosen: Size? = none
   for at, slot in slots {
     if move == :stay and candidate.held_slot != at { continue }
-    if seats[at] is none and candidate.qualifies_for(slot) { return at }
+    if seats[at] is not none or not candidate.qualifies_for(slot) { continue }
+    if chosen is none or at == preferred { chosen = at }
   }
 
-  none
+  chosen
 }

@@ -1,0 +1,34 @@
+import ./placement { place }
+import ./samples { only, phone, phone_layout, picture }
+
+test "a higher priority doesn't take a slot when an empty one would do" {
+  layout = phone_layout([:open, :open])
+  before = place(layout, [phone("a", "1")], none)
+  expect picture(place(layout, [phone("a", "1"), phone("b", "2", priority: 9)], before)) == "a b"
+}
+
+test "the lowest priority is the one that makes room" {
+  layout = phone_layout([:open, :open])
+  before = place(layout, [phone("a", "1"), phone("b", "2")], none)
+  items = [phone("a", "1", priority: 1), phone("b", "2"), phone("c", "3", priority: 2)]
+  expect picture(place(layout, items, before)) == "a c | b"
+}
+
+test "a reserved slot is used before an open one" {
+  layout = phone_layout([:open, only("fax")])
+  expect picture(place(layout, [phone("a", "1", "fax")], none)) == "- a"
+}
+
+test "new items are arranged so that all of them fit" {
+  layout = phone_layout([:reserved(["x", "z"]), :reserved(["x", "y"]), :reserved(["y", "w"])])
+  items = [phone("x", "1", "x"), phone("y", "2", "y"), phone("z", "3", "z")]
+  expect picture(place(layout, items, none)) == "z x y"
+}
+
+test "an item moves aside for a higher priority, but not for an equal one" {
+  fax = phone("a", "1", "fax")
+  before = place(phone_layout([:open]), [fax], none)
+  layout = phone_layout([:open, only("fax")])
+  expect picture(place(layout, [fax, phone("b", "2", priority: 1)], before)) == "b a"
+  expect picture(place(layout, [fax, phone("b", "2")], before)) == "a - | b"
+}
