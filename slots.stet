@@ -5,6 +5,7 @@ pub module
 import ./src/item as item_module
 import ./src/layout as layouts
 import ./src/placement as placements
+import ./src/record as records
 
 pub type Item = item_module.Item
 pub type Field = item_module.Field
@@ -17,6 +18,7 @@ pub type Column = layouts.Column
 pub type Role = layouts.Role
 
 pub type Placement = placements.Placement
+pub type Record = records.Record
 
 // Makes a column's keys. `numbered("phone#", 2)` is ["phone1", "phone2"].
 pub fn numbered(pattern: Str, count: Size) -> List<Text> { layouts.numbered(pattern, count) }

@@ -3,6 +3,7 @@
 import json { Json }
 import ./item { DuplicateId, Item, index_by_id }
 import ./layout { Layout }
+import ./record { Record, flatten }
 import ./seating { Candidate }
 
 // Save this between updates. It has its own copy of the layout and of the items in the slots, so a
@@ -13,9 +14,21 @@ pub type Placement {
   pub readonly slots: List<Item?>,
   // The ids of the items that have no slot, in the list's order.
   pub readonly overflow: List<Text>,
-} where slots.size == layout.slots.size
+} where slots.size == layout.slots.size and has_distinct_ids(slots)
 
 pub Placement is Json
+
+fn has_distinct_ids(slots: [Item?]) -> Bool {
+  var ids = Set<Text>()
+  for slot in slots {
+    if slot is some(item) and not ids.add(item.id) { return false }
+  }
+
+  true
+}
+
+// Returns the fields to send. It has every key of the layout, with "" where there's no value.
+pub fn Placement.record(self) -> Record { flatten(@layout, @slots) }
 
 // Returns the number of an item's slot, counting from 1.
 pub fn Placement.slot_of(self, id: Str) -> Int? { @index_of(id).map(at => at + 1) }

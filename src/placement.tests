@@ -1,3 +1,4 @@
+import json
 import ./samples { only, phone, phone_layout, picture }
 
 test "the highest priorities get the slots, and the rest overflow" {
@@ -62,4 +63,26 @@ test "two items can't share an id" {
   expect place(phone_layout([:open]), [phone("a", "1"), phone("a", "2")], none) fails DuplicateId {
     id: "a",
   }
+}
+
+fn three_phones_in_two_slots() -> Placement {
+  place(
+    phone_layout([:open, only("home")]),
+    [phone("a", "1"), phone("b", "2"), phone("c", "3")],
+    none,
+  )
+}
+
+test "a placement can be saved as JSON and read back" {
+  placement = three_phones_in_two_slots()
+  expect json.decode<Placement>(json.encode(placement)) == placement
+}
+
+test "a saved placement that's been damaged is refused" {
+  saved = json.encode(three_phones_in_two_slots())
+  (good, bad) =
+    each((`"id":"a"`, `"id":"b"`), (`"slots":[{"id"`, `"slots":[null,{"id"`), (`"phone1",`, ""))
+
+  expect saved.contains(good)
+  expect json.try_decode<Placement>(saved.replace(good, bad)) is none
 }

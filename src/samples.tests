@@ -21,3 +21,17 @@ pub fn picture(placement: Placement) -> Text {
   if not placement.overflow.is_empty() { words.push("| {placement.overflow.join(" ")}") }
   words.join(" ")
 }
+
+// Has phone1, ext1 and type1, and so on.
+pub fn detailed_layout(slots: [Slot]) -> Layout {
+  Layout(slots, [
+    Column("number", numbered("phone#", slots.size), :identifying),
+    Column("ext", numbered("ext#", slots.size), :incidental),
+    Column.for_kind(numbered("type#", slots.size)),
+  ])
+}
+
+pub fn with_field(take item: Item, name: Str, value: Str) -> Item {
+  item.fields[name] = value
+  item
+}

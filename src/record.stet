@@ -1,0 +1,50 @@
+// Converts between slots and the partner's flat record.
+
+import ./item { Item }
+import ./layout { Layout }
+
+// The partner's keys, such as "phone1", and their values.
+pub type Record = Map<Text, Text>
+
+// What it means when a returned record lacks one of the layout's keys.
+pub type MissingKey = unchanged | cleared
+
+// Every key is written, even if it's empty, so that an item leaves nothing behind in its old slot.
+pub fn flatten(layout: Layout, slots: [Item?]) -> Record {
+  require slots.size == layout.slots.size
+
+  var record = Record()
+  for at, slot in slots {
+    for column in layout.columns {
+      record[column.keys[at]] = if slot is some(item) { item.value(column.field) } else { "" }
+    }
+  }
+
+  record
+}
+
+// Returns what each slot of a returned record holds, as an item that has no id yet.
+pub fn unflatten(
+  layout: Layout,
+  sent: [Item?],
+  record: Record,
+  missing_key: MissingKey,
+) -> List<Item?> {
+  require sent.size == layout.slots.size
+
+  var rows = List<Item?>()
+  for at, slot in sent {
+    var row = Item { id: "" }
+    for column in layout.columns {
+      if record.get(column.keys[at]) is some(value) {
+        row.set(column.field, value)
+      } else if missing_key == :unchanged and slot is some(item) {
+        row.set(column.field, item.value(column.field))
+      }
+    }
+
+    rows.push(if layout.has_content(row) { row } else { none })
+  }
+
+  rows
+}
