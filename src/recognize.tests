@@ -1,0 +1,92 @@
+import ./layout { numbered }
+import ./placement { place }
+import ./samples { detailed_layout, only, phone, phone_layout, with_field }
+
+// Places the items, and returns the id that each row is taken for, or "-" if it has none.
+fn recognized(
+  layout: Layout,
+  items: [Item],
+  rows: [Item?],
+  overwrite: Overwrite = :same_item,
+) -> Text {
+  sent = place(layout, items, none)
+  ids: List<Text> = origins(items, sent, rows, overwrite).map(origin => match origin {
+    some(:sent(from)) => "{sent.slots[from]?.id else "?"}"
+    some(:unsent(at)) => "{items[at].id}"
+    none => "-"
+  })
+
+  ids.join(" ")
+}
+
+// Sends the numbers 1, 2 and 3 as a, b and c, with 4 as d in the overflow.
+fn from_numbers(numbers: Str, overwrite: Overwrite = :same_item) -> Text {
+  items = [phone("a", "1"), phone("b", "2"), phone("c", "3"), phone("d", "4")]
+  rows: List<Item?> =
+    numbers.words().map(number => if number == "-" { none } else { phone("", number, "") })
+  recognized(phone_layout([:open, :open, :open]), items, rows, overwrite)
+}
+
+test "items are followed when they're swapped or moved up" {
+  expect from_numbers("3 1 2") == "c a b"
+  expect from_numbers("2 3 -") == "b c -"
+}
+
+test "an unknown number is an edit, unless its slot's item turns up elsewhere" {
+  expect from_numbers("9 2 3") == "a b c"
+  expect from_numbers("9 1 2") == "- a b"
+  expect from_numbers("9 2 3", :new_item) == "- b c"
+}
+
+test "a copy doesn't take the place of an item that stayed where it was" {
+  expect from_numbers("2 2 3") == "a b c"
+}
+
+test "an overflow item is recognized, but only once" { expect from_numbers("1 4 4") == "a d c" }
+
+fn extension(id: Str, ext: Str) -> Item { with_field(phone(id, "100"), "ext", ext) }
+
+test "items that share a number are told apart by their other fields" {
+  layout = detailed_layout([:open, :open])
+  items = [extension("a", "1"), extension("b", "2")]
+  expect recognized(layout, items, [extension("", "2"), extension("", "9")]) == "b a"
+  expect recognized(layout, items, [none, extension("", "9")]) == "- b"
+}
+
+test "a row that contradicts an overflow item is another item" {
+  layout = detailed_layout([:open])
+  items = [phone("a", "1"), extension("b", "2")]
+  expect recognized(layout, items, [extension("", "")], :new_item) == "b"
+  expect recognized(layout, items, [extension("", "3")], :new_item) == "-"
+}
+
+test "a number in a reserved slot isn't an overflow item of another kind" {
+  expect recognized(phone_layout([only("fax")]), [phone("a", "1")], [phone("", "1", "")]) == "-"
+}
+
+test "of two items that look the same, the one that a reserved slot accepts moved there" {
+  items = [phone("a", "1"), phone("b", "1", "fax")]
+  layout = phone_layout([:open, :open, only("fax")])
+  sent = place(layout, items, place(phone_layout([:open, :open]), items, none))
+  expect origins(items, sent, [none, none, phone("", "1", "")], :same_item)[2] == :sent(1)
+}
+
+fn contact(id: Str, name: Str, email: Str) -> Item {
+  Item { id, fields: Map.of_pairs([("name", name), ("email", email), ("country", "NZ")]) }
+}
+
+test "only an identifying value follows an item that was both moved and edited" {
+  layout = Layout(
+    [:open, :open],
+    [
+      Column("name", numbered("name#", 2)),
+      Column("email", numbered("email#", 2), :identifying),
+      Column("country", numbered("country#", 2)),
+    ],
+  )
+
+  expect recognized(layout, [contact("a", "Ann", "a@x")], [none, contact("", "Anne", "a@x")])
+    == "- a"
+  expect recognized(layout, [contact("a", "Ann", "")], [none, contact("", "Ann", "")]) == "- a"
+  expect recognized(layout, [contact("a", "Ann", "")], [none, contact("", "Bob", "")]) == "- -"
+}
