@@ -90,3 +90,11 @@ fn refuse_repeats(columns: [Column]) fails LayoutError {
 pub fn Layout.has_content(self, item: Item) -> Bool {
   @columns.any(column => column.role != :incidental and item.value(column.field) != "")
 }
+
+// The fields that the partner can change. The kind is one even if it has no column, since moving an
+// item to a reserved slot changes it.
+internal fn Layout.shared_fields(self) -> List<Field> {
+  var fields = @columns.map(column => column.field)
+  fields.push_unique(:kind)
+  fields
+}

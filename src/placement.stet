@@ -33,6 +33,14 @@ pub fn Placement.record(self) -> Record { flatten(@layout, @slots) }
 // Returns the number of an item's slot, counting from 1.
 pub fn Placement.slot_of(self, id: Str) -> Int? { @index_of(id).map(at => at + 1) }
 
+// An item, and the number of its slot.
+internal data Seated { item: read Item, slot: Int }
+
+internal fn Placement.find(self, id: Str) -> Seated? {
+  at = try @index_of(id)
+  Seated { item: try @slots[at], slot: at + 1 }
+}
+
 fn Placement.index_of(self, id: Str) -> Size? {
   try @slots.find_where(slot => slot is some(item) and item.id == id)
 }

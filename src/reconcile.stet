@@ -1,0 +1,106 @@
+// A three-way merge, by id, of the list as it is now (ours), the slots as they were sent, and the
+// slots as they came back (theirs).
+
+import ./item { Field, Item }
+import ./placement { Placement, Seated }
+
+// Something that the partner did, and that the merge accepted. Slots are numbered from 1. An item
+// is promoted if it was in the list with no slot, and the partner typed it into one.
+pub type Change =
+  | changed(id: Text, field: Field, before: Text, after: Text)
+  | moved(id: Text, from: Int, to: Int)
+  | cleared(id: Text, slot: Int)
+  | added(id: Text, slot: Int)
+  | promoted(id: Text, slot: Int)
+
+// Something that the partner did to an item that has also changed in the list since it was sent.
+pub type Conflict =
+  | both_changed(id: Text, field: Field, ours: Text, theirs: Text)
+  | we_changed_they_cleared(id: Text)
+  | we_deleted_they_changed(id: Text)
+
+pub type Side = ours | theirs
+
+pub data Outcome {
+  items: List<Item> = [],
+  changes: List<Change> = [],
+  conflicts: List<Conflict> = [],
+}
+
+// The list keeps its order, and new items go at its end. `winner` only matters in a conflict.
+pub fn reconcile(items: [Item], sent: Placement, returned: Placement, winner: Side) -> Outcome {
+  fields = sent.layout.shared_fields()
+  var report = Report { winner }, merged = List<Item>()
+  for ours in items {
+    if report.merge_item(ours, sent.find(ours.id), returned.find(ours.id), fields) is some(item) {
+      merged.push(item)
+    }
+  }
+
+  for at, slot in returned.slots {
+    theirs = slot else continue
+    if items.any(ours => ours.id == theirs.id) { continue }
+    if sent.find(theirs.id) is some(base) {
+      // It's been deleted from the list since, and merely coming back doesn't undo that.
+      if not differ(base.item, theirs, fields) { continue }
+      if report.settle(:we_deleted_they_changed(theirs.id)) == :ours { continue }
+    }
+
+    report.changes.push(:added(theirs.id, at + 1))
+    merged.push(theirs)
+  }
+
+  Outcome { items: merged, changes: report.changes, conflicts: report.conflicts }
+}
+
+type Report { winner: Side, changes: List<Change> = [], conflicts: List<Conflict> = [] }
+
+// Records a conflict, and returns the side that wins it.
+fn Report.settle(edit self, take conflict: Conflict) -> Side {
+  @conflicts.push(conflict)
+  @winner
+}
+
+// Returns what becomes of an item in the list, or none if it's deleted.
+fn Report.merge_item(
+  edit self,
+  ours: Item,
+  sent: Seated?,
+  returned: Seated?,
+  fields: [Field],
+) -> Item? {
+  base = sent else {
+    if returned is some(theirs) { @changes.push(:promoted(ours.id, theirs.slot)) }
+    return ours
+  }
+
+  theirs = returned else {
+    if differ(base.item, ours, fields) and @settle(:we_changed_they_cleared(ours.id)) == :ours {
+      return ours
+    }
+
+    @changes.push(:cleared(ours.id, base.slot))
+    return none
+  }
+
+  if base.slot != theirs.slot { @changes.push(:moved(ours.id, base.slot, theirs.slot)) }
+  var item = ours
+  for field in fields {
+    @merge_field(edit item, field, base.item.value(field), theirs.item.value(field))
+  }
+
+  item
+}
+
+fn Report.merge_field(edit self, edit item: Item, field: Field, base: Str, theirs: Str) {
+  ours = item.value(field)
+  if theirs == base or theirs == ours { return }
+  if ours != base and @settle(:both_changed(item.id, field, ours, theirs)) == :ours { return }
+
+  @changes.push(:changed(item.id, field, ours, theirs))
+  item.set(field, theirs)
+}
+
+fn differ(a: Item, b: Item, fields: [Field]) -> Bool {
+  fields.any(field => a.value(field) != b.value(field))
+}
