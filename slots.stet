@@ -4,7 +4,10 @@ pub module
 
 import ./src/item as item_module
 import ./src/layout as layouts
+import ./src/merging
 import ./src/placement as placements
+import ./src/recognize
+import ./src/reconcile
 import ./src/record as records
 
 pub type Item = item_module.Item
@@ -20,10 +23,31 @@ pub type Role = layouts.Role
 pub type Placement = placements.Placement
 pub type Record = records.Record
 
+pub type MergeOptions = merging.MergeOptions
+pub type MissingKey = records.MissingKey
+pub type Overwrite = recognize.Overwrite
+pub type Side = reconcile.Side
+pub type Merged = merging.Merged
+pub type Change = reconcile.Change
+pub type Conflict = reconcile.Conflict
+pub type Conflicted = merging.Conflicted
+
 // Makes a column's keys. `numbered("phone#", 2)` is ["phone1", "phone2"].
 pub fn numbered(pattern: Str, count: Size) -> List<Text> { layouts.numbered(pattern, count) }
 
 // Decides which items go in which slots. Pass none as `previous` only for a list's first placement.
 pub fn place(layout: Layout, items: [Item], previous: Placement?) -> Placement fails DuplicateId {
   placements.place(layout, items, previous)
+}
+
+// Updates the full list with the partner's edits. `items` is the list as it is now, and `sent` is
+// the placement whose record the partner edited. `new_id` is called once for each added item.
+pub fn merge<E>(
+  items: [Item],
+  sent: Placement,
+  record: Record,
+  new_id: fn() -> Text fails E,
+  options: MergeOptions = MergeOptions {},
+) -> Merged fails DuplicateId | Conflicted | E {
+  merging.merge(items, sent, record, new_id, options)
 }

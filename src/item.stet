@@ -56,12 +56,11 @@ DuplicateId is Shown {
   fn text(self) -> Text { "more than one item has the id {@id}" }
 }
 
-pub fn index_by_id(items: [Item]) -> Map<Text, Size> fails DuplicateId {
-  var indexes = Map<Text, Size>()
-  for at, item in items {
-    if indexes.has(item.id) { fail DuplicateId { id: item.id } }
-    indexes[item.id] = at
+pub fn distinct_ids(items: [Item]) -> Set<Text> fails DuplicateId {
+  var ids = Set<Text>()
+  for item in items {
+    if not ids.add(item.id) { fail DuplicateId { id: item.id } }
   }
 
-  indexes
+  ids
 }

@@ -1,7 +1,7 @@
 // Which item is in which slot, and which ones didn't fit.
 
 import json { Json }
-import ./item { DuplicateId, Item, index_by_id }
+import ./item { DuplicateId, Item, distinct_ids }
 import ./layout { Layout }
 import ./record { Record, flatten }
 import ./seating { Candidate }
@@ -46,7 +46,7 @@ fn Placement.index_of(self, id: Str) -> Size? {
 }
 
 pub fn place(layout: Layout, items: [Item], previous: Placement?) -> Placement fails DuplicateId {
-  _ = index_by_id(items)
+  _ = distinct_ids(items)
   candidates = items.map(item => Candidate {
     kind: item.kind,
     priority: item.priority,
@@ -55,10 +55,15 @@ pub fn place(layout: Layout, items: [Item], previous: Placement?) -> Placement f
   })
 
   seats = seating.assign(layout.slots, candidates)
-  var overflow = List<Text>()
-  for at, item in items {
-    if not seats.has(at) { overflow.push(item.id) }
+  Placement.of_slots(layout, seats.map(seat => seat.map(at => items[at])), items)
+}
+
+// Those of `items` that aren't in `slots` are the overflow.
+internal fn Placement.of_slots(layout: Layout, slots: [Item?], items: [Item]) -> Placement {
+  var placement = Placement { layout, slots, overflow: [] }
+  for item in items {
+    if placement.index_of(item.id) is none { placement.overflow.push(item.id) }
   }
 
-  Placement { layout, slots: seats.map(seat => seat.map(at => items[at])), overflow }
+  placement
 }

@@ -1,0 +1,103 @@
+// Brings a returned record's edits into the full list.
+
+import ./item { DuplicateId, Item, distinct_ids }
+import ./layout { Layout, Slot }
+import ./placement { Placement }
+import ./recognize { Overwrite, origins }
+import ./reconcile { Change, Conflict, Side, reconcile }
+import ./record { MissingKey, Record, unflatten }
+
+pub data MergeOptions {
+  // The side that wins a conflict. With none, a conflict makes the merge fail.
+  winner: Side? = none,
+  missing_key: MissingKey = :unchanged,
+  overwrite: Overwrite = :same_item,
+  // An added item's kind, if neither the record nor a reserved slot gives one.
+  new_kind: Text = "",
+  new_priority: Int = 0,
+}
+
+pub data Merged {
+  // The full list, in its old order, with added items at its end.
+  items: List<Item>,
+  // What the partner holds now. It replaces the placement that was sent.
+  placement: Placement,
+  changes: List<Change>,
+  // The conflicts that the options' winner settled.
+  conflicts: List<Conflict>,
+}
+
+pub data Conflicted { conflicts: List<Conflict> }
+
+// This leaves out the values, which may be personal.
+Conflicted is Shown {
+  fn text(self) -> Text {
+    "the record has {@conflicts.size.with_noun("conflict", "conflicts")} with changes to the list"
+  }
+}
+
+pub fn merge<E>(
+  items: [Item],
+  sent: Placement,
+  record: Record,
+  new_id: fn() -> Text fails E,
+  options: MergeOptions = MergeOptions {},
+) -> Merged fails DuplicateId | Conflicted | E {
+  returned = returned_slots(items, sent, record, new_id, options)
+  outcome =
+    reconcile(items, sent, Placement.of_slots(sent.layout, returned, []), options.winner else :ours)
+  if options.winner is none and not outcome.conflicts.is_empty() {
+    fail Conflicted { conflicts: outcome.conflicts }
+  }
+
+  placement = Placement.of_slots(sent.layout, returned, outcome.items)
+  Merged { items: outcome.items, placement, changes: outcome.changes, conflicts: outcome.conflicts }
+}
+
+// Returns the item in each slot of the record, as the partner has it.
+fn returned_slots<E>(
+  items: [Item],
+  sent: Placement,
+  record: Record,
+  new_id: fn() -> Text fails E,
+  options: MergeOptions,
+) -> List<Item?> fails DuplicateId | E {
+  var used_ids = distinct_ids(items)
+  for slot in sent.slots {
+    if slot is some(item) { used_ids.add(item.id) }
+  }
+
+  layout = sent.layout
+  rows = unflatten(layout, sent.slots, record, options.missing_key)
+  var returned = List<Item?>.filled(rows.size, none)
+  for at, origin in origins(items, sent, rows, options.overwrite) {
+    row = rows[at] else continue
+    var item: Item = match origin {
+      some(:sent(from)) => sent.slots[from] else panic("a row never comes from an empty slot")
+      some(:unsent(index)) => items[index]
+      none => Item { id: new_id(), kind: options.new_kind, priority: options.new_priority }
+    }
+
+    if origin is none and not used_ids.add(item.id) { fail DuplicateId { id: item.id } }
+    if origin != :sent(at) { take_reserved_kind(edit item, layout.slots[at]) }
+    take_values(edit item, layout, row)
+    returned[at] = item
+  }
+
+  returned
+}
+
+// Putting a number in the fax slot says that it's a fax number.
+fn take_reserved_kind(edit item: Item, slot: Slot) {
+  if slot is :reserved(kinds) and not kinds.has(item.kind) and kinds.first() is some(kind) {
+    item.kind = kind
+  }
+}
+
+// A blank kind only means that the partner didn't give one.
+fn take_values(edit item: Item, layout: Layout, row: Item) {
+  for column in layout.columns {
+    value = row.value(column.field)
+    if column.field != :kind or value != "" { item.set(column.field, value) }
+  }
+}

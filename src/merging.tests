@@ -1,0 +1,116 @@
+import ./placement { place }
+import ./samples { detailed_layout, only, phone, phone_layout, picture, with_field }
+
+fn book() -> List<Item> {
+  [with_field(phone("a", "1", priority: 3), "note", "private"), phone("b", "2"), phone("c", "3")]
+}
+
+// This is "a b - | c".
+fn sent_book() -> Placement {
+  place(phone_layout([:open, :open, only("fax")]), book(), none)
+}
+
+fn merge_book(edits: [(Text, Text)], options: MergeOptions = MergeOptions {}) -> Merged {
+  merge(book(), sent_book(), Map.of_pairs(edits), () => "new", options)
+}
+
+test "a changed item keeps its id, its priority and the fields that weren't sent" {
+  merged = merge_book([("phone1", "9")])
+  expect merged.items == [with_field(book()[0], "number", "9"), book()[1], book()[2]]
+  expect merged.changes == [:changed("a", :named("number"), "1", "9")]
+}
+
+test "a swap leaves the list alone, and the next placement keeps it" {
+  merged = merge_book([("phone1", "2"), ("phone2", "1")])
+  expect merged.items == book()
+  expect merged.changes == [:moved("a", 1, 2), :moved("b", 2, 1)]
+  expect picture(place(sent_book().layout, merged.items, merged.placement)) == "b a - | c"
+}
+
+test "a cleared item is deleted, and the overflow gets its slot next time" {
+  merged = merge_book([("phone1", "")])
+  expect merged.items == book()[1..] and merged.changes == [:cleared("a", 1)]
+  expect picture(merged.placement) == "- b - | c"
+  expect picture(place(sent_book().layout, merged.items, merged.placement)) == "c b -"
+}
+
+test "an empty record changes nothing, or clears all but the overflow" {
+  expect merge_book([]).items == book()
+  expect merge_book([], MergeOptions { missing_key: :cleared }).items == [phone("c", "3")]
+}
+
+test "an added item gets the options' kind and priority, unless its slot is reserved" {
+  options = MergeOptions { new_kind: "other", new_priority: 2 }
+  in_fax = merge_book([("phone3", "9")], options)
+  expect in_fax.items == book() + [phone("new", "9", "fax", 2)]
+  expect in_fax.changes == [:added("new", 3)]
+  expect merge_book([("phone2", "9"), ("phone3", "2")], options).items[3]
+    == phone("new", "9", "other", 2)
+}
+
+test "an item that's moved to a reserved slot takes its kind" {
+  merged = merge_book([("phone2", ""), ("phone3", "2")])
+  expect merged.changes == [:moved("b", 2, 3), :changed("b", :kind, "home", "fax")]
+}
+
+test "a kind that the record gives is believed, and a blank one changes nothing" {
+  items = [phone("a", "1", "fax")]
+  sent = place(detailed_layout([only("fax"), :open]), items, none)
+  expect merge(items, sent, Map.of_pairs([("type1", "")]), () => "new").items == items
+
+  merged = merge(items, sent, Map.of_pairs([("type1", "work")]), () => "new")
+  expect merged.items == [phone("a", "1", "work")]
+  expect picture(place(sent.layout, merged.items, merged.placement)) == "- a"
+}
+
+test "an overflow item that the partner types in isn't duplicated" {
+  merged = merge_book([("phone2", "3")])
+  expect merged.changes == [:cleared("b", 2), :promoted("c", 2)]
+  expect picture(merged.placement) == "a c -"
+}
+
+test "an overwritten slot can count as a new item, which inherits nothing" {
+  merged = merge_book([("phone1", "9")], MergeOptions { overwrite: :new_item })
+  expect merged.items == book()[1..] + [phone("new", "9", "")]
+}
+
+test "a conflict is refused until the caller picks a side" {
+  items = [phone("a", "8")]
+  record: Record = Map.of_pairs([("phone1", "9")])
+  expect merge(items, sent_book(), record, () => "new") fails Conflicted {
+    conflicts: [:both_changed("a", :named("number"), "8", "9")],
+  }
+
+  (winner, number) = each((Side.ours, "8"), (Side.theirs, "9"))
+  merged = merge(items, sent_book(), record, () => "new", MergeOptions { winner })
+  expect merged.items == [phone("a", number)] and merged.conflicts.size == 1
+}
+
+test "a new id can't be that of an item in the list, a deleted one in a slot, or another new one" {
+  id = each("a", "c")
+  expect merge(
+    book()[1..],
+    sent_book(),
+    Map.of_pairs([("phone3", "9")]),
+    () => id,
+  ) fails DuplicateId { .. }
+
+  empty = place(sent_book().layout, [], none)
+  expect merge(
+    [],
+    empty,
+    Map.of_pairs([("phone1", "8"), ("phone2", "9")]),
+    () => id,
+  ) fails DuplicateId { .. }
+}
+
+data OutOfIds {}
+
+test "a failure to make an id reaches the caller" {
+  expect merge(
+    book(),
+    sent_book(),
+    Map.of_pairs([("phone3", "9")]),
+    () => fail OutOfIds {},
+  ) fails OutOfIds {}
+}
