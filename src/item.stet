@@ -57,6 +57,8 @@ DuplicateId is Shown {
 }
 
 pub fn distinct_ids(items: [Item]) -> Set<Text> fails DuplicateId {
+  claim succeeds == items.all_distinct(item => item.id)
+
   var ids = Set<Text>()
   for item in items {
     if not ids.add(item.id) { fail DuplicateId { id: item.id } }

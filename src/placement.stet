@@ -46,24 +46,84 @@ fn Placement.index_of(self, id: Str) -> Size? {
 }
 
 pub fn place(layout: Layout, items: [Item], previous: Placement?) -> Placement fails DuplicateId {
+  claim succeeds == items.all_distinct(item => item.id)
+  claim if succeeds {
+    identical(result.layout, layout) and result.holds_only_qualified(items)
+  }
+
+  claim if succeeds {
+    every item in items { result.overflow.has(item.id) != result.holds(item.id) }
+  }
+
+  claim if succeeds and previous is some(before) {
+    every item in items { result.kept_slot_unless_outranked(item, before) }
+  }
+
+  claim if succeeds {
+    every item in items { result.holds(item.id) or result.has_no_room_for(item) }
+  }
+
   _ = distinct_ids(items)
-  candidates = items.map(item => Candidate {
+  candidates = candidates_for(layout, items, previous)
+  seats = seating.assign(layout.slots, candidates)
+  Placement.of_slots(layout, seated_items(seats, items), items)
+}
+
+fn candidates_for(layout: Layout, items: [Item], previous: Placement?) -> List<Candidate> {
+  claim if items.all_distinct(item => item.id) { seating.no_slot_held_twice(result) }
+
+  items.map(item => Candidate {
     kind: item.kind,
     priority: item.priority,
     has_content: layout.has_content(item),
     held_slot: if previous is some(before) { before.index_of(item.id) } else { none },
   })
+}
 
-  seats = seating.assign(layout.slots, candidates)
-  Placement.of_slots(layout, seats.map(seat => seat.map(at => items[at])), items)
+fn seated_items(seats: [Size?], items: [Item]) -> List<Item?> {
+  seats.map(seat => seat.map(at => items[at]))
 }
 
 // Those of `items` that aren't in `slots` are the overflow.
 internal fn Placement.of_slots(layout: Layout, slots: [Item?], items: [Item]) -> Placement {
+  claim identical(result.layout, layout) and identical(result.slots, slots)
+  claim every item in items { result.overflow.has(item.id) != result.holds(item.id) }
+
   var placement = Placement { layout, slots, overflow: [] }
   for item in items {
     if placement.index_of(item.id) is none { placement.overflow.push(item.id) }
   }
 
   placement
+}
+
+pub spec fn Placement.holds(self, id: Str) -> Bool {
+  any slot in @slots { slot is some(item) and item.id == id }
+}
+
+spec fn Placement.may_hold(self, item: Item, at: Int) -> Bool {
+  at < @slots.size and @layout.has_content(item) and match @layout.slots[at] {
+    :open => true
+    :reserved(kinds) => kinds.has(item.kind)
+  }
+}
+
+spec fn Placement.holds_only_qualified(self, items: [Item]) -> Bool {
+  every at, slot in @slots {
+    if slot is some(held) {
+      @may_hold(held, at) and any item in items { identical(item, held) }
+    }
+  }
+}
+
+spec fn Placement.kept_slot_unless_outranked(self, item: Item, before: Placement) -> Bool {
+  at = before.index_of(item.id) else return true
+  if not @may_hold(item, at) { return true }
+  @slots[at] is some(holder) and (holder.id == item.id or holder.priority > item.priority)
+}
+
+spec fn Placement.has_no_room_for(self, item: Item) -> Bool {
+  every at, slot in @slots {
+    if @may_hold(item, at) { slot is some(holder) and holder.priority >= item.priority }
+  }
 }
