@@ -43,6 +43,7 @@ pub fn numbered(pattern: Str, count: Size) -> List<Text> {
 }
 
 pub type Layout { pub readonly slots: List<Slot>, pub readonly columns: List<Column> }
+  where repeated_key(columns) is none
   claim every column in @columns { column.keys.size == @slots.size }
 
 pub Layout is Json
@@ -71,17 +72,48 @@ pub fn Layout.new(take slots: List<Slot>, take columns: List<Column>) -> Layout 
     fail :wrong_key_count(column.field)
   }
 
-  refuse_repeats(columns)
+  // With a repeat, one value would overwrite another on the way out or on the way back.
+  var fields = Set<Field>()
+  for column in columns {
+    if not fields.add(column.field) { fail :repeated_field(column.field) }
+  }
+
+  if repeated_key(columns) is some(key) { fail :repeated_key(key) }
   Layout { slots, columns }
 }
 
-// With a repeat, one value would overwrite another on the way out or on the way back.
-fn refuse_repeats(columns: [Column]) fails LayoutError {
-  var fields = Set<Field>(), keys = Set<Text>()
-  for column in columns {
-    if not fields.add(column.field) { fail :repeated_field(column.field) }
-    for key in column.keys {
-      if not keys.add(key) { fail :repeated_key(key) }
+fn repeated_key(columns: [Column]) -> Str? {
+  claim if result is none { has_distinct_keys(columns) }
+
+  var seen = Set<Text>()
+  for done, column in columns {
+    invariant has_distinct_keys(columns[..done])
+    invariant every earlier in columns[..done] {
+      every key in earlier.keys { seen.has(key) }
+    }
+
+    spec before = seen
+    for at, key in column.keys {
+      invariant every other: Text {
+        if before.has(other) { seen.has(other) }
+      }
+
+      invariant column.keys[..at].all_distinct(other => other)
+      invariant every other in column.keys[..at] { seen.has(other) and not before.has(other) }
+
+      if not seen.add(key) { return key }
+    }
+  }
+
+  none
+}
+
+spec fn has_distinct_keys(columns: [Column]) -> Bool {
+  every i, first in columns {
+    every j, second in columns {
+      every at, key in first.keys {
+        every other_at, other in second.keys { key != other or (i == j and at == other_at) }
+      }
     }
   }
 }

@@ -3,7 +3,7 @@
 import json { Json }
 import ./item { DuplicateId, Item, distinct_ids }
 import ./layout { Layout }
-import ./record { Record, flatten }
+import ./record { Record, flatten, shows }
 import ./seating { Candidate }
 
 // Save this between updates. It has its own copy of the layout and of the items in the slots, so a
@@ -28,7 +28,11 @@ fn has_distinct_ids(slots: [Item?]) -> Bool {
 }
 
 // Returns the fields to send. It has every key of the layout, with "" where there's no value.
-pub fn Placement.record(self) -> Record { flatten(@layout, @slots) }
+pub fn Placement.record(self) -> Record {
+  claim every column in @layout.columns { shows(result, column, @slots, @slots.size) }
+
+  flatten(@layout, @slots)
+}
 
 // Returns the number of an item's slot, counting from 1.
 pub fn Placement.slot_of(self, id: Str) -> Int? { @index_of(id).map(at => at + 1) }

@@ -80,8 +80,12 @@ test "a placement can be saved as JSON and read back" {
 
 test "a saved placement that's been damaged is refused" {
   saved = json.encode(three_phones_in_two_slots())
-  (good, bad) =
-    each((`"id":"a"`, `"id":"b"`), (`"slots":[{"id"`, `"slots":[null,{"id"`), (`"phone1",`, ""))
+  (good, bad) = each(
+    (`"id":"a"`, `"id":"b"`),
+    (`"slots":[{"id"`, `"slots":[null,{"id"`),
+    (`"phone1",`, ""),
+    ("phone2", "phone1"),
+  )
 
   expect saved.contains(good)
   expect json.try_decode<Placement>(saved.replace(good, bad)) is none

@@ -1,7 +1,7 @@
 // Converts between slots and the partner's flat record.
 
 import ./item { Item }
-import ./layout { Layout }
+import ./layout { Column, Layout }
 
 // The partner's keys, such as "phone1", and their values.
 pub type Record = Map<Text, Text>
@@ -12,15 +12,30 @@ pub type MissingKey = unchanged | cleared
 // Every key is written, even if it's empty, so that an item leaves nothing behind in its old slot.
 pub fn flatten(layout: Layout, slots: [Item?]) -> Record {
   require slots.size == layout.slots.size
+  claim every column in layout.columns { shows(result, column, slots, slots.size) }
 
   var record = Record()
   for at, slot in slots {
-    for column in layout.columns {
+    invariant every column in layout.columns { shows(record, column, slots, at) }
+
+    for done, column in layout.columns {
+      invariant every index, other in layout.columns {
+        shows(record, other, slots, if index < done { at + 1 } else { at })
+      }
+
       record[column.keys[at]] = if slot is some(item) { item.value(column.field) } else { "" }
     }
   }
 
   record
+}
+
+// For each of the first `count` slots, the column's key has the value of the item in that slot.
+pub spec fn shows(record: Record, column: Column, slots: [Item?], count: Int) -> Bool {
+  every at in 0..count {
+    record.get(column.keys[at]) is some(value)
+      and if slots[at] is some(item) { value == item.value(column.field) } else { value == "" }
+  }
 }
 
 // Returns what each slot of a returned record holds, as an item that has no id yet.
