@@ -46,11 +46,17 @@ internal fn Placement.find(self, id: Str) -> Seated? {
 }
 
 fn Placement.index_of(self, id: Str) -> Size? {
+  claim (result is not none) == @holds(id)
+  claim if result is some(at) {
+    at < @slots.size and @slots[at] is some(item) and item.id == id
+  }
+
   try @slots.find_where(slot => slot is some(item) and item.id == id)
 }
 
 pub fn place(layout: Layout, items: [Item], previous: Placement?) -> Placement fails DuplicateId {
   claim succeeds == items.all_distinct(item => item.id)
+  claim if succeeds { result.holds_nothing_twice() }
   claim if succeeds {
     identical(result.layout, layout) and result.holds_only_qualified(items)
   }
@@ -103,6 +109,14 @@ internal fn Placement.of_slots(layout: Layout, slots: [Item?], items: [Item]) ->
 
 pub spec fn Placement.holds(self, id: Str) -> Bool {
   any slot in @slots { slot is some(item) and item.id == id }
+}
+
+spec fn Placement.holds_nothing_twice(self) -> Bool {
+  every at, slot in @slots {
+    every earlier in 0..at {
+      if slot is some(a) and @slots[earlier] is some(b) { a.id != b.id }
+    }
+  }
 }
 
 spec fn Placement.may_hold(self, item: Item, at: Int) -> Bool {
