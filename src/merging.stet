@@ -4,7 +4,7 @@ import ./item { DuplicateId, Item, distinct_ids }
 import ./layout { Layout, Slot }
 import ./placement { Placement }
 import ./recognize { Overwrite, origins }
-import ./reconcile { Change, Conflict, Side, reconcile }
+import ./reconcile { Change, Conflict, Side, reconcile, survives }
 import ./record { MissingKey, Record, unflatten }
 
 pub data MergeOptions {
@@ -43,6 +43,10 @@ pub fn merge<E>(
   new_id: fn() -> Text fails E,
   options: MergeOptions = MergeOptions {},
 ) -> Merged fails DuplicateId | Conflicted | E {
+  claim if succeeds {
+    every item in items { survives(item, sent, result.placement, result.items) }
+  }
+
   returned = returned_slots(items, sent, record, new_id, options)
   outcome =
     reconcile(items, sent, Placement.of_slots(sent.layout, returned, []), options.winner else :ours)

@@ -29,15 +29,21 @@ pub data Outcome {
 
 // The list keeps its order, and new items go at its end. `winner` only matters in a conflict.
 pub fn reconcile(items: [Item], sent: Placement, returned: Placement, winner: Side) -> Outcome {
+  claim every item in items { survives(item, sent, returned, result.items) }
+
   fields = sent.layout.shared_fields()
   var report = Report { winner }, merged = List<Item>()
-  for ours in items {
+  for done, ours in items {
+    invariant every item in items[..done] { survives(item, sent, returned, merged) }
+
     if report.merge_item(ours, sent.find(ours.id), returned.find(ours.id), fields) is some(item) {
       merged.push(item)
     }
   }
 
   for at, slot in returned.slots {
+    invariant every item in items { survives(item, sent, returned, merged) }
+
     theirs = slot else continue
     if items.any(ours => ours.id == theirs.id) { continue }
     if sent.find(theirs.id) is some(base) {
@@ -51,6 +57,12 @@ pub fn reconcile(items: [Item], sent: Placement, returned: Placement, winner: Si
   }
 
   Outcome { items: merged, changes: report.changes, conflicts: report.conflicts }
+}
+
+// An item that wasn't sent is left just as it was, and one that came back is still in the list.
+pub spec fn survives(item: Item, sent: Placement, returned: Placement, merged: [Item]) -> Bool {
+  (sent.holds(item.id) or any kept in merged { identical(kept, item) })
+    and (not returned.holds(item.id) or any kept in merged { kept.id == item.id })
 }
 
 type Report { winner: Side, changes: List<Change> = [], conflicts: List<Conflict> = [] }
@@ -69,6 +81,9 @@ fn Report.merge_item(
   returned: Seated?,
   fields: [Field],
 ) -> Item? {
+  claim if sent is none { result is some(item) and identical(item, ours) }
+  claim if returned is not none { result is some(item) and item.id == ours.id }
+
   base = sent else {
     if returned is some(theirs) { @changes.push(:promoted(ours.id, theirs.slot)) }
     return ours
@@ -93,6 +108,8 @@ fn Report.merge_item(
 }
 
 fn Report.merge_field(edit self, edit item: Item, field: Field, base: Str, theirs: Str) {
+  claim item.id == old item.id
+
   ours = item.value(field)
   if theirs == base or theirs == ours { return }
   if ours != base and @settle(:both_changed(item.id, field, ours, theirs)) == :ours { return }
