@@ -42,7 +42,9 @@ pub fn Item.value(self, field: Field) -> Str {
 
 // A blank value removes the field.
 pub fn Item.set(edit self, field: Field, value: Str) {
-  claim @id == old @id
+  claim @id == old @id and @priority == old @priority
+  claim @value(field) == if value.is_blank() { "" } else { value }
+  claim every other: Field { other == field or @value(other) == (old self).value(other) }
 
   match field {
     :kind => @kind = value
