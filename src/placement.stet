@@ -16,7 +16,7 @@ pub type Placement {
   pub readonly overflow: List<Text>,
 } where slots.size == layout.slots.size and has_distinct_ids(slots)
 
-pub Placement is Json
+pub Placement is Json { is_saved = true }
 
 fn has_distinct_ids(slots: [Item?]) -> Bool {
   var ids = Set<Text>()
