@@ -15,3 +15,21 @@
 5. All the fields of one item share the same slot number.
 6. An overflow item is never deleted because the partner didn't return it.
 7. A record that comes back as it was sent changes nothing in my list.
+
+## Other rules
+Placing:
+- An item qualifies for a slot if the slot accepts its kind, and it has a value in a column that isn't incidental. One with nothing to show overflows, since it would come back looking cleared.
+- Among equal priorities, items that stay put come first, then those that lost a slot, and then the rest. The list's order settles what's left.
+- When a higher priority needs room, the lowest priority that's in its way gives it up, and takes another slot if it can.
+- An item that needs a slot takes the one that accepts the fewest kinds, and then the lowest number, as long as that leaves room for the others. So slot 1 doesn't always hold the highest priority.
+- Gaps aren't closed up. If the layout changes, an item keeps its slot's number.
+
+Merging:
+- A value that's only whitespace is blank. Other values, keys and kinds are compared exactly, so a reformatted number is a change.
+- Keys that aren't in the layout are ignored.
+- A returned slot holds a sent item if they share an identifying value, or agree in every column that isn't incidental. Among several, the most identifying values win, then the most equal columns, then not having moved, and then a slot that accepts the item's kind.
+- Failing that, it holds an unsent item that passes the same test, if none of its values contradict that item. Only then does it count as typed over, or as added.
+- A kind in the record is believed, even in a slot that's reserved for another, and the next placement moves the item out. A blank kind doesn't erase the item's kind.
+- If the record gives no kind, an item that's added or moved to a slot that doesn't accept it takes the slot's first kind.
+- Our edits to an item's priority or its unsent fields don't conflict with the partner clearing it.
+- An item that we deleted stays deleted if the partner only returns or moves it. If the partner changed it and wins the conflict, it's added again with its old id.
