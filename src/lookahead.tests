@@ -32,3 +32,15 @@ test "an item moves aside for a higher priority, but not for an equal one" {
   expect picture(place(layout, [fax, phone("b", "2", priority: 1)], before)) == "b a"
   expect picture(place(layout, [fax, phone("b", "2")], before)) == "a - | b"
 }
+
+// Item n fits slots n and n + 1, and the last item only fits slot 0, so every other has to shift.
+test "a long chain of shifts is found, ahead of a long overflow" {
+  layout = phone_layout(List<Slot>.filled_by(301, n => :reserved(["{n - 1}", "{n}"])))
+  var items = List.filled_by(300, n => phone("{n}", "1", "{n}"))
+  items.push(phone("last", "1", "-1"))
+  for n in 0..5000 { items.push(phone("extra{n}", "1", "{n % 300}")) }
+
+  placement = place(layout, items, none)
+  expect placement.slot_of("last") == 1 and placement.slot_of("299") == 301
+  expect placement.overflow.size == 5000
+}
