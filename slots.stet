@@ -37,6 +37,8 @@ pub fn numbered(pattern: Str, count: Size) -> List<Text> { layouts.numbered(patt
 
 // Decides which items go in which slots. Pass none as `previous` only for a list's first placement.
 pub fn place(layout: Layout, items: [Item], previous: Placement?) -> Placement fails DuplicateId {
+  claim same as placements.place
+
   placements.place(layout, items, previous)
 }
 
@@ -49,5 +51,11 @@ pub fn merge<E>(
   new_id: fn() -> Text fails E,
   options: MergeOptions = MergeOptions {},
 ) -> Merged fails DuplicateId | Conflicted | E {
+  claim if succeeds {
+    every item in items {
+      reconcile.survives(item, sent, result.placement, result.items)
+    }
+  }
+
   merging.merge(items, sent, record, new_id, options)
 }
