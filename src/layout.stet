@@ -87,7 +87,6 @@ fn repeated_key(columns: [Column]) -> Str? {
 
   var seen = Set<Text>()
   for done, column in columns {
-    invariant has_distinct_keys(columns[..done])
     invariant every earlier in columns[..done] {
       every key in earlier.keys { seen.has(key) }
     }

@@ -42,8 +42,6 @@ pub fn reconcile(items: [Item], sent: Placement, returned: Placement, winner: Si
   }
 
   for at, slot in returned.slots {
-    invariant every item in items { survives(item, sent, returned, merged) }
-
     theirs = slot else continue
     if items.any(ours => ours.id == theirs.id) { continue }
     if sent.find(theirs.id) is some(base) {

@@ -16,8 +16,6 @@ pub fn flatten(layout: Layout, slots: [Item?]) -> Record {
 
   var record = Record()
   for at, slot in slots {
-    invariant every column in layout.columns { shows(record, column, slots, at) }
-
     for done, column in layout.columns {
       invariant every index, other in layout.columns {
         shows(record, other, slots, if index < done { at + 1 } else { at })

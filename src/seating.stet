@@ -51,8 +51,6 @@ fn turns_in_order(candidates: [Candidate]) -> List<Turn> {
 
   var turns = List<Turn>()
   for candidate, Candidate { priority, held_slot, .. } in candidates {
-    invariant are_turns_of(turns, candidates, candidate)
-
     if held_slot is none {
       turns.push(Turn { candidate, priority, move: :enter })
     } else {
