@@ -19,6 +19,11 @@ test "a reserved slot is used before an open one" {
   expect picture(place(layout, [phone("a", "1", "fax")], none)) == "- a"
 }
 
+test "a kind that's listed twice doesn't make a slot wider" {
+  layout = phone_layout([:reserved(["fax", "work"]), :reserved(["fax", "fax", "fax"])])
+  expect picture(place(layout, [phone("a", "1", "fax")], none)) == "- a"
+}
+
 test "new items are arranged so that all of them fit" {
   layout = phone_layout([:reserved(["x", "z"]), :reserved(["x", "y"]), :reserved(["y", "w"])])
   items = [phone("x", "1", "x"), phone("y", "2", "y"), phone("z", "3", "z")]

@@ -63,6 +63,30 @@ test "a kind that the record gives is believed, and a blank one changes nothing"
   expect picture(place(sent.layout, merged.items, merged.placement)) == "- a"
 }
 
+test "a slot that's reserved for several kinds gives its first, unless it accepts the item's" {
+  (kind, expected) = each(("home", "work"), ("fax", "fax"))
+  items = [phone("a", "1", kind)]
+  layout = phone_layout([:open, :reserved(["work", "fax"])])
+  sent = place(layout, items, place(phone_layout([:open]), items, none))
+  record: Record = Map.of_pairs([("phone1", ""), ("phone2", "1")])
+  expect merge(items, sent, record, () => "new").items == [phone("a", "1", expected)]
+}
+
+test "an item that stays in a slot for another kind doesn't take that kind" {
+  sent = place(detailed_layout([only("fax")]), [phone("a", "1", "fax")], none)
+  retyped = merge([phone("a", "1", "fax")], sent, Map.of_pairs([("type1", "work")]), () => "new")
+  merged = merge(retyped.items, retyped.placement, Map.of_pairs([("type1", "")]), () => "new")
+  expect merged.items == [phone("a", "1", "work")] and merged.changes == []
+}
+
+test "a conflict over a kind that has a column is listed once" {
+  sent = place(detailed_layout([:open]), [phone("a", "1", "home")], none)
+  record: Record = Map.of_pairs([("type1", "fax")])
+  expect merge([phone("a", "1", "work")], sent, record, () => "new") fails Conflicted {
+    conflicts: [:both_changed("a", :kind, "work", "fax")],
+  }
+}
+
 test "an overflow item that the partner types in isn't duplicated" {
   merged = merge_book([("phone2", "3")])
   expect merged.changes == [:cleared("b", 2), :promoted("c", 2)]
