@@ -45,6 +45,11 @@ pub fn numbered(pattern: Str, count: Size) -> List<Text> {
 pub type Layout { pub readonly slots: List<Slot>, pub readonly columns: List<Column> }
   where repeated_key(columns) is none
   claim every column in @columns { column.keys.size == @slots.size }
+  claim @columns.any(column => column.role != :incidental)
+  // allow(slow-guard): a layout is the caller's own, and has few columns.
+  claim every at, column in @columns {
+    every earlier in 0..at { @columns[earlier].field != column.field }
+  }
 
 pub Layout is Json
 

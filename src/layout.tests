@@ -1,3 +1,5 @@
+import json
+
 expect numbered("phone#_ext", 2) == ["phone1_ext", "phone2_ext"]
 
 test "a reserved slot accepts only its own kinds, as they're spelled" {
@@ -41,4 +43,14 @@ test "incidental fields and those with no column aren't content" {
   expect not layout.has_content(item)
   item.set(:named("number"), "100")
   expect layout.has_content(item)
+}
+
+test "a layout that's read from JSON has to pass the same checks as a new one" {
+  layout = Layout([:open], [Column("number", ["phone"]), Column("ext", ["x"], :incidental)])
+  saved = json.encode(layout)
+  expect json.decode<Layout>(saved) == layout
+
+  (good, bad) = each((`"ext"`, `"number"`), ("ordinary", "incidental"), (`"x"`, `"phone"`))
+  expect saved.contains(good)
+  expect json.try_decode<Layout>(saved.replace(good, bad)) is none
 }
