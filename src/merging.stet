@@ -1,6 +1,6 @@
 // Brings a returned record's edits into the full list.
 
-import ./item { DuplicateId, Item, distinct_ids }
+import ./item { DuplicateId, Field, Item, distinct_ids }
 import ./layout { Layout, Slot }
 import ./placement { Placement }
 import ./recognize { Overwrite, origins }
@@ -66,6 +66,12 @@ fn returned_slots<E>(
   new_id: fn() -> Text fails E,
   options: MergeOptions,
 ) -> List<Item?> fails DuplicateId | E {
+  claim if succeeds {
+    every slot in result {
+      if slot is some(item) { sent.layout.has_content(item) }
+    }
+  }
+
   var used_ids = distinct_ids(items)
   for slot in sent.slots {
     if slot is some(item) { used_ids.add(item.id) }
@@ -75,6 +81,10 @@ fn returned_slots<E>(
   rows = unflatten(layout, sent.slots, record, options.missing_key)
   var returned = List<Item?>.filled(rows.size, none)
   for at, origin in origins(items, sent, rows, options.overwrite) {
+    invariant every slot in returned {
+      if slot is some(item) { layout.has_content(item) }
+    }
+
     row = rows[at] else continue
     var item: Item = match origin {
       some(:sent(from)) => sent.slots[from] else panic("a row never comes from an empty slot")
@@ -85,6 +95,7 @@ fn returned_slots<E>(
     if origin is none and not used_ids.add(item.id) { fail DuplicateId { id: item.id } }
     if origin != :sent(at) { take_reserved_kind(edit item, layout.slots[at]) }
     take_values(edit item, layout, row)
+    prove layout.has_content(item)
     returned[at] = item
   }
 
@@ -100,8 +111,18 @@ fn take_reserved_kind(edit item: Item, slot: Slot) {
 
 // A blank kind only means that the partner didn't give one.
 fn take_values(edit item: Item, layout: Layout, row: Item) {
-  for column in layout.columns {
+  claim every column in layout.columns { has_value(item, column.field, row.value(column.field)) }
+
+  for done, column in layout.columns {
+    invariant every earlier in layout.columns[..done] {
+      has_value(item, earlier.field, row.value(earlier.field))
+    }
+
     value = row.value(column.field)
     if column.field != :kind or value != "" { item.set(column.field, value) }
   }
+}
+
+spec fn has_value(item: Item, field: Field, value: Str) -> Bool {
+  item.value(field) == value or (field == :kind and value == "")
 }

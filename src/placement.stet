@@ -15,6 +15,10 @@ pub type Placement {
   // The ids of the items that have no slot, in the list's order.
   pub readonly overflow: List<Text>,
 } where slots.size == layout.slots.size and has_distinct_ids(slots)
+  // An item with nothing to show would come back looking cleared, and be deleted.
+  claim every slot in @slots {
+    if slot is some(item) { @layout.has_content(item) }
+  }
 
 pub Placement is Json { is_saved = true }
 
@@ -96,6 +100,10 @@ fn seated_items(seats: [Size?], items: [Item]) -> List<Item?> {
 
 // Those of `items` that aren't in `slots` are the overflow.
 internal fn Placement.of_slots(layout: Layout, slots: [Item?], items: [Item]) -> Placement {
+  proved require every slot in slots {
+    if slot is some(item) { layout.has_content(item) }
+  }
+
   claim identical(result.layout, layout) and identical(result.slots, slots)
   claim every item in items { result.overflow.has(item.id) != result.holds(item.id) }
 

@@ -85,6 +85,8 @@ test "a saved placement that's been damaged is refused" {
     (`"slots":[{"id"`, `"slots":[null,{"id"`),
     (`"phone1",`, ""),
     ("phone2", "phone1"),
+    // An unedited record would delete an item that has nothing to show.
+    (`"number":"1"`, `"number":" "`),
   )
 
   expect saved.contains(good)

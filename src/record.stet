@@ -44,6 +44,9 @@ pub fn unflatten(
   missing_key: MissingKey,
 ) -> List<Item?> {
   require sent.size == layout.slots.size
+  claim every slot in result {
+    if slot is some(row) { layout.has_content(row) }
+  }
 
   var rows = List<Item?>()
   for at, slot in sent {
