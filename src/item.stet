@@ -32,11 +32,20 @@ Field is Shown {
 // Returns "" for a field that's missing or only whitespace, since a flat record can't be trusted to
 // keep those apart.
 pub fn Item.value(self, field: Field) -> Str {
+  claim match field {
+    :kind => result == unless_blank(@kind)
+    :named(name) => result == unless_blank(@fields.get(name) else "")
+  }
+
   value: Str = match field {
     :kind => @kind
     :named(name) => @fields.get(name) else ""
   }
 
+  if value.is_blank() { "" } else { value }
+}
+
+pub spec fn unless_blank(value: Str) -> Str {
   if value.is_blank() { "" } else { value }
 }
 

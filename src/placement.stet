@@ -3,7 +3,7 @@
 import json { Json }
 import ./item { DuplicateId, Item, distinct_ids }
 import ./layout { Layout }
-import ./record { Record, flatten, shows }
+import ./record { Record, flatten, has_only_keys_of, shows }
 import ./seating { Candidate }
 
 // Save this between updates. It has its own copy of the layout and of the items in the slots, so a
@@ -34,6 +34,7 @@ fn has_distinct_ids(slots: [Item?]) -> Bool {
 // Returns the fields to send. It has every key of the layout, with "" where there's no value.
 pub fn Placement.record(self) -> Record {
   claim every column in @layout.columns { shows(result, column, @slots, @slots.size) }
+  claim has_only_keys_of(result, @layout)
 
   flatten(@layout, @slots)
 }
@@ -67,6 +68,10 @@ pub fn place(layout: Layout, items: [Item], previous: Placement?) -> Placement f
 
   claim if succeeds {
     every item in items { result.overflow.has(item.id) != result.holds(item.id) }
+  }
+
+  claim if succeeds {
+    result.overflow_is_rest_of(items) and result.overflow.all_distinct(id => id)
   }
 
   claim if succeeds and previous is some(before) {
@@ -106,6 +111,8 @@ internal fn Placement.of_slots(layout: Layout, slots: [Item?], items: [Item]) ->
 
   claim identical(result.layout, layout) and identical(result.slots, slots)
   claim every item in items { result.overflow.has(item.id) != result.holds(item.id) }
+  claim result.overflow_is_rest_of(items)
+  claim if items.all_distinct(item => item.id) { result.overflow.all_distinct(id => id) }
 
   var placement = Placement { layout, slots, overflow: [] }
   for item in items {
@@ -117,6 +124,11 @@ internal fn Placement.of_slots(layout: Layout, slots: [Item?], items: [Item]) ->
 
 pub spec fn Placement.holds(self, id: Str) -> Bool {
   any slot in @slots { slot is some(item) and item.id == id }
+}
+
+// The overflow is just the ids of those items that have no slot, in the list's order.
+pub spec fn Placement.overflow_is_rest_of(self, items: [Item]) -> Bool {
+  @overflow == items.filter(item => not @holds(item.id)).map(item => item.id)
 }
 
 spec fn Placement.holds_nothing_twice(self) -> Bool {

@@ -13,6 +13,7 @@ pub type MissingKey = unchanged | cleared
 pub fn flatten(layout: Layout, slots: [Item?]) -> Record {
   require slots.size == layout.slots.size
   claim every column in layout.columns { shows(result, column, slots, slots.size) }
+  claim has_only_keys_of(result, layout)
 
   var record = Record()
   for at, slot in slots {
@@ -33,6 +34,15 @@ pub spec fn shows(record: Record, column: Column, slots: [Item?], count: Int) ->
   every at in 0..count {
     record.get(column.keys[at]) is some(value)
       and if slots[at] is some(item) { value == item.value(column.field) } else { value == "" }
+  }
+}
+
+// Nothing is sent under a key that the layout doesn't have.
+pub spec fn has_only_keys_of(record: Record, layout: Layout) -> Bool {
+  every key: Text {
+    if record.has(key) {
+      any column in layout.columns { column.keys.has(key) }
+    }
   }
 }
 
