@@ -1,0 +1,17 @@
+// This file is only here for the prover, and the package's users can't import it.
+
+import ./slots { Item, MergeOptions, Merged, Placement, Record }
+
+pub data OutOfIds {}
+
+// `merge` is only proved for the closures that the package passes it. This one can give any ids at
+// all, repeats included, and can fail at any call.
+pub fn merge_with_any_ids(
+  items: [Item],
+  sent: Placement,
+  record: Record,
+  edit ids: List<Text>,
+  options: MergeOptions,
+) -> Merged {
+  slots.merge(items, sent, record, () => ids.pop() else fail OutOfIds {}, options)
+}
