@@ -4,6 +4,7 @@ pub module
 
 import ./src/item as item_module
 import ./src/layout as layouts
+import ./src/merge_rules as rules
 import ./src/merging
 import ./src/placement as placements
 import ./src/recognize
@@ -52,9 +53,23 @@ pub fn merge<E>(
   options: MergeOptions = MergeOptions {},
 ) -> Merged fails DuplicateId | Conflicted | E {
   claim if succeeds {
-    every item in items {
-      reconcile.survives(item, sent, result.placement, result.items)
+    every item in items { rules.survives(item, sent, result.placement, result.items) }
+  }
+
+  claim if succeeds { result.items.all_distinct(kept => kept.id) }
+  claim if succeeds { result.placement.overflow_is_rest_of(result.items) }
+  claim if succeeds {
+    every item in items { rules.is_kept_or_cleared(item, result.items, result.changes) }
+  }
+
+  claim if succeeds {
+    every kept in result.items {
+      rules.is_old_or_added(kept, items, result.placement, result.changes)
     }
+  }
+
+  claim if succeeds {
+    rules.has_every_new_item(result.items, sent, result.placement)
   }
 
   merging.merge(items, sent, record, new_id, options)

@@ -2,9 +2,10 @@
 
 import ./item { DuplicateId, Field, Item, distinct_ids }
 import ./layout { Layout, Slot }
+import ./merge_rules as rules
 import ./placement { Placement }
 import ./recognize { Overwrite, origins }
-import ./reconcile { Change, Conflict, Side, reconcile, survives }
+import ./reconcile { Change, Conflict, Side, reconcile }
 import ./record { MissingKey, Record, unflatten }
 
 pub data MergeOptions {
@@ -44,7 +45,23 @@ pub fn merge<E>(
   options: MergeOptions = MergeOptions {},
 ) -> Merged fails DuplicateId | Conflicted | E {
   claim if succeeds {
-    every item in items { survives(item, sent, result.placement, result.items) }
+    every item in items { rules.survives(item, sent, result.placement, result.items) }
+  }
+
+  claim if succeeds { result.items.all_distinct(kept => kept.id) }
+  claim if succeeds { result.placement.overflow_is_rest_of(result.items) }
+  claim if succeeds {
+    every item in items { rules.is_kept_or_cleared(item, result.items, result.changes) }
+  }
+
+  claim if succeeds {
+    every kept in result.items {
+      rules.is_old_or_added(kept, items, result.placement, result.changes)
+    }
+  }
+
+  claim if succeeds {
+    rules.has_every_new_item(result.items, sent, result.placement)
   }
 
   returned = returned_slots(items, sent, record, new_id, options)
@@ -66,6 +83,7 @@ fn returned_slots<E>(
   new_id: fn() -> Text fails E,
   options: MergeOptions,
 ) -> List<Item?> fails DuplicateId | E {
+  claim if succeeds { items.all_distinct(item => item.id) }
   claim if succeeds {
     every slot in result {
       if slot is some(item) { sent.layout.has_content(item) }

@@ -23,6 +23,8 @@ pub type Placement {
 pub Placement is Json { is_saved = true }
 
 fn has_distinct_ids(slots: [Item?]) -> Bool {
+  claim result == has_no_id_twice(slots)
+
   var ids = Set<Text>()
   for slot in slots {
     if slot is some(item) and not ids.add(item.id) { return false }
@@ -131,10 +133,12 @@ pub spec fn Placement.overflow_is_rest_of(self, items: [Item]) -> Bool {
   @overflow == items.filter(item => not @holds(item.id)).map(item => item.id)
 }
 
-spec fn Placement.holds_nothing_twice(self) -> Bool {
-  every at, slot in @slots {
+spec fn Placement.holds_nothing_twice(self) -> Bool { has_no_id_twice(@slots) }
+
+pub spec fn has_no_id_twice(slots: [Item?]) -> Bool {
+  every at, slot in slots {
     every earlier in 0..at {
-      if slot is some(a) and @slots[earlier] is some(b) { a.id != b.id }
+      if slot is some(a) and slots[earlier] is some(b) { a.id != b.id }
     }
   }
 }

@@ -2,6 +2,10 @@
 // slots as they came back (theirs).
 
 import ./item { Field, Item }
+import ./merge_rules {
+  has_every_new_item, has_id, is_kept_or_cleared, is_old_or_added, report_alike, reports_added,
+  reports_cleared, survives,
+}
 import ./placement { Placement, Seated }
 
 // Something that the partner did, and that the merge accepted. Slots are numbered from 1. An item
@@ -29,12 +33,23 @@ pub data Outcome {
 
 // The list keeps its order, and new items go at its end. `winner` only matters in a conflict.
 pub fn reconcile(items: [Item], sent: Placement, returned: Placement, winner: Side) -> Outcome {
+  proved require items.all_distinct(item => item.id)
   claim every item in items { survives(item, sent, returned, result.items) }
+  claim result.items.all_distinct(kept => kept.id)
+  claim every item in items { is_kept_or_cleared(item, result.items, result.changes) }
+  claim every kept in result.items { is_old_or_added(kept, items, returned, result.changes) }
+  claim has_every_new_item(result.items, sent, returned)
 
   fields = sent.layout.shared_fields()
   var report = Report { winner }, merged = List<Item>()
   for done, ours in items {
     invariant every item in items[..done] { survives(item, sent, returned, merged) }
+    invariant merged.all_distinct(kept => kept.id)
+    invariant every kept in merged { has_id(items[..done], kept.id) }
+    invariant every id: Text { not reports_added(report.changes, id) }
+    invariant every id: Text {
+      reports_cleared(report.changes, id) == (has_id(items[..done], id) and not has_id(merged, id))
+    }
 
     if report.merge_item(ours, sent.find(ours.id), returned.find(ours.id), fields) is some(item) {
       merged.push(item)
@@ -42,6 +57,24 @@ pub fn reconcile(items: [Item], sent: Placement, returned: Placement, winner: Si
   }
 
   for at, slot in returned.slots {
+    invariant every item in items { survives(item, sent, returned, merged) }
+    invariant merged.all_distinct(kept => kept.id)
+    invariant every item in items { is_kept_or_cleared(item, merged, report.changes) }
+    invariant every id: Text {
+      if has_id(items, id) { not reports_added(report.changes, id) }
+    }
+
+    invariant every kept in merged {
+      has_id(items, kept.id)
+        or (reports_added(report.changes, kept.id) and any earlier in 0..at {
+          returned.slots[earlier] is some(added) and identical(added, kept)
+        })
+    }
+
+    invariant every earlier in 0..at {
+      if returned.slots[earlier] is some(item) { sent.holds(item.id) or has_id(merged, item.id) }
+    }
+
     theirs = slot else continue
     if items.any(ours => ours.id == theirs.id) { continue }
     if sent.find(theirs.id) is some(base) {
@@ -55,12 +88,6 @@ pub fn reconcile(items: [Item], sent: Placement, returned: Placement, winner: Si
   }
 
   Outcome { items: merged, changes: report.changes, conflicts: report.conflicts }
-}
-
-// An item that wasn't sent is left just as it was, and one that came back is still in the list.
-pub spec fn survives(item: Item, sent: Placement, returned: Placement, merged: [Item]) -> Bool {
-  (sent.holds(item.id) or any kept in merged { identical(kept, item) })
-    and (not returned.holds(item.id) or any kept in merged { kept.id == item.id })
 }
 
 type Report { winner: Side, changes: List<Change> = [], conflicts: List<Conflict> = [] }
@@ -81,6 +108,10 @@ fn Report.merge_item(
 ) -> Item? {
   claim if sent is none { result is some(item) and identical(item, ours) }
   claim if returned is not none { result is some(item) and item.id == ours.id }
+  claim if result is some(item) { item.id == ours.id and report_alike(@changes, old @changes) }
+  claim if result is none {
+    sent is some(base) and @changes == old @changes + [:cleared(ours.id, base.slot)]
+  }
 
   base = sent else {
     if returned is some(theirs) { @changes.push(:promoted(ours.id, theirs.slot)) }
@@ -99,6 +130,8 @@ fn Report.merge_item(
   if base.slot != theirs.slot { @changes.push(:moved(ours.id, base.slot, theirs.slot)) }
   var item = ours
   for field in fields {
+    invariant item.id == ours.id and report_alike(@changes, old @changes)
+
     @merge_field(edit item, field, base.item.value(field), theirs.item.value(field))
   }
 
@@ -106,7 +139,7 @@ fn Report.merge_item(
 }
 
 fn Report.merge_field(edit self, edit item: Item, field: Field, base: Str, theirs: Str) {
-  claim item.id == old item.id
+  claim item.id == old item.id and report_alike(@changes, old @changes)
 
   ours = item.value(field)
   if theirs == base or theirs == ours { return }

@@ -1,0 +1,59 @@
+// The terms in which the claims on a merge are stated. None of this runs.
+//
+// `items` is the list before the merge, and `merged` is the list after it. `sent` has the slots as
+// they went out, and `returned` has them as they came back.
+
+import ./item { Item }
+import ./placement { Placement }
+import ./reconcile { Change }
+
+pub spec fn has_id(items: [Item], id: Str) -> Bool {
+  any item in items { item.id == id }
+}
+
+// An item that wasn't sent is left just as it was, and one that came back is still in the list.
+pub spec fn survives(item: Item, sent: Placement, returned: Placement, merged: [Item]) -> Bool {
+  (sent.holds(item.id) or any kept in merged { identical(kept, item) })
+    and (not returned.holds(item.id) or any kept in merged { kept.id == item.id })
+}
+
+// An item is either still in the list or reported as cleared, and never both.
+pub spec fn is_kept_or_cleared(item: Item, merged: [Item], changes: [Change]) -> Bool {
+  has_id(merged, item.id) != reports_cleared(changes, item.id)
+}
+
+// An item of the merged list is either from the old one or reported as added, and never both. One
+// that's added is just what a returned slot holds.
+pub spec fn is_old_or_added(
+  kept: Item,
+  items: [Item],
+  returned: Placement,
+  changes: [Change],
+) -> Bool {
+  has_id(items, kept.id) != reports_added(changes, kept.id)
+    and (has_id(items, kept.id)
+      or any slot in returned.slots { slot is some(theirs) and identical(theirs, kept) })
+}
+
+// Whatever the partner typed in is in the list.
+pub spec fn has_every_new_item(merged: [Item], sent: Placement, returned: Placement) -> Bool {
+  every slot in returned.slots {
+    if slot is some(theirs) { sent.holds(theirs.id) or has_id(merged, theirs.id) }
+  }
+}
+
+pub spec fn reports_cleared(changes: [Change], id: Str) -> Bool {
+  any change in changes { change is :cleared(cleared, _) and cleared == id }
+}
+
+pub spec fn reports_added(changes: [Change], id: Str) -> Bool {
+  any change in changes { change is :added(added, _) and added == id }
+}
+
+// Two lists of changes report the same additions and deletions.
+pub spec fn report_alike(a: [Change], b: [Change]) -> Bool {
+  every id: Text {
+    reports_added(a, id) == reports_added(b, id)
+      and reports_cleared(a, id) == reports_cleared(b, id)
+  }
+}
