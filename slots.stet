@@ -72,5 +72,15 @@ pub fn merge<E>(
     rules.has_every_new_item(result.items, sent, result.placement)
   }
 
+  claim if succeeds {
+    every ours in items {
+      every kept in result.items {
+        if kept.id == ours.id {
+          rules.is_update_of(kept, ours, sent, result.placement, options.winner else :ours)
+        }
+      }
+    }
+  }
+
   merging.merge(items, sent, record, new_id, options)
 }

@@ -54,10 +54,19 @@ pub fn Item.set(edit self, field: Field, value: Str) {
   claim @id == old @id and @priority == old @priority
   claim @value(field) == if value.is_blank() { "" } else { value }
   claim every other: Field { other == field or @value(other) == (old self).value(other) }
+  claim every other: Field { other == field or is_same_field(self, old self, other) }
 
   match field {
     :kind => @kind = value
     :named(name) => if value.is_blank() { @fields.swap_remove(name) } else { @fields[name] = value }
+  }
+}
+
+// This is stricter than comparing values, since it tells a blank field from a missing one.
+pub spec fn is_same_field(a: Item, b: Item, field: Field) -> Bool {
+  match field {
+    :kind => a.kind == b.kind
+    :named(name) => a.fields.get(name) == b.fields.get(name)
   }
 }
 

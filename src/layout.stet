@@ -2,6 +2,7 @@
 
 import json { Json }
 import ./item { Field, Item }
+import ./merge_rules { is_shared }
 
 // A slot is open to every kind of item, or reserved for some kinds.
 pub type Slot = open | reserved(List<Text>)
@@ -130,6 +131,9 @@ pub fn Layout.has_content(self, item: Item) -> Bool {
 // The fields that the partner can change. The kind is one even if it has no column, since moving an
 // item to a reserved slot changes it.
 internal fn Layout.shared_fields(self) -> List<Field> {
+  claim every field: Field { result.has(field) == is_shared(self, field) }
+  claim result.all_distinct(field => field)
+
   var fields = @columns.map(column => column.field)
   fields.push_unique(:kind)
   fields

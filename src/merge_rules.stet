@@ -3,9 +3,10 @@
 // `items` is the list before the merge, and `merged` is the list after it. `sent` has the slots as
 // they went out, and `returned` has them as they came back.
 
-import ./item { Item }
+import ./item { Field, Item, is_same_field }
+import ./layout { Layout }
 import ./placement { Placement }
-import ./reconcile { Change }
+import ./reconcile { Change, Side }
 
 pub spec fn has_id(items: [Item], id: Str) -> Bool {
   any item in items { item.id == id }
@@ -40,6 +41,49 @@ pub spec fn has_every_new_item(merged: [Item], sent: Placement, returned: Placem
   every slot in returned.slots {
     if slot is some(theirs) { sent.holds(theirs.id) or has_id(merged, theirs.id) }
   }
+}
+
+// `kept` is what has become of `ours`. It can only differ if it was both sent and returned.
+pub spec fn is_update_of(
+  kept: Item,
+  ours: Item,
+  sent: Placement,
+  returned: Placement,
+  winner: Side,
+) -> Bool {
+  if sent.find(ours.id) is some(base) and returned.find(ours.id) is some(theirs) {
+    is_merge_of(kept, base.item, ours, theirs.item, sent.layout, winner)
+  } else {
+    identical(kept, ours)
+  }
+}
+
+// The partner can change an item's kind and the fields that have a column, and nothing else.
+pub spec fn is_merge_of(
+  kept: Item,
+  base: Item,
+  ours: Item,
+  theirs: Item,
+  layout: Layout,
+  winner: Side,
+) -> Bool {
+  kept.id == ours.id and kept.priority == ours.priority and every field: Field {
+    if is_shared(layout, field) {
+      kept.value(field)
+        == three_way(base.value(field), ours.value(field), theirs.value(field), winner)
+    } else {
+      is_same_field(kept, ours, field)
+    }
+  }
+}
+
+pub spec fn is_shared(layout: Layout, field: Field) -> Bool {
+  field == :kind or any column in layout.columns { column.field == field }
+}
+
+// A value that only one side changed is that side's. If both did, it's the winner's.
+pub spec fn three_way(base: Str, ours: Str, theirs: Str, winner: Side) -> Str {
+  if theirs == base { ours } else if ours == base or winner == :theirs { theirs } else { ours }
 }
 
 pub spec fn reports_cleared(changes: [Change], id: Str) -> Bool {

@@ -2,7 +2,6 @@
 
 import ./item { DuplicateId, Field, Item, distinct_ids }
 import ./layout { Layout, Slot }
-import ./merge_rules as rules
 import ./placement { Placement }
 import ./recognize { Overwrite, origins }
 import ./reconcile { Change, Conflict, Side, reconcile }
@@ -44,26 +43,6 @@ pub fn merge<E>(
   new_id: fn() -> Text fails E,
   options: MergeOptions = MergeOptions {},
 ) -> Merged fails DuplicateId | Conflicted | E {
-  claim if succeeds {
-    every item in items { rules.survives(item, sent, result.placement, result.items) }
-  }
-
-  claim if succeeds { result.items.all_distinct(kept => kept.id) }
-  claim if succeeds { result.placement.overflow_is_rest_of(result.items) }
-  claim if succeeds {
-    every item in items { rules.is_kept_or_cleared(item, result.items, result.changes) }
-  }
-
-  claim if succeeds {
-    every kept in result.items {
-      rules.is_old_or_added(kept, items, result.placement, result.changes)
-    }
-  }
-
-  claim if succeeds {
-    rules.has_every_new_item(result.items, sent, result.placement)
-  }
-
   returned = returned_slots(items, sent, record, new_id, options)
   outcome =
     reconcile(items, sent, Placement.of_slots(sent.layout, returned, []), options.winner else :ours)

@@ -1,10 +1,10 @@
 // A three-way merge, by id, of the list as it is now (ours), the slots as they were sent, and the
 // slots as they came back (theirs).
 
-import ./item { Field, Item }
+import ./item { Field, Item, is_same_field }
 import ./merge_rules {
   has_every_new_item, has_id, is_kept_or_cleared, is_old_or_added, report_alike, reports_added,
-  reports_cleared, survives,
+  reports_cleared, survives, is_update_of, three_way,
 }
 import ./placement { Placement, Seated }
 
@@ -38,6 +38,12 @@ pub fn reconcile(items: [Item], sent: Placement, returned: Placement, winner: Si
   claim result.items.all_distinct(kept => kept.id)
   claim every item in items { is_kept_or_cleared(item, result.items, result.changes) }
   claim every kept in result.items { is_old_or_added(kept, items, returned, result.changes) }
+  claim every ours in items {
+    every kept in result.items {
+      if kept.id == ours.id { is_update_of(kept, ours, sent, returned, winner) }
+    }
+  }
+
   claim has_every_new_item(result.items, sent, returned)
 
   fields = sent.layout.shared_fields()
@@ -46,6 +52,13 @@ pub fn reconcile(items: [Item], sent: Placement, returned: Placement, winner: Si
     invariant every item in items[..done] { survives(item, sent, returned, merged) }
     invariant merged.all_distinct(kept => kept.id)
     invariant every kept in merged { has_id(items[..done], kept.id) }
+    invariant report.winner == winner
+    invariant every item in items {
+      every kept in merged {
+        if kept.id == item.id { is_update_of(kept, item, sent, returned, winner) }
+      }
+    }
+
     invariant every id: Text { not reports_added(report.changes, id) }
     invariant every id: Text {
       reports_cleared(report.changes, id) == (has_id(items[..done], id) and not has_id(merged, id))
@@ -59,6 +72,12 @@ pub fn reconcile(items: [Item], sent: Placement, returned: Placement, winner: Si
   for at, slot in returned.slots {
     invariant every item in items { survives(item, sent, returned, merged) }
     invariant merged.all_distinct(kept => kept.id)
+    invariant every item in items {
+      every kept in merged {
+        if kept.id == item.id { is_update_of(kept, item, sent, returned, winner) }
+      }
+    }
+
     invariant every item in items { is_kept_or_cleared(item, merged, report.changes) }
     invariant every id: Text {
       if has_id(items, id) { not reports_added(report.changes, id) }
@@ -106,7 +125,14 @@ fn Report.merge_item(
   returned: Seated?,
   fields: [Field],
 ) -> Item? {
+  proved require fields.all_distinct(field => field)
+  claim @winner == old @winner
   claim if sent is none { result is some(item) and identical(item, ours) }
+  claim if returned is none and result is some(item) { identical(item, ours) }
+  claim if sent is some(base) and returned is some(theirs) and result is some(item) {
+    has_merged(item, base.item, ours, theirs.item, fields, @winner)
+  }
+
   claim if returned is not none { result is some(item) and item.id == ours.id }
   claim if result is some(item) { item.id == ours.id and report_alike(@changes, old @changes) }
   claim if result is none {
@@ -129,7 +155,9 @@ fn Report.merge_item(
 
   if base.slot != theirs.slot { @changes.push(:moved(ours.id, base.slot, theirs.slot)) }
   var item = ours
-  for field in fields {
+  for done, field in fields {
+    invariant @winner == old @winner
+    invariant has_merged(item, base.item, ours, theirs.item, fields[..done], @winner)
     invariant item.id == ours.id and report_alike(@changes, old @changes)
 
     @merge_field(edit item, field, base.item.value(field), theirs.item.value(field))
@@ -138,7 +166,30 @@ fn Report.merge_item(
   item
 }
 
+// `item` is `ours`, with just these fields merged.
+spec fn has_merged(
+  item: Item,
+  base: Item,
+  ours: Item,
+  theirs: Item,
+  fields: [Field],
+  winner: Side,
+) -> Bool {
+  item.priority == ours.priority and every field: Field {
+    if fields.has(field) {
+      item.value(field)
+        == three_way(base.value(field), ours.value(field), theirs.value(field), winner)
+    } else {
+      is_same_field(item, ours, field)
+    }
+  }
+}
+
 fn Report.merge_field(edit self, edit item: Item, field: Field, base: Str, theirs: Str) {
+  proved require theirs == "" or not theirs.is_blank()
+  claim @winner == old @winner and item.priority == old item.priority
+  claim item.value(field) == three_way(base, (old item).value(field), theirs, @winner)
+  claim every other: Field { other == field or is_same_field(item, old item, other) }
   claim item.id == old item.id and report_alike(@changes, old @changes)
 
   ours = item.value(field)
