@@ -82,5 +82,11 @@ pub fn merge<E>(
     }
   }
 
+  claim if succeeds {
+    identical(result.placement.layout, sent.layout) and every at, slot in result.placement.slots {
+      rules.is_read_from(slot, sent, record, at, options.missing_key)
+    }
+  }
+
   merging.merge(items, sent, record, new_id, options)
 }

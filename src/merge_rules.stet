@@ -7,9 +7,37 @@ import ./item { Field, Item, is_same_field }
 import ./layout { Layout }
 import ./placement { Placement }
 import ./reconcile { Change, Side }
+import ./record { MissingKey, Record, is_in_use, returned_value }
 
 pub spec fn has_id(items: [Item], id: Str) -> Bool {
   any item in items { item.id == id }
+}
+
+// `slot` has an item just if the record's slot at `at` is in use, and that one item has all of the
+// slot's values. A blank kind only means that the partner didn't give one.
+pub spec fn is_read_from(
+  slot: Item?,
+  sent: Placement,
+  record: Record,
+  at: Int,
+  missing_key: MissingKey,
+) -> Bool {
+  require 0 <= at < sent.slots.size
+
+  (slot is not none) == is_in_use(sent.layout, sent.slots[at], record, at, missing_key)
+    and every column in sent.layout.columns {
+      if slot is some(item) {
+        has_value(
+          item,
+          column.field,
+          returned_value(record, column, at, sent.slots[at], missing_key),
+        )
+      }
+    }
+}
+
+pub spec fn has_value(item: Item, field: Field, value: Str) -> Bool {
+  item.value(field) == value or (field == :kind and value == "")
 }
 
 // An item that wasn't sent is left just as it was, and one that came back is still in the list.

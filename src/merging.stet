@@ -1,7 +1,8 @@
 // Brings a returned record's edits into the full list.
 
-import ./item { DuplicateId, Field, Item, distinct_ids }
+import ./item { DuplicateId, Item, distinct_ids }
 import ./layout { Layout, Slot }
+import ./merge_rules { has_value, is_read_from }
 import ./placement { Placement }
 import ./recognize { Overwrite, origins }
 import ./reconcile { Change, Conflict, Side, reconcile }
@@ -69,6 +70,11 @@ fn returned_slots<E>(
     }
   }
 
+  claim if succeeds {
+    result.size == sent.slots.size
+      and every at, slot in result { is_read_from(slot, sent, record, at, options.missing_key) }
+  }
+
   var used_ids = distinct_ids(items)
   for slot in sent.slots {
     if slot is some(item) { used_ids.add(item.id) }
@@ -80,6 +86,15 @@ fn returned_slots<E>(
   for at, origin in origins(items, sent, rows, options.overwrite) {
     invariant every slot in returned {
       if slot is some(item) { layout.has_content(item) }
+    }
+
+    invariant returned.size == rows.size
+    invariant every index, slot in returned {
+      if index < at {
+        is_read_from(slot, sent, record, index, options.missing_key)
+      } else {
+        slot is none
+      }
     }
 
     row = rows[at] else continue
@@ -118,8 +133,4 @@ fn take_values(edit item: Item, layout: Layout, row: Item) {
     value = row.value(column.field)
     if column.field != :kind or value != "" { item.set(column.field, value) }
   }
-}
-
-spec fn has_value(item: Item, field: Field, value: Str) -> Bool {
-  item.value(field) == value or (field == :kind and value == "")
 }

@@ -28,6 +28,7 @@ pub fn origins(
   overwrite: Overwrite,
 ) -> List<Origin?> {
   require rows.size == sent.slots.size
+  claim result.size == rows.size
 
   var found = List<Origin?>.filled(rows.size, none)
   for Likeness { from, to, .. } in strongest_first(sent, rows) {

@@ -1,6 +1,6 @@
 // Converts between slots and the partner's flat record.
 
-import ./item { Item }
+import ./item { Item, unless_blank }
 import ./layout { Column, Layout }
 
 // The partner's keys, such as "phone1", and their values.
@@ -54,14 +54,23 @@ pub fn unflatten(
   missing_key: MissingKey,
 ) -> List<Item?> {
   require sent.size == layout.slots.size
-  claim every slot in result {
-    if slot is some(row) { layout.has_content(row) }
-  }
+  claim result.size == sent.size
+  claim every at, slot in result { is_row(slot, layout, sent[at], record, at, missing_key) }
 
   var rows = List<Item?>()
   for at, slot in sent {
+    invariant rows.size == at
+    invariant every earlier, row in rows {
+      is_row(row, layout, sent[earlier], record, earlier, missing_key)
+    }
+
     var row = Item { id: "" }
-    for column in layout.columns {
+    for done, column in layout.columns {
+      invariant every index, other in layout.columns {
+        row.value(other.field)
+          == if index < done { returned_value(record, other, at, slot, missing_key) } else { "" }
+      }
+
       if record.get(column.keys[at]) is some(value) {
         row.set(column.field, value)
       } else if missing_key == :unchanged and slot is some(item) {
@@ -73,4 +82,56 @@ pub fn unflatten(
   }
 
   rows
+}
+
+// What a returned record says of one column, in the slot at `at`, where `sent` went out.
+pub spec fn returned_value(
+  record: Record,
+  column: Column,
+  at: Int,
+  sent: Item?,
+  missing_key: MissingKey,
+) -> Str {
+  require 0 <= at < column.keys.size
+
+  if record.get(column.keys[at]) is some(value) {
+    unless_blank(value)
+  } else if missing_key == :unchanged and sent is some(item) {
+    item.value(column.field)
+  } else {
+    ""
+  }
+}
+
+// A returned slot is in use if it has a value that isn't incidental.
+pub spec fn is_in_use(
+  layout: Layout,
+  sent: Item?,
+  record: Record,
+  at: Int,
+  missing_key: MissingKey,
+) -> Bool {
+  require 0 <= at < layout.slots.size
+
+  any column in layout.columns {
+    column.role != :incidental and returned_value(record, column, at, sent, missing_key) != ""
+  }
+}
+
+spec fn is_row(
+  slot: Item?,
+  layout: Layout,
+  sent: Item?,
+  record: Record,
+  at: Int,
+  missing_key: MissingKey,
+) -> Bool {
+  require 0 <= at < layout.slots.size
+
+  (slot is not none) == is_in_use(layout, sent, record, at, missing_key)
+    and every column in layout.columns {
+      if slot is some(row) {
+        row.value(column.field) == returned_value(record, column, at, sent, missing_key)
+      }
+    }
 }
