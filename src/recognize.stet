@@ -29,13 +29,34 @@ pub fn origins(
 ) -> List<Origin?> {
   require rows.size == sent.slots.size
   claim result.size == rows.size
+  claim every at in 0..rows.size {
+    if is_echo(sent, rows, at) { result[at] is some(:sent(from)) and from == at }
+  }
 
   var found = List<Origin?>.filled(rows.size, none)
-  for Likeness { from, to, .. } in strongest_first(sent, rows) {
+  likenesses = strongest_first(sent, rows)
+  for done, Likeness { from, to, .. } in likenesses {
+    invariant found.size == rows.size
+    invariant every at, origin in found {
+      if origin is some(given) {
+        given is :sent(source)
+          and any pair in likenesses[..done] { pair.from == source and pair.to == at }
+      }
+    }
+
+    invariant every pair in likenesses[..done] {
+      if pair.from == pair.to and is_echo(sent, rows, pair.to) { found[pair.to] == :sent(pair.to) }
+    }
+
     if found[to] is none and not found.has(:sent(from)) { found[to] = :sent(from) }
   }
 
   for to, returned in rows {
+    invariant found.size == rows.size
+    invariant every at in 0..rows.size {
+      if is_echo(sent, rows, at) { found[at] is some(:sent(from)) and from == at }
+    }
+
     row = returned else continue
     if found[to] is not none { continue }
     if find_unsent(items, sent, row, sent.layout.slots[to], found) is some(at) {
@@ -50,11 +71,40 @@ pub fn origins(
 
 fn strongest_first(sent: Placement, rows: [Item?]) -> List<Likeness> {
   require rows.size == sent.slots.size
+  claim every pair in result { is_evidence(pair, sent, rows) }
+  claim every at in 0..rows.size {
+    if is_echo(sent, rows, at) {
+      any pair in result { pair.from == at and pair.to == at }
+    }
+  }
+
+  // No rival for an echo's item or slot comes before it.
+  claim every later, pair in result {
+    every rival in result[..later] {
+      if pair.from == pair.to and is_echo(sent, rows, pair.to) {
+        (rival.from == pair.from) == (rival.to == pair.to)
+      }
+    }
+  }
 
   layout = sent.layout
   var likenesses = List<Likeness>()
   for from, before in sent.slots {
+    invariant every pair in likenesses { is_evidence(pair, sent, rows) }
+    invariant every at in 0..from {
+      if is_echo(sent, rows, at) {
+        any pair in likenesses { pair.from == at and pair.to == at }
+      }
+    }
+
     for to, after in rows {
+      invariant every pair in likenesses { is_evidence(pair, sent, rows) }
+      invariant every at in 0..(if to > from { from + 1 } else { from }) {
+        if is_echo(sent, rows, at) {
+          any pair in likenesses { pair.from == at and pair.to == at }
+        }
+      }
+
       if before is some(item) and after is some(row) and resembles(layout, item, row) {
         likenesses.push(Likeness {
           from,
@@ -65,6 +115,19 @@ fn strongest_first(sent: Placement, rows: [Item?]) -> List<Likeness> {
         })
       }
     }
+  }
+
+  prove every pair in likenesses {
+    every rival in likenesses {
+      if pair.from == pair.to
+          and is_echo(sent, rows, pair.to)
+          and (rival.from == pair.from or rival.to == pair.to) {
+        rival.shared_identifiers <= pair.shared_identifiers
+          and rival.equal_columns <= pair.equal_columns
+      }
+    }
+  } by {
+    echo_is_strongest(pair, rival, sent, rows)
   }
 
   likenesses.sorted_by(
@@ -105,4 +168,32 @@ fn identifies(column: Column, item: Item, row: Item) -> Bool {
 
 fn agree(column: Column, item: Item, row: Item) -> Bool {
   item.value(column.field) == row.value(column.field)
+}
+
+// The row at `at` has just the values of the item that was sent in that slot.
+pub spec fn is_echo(sent: Placement, rows: [Item?], at: Int) -> Bool {
+  0 <= at < rows.size
+    and at < sent.slots.size
+    and sent.slots[at] is some(item)
+    and rows[at] is some(row)
+    and every column in sent.layout.columns { item.value(column.field) == row.value(column.field) }
+}
+
+spec fn is_evidence(pair: Likeness, sent: Placement, rows: [Item?]) -> Bool {
+  pair.from < sent.slots.size
+    and pair.to < rows.size
+    and sent.slots[pair.from] is some(item)
+    and rows[pair.to] is some(row)
+    and pair.shared_identifiers
+      == sent.layout.columns.count(column => identifies(column, item, row))
+    and pair.equal_columns == sent.layout.columns.count(column => agree(column, item, row))
+}
+
+// Nothing can be more like an item, or a row, than its echo.
+proof fn echo_is_strongest(echo: Likeness, rival: Likeness, sent: Placement, rows: [Item?]) {
+  require is_evidence(echo, sent, rows) and is_evidence(rival, sent, rows)
+  require echo.from == echo.to and is_echo(sent, rows, echo.to)
+  require rival.from == echo.from or rival.to == echo.to
+  claim rival.shared_identifiers <= echo.shared_identifiers
+  claim rival.equal_columns <= echo.equal_columns
 }
