@@ -15,3 +15,20 @@ pub fn merge_with_any_ids(
 ) -> Merged {
   slots.merge(items, sent, record, () => ids.pop() else fail OutOfIds {}, options)
 }
+
+// Rule 7 from end to end: what `record` writes is what `merge` counts as unedited.
+pub fn merge_echo(
+  items: [Item],
+  sent: Placement,
+  edit ids: List<Text>,
+  options: MergeOptions,
+) -> Merged {
+  claim if items.all_distinct(item => item.id) {
+    succeeds
+      and identical(result.items, items)
+      and result.changes.is_empty()
+      and result.conflicts.is_empty()
+  }
+
+  slots.merge(items, sent, sent.record(), () => ids.pop() else fail OutOfIds {}, options)
+}

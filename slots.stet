@@ -88,5 +88,27 @@ pub fn merge<E>(
     }
   }
 
+  // Whatever the partner did elsewhere, an unedited slot's item stays there, exactly as it is now.
+  claim if succeeds {
+    every at, slot in sent.slots {
+      if rules.is_unedited(sent, record, at, options.missing_key) {
+        rules.are_alike(sent.layout, slot, result.placement.slots[at]) and every ours in items {
+          if slot is some(base) and base.id == ours.id {
+            any kept in result.items { identical(kept, ours) }
+          }
+        }
+      }
+    }
+  }
+
+  // A record that comes back as it was sent is accepted, and changes nothing.
+  claim if items.all_distinct(item => item.id)
+      and rules.is_all_unedited(sent, record, options.missing_key) {
+    succeeds
+      and identical(result.items, items)
+      and result.changes.is_empty()
+      and result.conflicts.is_empty()
+  }
+
   merging.merge(items, sent, record, new_id, options)
 }

@@ -40,6 +40,37 @@ pub spec fn has_value(item: Item, field: Field, value: Str) -> Bool {
   item.value(field) == value or (field == :kind and value == "")
 }
 
+// Every value of the slot at `at` came back as it was sent.
+pub spec fn is_unedited(sent: Placement, record: Record, at: Int, missing_key: MissingKey) -> Bool {
+  require 0 <= at < sent.slots.size
+
+  every column in sent.layout.columns {
+    returned_value(record, column, at, sent.slots[at], missing_key)
+      == if sent.slots[at] is some(item) { item.value(column.field) } else { "" }
+  }
+}
+
+pub spec fn is_all_unedited(sent: Placement, record: Record, missing_key: MissingKey) -> Bool {
+  every at in 0..sent.slots.size { is_unedited(sent, record, at, missing_key) }
+}
+
+// Two slots are both empty, or hold one item whose shared fields have the same values.
+pub spec fn are_alike(layout: Layout, first: Item?, second: Item?) -> Bool {
+  (first is none and second is none)
+    or (first is some(a) and second is some(b) and a.id == b.id and have_same_values(layout, a, b))
+}
+
+spec fn have_same_values(layout: Layout, a: Item, b: Item) -> Bool {
+  every field: Field {
+    if is_shared(layout, field) { a.value(field) == b.value(field) }
+  }
+}
+
+pub spec fn are_all_alike(sent: Placement, returned: Placement) -> Bool {
+  returned.slots.size == sent.slots.size
+    and every at, slot in sent.slots { are_alike(sent.layout, slot, returned.slots[at]) }
+}
+
 // An item that wasn't sent is left just as it was, and one that came back is still in the list.
 pub spec fn survives(item: Item, sent: Placement, returned: Placement, merged: [Item]) -> Bool {
   (sent.holds(item.id) or any kept in merged { identical(kept, item) })
@@ -95,14 +126,17 @@ pub spec fn is_merge_of(
   layout: Layout,
   winner: Side,
 ) -> Bool {
-  kept.id == ours.id and kept.priority == ours.priority and every field: Field {
-    if is_shared(layout, field) {
-      kept.value(field)
-        == three_way(base.value(field), ours.value(field), theirs.value(field), winner)
-    } else {
-      is_same_field(kept, ours, field)
+  kept.id == ours.id
+    and kept.priority == ours.priority
+    and (identical(kept, ours) or not have_same_values(layout, base, theirs))
+    and every field: Field {
+      if is_shared(layout, field) {
+        kept.value(field)
+          == three_way(base.value(field), ours.value(field), theirs.value(field), winner)
+      } else {
+        is_same_field(kept, ours, field)
+      }
     }
-  }
 }
 
 pub spec fn is_shared(layout: Layout, field: Field) -> Bool {

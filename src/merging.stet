@@ -2,9 +2,9 @@
 
 import ./item { DuplicateId, Item, distinct_ids }
 import ./layout { Layout, Slot }
-import ./merge_rules { has_value, is_read_from }
+import ./merge_rules { are_alike, has_value, is_all_unedited, is_read_from, is_unedited }
 import ./placement { Placement }
-import ./recognize { Overwrite, origins }
+import ./recognize { Overwrite, is_echo, origins }
 import ./reconcile { Change, Conflict, Side, reconcile }
 import ./record { MissingKey, Record, unflatten }
 
@@ -75,6 +75,19 @@ fn returned_slots<E>(
       and every at, slot in result { is_read_from(slot, sent, record, at, options.missing_key) }
   }
 
+  claim if succeeds {
+    every at, slot in sent.slots {
+      if is_unedited(sent, record, at, options.missing_key) {
+        are_alike(sent.layout, slot, result[at])
+      }
+    }
+  }
+
+  claim if items.all_distinct(item => item.id)
+      and is_all_unedited(sent, record, options.missing_key) {
+    succeeds
+  }
+
   var used_ids = distinct_ids(items)
   for slot in sent.slots {
     if slot is some(item) { used_ids.add(item.id) }
@@ -95,6 +108,16 @@ fn returned_slots<E>(
       } else {
         slot is none
       }
+    }
+
+    invariant every index in 0..at {
+      if is_unedited(sent, record, index, options.missing_key) {
+        are_alike(layout, sent.slots[index], returned[index])
+      }
+    }
+
+    prove if is_unedited(sent, record, at, options.missing_key) {
+      (sent.slots[at] is none and rows[at] is none) or is_echo(sent, rows, at)
     }
 
     row = rows[at] else continue
@@ -123,6 +146,9 @@ fn take_reserved_kind(edit item: Item, slot: Slot) {
 
 // A blank kind only means that the partner didn't give one.
 fn take_values(edit item: Item, layout: Layout, row: Item) {
+  claim item.id == old item.id
+  claim item.value(:kind) == (old item).value(:kind)
+    or any column in layout.columns { column.field == :kind and row.value(:kind) != "" }
   claim every column in layout.columns { has_value(item, column.field, row.value(column.field)) }
 
   for done, column in layout.columns {

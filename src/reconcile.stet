@@ -3,8 +3,8 @@
 
 import ./item { Field, Item, is_same_field }
 import ./merge_rules {
-  has_every_new_item, has_id, is_kept_or_cleared, is_old_or_added, report_alike, reports_added,
-  reports_cleared, survives, is_update_of, three_way,
+  are_all_alike, has_every_new_item, has_id, is_kept_or_cleared, is_old_or_added, report_alike,
+  reports_added, reports_cleared, survives, is_update_of, three_way,
 }
 import ./placement { Placement, Seated }
 
@@ -45,6 +45,9 @@ pub fn reconcile(items: [Item], sent: Placement, returned: Placement, winner: Si
   }
 
   claim has_every_new_item(result.items, sent, returned)
+  claim if are_all_alike(sent, returned) {
+    identical(result.items, items) and result.changes.is_empty() and result.conflicts.is_empty()
+  }
 
   fields = sent.layout.shared_fields()
   var report = Report { winner }, merged = List<Item>()
@@ -53,6 +56,10 @@ pub fn reconcile(items: [Item], sent: Placement, returned: Placement, winner: Si
     invariant merged.all_distinct(kept => kept.id)
     invariant every kept in merged { has_id(items[..done], kept.id) }
     invariant report.winner == winner
+    invariant if are_all_alike(sent, returned) {
+      identical(merged, items[..done]) and report.changes.is_empty() and report.conflicts.is_empty()
+    }
+
     invariant every item in items {
       every kept in merged {
         if kept.id == item.id { is_update_of(kept, item, sent, returned, winner) }
@@ -92,6 +99,10 @@ pub fn reconcile(items: [Item], sent: Placement, returned: Placement, winner: Si
 
     invariant every earlier in 0..at {
       if returned.slots[earlier] is some(item) { sent.holds(item.id) or has_id(merged, item.id) }
+    }
+
+    invariant if are_all_alike(sent, returned) {
+      identical(merged, items) and report.changes.is_empty() and report.conflicts.is_empty()
     }
 
     theirs = slot else continue
@@ -139,6 +150,15 @@ fn Report.merge_item(
     sent is some(base) and @changes == old @changes + [:cleared(ours.id, base.slot)]
   }
 
+  claim if sent is none and returned is none { identical(self, old self) }
+  claim if sent is some(base)
+      and returned is some(theirs)
+      and not differ(base.item, theirs.item, fields) {
+    result is some(item)
+      and identical(item, ours)
+      and (base.slot != theirs.slot or identical(self, old self))
+  }
+
   base = sent else {
     if returned is some(theirs) { @changes.push(:promoted(ours.id, theirs.slot)) }
     return ours
@@ -157,6 +177,10 @@ fn Report.merge_item(
   var item = ours
   for done, field in fields {
     invariant @winner == old @winner
+    invariant if not differ(base.item, theirs.item, fields) {
+      identical(item, ours) and (base.slot != theirs.slot or identical(self, old self))
+    }
+
     invariant has_merged(item, base.item, ours, theirs.item, fields[..done], @winner)
     invariant item.id == ours.id and report_alike(@changes, old @changes)
 
@@ -190,6 +214,7 @@ fn Report.merge_field(edit self, edit item: Item, field: Field, base: Str, their
   claim @winner == old @winner and item.priority == old item.priority
   claim item.value(field) == three_way(base, (old item).value(field), theirs, @winner)
   claim every other: Field { other == field or is_same_field(item, old item, other) }
+  claim if theirs == base { identical(item, old item) and identical(self, old self) }
   claim item.id == old item.id and report_alike(@changes, old @changes)
 
   ours = item.value(field)
