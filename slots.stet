@@ -52,6 +52,9 @@ pub fn merge<E>(
   new_id: fn() -> Text fails E,
   options: MergeOptions = MergeOptions {},
 ) -> Merged fails DuplicateId | Conflicted | E {
+  // Unless the caller lets the partner win, no edit of ours is lost.
+  spec winner = options.winner else Side.ours
+
   claim if succeeds {
     every item in items { rules.survives(item, sent, result.placement, result.items) }
   }
@@ -69,14 +72,23 @@ pub fn merge<E>(
   }
 
   claim if succeeds {
-    rules.has_every_new_item(result.items, sent, result.placement)
+    every ours in items {
+      rules.has_id(result.items, ours.id)
+        != rules.is_to_be_deleted(ours, sent, result.placement, winner)
+    }
+  }
+
+  claim if succeeds {
+    every slot in result.placement.slots {
+      rules.is_listed_if_due(slot, items, result.items, sent, winner)
+    }
   }
 
   claim if succeeds {
     every ours in items {
       every kept in result.items {
         if kept.id == ours.id {
-          rules.is_update_of(kept, ours, sent, result.placement, options.winner else :ours)
+          rules.is_update_of(kept, ours, sent, result.placement, winner)
         }
       }
     }

@@ -82,6 +82,26 @@ pub spec fn is_kept_or_cleared(item: Item, merged: [Item], changes: [Change]) ->
   has_id(merged, item.id) != reports_cleared(changes, item.id)
 }
 
+// An item is deleted just if it was sent and didn't come back, unless we've changed it since and we
+// win the conflict.
+pub spec fn is_to_be_deleted(
+  ours: Item,
+  sent: Placement,
+  returned: Placement,
+  winner: Side,
+) -> Bool {
+  sent.find(ours.id) is some(base)
+    and not returned.holds(ours.id)
+    and (winner == :theirs or have_same_values(sent.layout, base.item, ours))
+}
+
+// A returned item that isn't in the list is added if it's new. If we've deleted it, it's only added
+// again if they changed it and they win the conflict.
+pub spec fn is_to_be_added(theirs: Item, sent: Placement, winner: Side) -> Bool {
+  base = sent.find(theirs.id) else return true
+  winner == :theirs and not have_same_values(sent.layout, base.item, theirs)
+}
+
 // An item of the merged list is either from the old one or reported as added, and never both. One
 // that's added is just what a returned slot holds.
 pub spec fn is_old_or_added(
@@ -95,11 +115,16 @@ pub spec fn is_old_or_added(
       or any slot in returned.slots { slot is some(theirs) and identical(theirs, kept) })
 }
 
-// Whatever the partner typed in is in the list.
-pub spec fn has_every_new_item(merged: [Item], sent: Placement, returned: Placement) -> Bool {
-  every slot in returned.slots {
-    if slot is some(theirs) { sent.holds(theirs.id) or has_id(merged, theirs.id) }
-  }
+// A returned item is in the merged list just if it was in the old one, or is to be added.
+pub spec fn is_listed_if_due(
+  slot: Item?,
+  items: [Item],
+  merged: [Item],
+  sent: Placement,
+  winner: Side,
+) -> Bool {
+  theirs = slot else return true
+  has_id(merged, theirs.id) == (has_id(items, theirs.id) or is_to_be_added(theirs, sent, winner))
 }
 
 // `kept` is what has become of `ours`. It can only differ if it was both sent and returned.

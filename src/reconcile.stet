@@ -3,8 +3,8 @@
 
 import ./item { Field, Item, is_same_field }
 import ./merge_rules {
-  are_all_alike, has_every_new_item, has_id, is_kept_or_cleared, is_old_or_added, report_alike,
-  reports_added, reports_cleared, survives, is_update_of, three_way,
+  are_all_alike, is_listed_if_due, is_to_be_deleted, has_id, is_kept_or_cleared, is_old_or_added,
+  report_alike, reports_added, reports_cleared, survives, is_update_of, three_way,
 }
 import ./placement { Placement, Seated }
 
@@ -44,7 +44,11 @@ pub fn reconcile(items: [Item], sent: Placement, returned: Placement, winner: Si
     }
   }
 
-  claim has_every_new_item(result.items, sent, returned)
+  claim every ours in items {
+    has_id(result.items, ours.id) != is_to_be_deleted(ours, sent, returned, winner)
+  }
+
+  claim every slot in returned.slots { is_listed_if_due(slot, items, result.items, sent, winner) }
   claim if are_all_alike(sent, returned) {
     identical(result.items, items) and result.changes.is_empty() and result.conflicts.is_empty()
   }
@@ -56,6 +60,10 @@ pub fn reconcile(items: [Item], sent: Placement, returned: Placement, winner: Si
     invariant merged.all_distinct(kept => kept.id)
     invariant every kept in merged { has_id(items[..done], kept.id) }
     invariant report.winner == winner
+    invariant every item in items[..done] {
+      has_id(merged, item.id) != is_to_be_deleted(item, sent, returned, winner)
+    }
+
     invariant if are_all_alike(sent, returned) {
       identical(merged, items[..done]) and report.changes.is_empty() and report.conflicts.is_empty()
     }
@@ -97,8 +105,13 @@ pub fn reconcile(items: [Item], sent: Placement, returned: Placement, winner: Si
         })
     }
 
+    invariant report.winner == winner
+    invariant every item in items {
+      has_id(merged, item.id) != is_to_be_deleted(item, sent, returned, winner)
+    }
+
     invariant every earlier in 0..at {
-      if returned.slots[earlier] is some(item) { sent.holds(item.id) or has_id(merged, item.id) }
+      is_listed_if_due(returned.slots[earlier], items, merged, sent, winner)
     }
 
     invariant if are_all_alike(sent, returned) {
@@ -139,6 +152,10 @@ fn Report.merge_item(
   proved require fields.all_distinct(field => field)
   claim @winner == old @winner
   claim if sent is none { result is some(item) and identical(item, ours) }
+  claim if sent is some(base) and returned is none {
+    (result is none) == (@winner == :theirs or not differ(base.item, ours, fields))
+  }
+
   claim if returned is none and result is some(item) { identical(item, ours) }
   claim if sent is some(base) and returned is some(theirs) and result is some(item) {
     has_merged(item, base.item, ours, theirs.item, fields, @winner)
