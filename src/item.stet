@@ -78,6 +78,9 @@ DuplicateId is Shown {
 
 pub fn distinct_ids(items: [Item]) -> Set<Text> fails DuplicateId {
   claim succeeds == items.all_distinct(item => item.id)
+  claim if succeeds {
+    every item in items { result.has(item.id) }
+  }
 
   var ids = Set<Text>()
   for item in items {

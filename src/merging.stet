@@ -2,9 +2,9 @@
 
 import ./item { DuplicateId, Item, distinct_ids }
 import ./layout { Layout, Slot }
-import ./merge_rules { are_alike, has_value, is_all_unedited, is_read_from, is_unedited }
-import ./placement { Placement }
-import ./recognize { Overwrite, is_echo, origins }
+import ./merge_rules { are_alike, has_id, has_value, is_all_unedited, is_read_from, is_unedited }
+import ./placement { Placement, has_no_id_twice }
+import ./recognize { Origin, Overwrite, is_echo, origins }
 import ./reconcile { Change, Conflict, Side, reconcile }
 import ./record { MissingKey, Record, unflatten }
 
@@ -63,7 +63,10 @@ fn returned_slots<E>(
   new_id: fn() -> Text fails E,
   options: MergeOptions,
 ) -> List<Item?> fails DuplicateId | E {
-  claim if succeeds { items.all_distinct(item => item.id) }
+  claim if succeeds {
+    items.all_distinct(item => item.id) and has_no_id_twice(result)
+  }
+
   claim if succeeds {
     every slot in result {
       if slot is some(item) { sent.layout.has_content(item) }
@@ -96,7 +99,20 @@ fn returned_slots<E>(
   layout = sent.layout
   rows = unflatten(layout, sent.slots, record, options.missing_key)
   var returned = List<Item?>.filled(rows.size, none)
-  for at, origin in origins(items, sent, rows, options.overwrite) {
+  found = origins(items, sent, rows, options.overwrite)
+  for at, origin in found {
+    invariant has_no_id_twice(returned)
+    invariant every item in items { used_ids.has(item.id) }
+    invariant every slot in sent.slots {
+      if slot is some(item) { used_ids.has(item.id) }
+    }
+
+    invariant every index, slot in returned {
+      if slot is some(item) {
+        used_ids.has(item.id) and has_origin(item, found[index], items, sent)
+      }
+    }
+
     invariant every slot in returned {
       if slot is some(item) { layout.has_content(item) }
     }
@@ -158,5 +174,15 @@ fn take_values(edit item: Item, layout: Layout, row: Item) {
 
     value = row.value(column.field)
     if column.field != :kind or value != "" { item.set(column.field, value) }
+  }
+}
+
+// A returned item has its origin's id, or else one that's new.
+spec fn has_origin(item: Item, origin: Origin?, items: [Item], sent: Placement) -> Bool {
+  match origin {
+    some(:sent(from)) =>
+      from < sent.slots.size and sent.slots[from] is some(base) and base.id == item.id
+    some(:unsent(index)) => index < items.size and items[index].id == item.id
+    none => not sent.holds(item.id) and not has_id(items, item.id)
   }
 }

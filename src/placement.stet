@@ -107,6 +107,7 @@ fn seated_items(seats: [Size?], items: [Item]) -> List<Item?> {
 
 // Those of `items` that aren't in `slots` are the overflow.
 internal fn Placement.of_slots(layout: Layout, slots: [Item?], items: [Item]) -> Placement {
+  proved require slots.size == layout.slots.size and has_no_id_twice(slots)
   proved require every slot in slots {
     if slot is some(item) { layout.has_content(item) }
   }

@@ -28,7 +28,7 @@ pub fn origins(
   overwrite: Overwrite,
 ) -> List<Origin?> {
   require rows.size == sent.slots.size
-  claim result.size == rows.size
+  claim result.size == rows.size and are_valid(result, items, sent)
   claim every at in 0..rows.size {
     if is_echo(sent, rows, at) { result[at] is some(:sent(from)) and from == at }
   }
@@ -36,7 +36,7 @@ pub fn origins(
   var found = List<Origin?>.filled(rows.size, none)
   likenesses = strongest_first(sent, rows)
   for done, Likeness { from, to, .. } in likenesses {
-    invariant found.size == rows.size
+    invariant found.size == rows.size and are_valid(found, items, sent)
     invariant every at, origin in found {
       if origin is some(given) {
         given is :sent(source)
@@ -52,7 +52,7 @@ pub fn origins(
   }
 
   for to, returned in rows {
-    invariant found.size == rows.size
+    invariant found.size == rows.size and are_valid(found, items, sent)
     invariant every at in 0..rows.size {
       if is_echo(sent, rows, at) { found[at] is some(:sent(from)) and from == at }
     }
@@ -143,6 +143,10 @@ fn strongest_first(sent: Placement, rows: [Item?]) -> List<Likeness> {
 // Finds an item that the partner typed in without having been sent it. The row may leave values
 // out, but one that differs makes it another item, such as a second extension on one switchboard.
 fn find_unsent(items: [Item], sent: Placement, row: Item, slot: Slot, taken: [Origin?]) -> Size? {
+  claim if result is some(at) {
+    at < items.size and not sent.holds(items[at].id) and not taken.has(:unsent(at))
+  }
+
   layout = sent.layout
   for at, item in items {
     if resembles(layout, item, row)
@@ -168,6 +172,17 @@ fn identifies(column: Column, item: Item, row: Item) -> Bool {
 
 fn agree(column: Column, item: Item, row: Item) -> Bool {
   item.value(column.field) == row.value(column.field)
+}
+
+// Each origin names a real item, and no two are the same.
+spec fn are_valid(found: [Origin?], items: [Item], sent: Placement) -> Bool {
+  every at, origin in found {
+    match origin {
+      some(:sent(from)) => from < sent.slots.size and sent.slots[from] is not none
+      some(:unsent(index)) => index < items.size and not sent.holds(items[index].id)
+      none => true
+    } and every earlier in 0..at { origin is none or found[earlier] != origin }
+  }
 }
 
 // The row at `at` has just the values of the item that was sent in that slot.
