@@ -1,0 +1,310 @@
+// Compares `merge` with a model of the rules in NOTES.md, on items that often look alike.
+
+import random
+import slots {
+  Change, Column, Conflict, Conflicted, Field, Item, Layout, MergeOptions, Placement, Record, Side,
+  Slot, merge, numbered, place,
+}
+
+const identifying: List<Text> = ["number", "email"]
+const content: List<Text> = ["number", "email", "name", "city"]
+const all_names: List<Text> = ["number", "email", "name", "city", "ext", "kind"]
+
+// One merge's inputs. `names` has the layout's columns, and leaves out "kind" if that isn't sent.
+data Case {
+  names: List<Text>,
+  items: List<Item>,
+  sent: Placement,
+  record: Record,
+  options: MergeOptions,
+  id_prefix: Text,
+}
+
+fn get(item: Item, name: Str) -> Text {
+  value: Str = if name == "kind" { item.kind } else { item.fields.get(name) else "" }
+  if value.trim() == "" { "" } else { value }
+}
+
+fn put(edit item: Item, name: Str, value: Str) {
+  if name == "kind" {
+    item.kind = value
+  } else if value == "" {
+    item.fields.swap_remove(name)
+  } else {
+    item.fields[name] = value
+  }
+}
+
+fn equal_in(names: [Text], a: Item, b: Item) -> Int {
+  names.count(name => get(a, name) == get(b, name))
+}
+
+fn shared_identifiers(a: Item, b: Item) -> Int {
+  equal_in(identifying.filter(name => get(a, name) != ""), a, b)
+}
+
+fn look_alike(a: Item, b: Item) -> Bool {
+  shared_identifiers(a, b) > 0 or equal_in(content, a, b) == content.size
+}
+
+fn Case.accepts(self, at: Int, kind: Str) -> Bool {
+  if @sent.layout.slots[at] is :reserved(kinds) { kinds.has(kind) } else { true }
+}
+
+fn Case.row(self, at: Int) -> Item? {
+  var row = Item { id: "" }
+  for name in @names {
+    if @options.missing_key == :unchanged and @sent.slots[at] is some(item) {
+      put(edit row, name, get(item, name))
+    }
+
+    if @record.get("{name}{at + 1}") is some(value) { put(edit row, name, value) }
+  }
+
+  if content.any(name => get(row, name) != "") { row } else { none }
+}
+
+// Returns the known item that each slot holds, as it was before the partner's edits.
+fn Case.recognize(self) -> List<Item?> {
+  var found = List<Item?>.filled(@sent.slots.size, none)
+  loop {
+    var best: ((Int, Int, Bool, Bool), Int, Item)? = none
+    for from, slot in @sent.slots {
+      for to in 0..found.size {
+        if slot is some(item)
+            and @row(to) is some(row)
+            and look_alike(item, row)
+            and found[to] is none
+            and not found.has(item) {
+          score = (
+            shared_identifiers(item, row),
+            equal_in(@names, item, row),
+            from == to,
+            @accepts(to, item.kind),
+          )
+          if best is none or (best is some(other) and score > other.0) { best = (score, to, item) }
+        }
+      }
+    }
+
+    (_, winning_slot, winning_item) = best else break
+    found[winning_slot] = winning_item
+  }
+
+  for at in 0..found.size {
+    row = @row(at) else continue
+    given = @names.filter(name => get(row, name) != "")
+    for item in @items {
+      if found[at] is none
+          and slot_number(@sent.slots, item.id) is none
+          and not found.has(item)
+          and look_alike(item, row)
+          and equal_in(given, item, row) == given.size
+          and (given.has("kind") or @accepts(at, item.kind)) {
+        found[at] = item
+      }
+    }
+
+    if found[at] is none and @options.overwrite == :same_item and not found.has(@sent.slots[at]) {
+      found[at] = @sent.slots[at]
+    }
+  }
+
+  found
+}
+
+fn slot_number(seats: [Item?], id: Str) -> Int? {
+  seats.find_where(seat => seat is some(item) and item.id == id).map(at => at + 1)
+}
+
+// Returns the item in each slot, as the partner has it.
+fn Case.their_slots(self) -> List<Item?> {
+  var seats = @recognize(), added = 0
+  for at in 0..seats.size {
+    row = @row(at) else continue
+    if seats[at] is none { added += 1 }
+    var item = seats[at] else Item {
+      id: "{@id_prefix}-{added}",
+      kind: @options.new_kind,
+      priority: @options.new_priority,
+    }
+
+    has_stayed = slot_number(@sent.slots, item.id) == at + 1
+    if not has_stayed
+        and not @accepts(at, item.kind)
+        and @sent.layout.slots[at] is :reserved(kinds) {
+      item.kind = kinds.first() else item.kind
+    }
+
+    for name in @names {
+      if name != "kind" or get(row, name) != "" { put(edit item, name, get(row, name)) }
+    }
+
+    seats[at] = item
+  }
+
+  seats
+}
+
+data Expected { items: List<Item> = [], changes: List<Change> = [], conflicts: List<Conflict> = [] }
+
+fn Case.expected(self, returned: [Item?]) -> Expected {
+  var result = Expected {}
+  they_win = @options.winner == :theirs
+  for ours in @items {
+    var item = ours
+    match (slot_number(@sent.slots, ours.id), slot_number(returned, ours.id)) {
+      (none, none) => {}
+      (none, some(to)) => result.changes.push(:promoted(ours.id, to))
+      (some(from), none) => {
+        is_conflict = differs(@sent.slots[from - 1], ours)
+        if is_conflict { result.conflicts.push(:we_changed_they_cleared(ours.id)) }
+        if they_win or not is_conflict {
+          result.changes.push(:cleared(ours.id, from))
+          continue
+        }
+      }
+      (some(from), some(to)) => {
+        if from != to { result.changes.push(:moved(ours.id, from, to)) }
+        base = @sent.slots[from - 1] else panic("it was found there")
+        theirs = returned[to - 1] else panic("it was found there")
+        for name in all_names {
+          field: Field = if name == "kind" { :kind } else { :named(name) }
+          (was, mine, now) = (get(base, name), get(ours, name), get(theirs, name))
+          if now == was or now == mine { continue }
+          if mine != was {
+            result.conflicts.push(:both_changed(ours.id, field, mine, now))
+          }
+
+          if they_win or mine == was {
+            result.changes.push(:changed(ours.id, field, mine, now))
+            put(edit item, name, now)
+          }
+        }
+      }
+    }
+
+    result.items.push(item)
+  }
+
+  for at, slot in returned {
+    theirs = slot else continue
+    if @items.any(ours => ours.id == theirs.id) { continue }
+    if slot_number(@sent.slots, theirs.id) is some(from) {
+      is_conflict = differs(@sent.slots[from - 1], theirs)
+      if is_conflict { result.conflicts.push(:we_deleted_they_changed(theirs.id)) }
+      if not (is_conflict and they_win) { continue }
+    }
+
+    result.changes.push(:added(theirs.id, at + 1))
+    result.items.push(theirs)
+  }
+
+  result
+}
+
+fn differs(slot: Item?, item: Item) -> Bool {
+  slot is some(base) and equal_in(all_names, base, item) < all_names.size
+}
+
+fn random_value(edit rng: random.Rng) -> Text { ["", " ", "x", "y", "z"][rng.below(5)] }
+
+fn random_layout(edit rng: random.Rng, names: [Text]) -> Layout {
+  rules = List<Slot>.filled_by(rng.below(5), _ => {
+    if rng.below(2) == 0 {
+      :open
+    } else {
+      :reserved(List.filled_by(rng.below(3), _ => ["x", "y", "z"][rng.below(3)]))
+    }
+  })
+
+  Layout(rules, names.map(name => {
+    keys = numbered("{name}#", rules.size)
+    if name == "kind" { return Column.for_kind(keys) }
+    Column(
+      name,
+      keys,
+      if identifying.has(name) {
+        :identifying
+      } else if content.has(name) {
+        :ordinary
+      } else {
+        :incidental
+      },
+    )
+  }))
+}
+
+fn random_item(edit rng: random.Rng, id: Str) -> Item {
+  var item = Item { id, priority: rng.below(3) }
+  for name in all_names + ["note"] { put(edit item, name, random_value(edit rng)) }
+  item
+}
+
+// The partner copies any items into slots, retypes some values and leaves out some keys.
+fn edited_record(edit rng: random.Rng, names: [Text], items: [Item], sent: Placement) -> Record {
+  var record = sent.record()
+  for at in 0..sent.slots.size {
+    source = if rng.below(2) == 0 { sent.slots[at] } else { items.get(rng.below(items.size + 1)) }
+    for name in names {
+      key = "{name}{at + 1}"
+      record[key] = get(source else Item { id: "" }, name)
+      if rng.below(8) == 0 { record[key] = random_value(edit rng) }
+      if rng.below(12) == 0 { record.swap_remove(key) }
+    }
+  }
+
+  record
+}
+
+test "each of a long run of merges gets the model's answer" (seed: u64) {
+  var rng = random.new(seed), serial = 0
+  names = all_names.first_items(5 + rng.below(2))
+  var items = List<Item>(), sent = place(random_layout(edit rng, names), [], none)
+  for _ in 0..40 {
+    // Sometimes the partner edits again before it's sent anything new.
+    if rng.below(3) > 0 {
+      items += List.filled_by(2, n => random_item(edit rng, "item{serial}-{n}"))
+      sent = place(sent.layout, items, sent)
+    }
+
+    record = edited_record(edit rng, names, items, sent)
+    rng.shuffle(edit items)
+    items.truncate(3 + rng.below(4))
+    for edit item in items {
+      name = (all_names + ["note"])[rng.below(7)]
+      if rng.below(2) == 0 { put(edit item, name, random_value(edit rng)) }
+      item.priority = rng.below(3)
+    }
+
+    serial += 1
+    options = MergeOptions {
+      winner: [none, Side.ours, Side.theirs][rng.below(3)],
+      missing_key: if rng.below(2) == 0 { :unchanged } else { :cleared },
+      overwrite: if rng.below(2) == 0 { :same_item } else { :new_item },
+      new_kind: random_value(edit rng),
+      new_priority: rng.below(3),
+    }
+
+    case = Case { names, items, sent, record, options, id_prefix: "new{serial}" }
+    returned = case.their_slots()
+    expected = case.expected(returned)
+    var added = 0
+    merged = merge(items, sent, record, () => {
+      added += 1
+      "{case.id_prefix}-{added}"
+    }, options) catch Conflicted(refusal) {
+      expect options.winner is none
+        and refusal.conflicts != []
+        and refusal.conflicts == expected.conflicts
+      continue
+    }
+
+    expect options.winner is not none or expected.conflicts == []
+    expect Expected { items: merged.items, changes: merged.changes, conflicts: merged.conflicts }
+      == expected
+    expect merged.placement.slots == returned
+    items = merged.items
+    sent = merged.placement
+  }
+}
