@@ -19,6 +19,12 @@ test "a reserved slot is used before an open one" {
   expect picture(place(layout, [phone("a", "1", "fax")], none)) == "- a"
 }
 
+test "a reserved slot comes first however many kinds it accepts, and however late it is" {
+  wide = Slot.reserved(List.filled_by(100, n => "{n}"))
+  layout = phone_layout(List.filled(20, Slot.open) + [wide, :open, :open])
+  expect place(layout, [phone("a", "1", "7")], none).slot_of("a") == 21
+}
+
 test "a kind that's listed twice doesn't make a slot wider" {
   layout = phone_layout([:reserved(["fax", "work"]), :reserved(["fax", "fax", "fax"])])
   expect picture(place(layout, [phone("a", "1", "fax")], none)) == "- a"

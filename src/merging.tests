@@ -138,3 +138,18 @@ test "a failure to make an id reaches the caller" {
     () => fail OutOfIds {},
   ) fails OutOfIds {}
 }
+
+test "a refusal's message says what's wrong, and leaves out the items' values" {
+  refusal = Conflicted { conflicts: [:both_changed("a", :named("number"), "555-0101", "555-0102")] }
+  expect "{refusal}" == "the record has 1 conflict with changes to the list"
+  expect "{DuplicateId { id: "a" }}" == "more than one item has the id a"
+}
+
+test "a list that repeats an id is refused, even if the record is unedited" {
+  expect merge(
+    book() + [phone("c", "4")],
+    sent_book(),
+    sent_book().record(),
+    () => "new",
+  ) fails DuplicateId { id: "c" }
+}
