@@ -167,11 +167,7 @@ fn take_values(edit item: Item, layout: Layout, row: Item) {
     or any column in layout.columns { column.field == :kind and row.value(:kind) != "" }
   claim every column in layout.columns { has_value(item, column.field, row.value(column.field)) }
 
-  for done, column in layout.columns {
-    invariant every earlier in layout.columns[..done] {
-      has_value(item, earlier.field, row.value(earlier.field))
-    }
-
+  for column in layout.columns {
     value = row.value(column.field)
     if column.field != :kind or value != "" { item.set(column.field, value) }
   }

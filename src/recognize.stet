@@ -36,7 +36,6 @@ pub fn origins(
   var found = List<Origin?>.filled(rows.size, none)
   likenesses = strongest_first(sent, rows)
   for done, Likeness { from, to, .. } in likenesses {
-    invariant found.size == rows.size and are_valid(found, items, sent)
     invariant every at, origin in found {
       if origin is some(given) {
         given is :sent(source)
@@ -53,9 +52,6 @@ pub fn origins(
 
   for to, returned in rows {
     invariant found.size == rows.size and are_valid(found, items, sent)
-    invariant every at in 0..rows.size {
-      if is_echo(sent, rows, at) { found[at] is some(:sent(from)) and from == at }
-    }
 
     row = returned else continue
     if found[to] is not none { continue }

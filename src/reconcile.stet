@@ -193,13 +193,7 @@ fn Report.merge_item(
   if base.slot != theirs.slot { @changes.push(:moved(ours.id, base.slot, theirs.slot)) }
   var item = ours
   for done, field in fields {
-    invariant @winner == old @winner
-    invariant if not differ(base.item, theirs.item, fields) {
-      identical(item, ours) and (base.slot != theirs.slot or identical(self, old self))
-    }
-
     invariant has_merged(item, base.item, ours, theirs.item, fields[..done], @winner)
-    invariant item.id == ours.id and report_alike(@changes, old @changes)
 
     @merge_field(edit item, field, base.item.value(field), theirs.item.value(field))
   }

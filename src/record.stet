@@ -60,9 +60,6 @@ pub fn unflatten(
   var rows = List<Item?>()
   for at, slot in sent {
     invariant rows.size == at
-    invariant every earlier, row in rows {
-      is_row(row, layout, sent[earlier], record, earlier, missing_key)
-    }
 
     var row = Item { id: "" }
     for done, column in layout.columns {
