@@ -14,13 +14,17 @@ pub type Placement {
   pub readonly slots: List<Item?>,
   // The ids of the items that have no slot, in the list's order.
   pub readonly overflow: List<Text>,
-} where slots.size == layout.slots.size and has_distinct_ids(slots)
-  // An item with nothing to show would come back looking cleared, and be deleted.
-  claim every slot in @slots {
-    if slot is some(item) { @layout.has_content(item) }
-  }
+}
+  where slots.size == layout.slots.size
+    and has_distinct_ids(slots)
+    and all_have_content(layout, slots)
 
 pub Placement is Json { is_saved = true }
+
+// An item with nothing to show would come back looking cleared, and be deleted.
+fn all_have_content(layout: Layout, slots: [Item?]) -> Bool {
+  slots.all(slot => if slot is some(item) { layout.has_content(item) } else { true })
+}
 
 fn has_distinct_ids(slots: [Item?]) -> Bool {
   claim result == has_no_id_twice(slots)
@@ -48,6 +52,14 @@ pub fn Placement.slot_of(self, id: Str) -> Int? { @index_of(id).map(at => at + 1
 internal data Seated { item: read Item, slot: Int }
 
 internal fn Placement.find(self, id: Str) -> Seated? {
+  claim (result is not none) == @holds(id)
+  claim if result is some(Seated { item, slot }) {
+    item.id == id
+      and 1 <= slot <= @slots.size
+      and @slots[slot - 1] is some(held)
+      and identical(held, item)
+  }
+
   at = try @index_of(id)
   Seated { item: try @slots[at], slot: at + 1 }
 }
@@ -87,7 +99,15 @@ pub fn place(layout: Layout, items: [Item], previous: Placement?) -> Placement f
   _ = distinct_ids(items)
   candidates = candidates_for(layout, items, previous)
   seats = seating.assign(layout.slots, candidates)
-  Placement.of_slots(layout, seated_items(seats, items), items)
+  slots = seated_items(seats, items)
+
+  // Placement checks these too, but a call that broke them would panic there and escape the claims.
+  prove slots.size == layout.slots.size and has_no_id_twice(slots)
+  prove every slot in slots {
+    if slot is some(item) { layout.has_content(item) }
+  }
+
+  Placement.of_slots(layout, slots, items)
 }
 
 fn candidates_for(layout: Layout, items: [Item], previous: Placement?) -> List<Candidate> {
@@ -107,11 +127,6 @@ fn seated_items(seats: [Size?], items: [Item]) -> List<Item?> {
 
 // Those of `items` that aren't in `slots` are the overflow.
 internal fn Placement.of_slots(layout: Layout, slots: [Item?], items: [Item]) -> Placement {
-  proved require slots.size == layout.slots.size and has_no_id_twice(slots)
-  proved require every slot in slots {
-    if slot is some(item) { layout.has_content(item) }
-  }
-
   claim identical(result.layout, layout) and identical(result.slots, slots)
   claim every item in items { result.overflow.has(item.id) != result.holds(item.id) }
   claim result.overflow_is_rest_of(items)

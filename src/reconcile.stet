@@ -33,19 +33,25 @@ pub data Outcome {
 
 // The list keeps its order, and new items go at its end. `winner` only matters in a conflict.
 pub fn reconcile(items: [Item], sent: Placement, returned: Placement, winner: Side) -> Outcome {
-  proved require items.all_distinct(item => item.id)
+  spec are_distinct = items.all_distinct(item => item.id)
+
   claim every item in items { survives(item, sent, returned, result.items) }
-  claim result.items.all_distinct(kept => kept.id)
-  claim every item in items { is_kept_or_cleared(item, result.items, result.changes) }
+  claim if are_distinct { result.items.all_distinct(kept => kept.id) }
+  claim if are_distinct {
+    every item in items { is_kept_or_cleared(item, result.items, result.changes) }
+  }
+
   claim every kept in result.items { is_old_or_added(kept, items, returned, result.changes) }
   claim every ours in items {
     every kept in result.items {
-      if kept.id == ours.id { is_update_of(kept, ours, sent, returned, winner) }
+      if are_distinct and kept.id == ours.id { is_update_of(kept, ours, sent, returned, winner) }
     }
   }
 
-  claim every ours in items {
-    has_id(result.items, ours.id) != is_to_be_deleted(ours, sent, returned, winner)
+  claim if are_distinct {
+    every ours in items {
+      has_id(result.items, ours.id) != is_to_be_deleted(ours, sent, returned, winner)
+    }
   }
 
   claim every slot in returned.slots { is_listed_if_due(slot, items, result.items, sent, winner) }
@@ -57,11 +63,13 @@ pub fn reconcile(items: [Item], sent: Placement, returned: Placement, winner: Si
   var report = Report { winner }, merged = List<Item>()
   for done, ours in items {
     invariant every item in items[..done] { survives(item, sent, returned, merged) }
-    invariant merged.all_distinct(kept => kept.id)
+    invariant if are_distinct { merged.all_distinct(kept => kept.id) }
     invariant every kept in merged { has_id(items[..done], kept.id) }
     invariant report.winner == winner
-    invariant every item in items[..done] {
-      has_id(merged, item.id) != is_to_be_deleted(item, sent, returned, winner)
+    invariant if are_distinct {
+      every item in items[..done] {
+        has_id(merged, item.id) != is_to_be_deleted(item, sent, returned, winner)
+      }
     }
 
     invariant if are_all_alike(sent, returned) {
@@ -70,13 +78,16 @@ pub fn reconcile(items: [Item], sent: Placement, returned: Placement, winner: Si
 
     invariant every item in items {
       every kept in merged {
-        if kept.id == item.id { is_update_of(kept, item, sent, returned, winner) }
+        if are_distinct and kept.id == item.id { is_update_of(kept, item, sent, returned, winner) }
       }
     }
 
     invariant every id: Text { not reports_added(report.changes, id) }
     invariant every id: Text {
-      reports_cleared(report.changes, id) == (has_id(items[..done], id) and not has_id(merged, id))
+      if are_distinct {
+        reports_cleared(report.changes, id)
+          == (has_id(items[..done], id) and not has_id(merged, id))
+      }
     }
 
     if report.merge_item(ours, sent.find(ours.id), returned.find(ours.id), fields) is some(item) {
@@ -86,14 +97,17 @@ pub fn reconcile(items: [Item], sent: Placement, returned: Placement, winner: Si
 
   for at, slot in returned.slots {
     invariant every item in items { survives(item, sent, returned, merged) }
-    invariant merged.all_distinct(kept => kept.id)
+    invariant if are_distinct { merged.all_distinct(kept => kept.id) }
     invariant every item in items {
       every kept in merged {
-        if kept.id == item.id { is_update_of(kept, item, sent, returned, winner) }
+        if are_distinct and kept.id == item.id { is_update_of(kept, item, sent, returned, winner) }
       }
     }
 
-    invariant every item in items { is_kept_or_cleared(item, merged, report.changes) }
+    invariant if are_distinct {
+      every item in items { is_kept_or_cleared(item, merged, report.changes) }
+    }
+
     invariant every id: Text {
       if has_id(items, id) { not reports_added(report.changes, id) }
     }
@@ -106,8 +120,10 @@ pub fn reconcile(items: [Item], sent: Placement, returned: Placement, winner: Si
     }
 
     invariant report.winner == winner
-    invariant every item in items {
-      has_id(merged, item.id) != is_to_be_deleted(item, sent, returned, winner)
+    invariant if are_distinct {
+      every item in items {
+        has_id(merged, item.id) != is_to_be_deleted(item, sent, returned, winner)
+      }
     }
 
     invariant every earlier in 0..at {
@@ -149,7 +165,6 @@ fn Report.merge_item(
   returned: Seated?,
   fields: [Field],
 ) -> Item? {
-  proved require fields.all_distinct(field => field)
   claim @winner == old @winner
   claim if sent is none { result is some(item) and identical(item, ours) }
   claim if sent is some(base) and returned is none {
@@ -157,7 +172,10 @@ fn Report.merge_item(
   }
 
   claim if returned is none and result is some(item) { identical(item, ours) }
-  claim if sent is some(base) and returned is some(theirs) and result is some(item) {
+  claim if fields.all_distinct(field => field)
+      and sent is some(base)
+      and returned is some(theirs)
+      and result is some(item) {
     has_merged(item, base.item, ours, theirs.item, fields, @winner)
   }
 
@@ -193,7 +211,9 @@ fn Report.merge_item(
   if base.slot != theirs.slot { @changes.push(:moved(ours.id, base.slot, theirs.slot)) }
   var item = ours
   for done, field in fields {
-    invariant has_merged(item, base.item, ours, theirs.item, fields[..done], @winner)
+    invariant if fields.all_distinct(other => other) {
+      has_merged(item, base.item, ours, theirs.item, fields[..done], @winner)
+    }
 
     @merge_field(edit item, field, base.item.value(field), theirs.item.value(field))
   }
@@ -221,9 +241,11 @@ spec fn has_merged(
 }
 
 fn Report.merge_field(edit self, edit item: Item, field: Field, base: Str, theirs: Str) {
-  proved require theirs == "" or not theirs.is_blank()
   claim @winner == old @winner and item.priority == old item.priority
-  claim item.value(field) == three_way(base, (old item).value(field), theirs, @winner)
+  claim if theirs == "" or not theirs.is_blank() {
+    item.value(field) == three_way(base, (old item).value(field), theirs, @winner)
+  }
+
   claim every other: Field { other == field or is_same_field(item, old item, other) }
   claim if theirs == base { identical(item, old item) and identical(self, old self) }
   claim item.id == old item.id and report_alike(@changes, old @changes)
