@@ -14,14 +14,16 @@
 4. An item doesn't overflow while a slot that it could use is empty, or holds a lower-priority item.
 5. All the fields of one item share the same slot number.
 6. An overflow item is never deleted because the partner didn't return it.
-7. A record that comes back as it was sent changes nothing in my list.
+7. A record that comes back as it was sent changes nothing in my list. Nor does an unedited slot change its item, whatever happened in the others.
+8. A merge never repeats an id, and never deletes or adds an item without reporting it.
+9. An item's priority and the fields that have no column are never sent, and a merge never changes them.
 
 ## Other rules
 Placing:
 - An item qualifies for a slot if the slot accepts its kind, and it has a value in a column that isn't incidental. One with nothing to show overflows, since it would come back looking cleared.
 - Among equal priorities, items that stay put come first, then those that lost a slot, and then the rest. The list's order settles what's left.
 - When a higher priority needs room, the lowest priority that's in its way gives it up, and takes another slot if it can.
-- An item that needs a slot takes the one that accepts the fewest kinds, and then the lowest number, as long as that leaves room for the others. So slot 1 doesn't always hold the highest priority.
+- An item that needs a slot takes the one that accepts the fewest different kinds, and then the lowest number, as long as that leaves room for the others. So slot 1 doesn't always hold the highest priority.
 - Gaps aren't closed up. If the layout changes, an item keeps its slot's number.
 
 Merging:
@@ -30,6 +32,6 @@ Merging:
 - A returned slot holds a sent item if they share an identifying value, or agree in every column that isn't incidental. Among several, the most identifying values win, then the most equal columns, then not having moved, and then a slot that accepts the item's kind. A tie goes to the lowest slot that was sent, and then the lowest that was returned.
 - Failing that, it holds the list's first unsent item that passes the same test, if none of its values contradict that item, and it either gives a kind or accepts the item's. Only then does it count as typed over, or as added.
 - A kind in the record is believed, even in a slot that's reserved for another, and the next placement moves the item out. A blank kind doesn't erase the item's kind.
-- If the record gives no kind, an item that's added or moved to a slot that doesn't accept it takes the slot's first kind.
+- If the record gives no kind, an item that's added or moved to a slot that doesn't accept it takes the slot's first kind. One that stayed where it was keeps its own.
 - Our edits to an item's priority or its unsent fields don't conflict with the partner clearing it.
 - An item that we deleted stays deleted if the partner only returns or moves it. If the partner changed it and wins the conflict, it's added again with its old id.

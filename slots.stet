@@ -59,6 +59,7 @@ pub fn merge<E>(
     every item in items { rules.survives(item, sent, result.placement, result.items) }
   }
 
+  // Nothing is repeated, and no item comes or goes without being reported.
   claim if succeeds { result.items.all_distinct(kept => kept.id) }
   claim if succeeds { result.placement.overflow_is_rest_of(result.items) }
   claim if succeeds {
@@ -71,6 +72,7 @@ pub fn merge<E>(
     }
   }
 
+  // These say which items are deleted, which are added, and what happens to the rest.
   claim if succeeds {
     every ours in items {
       rules.has_id(result.items, ours.id)
@@ -94,6 +96,7 @@ pub fn merge<E>(
     }
   }
 
+  // A returned slot's values all go to one item.
   claim if succeeds {
     identical(result.placement.layout, sent.layout) and every at, slot in result.placement.slots {
       rules.is_read_from(slot, sent, record, at, options.missing_key)
