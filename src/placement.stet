@@ -102,8 +102,7 @@ pub fn place(layout: Layout, items: [Item], previous: Placement?) -> Placement f
   slots = seated_items(seats, items)
 
   // Placement checks these too, but a call that broke them would panic there and escape the claims.
-  prove slots.size == layout.slots.size and has_no_id_twice(slots)
-  prove every slot in slots {
+  prove slots.size == layout.slots.size and has_no_id_twice(slots) and every slot in slots {
     if slot is some(item) { layout.has_content(item) }
   }
 

@@ -62,7 +62,6 @@ pub fn reconcile(items: [Item], sent: Placement, returned: Placement, winner: Si
   fields = sent.layout.shared_fields()
   var report = Report { winner }, merged = List<Item>()
   for done, ours in items {
-    invariant every item in items[..done] { survives(item, sent, returned, merged) }
     invariant if are_distinct { merged.all_distinct(kept => kept.id) }
     invariant every kept in merged { has_id(items[..done], kept.id) }
     invariant report.winner == winner
@@ -98,32 +97,12 @@ pub fn reconcile(items: [Item], sent: Placement, returned: Placement, winner: Si
   for at, slot in returned.slots {
     invariant every item in items { survives(item, sent, returned, merged) }
     invariant if are_distinct { merged.all_distinct(kept => kept.id) }
-    invariant every item in items {
-      every kept in merged {
-        if are_distinct and kept.id == item.id { is_update_of(kept, item, sent, returned, winner) }
-      }
-    }
-
-    invariant if are_distinct {
-      every item in items { is_kept_or_cleared(item, merged, report.changes) }
-    }
-
-    invariant every id: Text {
-      if has_id(items, id) { not reports_added(report.changes, id) }
-    }
 
     invariant every kept in merged {
       has_id(items, kept.id)
         or (reports_added(report.changes, kept.id) and any earlier in 0..at {
           returned.slots[earlier] is some(added) and identical(added, kept)
         })
-    }
-
-    invariant report.winner == winner
-    invariant if are_distinct {
-      every item in items {
-        has_id(merged, item.id) != is_to_be_deleted(item, sent, returned, winner)
-      }
     }
 
     invariant every earlier in 0..at {
