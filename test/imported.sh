@@ -13,3 +13,17 @@ stet add "$package" local/slots
 
 sed 's|^import slots|import local/slots|' "$package/demo/main.stet" > src/main.stet
 stet run src/main.stet
+
+sed -n '/^```stet$/,/^```$/p' "$package/README.md" | grep -v '^```' > src/main.stet
+[ "$(stet run src/main.stet)" = '["555-0103", "555-0102", ""]' ]
+
+# A caller can print whatever the package reports or fails with.
+{
+  echo 'import local/slots'
+  echo 'fn main() {'
+  for type in Change Conflict Conflicted DuplicateId Field LayoutError; do
+    echo "  for value in List<slots.$type>() { Console.print(\"{value}\") }"
+  done
+  echo '}'
+} > src/main.stet
+stet check
