@@ -17,11 +17,35 @@ pub type Change =
   | added(id: Text, slot: Int)
   | promoted(id: Text, slot: Int)
 
+Change is Shown {
+  fn text(self) -> Text {
+    match self {
+      :changed(id, field, before, after) =>
+        "changed the {field} of {id} from \"{before}\" to \"{after}\""
+      :moved(id, from, to) => "moved {id} from slot {from} to slot {to}"
+      :cleared(id, slot) => "cleared {id} from slot {slot}"
+      :added(id, slot) => "added {id} in slot {slot}"
+      :promoted(id, slot) => "promoted {id} to slot {slot}"
+    }
+  }
+}
+
 // Something that the partner did to an item that has also changed in the list since it was sent.
 pub type Conflict =
   | both_changed(id: Text, field: Field, ours: Text, theirs: Text)
   | we_changed_they_cleared(id: Text)
   | we_deleted_they_changed(id: Text)
+
+Conflict is Shown {
+  fn text(self) -> Text {
+    match self {
+      :both_changed(id, field, ours, theirs) =>
+        "we changed the {field} of {id} to \"{ours}\", and they changed it to \"{theirs}\""
+      :we_changed_they_cleared(id) => "we changed {id}, and they cleared it"
+      :we_deleted_they_changed(id) => "we deleted {id}, and they changed it"
+    }
+  }
+}
 
 pub type Side = ours | theirs
 

@@ -52,3 +52,13 @@ test "they changed an item that we deleted" {
   expect outcome([], [phone("a", "3")], :theirs)
     == Outcome { items: [phone("a", "3")], changes: [:added("a", 1)], conflicts }
 }
+
+// demo/main.tests has the other changes.
+test "a change or a conflict prints as a phrase" {
+  expect "{Change.added("a", 2)}" == "added a in slot 2"
+  expect "{Change.promoted("a", 2)}" == "promoted a to slot 2"
+  expect "{Conflict.both_changed("a", :kind, "home", "fax")}"
+    == `we changed the kind of a to "home", and they changed it to "fax"`
+  expect "{Conflict.we_changed_they_cleared("a")}" == "we changed a, and they cleared it"
+  expect "{Conflict.we_deleted_they_changed("a")}" == "we deleted a, and they changed it"
+}
