@@ -72,6 +72,14 @@ test "a slot that's reserved for several kinds gives its first, unless it accept
   expect merge(items, sent, record, () => "new").items == [phone("a", "1", expected)]
 }
 
+test "a move to a reserved slot doesn't undo our deletion, or our change to a kind that fits there" {
+  sent = place(phone_layout([:open, :reserved(["work", "fax"])]), [phone("a", "1", "home")], none)
+  record: Record = Map.of_pairs([("phone1", ""), ("phone2", "1")])
+  items: List<Item> = if each(true, false) { [phone("a", "1", "fax")] } else { [] }
+  merged = merge(items, sent, record, () => "new", MergeOptions { winner: :theirs })
+  expect merged.items == items and merged.conflicts == []
+}
+
 test "an item that stays in a slot for another kind doesn't take that kind" {
   sent = place(detailed_layout([only("fax")]), [phone("a", "1", "fax")], none)
   retyped = merge([phone("a", "1", "fax")], sent, Map.of_pairs([("type1", "work")]), () => "new")
