@@ -4,7 +4,7 @@ import ./item { DuplicateId, Item, distinct_ids }
 import ./layout { Layout, Slot }
 import ./merge_rules { are_alike, has_id, has_value, is_all_unedited, is_read_from, is_unedited }
 import ./placement { Placement, has_no_id_twice }
-import ./recognize { Origin, Overwrite, is_echo, origins }
+import ./recognize { Origin, Overwrite, is_copy, is_echo, origins }
 import ./reconcile { Change, Conflict, Side, reconcile }
 import ./record { MissingKey, Record, unflatten }
 
@@ -144,13 +144,23 @@ fn returned_slots<E>(
     }
 
     if origin is none and not used_ids.add(item.id) { fail DuplicateId { id: item.id } }
-    if origin != :sent(at) { take_reserved_kind(edit item, layout.slots[at]) }
+    if origin is none or (origin != :sent(at) and move_sets_kind(items, layout, item, row, at)) {
+      take_reserved_kind(edit item, layout.slots[at])
+    }
+
     take_values(edit item, layout, row)
     prove layout.has_content(item)
     returned[at] = item
   }
 
   returned
+}
+
+// A slot's kind is only a guess, so it mustn't undo our change to another kind that fits there, or
+// be the edit that brings back an item which we've deleted.
+fn move_sets_kind(items: [Item], layout: Layout, moved: Item, row: Item, to: Size) -> Bool {
+  ours = items.first_where(item => item.id == moved.id) else return not is_copy(layout, moved, row)
+  not layout.slots[to].accepts(ours.kind)
 }
 
 // Putting a number in the fax slot says that it's a fax number.

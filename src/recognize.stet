@@ -157,6 +157,13 @@ fn find_unsent(items: [Item], sent: Placement, row: Item, slot: Slot, taken: [Or
   none
 }
 
+// Whether a row has just the item's values. A blank kind only means that the partner gave none.
+pub fn is_copy(layout: Layout, item: Item, row: Item) -> Bool {
+  layout.columns.all(
+    column => agree(column, item, row) or (column.field == :kind and row.value(:kind) == "")
+  )
+}
+
 fn resembles(layout: Layout, item: Item, row: Item) -> Bool {
   layout.columns.any(column => identifies(column, item, row))
     or layout.columns.all(column => column.role == :incidental or agree(column, item, row))

@@ -64,6 +64,11 @@ fn Case.row(self, at: Int) -> Item? {
   if content.any(name => get(row, name) != "") { row } else { none }
 }
 
+fn Case.shows_just(self, row: Item, item: Item) -> Bool {
+  compared = @names.filter(name => name != "kind" or get(row, name) != "")
+  equal_in(compared, item, row) == compared.size
+}
+
 // Returns the known item that each slot holds, as it was before the partner's edits.
 fn Case.recognize(self) -> List<Item?> {
   var found = List<Item?>.filled(@sent.slots.size, none)
@@ -130,7 +135,9 @@ fn Case.their_slots(self) -> List<Item?> {
     }
 
     has_stayed = slot_number(@sent.slots, item.id) == at + 1
-    if not has_stayed
+    fits_now = @items.any(ours => ours.id == item.id and @accepts(at, ours.kind))
+    is_deleted = seats[at] is not none and not @items.any(ours => ours.id == item.id)
+    if not (has_stayed or fits_now or (is_deleted and @shows_just(row, item)))
         and not @accepts(at, item.kind)
         and @sent.layout.slots[at] is :reserved(kinds) {
       item.kind = kinds.first() else item.kind
