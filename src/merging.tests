@@ -106,6 +106,17 @@ test "an overwritten slot can count as a new item, which inherits nothing" {
   expect merged.items == book()[1..] + [phone("new", "9", "")]
 }
 
+test "a number that both sides corrected is one item, wherever the partner put it" {
+  items = [book()[0], phone("b", "9"), book()[2]]
+  in_place: Record = Map.of_pairs([("phone2", "9")])
+  options = MergeOptions { winner: each(Side.all), overwrite: each(Overwrite.all) }
+  expect merge(items, sent_book(), in_place, () => "new", options).items == items
+
+  moved_up: Record = Map.of_pairs([("phone1", "9"), ("phone2", "")])
+  merged = merge(items, sent_book(), moved_up, () => "new", options)
+  expect merged.changes == [:cleared("a", 1), :moved("b", 2, 1)] and merged.conflicts == []
+}
+
 test "a conflict is refused until the caller picks a side" {
   items = [phone("a", "8")]
   record: Record = Map.of_pairs([("phone1", "9")])
