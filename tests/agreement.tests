@@ -67,3 +67,27 @@ test "a partner who only moves items to slots that suit them leaves the list alo
     expect merge(items, sent, record, () => "new", random_options(edit rng)).items == items
   }
 }
+
+test "an edit that both sides made leaves its item alone, wherever it comes back" (seed: u64) {
+  var rng = random.new(seed)
+  for _ in 0..50 {
+    var items = random_items(edit rng)
+    sent = place(random_layout(edit rng), items, none)
+    var rows = copy sent.slots, cleared = List<Text>()
+    for edit item in items {
+      slot = sent.slot_of(item.id) else continue
+      action = rng.below(3)
+      if action == 0 { item.fields["number"] = "new for {item.id}" }
+      if action == 1 { cleared.push(item.id) }
+      rows[slot - 1] = if action == 1 { none } else { item }
+    }
+
+    rng.shuffle(edit rows)
+    if not all_fit(sent.layout, rows, items) { continue }
+
+    record = record_of(edit rng, rows)
+    merged = merge(items, sent, record, () => "new", random_options(edit rng))
+    expect merged.items == items.filter(item => not cleared.has(item.id))
+    expect merged.placement.slots == rows
+  }
+}
