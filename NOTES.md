@@ -30,6 +30,7 @@ Merging:
 - A value that's only whitespace is blank. Other values, keys and kinds are compared exactly, so a reformatted number is a change.
 - Keys that aren't in the layout are ignored.
 - A returned slot holds a sent item if they share an identifying value, or agree in every column that isn't incidental. Among several, the most identifying values win, then the most equal columns, then not having moved, and then a slot that accepts the item's kind. A tie goes to the lowest slot that was sent, and then the lowest that was returned.
+- Failing that, it holds a sent item that hasn't turned up, if we've since given that item just the slot's values. The item's own slot comes first. Another has to give a kind or accept the item's.
 - Failing that, it holds the list's first unsent item that passes the same test, if none of its values contradict that item, and it either gives a kind or accepts the item's. Only then does it count as typed over, or as added.
 - A kind in the record is believed, even in a slot that's reserved for another, and the next placement moves the item out. A blank kind doesn't erase the item's kind.
 - If the record gives no kind, an item that's added or moved to a slot that doesn't accept it takes the slot's first kind. One that stayed where it was keeps its own, and so does one whose new slot accepts either the kind that was sent or the kind that we've given it since.

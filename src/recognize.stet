@@ -50,6 +50,12 @@ pub fn origins(
     if found[to] is none and not found.has(:sent(from)) { found[to] = :sent(from) }
   }
 
+  for (from, to) in agreed_edits(items, sent, rows, found) {
+    invariant found.size == rows.size and are_valid(found, items, sent)
+
+    if found[to] is none and not found.has(:sent(from)) { found[to] = :sent(from) }
+  }
+
   for to, returned in rows {
     invariant found.size == rows.size and are_valid(found, items, sent)
 
@@ -136,6 +142,37 @@ fn strongest_first(sent: Placement, rows: [Item?]) -> List<Likeness> {
   )
 }
 
+// An item that both sides edited in the same way no longer looks as it was sent. This pairs its old
+// slot with each row that has its new values, and lists first the pairs that aren't a move.
+fn agreed_edits(
+  items: [Item],
+  sent: Placement,
+  rows: [Item?],
+  taken: [Origin?],
+) -> List<(Size, Size)> {
+  require rows.size == sent.slots.size
+  claim every (from, to) in result {
+    from < sent.slots.size and sent.slots[from] is not none and to < rows.size
+  }
+
+  layout = sent.layout
+  var pairs = List<(Size, Size)>()
+  for from, slot in sent.slots {
+    base = slot else continue
+    if taken.has(:sent(from)) { continue }
+    ours = items.first_where(item => item.id == base.id) else continue
+    for to, returned in rows {
+      if returned is some(row)
+          and is_copy(layout, ours, row)
+          and (from == to or allows_kind(layout.slots[to], ours, row)) {
+        pairs.push((from, to))
+      }
+    }
+  }
+
+  pairs.sorted_by(((from, to)) => from != to)
+}
+
 // Finds an item that the partner typed in without having been sent it. The row may leave values
 // out, but one that differs makes it another item, such as a second extension on one switchboard.
 fn find_unsent(items: [Item], sent: Placement, row: Item, slot: Slot, taken: [Origin?]) -> Size? {
@@ -147,7 +184,7 @@ fn find_unsent(items: [Item], sent: Placement, row: Item, slot: Slot, taken: [Or
   for at, item in items {
     if resembles(layout, item, row)
         and layout.columns.all(column => row.value(column.field) == "" or agree(column, item, row))
-        and (row.value(:kind) != "" or slot.accepts(item.kind))
+        and allows_kind(slot, item, row)
         and sent.slot_of(item.id) is none
         and not taken.has(:unsent(at)) {
       return at
@@ -155,6 +192,11 @@ fn find_unsent(items: [Item], sent: Placement, row: Item, slot: Slot, taken: [Or
   }
 
   none
+}
+
+// A row that gives no kind has one that its slot accepts.
+fn allows_kind(slot: Slot, item: Item, row: Item) -> Bool {
+  row.value(:kind) != "" or slot.accepts(item.kind)
 }
 
 // Whether a row has just the item's values. A blank kind only means that the partner gave none.

@@ -44,6 +44,16 @@ test "a copy doesn't take the place of an item that stayed where it was" {
 
 test "an overflow item is recognized, but only once" { expect from_numbers("1 4 4") == "a d c" }
 
+test "an edit of ours only identifies a row that has all of its values, and its own slot's first" {
+  sent =
+    place(detailed_layout([:open, :open, only("fax")]), [phone("a", "1"), phone("b", "2")], none)
+  items = [phone("a", "1"), phone("b", "9")]
+  row = phone("", "9", "")
+  expect origins(items, sent, [row, row, none], :same_item) == [:sent(0), :sent(1), none]
+  expect origins(items, sent, [with_field(row, "ext", "7"), none, none], :same_item)[0] == :sent(0)
+  expect origins(items, sent, [none, none, row], :same_item)[2] is none
+}
+
 fn extension(id: Str, ext: Str) -> Item { with_field(phone(id, "100"), "ext", ext) }
 
 test "items that share a number are told apart by their other fields" {

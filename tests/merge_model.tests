@@ -96,6 +96,21 @@ fn Case.recognize(self) -> List<Item?> {
     found[winning_slot] = winning_item
   }
 
+  for may_move in [false, true] {
+    for from, slot in @sent.slots {
+      for to in 0..found.size {
+        if @items.first_where(item => slot?.id == item.id) is some(ours)
+            and @row(to) is some(row)
+            and @shows_just(row, ours)
+            and (from == to or (may_move and (get(row, "kind") != "" or @accepts(to, ours.kind))))
+            and found[to] is none
+            and not found.has(slot) {
+          found[to] = slot
+        }
+      }
+    }
+  }
+
   for at in 0..found.size {
     row = @row(at) else continue
     given = @names.filter(name => get(row, name) != "")
