@@ -1,14 +1,27 @@
-// Runs a whole sync at the largest sizes that the README names, and prints how long each call took.
+// Runs a whole sync at the largest sizes that the README names, and checks that awkward inputs
+// don't take much longer than plain ones.
 
 import slots { Column, Item, Layout, Slot, numbered }
 
 data WrongAnswer { call: Text }
+data TooSlow { call: Text, took: Duration, limit: Duration }
 
-fn sync(item_count: Size, slot_count: Size) {
-  columns = [Column("number", numbered("phone#", slot_count), :identifying)]
-  layout = Layout(List.filled(slot_count, Slot.open), columns)
-  items =
-    List.filled_by(item_count, n => Item { id: "id{n}", fields: Map.of_pairs([("number", "{n}")]) })
+fn phone_layout(rules: [Slot]) -> Layout {
+  Layout(rules, [Column("number", numbered("phone#", rules.size), :identifying)])
+}
+
+fn phones(count: Size, kind_of: fn(Int) -> Text) -> List<Item> {
+  List.filled_by(count, n => Item {
+    id: "id{n}",
+    kind: kind_of(n),
+    fields: Map.of_pairs([("number", "{n}")]),
+  })
+}
+
+// Returns how long it took.
+fn sync(item_count: Size, slot_count: Size) -> Duration {
+  layout = phone_layout(List.filled(slot_count, Slot.open))
+  items = phones(item_count, _ => "")
 
   started = Clock.monotonic()
   sent = slots.place(layout, items, none)
@@ -34,9 +47,38 @@ fn sync(item_count: Size, slot_count: Size) {
   Console.print(
     "{item_count} items, {slot_count} slots: place {placed - started}, merge {finished - placed}"
   )
+
+  finished - started
+}
+
+// A call gets three tries, in case the machine is busy.
+fn check_time<E>(call: Str, limit: Duration, is_right: fn() -> Bool fails E) {
+  for attempt in 1..=3 {
+    started = Clock.monotonic()
+    if not is_right() { fail WrongAnswer { call } }
+    took = Clock.monotonic() - started
+    Console.print("{call}: {took}")
+    if took <= limit { return }
+    if attempt == 3 { fail TooSlow { call, took, limit } }
+  }
+}
+
+// The items have to be able to fill every slot.
+fn check_place(call: Str, limit: Duration, rule_of: fn(Int) -> Slot, kind_of: fn(Int) -> Text) {
+  layout = phone_layout(List<Slot>.filled_by(1000, n => rule_of(n)))
+  items = phones(10_000, kind_of)
+  check_time(call, limit, () => slots.place(layout, items, none).overflow.size == 9000)
 }
 
 fn main() {
-  sync(1_000_000, 3)
-  sync(10_000, 1000)
+  _ = sync(1_000_000, 3)
+
+  // The limit comes from a plain sync of the same size, so that it suits any machine.
+  limit = sync(10_000, 1000) * 4
+  check_place(
+    "overlapping reservations",
+    limit,
+    n => :reserved(["home", if n < 500 { "work" } else { "fax" }]),
+    n => if n < 500 { "home" } else { "work" },
+  )
 }
