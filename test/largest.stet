@@ -70,6 +70,19 @@ fn check_place(call: Str, limit: Duration, rule_of: fn(Int) -> Slot, kind_of: fn
   check_time(call, limit, () => slots.place(layout, items, none).overflow.size == 9000)
 }
 
+// The partner retypes every slot, and we've given the first `our_edits` items one number.
+fn check_merge(call: Str, limit: Duration, our_edits: Size, number_of: fn(Int) -> Text) {
+  var items = phones(10_000, _ => "")
+  sent = slots.place(phone_layout(List.filled(1000, Slot.open)), items, none)
+  for edit item in items[..our_edits] { item.fields["number"] = "switchboard" }
+  record = Map.of_pairs(List<(Text, Text)>.filled_by(1000, n => ("phone{n + 1}", number_of(n))))
+  check_time(
+    call,
+    limit,
+    () => slots.merge(items, sent, record, () => "new").changes.size == 1000 - our_edits,
+  )
+}
+
 fn main() {
   _ = sync(1_000_000, 3)
 
@@ -81,4 +94,26 @@ fn main() {
     n => :reserved(["home", if n < 500 { "work" } else { "fax" }]),
     n => if n < 500 { "home" } else { "work" },
   )
+
+  check_place(
+    "a chain of reservations",
+    limit,
+    n => :reserved(["{n - 1}", "{n}"]),
+    n => "{998 - n % 1000}",
+  )
+  check_place(
+    "a chain beside open slots",
+    limit,
+    n => if n < 500 { :reserved(["{n - 1}", "{n}"]) } else { :open },
+    n => "{998 - n % 1000}",
+  )
+
+  check_place(
+    "a kind that fits everywhere",
+    limit,
+    n => :reserved(["{n}", "any"]),
+    n => if n < 500 { "any" } else { "{n % 500}" },
+  )
+  check_merge("every slot retyped", limit, 0, n => "new {n}")
+  check_merge("one number for all, on both sides", limit, 1000, _ => "switchboard")
 }
