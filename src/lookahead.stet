@@ -9,15 +9,47 @@ import ./seating { Candidate, Turn }
 type Seat {
   occupant: Size? = none,
   is_fixed: Bool = false,
-  // A search found no way to empty this seat. Remembering that keeps a long overflow cheap.
-  is_stuck: Bool = false,
+  // If the search that reached this seat failed, there's no way to empty it until an occupant
+  // moves. Remembering that keeps a long overflow cheap.
+  is_searched: Bool = false,
 }
 
-type Rehearsal { slots: [Slot], candidates: [Candidate], seats: List<Seat> }
+// The open slots, or those that are reserved for one kind. Many occupants can use the same group,
+// and going through it for each of them would take time in the cube of the slots.
+type Group { slots: List<Size> = [], is_searched: Bool = false }
+
+// Returns the group's slots, unless it's been searched already.
+fn Group.search(edit self) -> List<Size> {
+  if replace(edit @is_searched, true) { [] } else { @slots }
+}
+
+type Rehearsal {
+  slots: [Slot],
+  candidates: [Candidate],
+  seats: List<Seat>,
+  open: Group = Group {},
+  reserved: Map<Text, Group> = Map(),
+}
+
+fn Rehearsal.new(slots: [Slot], candidates: [Candidate]) -> Rehearsal {
+  var rehearsal = Rehearsal { slots, candidates, seats: List.filled(slots.size, Seat {}) }
+  for at, slot in slots {
+    match slot {
+      :open => rehearsal.open.slots.push(at)
+      :reserved(kinds) => {
+        for kind in kinds {
+          rehearsal.reserved.get_or_insert(kind, Group {}).slots.push(at)
+        }
+      }
+    }
+  }
+
+  rehearsal
+}
 
 // Returns the best candidate for each slot.
 pub fn best_seats(slots: [Slot], candidates: [Candidate], turns: [Turn]) -> List<Size?> {
-  var rehearsal = Rehearsal { slots, candidates, seats: List.filled(slots.size, Seat {}) }
+  var rehearsal = Rehearsal(slots, candidates)
   choices = narrowest_first(slots)
   for turn in turns { rehearsal.take_turn(turn, choices) }
 
@@ -56,7 +88,7 @@ fn Rehearsal.settle(edit self, candidate: Size, choices: [Size]) {
   if @seats[current].is_fixed { return }
 
   @seats[current].occupant = none
-  for edit seat in @seats { seat.is_stuck = false }
+  @forget_searches()
   chosen = @admit(candidate, choices) else panic("a candidate fits the slot that it just left")
   @seats[chosen].is_fixed = true
 }
@@ -75,7 +107,7 @@ fn Rehearsal.admit(edit self, candidate: Size, choices: [Size]) -> Size? {
 
 fn Rehearsal.could_take(self, candidate: Size, slot: Size) -> Bool {
   seat = @seats[slot]
-  not seat.is_fixed and not seat.is_stuck and @candidates[candidate].qualifies_for(@slots[slot])
+  not seat.is_fixed and not seat.is_searched and @candidates[candidate].qualifies_for(@slots[slot])
 }
 
 // A slot that a search has reached, and the earlier step whose occupant would move into it.
@@ -86,23 +118,36 @@ fn Rehearsal.vacate(edit self, start: Size) -> Bool {
   if @seats[start].occupant is none { return true }
 
   var steps: List<Step> = [Step { slot: start, from: none }]
-  var is_reached = List.filled_by(@slots.size, slot => slot == start)
+  @seats[start].is_searched = true
   for at in 0..@slots.size {
     step = steps.get(at) else break
     occupant = @seats[step.slot].occupant else panic("the search ends at its first empty slot")
-    for slot in 0..@slots.size {
-      if is_reached[slot] or not @could_take(occupant, slot) { continue }
-      is_reached[slot] = true
+    for slot in @search_groups(@candidates[occupant].kind) {
+      if @seats[slot].is_fixed or @seats[slot].is_searched { continue }
+      @seats[slot].is_searched = true
       steps.push(Step { slot, from: at })
       if @seats[slot].occupant is none {
         @shift_along(steps)
+        @forget_searches()
         return true
       }
     }
   }
 
-  for step in steps { @seats[step.slot].is_stuck = true }
   false
+}
+
+// Returns the slots that accept a kind, apart from those in a group that's been searched already.
+fn Rehearsal.search_groups(edit self, kind: Str) -> List<Size> {
+  var found = @open.search()
+  if edit @reserved.get(kind) is some(group) { found += group.search() }
+  found
+}
+
+fn Rehearsal.forget_searches(edit self) {
+  for edit seat in @seats { seat.is_searched = false }
+  for _, edit group in @reserved { group.is_searched = false }
+  @open.is_searched = false
 }
 
 // Makes the moves that lead to the last step, beginning at that end.

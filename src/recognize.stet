@@ -181,9 +181,11 @@ fn find_unsent(items: [Item], sent: Placement, row: Item, slot: Slot, taken: [Or
   }
 
   layout = sent.layout
+  var given = layout.columns.map(column => (column.field, row.value(column.field)))
+  given.retain(((_, value)) => value != "")
   for at, item in items {
-    if resembles(layout, item, row)
-        and layout.columns.all(column => row.value(column.field) == "" or agree(column, item, row))
+    if given.all(((field, value)) => item.value(field) == value)
+        and resembles(layout, item, row)
         and allows_kind(slot, item, row)
         and sent.slot_of(item.id) is none
         and not taken.has(:unsent(at)) {
