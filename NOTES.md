@@ -17,6 +17,7 @@
 7. A record that comes back as it was sent changes nothing in my list. Nor does an unedited slot change its item, whatever happened in the others.
 8. A merge never repeats an id, and never deletes or adds an item without reporting it.
 9. An item's priority and the fields that have no column are never sent, and a merge never changes them.
+10. Neither side's edit gives way to the other's, unless the caller picked a winner and the conflict is reported.
 
 ## Other rules
 Placing:

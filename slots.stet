@@ -96,6 +96,12 @@ pub fn merge<E>(
     }
   }
 
+  // No edit gives way unless the caller picked a winner, and is told that there was a conflict.
+  claim if succeeds {
+    result.conflicts.is_empty() == rules.have_no_clash(items, sent, result.placement)
+      and (result.conflicts.is_empty() or options.winner is not none)
+  }
+
   // A returned slot's values all go to one item.
   claim if succeeds {
     identical(result.placement.layout, sent.layout) and every at, slot in result.placement.slots {

@@ -173,6 +173,35 @@ pub spec fn three_way(base: Str, ours: Str, theirs: Str, winner: Side) -> Str {
   if theirs == base { ours } else if ours == base or winner == :theirs { theirs } else { ours }
 }
 
+// Neither side's edit would have to give way to the other's.
+pub spec fn have_no_clash(items: [Item], sent: Placement, returned: Placement) -> Bool {
+  (every ours in items { not clashes_with_edit(ours, sent, returned) })
+    and every slot in returned.slots { not clashes_with_deletion(slot, items, sent) }
+}
+
+// We changed an item, and they cleared it, or changed the same field to something else.
+pub spec fn clashes_with_edit(ours: Item, sent: Placement, returned: Placement) -> Bool {
+  base = sent.find(ours.id) else return false
+  theirs = returned.find(ours.id) else return not have_same_values(sent.layout, base.item, ours)
+  any field: Field {
+    is_shared(sent.layout, field) and all_differ(base.item, ours, theirs.item, field)
+  }
+}
+
+pub spec fn all_differ(a: Item, b: Item, c: Item, field: Field) -> Bool {
+  a.value(field) != b.value(field)
+    and b.value(field) != c.value(field)
+    and a.value(field) != c.value(field)
+}
+
+// We deleted the item that's in a returned slot, and they changed it.
+pub spec fn clashes_with_deletion(slot: Item?, items: [Item], sent: Placement) -> Bool {
+  slot is some(theirs)
+    and not has_id(items, theirs.id)
+    and sent.find(theirs.id) is some(base)
+    and not have_same_values(sent.layout, base.item, theirs)
+}
+
 pub spec fn reports_cleared(changes: [Change], id: Str) -> Bool {
   any change in changes { change is :cleared(cleared, _) and cleared == id }
 }

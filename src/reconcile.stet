@@ -4,7 +4,8 @@
 import ./item { Field, Item, is_same_field }
 import ./merge_rules {
   are_all_alike, is_listed_if_due, is_to_be_deleted, has_id, is_kept_or_cleared, is_old_or_added,
-  report_alike, reports_added, reports_cleared, survives, is_update_of, three_way,
+  report_alike, reports_added, reports_cleared, survives, is_update_of, three_way, all_differ,
+  clashes_with_deletion, clashes_with_edit, have_no_clash,
 }
 import ./placement { Placement, Seated }
 
@@ -79,6 +80,7 @@ pub fn reconcile(items: [Item], sent: Placement, returned: Placement, winner: Si
   }
 
   claim every slot in returned.slots { is_listed_if_due(slot, items, result.items, sent, winner) }
+  claim result.conflicts.is_empty() == have_no_clash(items, sent, returned)
   claim if are_all_alike(sent, returned) {
     identical(result.items, items) and result.changes.is_empty() and result.conflicts.is_empty()
   }
@@ -89,6 +91,8 @@ pub fn reconcile(items: [Item], sent: Placement, returned: Placement, winner: Si
     invariant if are_distinct { merged.all_distinct(kept => kept.id) }
     invariant every kept in merged { has_id(items[..done], kept.id) }
     invariant report.winner == winner
+    invariant report.conflicts.is_empty()
+      == every item in items[..done] { not clashes_with_edit(item, sent, returned) }
     invariant if are_distinct {
       every item in items[..done] {
         has_id(merged, item.id) != is_to_be_deleted(item, sent, returned, winner)
@@ -136,6 +140,12 @@ pub fn reconcile(items: [Item], sent: Placement, returned: Placement, winner: Si
     invariant if are_all_alike(sent, returned) {
       identical(merged, items) and report.changes.is_empty() and report.conflicts.is_empty()
     }
+
+    invariant report.conflicts.is_empty()
+      == ((every item in items { not clashes_with_edit(item, sent, returned) })
+        and every earlier in 0..at {
+          not clashes_with_deletion(returned.slots[earlier], items, sent)
+        })
 
     theirs = slot else continue
     if items.any(ours => ours.id == theirs.id) { continue }
@@ -197,6 +207,17 @@ fn Report.merge_item(
       and (base.slot != theirs.slot or identical(self, old self))
   }
 
+  claim if fields.all_distinct(field => field) {
+    @conflicts.is_empty()
+      == ((old @conflicts).is_empty() and match (sent, returned) {
+        (none, _) => true
+        (some(base), none) => not differ(base.item, ours, fields)
+        (some(base), some(theirs)) => every field in fields {
+          not all_differ(base.item, ours, theirs.item, field)
+        }
+      })
+  }
+
   base = sent else {
     if returned is some(theirs) { @changes.push(:promoted(ours.id, theirs.slot)) }
     return ours
@@ -216,6 +237,10 @@ fn Report.merge_item(
   for done, field in fields {
     invariant if fields.all_distinct(other => other) {
       has_merged(item, base.item, ours, theirs.item, fields[..done], @winner)
+        and @conflicts.is_empty()
+          == ((old @conflicts).is_empty() and every earlier in fields[..done] {
+            not all_differ(base.item, ours, theirs.item, earlier)
+          })
     }
 
     @merge_field(edit item, field, base.item.value(field), theirs.item.value(field))
@@ -252,6 +277,9 @@ fn Report.merge_field(edit self, edit item: Item, field: Field, base: Str, their
   claim every other: Field { other == field or is_same_field(item, old item, other) }
   claim if theirs == base { identical(item, old item) and identical(self, old self) }
   claim item.id == old item.id and report_alike(@changes, old @changes)
+  claim @conflicts.is_empty()
+    == ((old @conflicts).is_empty()
+      and (theirs == base or (old item).value(field) == base or (old item).value(field) == theirs))
 
   ours = item.value(field)
   if theirs == base or theirs == ours { return }
