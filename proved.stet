@@ -13,8 +13,9 @@ pub fn merge_with_any_ids(
   edit ids: List<Text>,
   options: MergeOptions,
 ) -> Merged {
-  // This is claimed here, since a caller's own closure may panic.
+  // These are claimed here, since a caller's own closure may panic or never end.
   claim never panics
+  claim terminates
 
   slots.merge(items, sent, record, () => ids.pop() else fail OutOfIds {}, options)
 }

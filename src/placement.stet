@@ -74,6 +74,7 @@ fn Placement.index_of(self, id: Str) -> Size? {
 }
 
 pub fn place(layout: Layout, items: [Item], previous: Placement?) -> Placement fails DuplicateId {
+  claim terminates
   claim succeeds == items.all_distinct(item => item.id)
   claim if succeeds { result.holds_nothing_twice() }
   claim if succeeds {
