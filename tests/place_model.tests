@@ -79,10 +79,10 @@ fn random_items(edit rng: random.Rng) -> List<Item> {
   items
 }
 
-test "each of a long run of updates gets the model's only answer" {
-  var rng = random.new(1), previous: Placement? = none, before: Arrangement = []
+fn compare_with_model(seed: u64, rounds: Size) {
+  var rng = random.new(seed), previous: Placement? = none, before: Arrangement = []
   var rules = List<Slot>()
-  for round in 0..4000 {
+  for round in 0..rounds {
     if round % 4 == 0 { rules = random_slots(edit rng) }
     items = random_items(edit rng)
     layout = Layout(rules, [Column("number", numbered("phone#", rules.size))])
@@ -95,4 +95,10 @@ test "each of a long run of updates gets the model's only answer" {
     previous = placement
     before = ids
   }
+}
+
+test "each of a long run of updates gets the model's only answer" { compare_with_model(1, 4000) }
+
+test "short runs from any seed get the model's answers too" (seed: u64) {
+  compare_with_model(seed, 12)
 }
