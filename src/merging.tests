@@ -1,3 +1,4 @@
+import json
 import ./placement { place }
 import ./samples { detailed_layout, only, phone, phone_layout, picture, with_field }
 
@@ -171,4 +172,14 @@ test "a list that repeats an id is refused, even if the record is unedited" {
     sent_book().record(),
     () => "new",
   ) fails DuplicateId { id: "c" }
+}
+
+test "a saved overflow that's been damaged affects neither a merge nor the next placement" {
+  saved = json.encode(sent_book()).replace(`["c"]`, each("[]", `["a","a","unknown"]`))
+  damaged = json.decode<Placement>(saved)
+  expect damaged.overflow != sent_book().overflow
+
+  edits: List<(Text, Text)> = [("phone1", ""), ("phone2", each("", "3"))]
+  expect merge(book(), damaged, Map.of_pairs(edits), () => "new") == merge_book(edits)
+  expect place(damaged.layout, book(), damaged) == sent_book()
 }
