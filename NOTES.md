@@ -3,9 +3,11 @@
 ## Open questions about the spec
 - **Does a key that's missing from a returned record mean "cleared"?** We say no: it still has the value that was sent, since a wrong guess the other way deletes data. A caller can choose otherwise.
 - **Is a slot that was typed over the same item, or a new one?** The flat record has no ids, so a corrected number looks just like a different one. We say it's the same item, changed. A caller can choose otherwise.
+- **What if an overflow item is typed over one that shares an identifying value with it,** as two people on one switchboard do? We say that the slot's item was edited, even with `:new_item`, so the list then has those values twice. Taking it for the overflow item would delete the slot's item. A caller can make such a column `:ordinary`.
 - **Does clearing a slot delete its item from the full list?** We say yes. If it only went to overflow, it would be sent straight back.
 - **May an item be moved aside for one of equal or lower priority, if both would then fit?** We say no, as the spec's words do. So an item can overflow while a slot that's reserved for another type is empty.
 - **Who wins when both sides changed the same thing?** The spec doesn't say, so the merge is refused until the caller picks a side.
+- **Should a saved placement with a damaged overflow be refused?** We say no, since that would stop a sync that can go on correctly. Its `overflow` is wrong until the next `place` or `merge`.
 
 ## Rules that must always hold
 1. Every item of mine is in exactly one place: one slot, or the overflow.

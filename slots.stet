@@ -44,7 +44,8 @@ pub fn place(layout: Layout, items: [Item], previous: Placement?) -> Placement f
 }
 
 // Updates the full list with the partner's edits. `items` is the list as it is now, and `sent` is
-// the placement whose record the partner edited. `new_id` is called once for each added item.
+// the placement whose record the partner edited. `new_id` is called once for each new item in the
+// record, even if the merge is then refused.
 pub fn merge<E>(
   items: [Item],
   sent: Placement,
