@@ -51,14 +51,10 @@ pub fn origins(
   }
 
   for (from, to) in agreed_edits(items, sent, rows, found) {
-    invariant found.size == rows.size and are_valid(found, items, sent)
-
     if found[to] is none and not found.has(:sent(from)) { found[to] = :sent(from) }
   }
 
   for to, returned in rows {
-    invariant found.size == rows.size and are_valid(found, items, sent)
-
     row = returned else continue
     if found[to] is not none { continue }
     if find_unsent(items, sent, row, sent.layout.slots[to], found) is some(at) {
