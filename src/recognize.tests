@@ -54,6 +54,11 @@ test "an edit of ours only identifies a row that has all of its values, and its 
   expect origins(items, sent, [none, none, row], :same_item)[2] is none
 }
 
+test "an edit that both sides made is found in its own slot, even if our new kind doesn't fit" {
+  sent = place(phone_layout([only("fax")]), [phone("a", "1", "fax")], none)
+  expect origins([phone("a", "9", "home")], sent, [phone("", "9", "")], :new_item) == [:sent(0)]
+}
+
 fn extension(id: Str, ext: Str) -> Item { with_field(phone(id, "100"), "ext", ext) }
 
 test "items that share a number are told apart by their other fields" {
