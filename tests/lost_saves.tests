@@ -1,0 +1,33 @@
+// A send arrives, but its placement isn't saved, so the record is merged with the one before it.
+
+import slots {
+  Column, Conflicted, Item, Layout, MergeOptions, Merged, Record, Side, Slot, merge, numbered,
+  place,
+}
+
+fn phone_layout(rules: [Slot]) -> Layout {
+  Layout(rules, [Column("phone", numbered("phone#", rules.size), :identifying)])
+}
+
+fn phone(id: Str, number: Str, priority: Int = 0, kind: Str = "") -> Item {
+  Item { id, kind, priority, fields: Map.of_pairs([("phone", number)]) }
+}
+
+const a = phone("a", "555-0101")
+const b = phone("b", "555-0102")
+const h = phone("h", "555-0109", priority: 5)
+
+// The saved placement has a and b. Slot 1 comes back unedited, and slot 2 with `number`.
+fn merge_slot_2(number: Str, items: [Item], winner: Side? = none) -> Merged {
+  saved = place(phone_layout([:open, :open]), [a, b], none)
+  record: Record = Map.of_pairs([("phone1", "555-0101"), ("phone2", number)])
+  merge(items, saved, record, () => "new", MergeOptions { winner })
+}
+
+test "an item that we pushed into the overflow isn't deleted when the partner echoes that" {
+  expect merge_slot_2("555-0109", [a, b, h]) fails Conflicted { .. }
+
+  merged = merge_slot_2("555-0109", [a, b, h], :ours)
+  expect merged.items == [a, b, h] and merged.changes == [:promoted("h", 2)]
+  expect merged.placement.slots == [a, h] and merged.placement.overflow == ["b"]
+}
