@@ -103,6 +103,19 @@ pub fn merge<E>(
       and (result.conflicts.is_empty() or options.winner is not none)
   }
 
+  // A promotion never costs a lower priority its place in the list, unless the caller lets the
+  // partner win and is told which item was in conflict.
+  claim if succeeds {
+    every lower in items {
+      every higher in items {
+        if rules.is_promoted(higher, sent, result.placement) and higher.priority > lower.priority {
+          rules.has_id(result.items, lower.id)
+            or (options.winner == :theirs and rules.reports_conflict(result.conflicts, lower.id))
+        }
+      }
+    }
+  }
+
   // A returned slot's values all go to one item.
   claim if succeeds {
     identical(result.placement.layout, sent.layout) and every at, slot in result.placement.slots {

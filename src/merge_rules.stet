@@ -6,7 +6,7 @@
 import ./item { Field, Item, is_same_field }
 import ./layout { Layout }
 import ./placement { Placement }
-import ./reconcile { Change, Side }
+import ./reconcile { Change, Conflict, Side }
 import ./record { MissingKey, Record, is_in_use, returned_value }
 
 pub spec fn has_id(items: [Item], id: Str) -> Bool {
@@ -93,6 +93,11 @@ pub spec fn is_to_be_deleted(
   sent.find(ours.id) is some(base)
     and not returned.holds(ours.id)
     and (winner == :theirs or have_same_values(sent.layout, base.item, ours))
+}
+
+// An item of the list came back in a slot without having been sent.
+pub spec fn is_promoted(item: Item, sent: Placement, returned: Placement) -> Bool {
+  returned.holds(item.id) and not sent.holds(item.id)
 }
 
 // A returned item that isn't in the list is added if it's new. If we've deleted it, it's only added
@@ -208,6 +213,15 @@ pub spec fn reports_cleared(changes: [Change], id: Str) -> Bool {
 
 pub spec fn reports_added(changes: [Change], id: Str) -> Bool {
   any change in changes { change is :added(added, _) and added == id }
+}
+
+pub spec fn reports_conflict(conflicts: [Conflict], id: Str) -> Bool {
+  any conflict in conflicts {
+    match conflict {
+      :both_changed(about, _, _, _) => about == id
+      :we_changed_they_cleared(about) | :we_deleted_they_changed(about) => about == id
+    }
+  }
 }
 
 // Two lists of changes report the same additions and deletions.

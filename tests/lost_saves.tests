@@ -1,5 +1,6 @@
 // A send arrives, but its placement isn't saved, so the record is merged with the one before it.
 
+import random
 import slots {
   Column, Conflicted, Item, Layout, MergeOptions, Merged, Record, Side, Slot, merge, numbered,
   place,
@@ -30,4 +31,31 @@ test "an item that we pushed into the overflow isn't deleted when the partner ec
   merged = merge_slot_2("555-0109", [a, b, h], :ours)
   expect merged.items == [a, b, h] and merged.changes == [:promoted("h", 2)]
   expect merged.placement.slots == [a, h] and merged.placement.overflow == ["b"]
+}
+
+const kinds: List<Text> = ["home", "work", "fax"]
+
+fn random_slot(edit rng: random.Rng) -> Slot {
+  if rng.below(2) == 0 { :open } else { :reserved(kinds.filter(_ => rng.below(3) > 0)) }
+}
+
+fn random_phone(edit rng: random.Rng, number: Int) -> Item {
+  phone("item{number}", "{number}", rng.below(4), kinds[rng.below(3)])
+}
+
+test "whatever we add or rank anew, an echo of the unsaved send leaves our list alone" (seed: u64) {
+  var rng = random.new(seed)
+  for _ in 0..100 {
+    layout = phone_layout(List<Slot>.filled_by(1 + rng.below(4), _ => random_slot(edit rng)))
+    var items = List.filled_by(rng.below(7), n => random_phone(edit rng, n))
+    saved = place(layout, items, none)
+    for _ in 0..rng.below(3) { items.push(random_phone(edit rng, items.size)) }
+    for edit item in items {
+      if rng.below(3) == 0 { item.priority = rng.below(4) }
+    }
+
+    unsaved = place(layout, items, saved)
+    merged = merge(items, saved, unsaved.record(), () => "new", MergeOptions { winner: :ours })
+    expect merged.items == items and merged.placement.overflow == unsaved.overflow
+  }
 }
