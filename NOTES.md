@@ -20,6 +20,7 @@
 8. A merge never repeats an id, and never deletes or adds an item without reporting it.
 9. An item's priority and the fields that have no column are never sent, and a merge never changes them.
 10. Neither side's edit gives way to the other's, unless the caller picked a winner and the conflict is reported.
+11. A merge that promotes an item never deletes one of lower priority, unless I picked `:theirs` and the conflict is reported.
 
 ## Other rules
 Placing:
@@ -37,5 +38,6 @@ Merging:
 - Failing that, it holds the list's first unsent item that passes the same test, if none of its values contradict that item, and it either gives a kind or accepts the item's. Only then does it count as typed over, or as added.
 - A kind in the record is believed, even in a slot that's reserved for another, and the next placement moves the item out. A blank kind doesn't erase the item's kind.
 - If the record gives no kind, an item that's added or moved to a slot that doesn't accept it takes the slot's first kind. One that stayed where it was keeps its own, and so does one whose new slot accepts either the kind that was sent or the kind that we've given it since.
-- Our edits to an item's priority or its unsent fields don't conflict with the partner clearing it.
+- Our edits to an item's priority or its unsent fields don't count as changing it, if the partner clears it. But `:maybe_displaced` goes by the priorities in the list now, so our edit to one can lead to that conflict.
+- An item that we deleted is never `:maybe_displaced`. Nor is one that we changed, which only gets `:we_changed_they_cleared`.
 - An item that we deleted stays deleted if the partner only returns or moves it, even to a slot that's reserved for another kind. If the partner changed it and wins the conflict, it's added again with its old id.

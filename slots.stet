@@ -77,7 +77,7 @@ pub fn merge<E>(
   claim if succeeds {
     every ours in items {
       rules.has_id(result.items, ours.id)
-        != rules.is_to_be_deleted(ours, sent, result.placement, winner)
+        != rules.is_to_be_deleted(ours, items, sent, result.placement, winner)
     }
   }
 

@@ -82,22 +82,32 @@ pub spec fn is_kept_or_cleared(item: Item, merged: [Item], changes: [Change]) ->
   has_id(merged, item.id) != reports_cleared(changes, item.id)
 }
 
-// An item is deleted just if it was sent and didn't come back, unless we've changed it since and we
-// win the conflict.
+// An item is deleted just if it was sent and didn't come back, unless that's a conflict and we win
+// it.
 pub spec fn is_to_be_deleted(
   ours: Item,
+  items: [Item],
   sent: Placement,
   returned: Placement,
   winner: Side,
 ) -> Bool {
   sent.find(ours.id) is some(base)
     and not returned.holds(ours.id)
-    and (winner == :theirs or have_same_values(sent.layout, base.item, ours))
+    and (winner == :theirs
+      or (have_same_values(sent.layout, base.item, ours)
+        and not is_outranked(ours, items, sent, returned)))
 }
 
 // An item of the list came back in a slot without having been sent.
 pub spec fn is_promoted(item: Item, sent: Placement, returned: Placement) -> Bool {
   returned.holds(item.id) and not sent.holds(item.id)
+}
+
+// An item of strictly higher priority is promoted, into any slot.
+pub spec fn is_outranked(ours: Item, items: [Item], sent: Placement, returned: Placement) -> Bool {
+  any other in items {
+    is_promoted(other, sent, returned) and other.priority > ours.priority
+  }
 }
 
 // A returned item that isn't in the list is added if it's new. If we've deleted it, it's only added
@@ -180,14 +190,23 @@ pub spec fn three_way(base: Str, ours: Str, theirs: Str, winner: Side) -> Str {
 
 // Neither side's edit would have to give way to the other's.
 pub spec fn have_no_clash(items: [Item], sent: Placement, returned: Placement) -> Bool {
-  (every ours in items { not clashes_with_edit(ours, sent, returned) })
+  (every ours in items { not clashes_with_edit(ours, items, sent, returned) })
     and every slot in returned.slots { not clashes_with_deletion(slot, items, sent) }
 }
 
-// We changed an item, and they cleared it, or changed the same field to something else.
-pub spec fn clashes_with_edit(ours: Item, sent: Placement, returned: Placement) -> Bool {
+// They cleared an item that we changed or may have displaced, or we both changed the same field in
+// different ways.
+pub spec fn clashes_with_edit(
+  ours: Item,
+  items: [Item],
+  sent: Placement,
+  returned: Placement,
+) -> Bool {
   base = sent.find(ours.id) else return false
-  theirs = returned.find(ours.id) else return not have_same_values(sent.layout, base.item, ours)
+  theirs = returned.find(ours.id)
+    else return not have_same_values(sent.layout, base.item, ours)
+      or is_outranked(ours, items, sent, returned)
+
   any field: Field {
     is_shared(sent.layout, field) and all_differ(base.item, ours, theirs.item, field)
   }
@@ -220,7 +239,15 @@ pub spec fn reports_conflict(conflicts: [Conflict], id: Str) -> Bool {
     match conflict {
       :both_changed(about, _, _, _) => about == id
       :we_changed_they_cleared(about) | :we_deleted_they_changed(about) => about == id
+      :maybe_displaced(about) => about == id
     }
+  }
+}
+
+// Each item that was in conflict still is.
+pub spec fn still_report(conflicts: [Conflict], earlier: [Conflict]) -> Bool {
+  every id: Text {
+    if reports_conflict(earlier, id) { reports_conflict(conflicts, id) }
   }
 }
 

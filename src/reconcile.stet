@@ -5,7 +5,8 @@ import ./item { Field, Item, is_same_field }
 import ./merge_rules {
   are_all_alike, is_listed_if_due, is_to_be_deleted, has_id, is_kept_or_cleared, is_old_or_added,
   report_alike, reports_added, reports_cleared, survives, is_update_of, three_way, all_differ,
-  clashes_with_deletion, clashes_with_edit, have_no_clash,
+  clashes_with_deletion, clashes_with_edit, have_no_clash, is_promoted, is_outranked,
+  reports_conflict, still_report,
 }
 import ./placement { Placement, Seated }
 
@@ -31,11 +32,14 @@ Change is Shown {
   }
 }
 
-// Something that the partner did to an item that has also changed in the list since it was sent.
+// Something that the partner did to an item that has also changed in the list since it was sent. An
+// item is maybe displaced if it's missing while a higher priority is promoted. Either the partner
+// replaced it, or we did, in a send whose placement wasn't saved.
 pub type Conflict =
   | both_changed(id: Text, field: Field, ours: Text, theirs: Text)
   | we_changed_they_cleared(id: Text)
   | we_deleted_they_changed(id: Text)
+  | maybe_displaced(id: Text)
 
 Conflict is Shown {
   fn text(self) -> Text {
@@ -44,6 +48,7 @@ Conflict is Shown {
         "we changed the {field} of {id} to \"{ours}\", and they changed it to \"{theirs}\""
       :we_changed_they_cleared(id) => "we changed {id}, and they cleared it"
       :we_deleted_they_changed(id) => "we deleted {id}, and they changed it"
+      :maybe_displaced(id) => "they cleared {id}, or we displaced it with a higher priority"
     }
   }
 }
@@ -75,27 +80,34 @@ pub fn reconcile(items: [Item], sent: Placement, returned: Placement, winner: Si
 
   claim if are_distinct {
     every ours in items {
-      has_id(result.items, ours.id) != is_to_be_deleted(ours, sent, returned, winner)
+      has_id(result.items, ours.id) != is_to_be_deleted(ours, items, sent, returned, winner)
     }
   }
 
   claim every slot in returned.slots { is_listed_if_due(slot, items, result.items, sent, winner) }
   claim result.conflicts.is_empty() == have_no_clash(items, sent, returned)
+  claim every ours in items {
+    if is_outranked(ours, items, sent, returned) {
+      has_id(result.items, ours.id) or reports_conflict(result.conflicts, ours.id)
+    }
+  }
+
   claim if are_all_alike(sent, returned) {
     identical(result.items, items) and result.changes.is_empty() and result.conflicts.is_empty()
   }
 
   fields = sent.layout.shared_fields()
+  top_promotion = highest_promoted_priority(items, sent, returned)
   var report = Report { winner }, merged = List<Item>()
   for done, ours in items {
     invariant if are_distinct { merged.all_distinct(kept => kept.id) }
     invariant every kept in merged { has_id(items[..done], kept.id) }
     invariant report.winner == winner
     invariant report.conflicts.is_empty()
-      == every item in items[..done] { not clashes_with_edit(item, sent, returned) }
+      == every item in items[..done] { not clashes_with_edit(item, items, sent, returned) }
     invariant if are_distinct {
       every item in items[..done] {
-        has_id(merged, item.id) != is_to_be_deleted(item, sent, returned, winner)
+        has_id(merged, item.id) != is_to_be_deleted(item, items, sent, returned, winner)
       }
     }
 
@@ -117,9 +129,15 @@ pub fn reconcile(items: [Item], sent: Placement, returned: Placement, winner: Si
       }
     }
 
-    if report.merge_item(ours, sent.find(ours.id), returned.find(ours.id), fields) is some(item) {
-      merged.push(item)
+    invariant every item in items[..done] {
+      if is_outranked(item, items, sent, returned) {
+        has_id(merged, item.id) or reports_conflict(report.conflicts, item.id)
+      }
     }
+
+    outranked = top_promotion is some(priority) and priority > ours.priority
+    kept = report.merge_item(ours, sent.find(ours.id), returned.find(ours.id), fields, outranked)
+    if kept is some(item) { merged.push(item) }
   }
 
   for at, slot in returned.slots {
@@ -142,7 +160,7 @@ pub fn reconcile(items: [Item], sent: Placement, returned: Placement, winner: Si
     }
 
     invariant report.conflicts.is_empty()
-      == ((every item in items { not clashes_with_edit(item, sent, returned) })
+      == ((every item in items { not clashes_with_edit(item, items, sent, returned) })
         and every earlier in 0..at {
           not clashes_with_deletion(returned.slots[earlier], items, sent)
         })
@@ -162,6 +180,28 @@ pub fn reconcile(items: [Item], sent: Placement, returned: Placement, winner: Si
   Outcome { items: merged, changes: report.changes, conflicts: report.conflicts }
 }
 
+// Goes by the priorities that are in the list now, and returns none if nothing is promoted.
+fn highest_promoted_priority(items: [Item], sent: Placement, returned: Placement) -> Int? {
+  claim every item in items {
+    if is_promoted(item, sent, returned) { result is some(top) and top >= item.priority }
+  }
+
+  claim if result is some(top) {
+    any item in items { is_promoted(item, sent, returned) and item.priority == top }
+  }
+
+  var highest: Int? = none
+  for slot in returned.slots {
+    theirs = slot else continue
+    if sent.find(theirs.id) is not none { continue }
+    for ours in items {
+      if ours.id == theirs.id { highest = max(highest else ours.priority, ours.priority) }
+    }
+  }
+
+  highest
+}
+
 type Report { winner: Side, changes: List<Change> = [], conflicts: List<Conflict> = [] }
 
 // Records a conflict, and returns the side that wins it.
@@ -170,19 +210,23 @@ fn Report.settle(edit self, take conflict: Conflict) -> Side {
   @winner
 }
 
-// Returns what becomes of an item in the list, or none if it's deleted.
+// Returns what becomes of an item in the list, or none if it's deleted. It's `outranked` if the
+// merge promotes a higher priority.
 fn Report.merge_item(
   edit self,
   ours: Item,
   sent: Seated?,
   returned: Seated?,
   fields: [Field],
+  outranked: Bool,
 ) -> Item? {
-  claim @winner == old @winner
+  claim @winner == old @winner and still_report(@conflicts, old @conflicts)
   claim if sent is none { result is some(item) and identical(item, ours) }
   claim if sent is some(base) and returned is none {
-    (result is none) == (@winner == :theirs or not differ(base.item, ours, fields))
+    (result is none) == (@winner == :theirs or not (outranked or differ(base.item, ours, fields)))
   }
+
+  claim if outranked and result is none { reports_conflict(@conflicts, ours.id) }
 
   claim if returned is none and result is some(item) { identical(item, ours) }
   claim if fields.all_distinct(field => field)
@@ -211,7 +255,7 @@ fn Report.merge_item(
     @conflicts.is_empty()
       == ((old @conflicts).is_empty() and match (sent, returned) {
         (none, _) => true
-        (some(base), none) => not differ(base.item, ours, fields)
+        (some(base), none) => not (outranked or differ(base.item, ours, fields))
         (some(base), some(theirs)) => every field in fields {
           not all_differ(base.item, ours, theirs.item, field)
         }
@@ -224,8 +268,10 @@ fn Report.merge_item(
   }
 
   theirs = returned else {
-    if differ(base.item, ours, fields) and @settle(:we_changed_they_cleared(ours.id)) == :ours {
-      return ours
+    if differ(base.item, ours, fields) {
+      if @settle(:we_changed_they_cleared(ours.id)) == :ours { return ours }
+    } else if outranked {
+      if @settle(:maybe_displaced(ours.id)) == :ours { return ours }
     }
 
     @changes.push(:cleared(ours.id, base.slot))
@@ -270,6 +316,7 @@ spec fn has_merged(
 
 fn Report.merge_field(edit self, edit item: Item, field: Field, base: Str, theirs: Str) {
   claim @winner == old @winner and item.priority == old item.priority
+  claim still_report(@conflicts, old @conflicts)
   claim if theirs == "" or not theirs.is_blank() {
     item.value(field) == three_way(base, (old item).value(field), theirs, @winner)
   }

@@ -61,4 +61,6 @@ test "a change or a conflict prints as a phrase" {
     == `we changed the kind of a to "home", and they changed it to "fax"`
   expect "{Conflict.we_changed_they_cleared("a")}" == "we changed a, and they cleared it"
   expect "{Conflict.we_deleted_they_changed("a")}" == "we deleted a, and they changed it"
+  expect "{Conflict.maybe_displaced("a")}"
+    == "they cleared a, or we displaced it with a higher priority"
 }

@@ -26,11 +26,53 @@ fn merge_slot_2(number: Str, items: [Item], winner: Side? = none) -> Merged {
 }
 
 test "an item that we pushed into the overflow isn't deleted when the partner echoes that" {
-  expect merge_slot_2("555-0109", [a, b, h]) fails Conflicted { .. }
+  expect merge_slot_2("555-0109", [a, b, h]) fails Conflicted { conflicts: [:maybe_displaced("b")] }
 
   merged = merge_slot_2("555-0109", [a, b, h], :ours)
   expect merged.items == [a, b, h] and merged.changes == [:promoted("h", 2)]
   expect merged.placement.slots == [a, h] and merged.placement.overflow == ["b"]
+  expect merged.conflicts == [:maybe_displaced("b")]
+}
+
+test "an item that we may have displaced is cleared if the partner wins" {
+  merged = merge_slot_2("555-0109", [a, b, h], :theirs)
+  expect merged.items == [a, h] and merged.changes == [:cleared("b", 2), :promoted("h", 2)]
+  expect merged.conflicts == [:maybe_displaced("b")]
+}
+
+test "clearing is no conflict unless a strictly higher priority is promoted" {
+  equal = Item { ..h, priority: 0 }
+  replaced = merge_slot_2("555-0109", [a, b, equal])
+  expect replaced.items == [a, equal] and replaced.changes == [:cleared("b", 2), :promoted("h", 2)]
+
+  emptied = merge_slot_2("", [a, b, h])
+  expect emptied.changes == [:cleared("b", 2)] and emptied.placement.overflow == ["h"]
+}
+
+test "the priorities that count are those in the list now" {
+  expect merge_slot_2("555-0109", [a, Item { ..b, priority: 5 }, h]).conflicts == []
+
+  lowered = [a, Item { ..b, priority: Int.min_value() }, Item { ..h, priority: -1 }]
+  expect merge_slot_2("555-0109", lowered) fails Conflicted { conflicts: [:maybe_displaced("b")] }
+}
+
+test "a missing item that we changed has only that conflict, and one that we deleted has none" {
+  expect merge_slot_2("555-0109", [a, phone("b", "555-0122"), h]) fails Conflicted {
+    conflicts: [:we_changed_they_cleared("b")],
+  }
+
+  expect merge_slot_2("555-0109", [a, h]).items == [a, h]
+}
+
+test "an item may have been displaced by a promotion into another slot" {
+  sent: List<Item> = [phone("a", "555-0101", 1, "work"), phone("b", "555-0102", 0, "work")]
+  layout = phone_layout([:reserved(["work", "home"]), :reserved(["work", "fax"])])
+  items = sent + [phone("h", "555-0109", 5, "home")]
+  record: Record = Map.of_pairs([("phone1", "555-0109"), ("phone2", "555-0101")])
+  merged =
+    merge(items, place(layout, sent, none), record, () => "new", MergeOptions { winner: :ours })
+  expect merged.items == items and merged.changes == [:moved("a", 1, 2), :promoted("h", 1)]
+  expect merged.placement.overflow == ["b"] and merged.conflicts == [:maybe_displaced("b")]
 }
 
 const kinds: List<Text> = ["home", "work", "fax"]

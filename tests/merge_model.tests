@@ -173,15 +173,21 @@ data Expected { items: List<Item> = [], changes: List<Change> = [], conflicts: L
 fn Case.expected(self, returned: [Item?]) -> Expected {
   var result = Expected {}
   they_win = @options.winner == :theirs
+  promoted = @items.filter(
+    item => slot_number(@sent.slots, item.id) is none and slot_number(returned, item.id) is not none
+  )
+
   for ours in @items {
     var item = ours
     match (slot_number(@sent.slots, ours.id), slot_number(returned, ours.id)) {
       (none, none) => {}
       (none, some(to)) => result.changes.push(:promoted(ours.id, to))
       (some(from), none) => {
-        is_conflict = differs(@sent.slots[from - 1], ours)
-        if is_conflict { result.conflicts.push(:we_changed_they_cleared(ours.id)) }
-        if they_win or not is_conflict {
+        we_changed = differs(@sent.slots[from - 1], ours)
+        is_outranked = promoted.any(other => other.priority > ours.priority)
+        if we_changed { result.conflicts.push(:we_changed_they_cleared(ours.id)) }
+        if is_outranked and not we_changed { result.conflicts.push(:maybe_displaced(ours.id)) }
+        if they_win or not (we_changed or is_outranked) {
           result.changes.push(:cleared(ours.id, from))
           continue
         }
