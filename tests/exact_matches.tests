@@ -1,0 +1,56 @@
+// A slot that has just one item's values is that item, even if it shares a number with another.
+
+import slots { Column, Item, Layout, MergeOptions, Merged, Overwrite, merge, numbered, place }
+
+fn contact(id: Str, name: Str, phone: Str, pickup: Str = "") -> Item {
+  Item { id, fields: Map.of_pairs([("name", name), ("phone", phone), ("pickup", pickup)]) }
+}
+
+const ann = contact("ann", "Ann", "555-0202")
+const bob = contact("bob", "Bob", "555-0201", pickup: "no")
+const cy = contact("cy", "Cy", "555-0201", pickup: "yes")
+
+// Ann and Bob were sent, and Cy overflowed.
+fn merge_edits(items: [Item], edits: [(Text, Text)], overwrite: Overwrite) -> Merged {
+  layout = Layout(
+    [:open, :open],
+    [Column("name", numbered("name#", 2)), Column("phone", numbered("phone#", 2), :identifying)],
+  )
+
+  sent = place(layout, [ann, bob, cy], none)
+  var record = sent.record()
+  for (key, value) in edits { record[key] = value }
+  merge(items, sent, record, () => "new", MergeOptions { overwrite })
+}
+
+test "an overflow item that's typed over one with the same number replaces it" {
+  merged = merge_edits([ann, bob, cy], [("name2", "Cy")], each(Overwrite.all))
+  expect merged.changes == [:cleared("bob", 2), :promoted("cy", 2)] and merged.items == [ann, cy]
+}
+
+test "another name with the same number is a renaming" {
+  merged = merge_edits([ann, bob, cy], [("name2", "Robert")], each(Overwrite.all))
+  expect merged.items == [ann, contact("bob", "Robert", "555-0201", pickup: "no"), cy]
+  expect merged.placement.overflow == ["cy"]
+}
+
+test "an item that both sides gave a cleared item's number isn't taken for that one" {
+  moved_in = contact("ann", "Ann", "555-0201")
+  edits: List<(Text, Text)> = [("phone1", "555-0201"), ("name2", ""), ("phone2", "")]
+  merged = merge_edits([moved_in, bob, cy], edits, each(Overwrite.all))
+  expect merged.changes == [:cleared("bob", 2)] and merged.items == [moved_in, cy]
+  expect merged.conflicts == []
+}
+
+test "a sent item that both sides renamed comes before an overflow item with the same values" {
+  items = [ann, contact("bob", "Cy", "555-0201", pickup: "no"), cy]
+  merged = merge_edits(items, [("name2", "Cy")], each(Overwrite.all))
+  expect merged.items == items and merged.changes == [] and merged.conflicts == []
+  expect merged.placement.overflow == ["cy"]
+}
+
+test "an unedited slot keeps its item, though an overflow item has the same values" {
+  items = [contact("cy", "Bob", "555-0201", pickup: "yes"), ann, bob]
+  merged = merge_edits(items, [], each(Overwrite.all))
+  expect merged.items == items and merged.changes == [] and merged.placement.overflow == ["cy"]
+}
