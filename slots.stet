@@ -123,6 +123,19 @@ pub fn merge<E>(
     }
   }
 
+  // A slot that exactly matches an item is never taken for one that it doesn't match, unless that
+  // item turned up elsewhere or its kind rules the slot out.
+  claim if succeeds {
+    every at, slot in result.placement.slots {
+      if slot is some(theirs)
+          and rules.matches_missing_item(
+            items, sent, result.placement, record, at, options.missing_key,
+          ) {
+        rules.matches_id(theirs.id, items, sent, record, at, options.missing_key)
+      }
+    }
+  }
+
   // Whatever the partner did elsewhere, an unedited slot's item stays there, exactly as it is now.
   claim if succeeds {
     every at, slot in sent.slots {

@@ -40,6 +40,70 @@ pub spec fn has_value(item: Item, field: Field, value: Str) -> Bool {
   item.value(field) == value or (field == :kind and value == "")
 }
 
+// The record's slot at `at` exactly matches an item that no returned slot holds. That's either an
+// item as it was sent, or one as it's in the list, whose kind doesn't rule the slot out.
+pub spec fn matches_missing_item(
+  items: [Item],
+  sent: Placement,
+  returned: Placement,
+  record: Record,
+  at: Int,
+  missing_key: MissingKey,
+) -> Bool {
+  require 0 <= at < sent.slots.size
+
+  gives_kind = any column in sent.layout.columns {
+    column.field == :kind and returned_value(record, column, at, sent.slots[at], missing_key) != ""
+  }
+
+  (any slot in sent.slots {
+    slot is some(base)
+      and not returned.holds(base.id)
+      and matches(base, sent, record, at, missing_key)
+  })
+    or any ours in items {
+      not returned.holds(ours.id)
+        and matches(ours, sent, record, at, missing_key)
+        and (gives_kind
+          or sent.layout.slots[at].accepts(ours.kind)
+          or sent.slots[at]?.id == ours.id)
+    }
+}
+
+// The record's slot at `at` exactly matches the item with this id, as it was sent or as it's in the
+// list.
+pub spec fn matches_id(
+  id: Str,
+  items: [Item],
+  sent: Placement,
+  record: Record,
+  at: Int,
+  missing_key: MissingKey,
+) -> Bool {
+  require 0 <= at < sent.slots.size
+
+  (any slot in sent.slots {
+    slot is some(base) and base.id == id and matches(base, sent, record, at, missing_key)
+  })
+    or any ours in items {
+      ours.id == id and matches(ours, sent, record, at, missing_key)
+    }
+}
+
+spec fn matches(
+  item: Item,
+  sent: Placement,
+  record: Record,
+  at: Int,
+  missing_key: MissingKey,
+) -> Bool {
+  require 0 <= at < sent.slots.size
+
+  every column in sent.layout.columns {
+    has_value(item, column.field, returned_value(record, column, at, sent.slots[at], missing_key))
+  }
+}
+
 // Every value of the slot at `at` came back as it was sent.
 pub spec fn is_unedited(sent: Placement, record: Record, at: Int, missing_key: MissingKey) -> Bool {
   require 0 <= at < sent.slots.size

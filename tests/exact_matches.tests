@@ -1,6 +1,7 @@
 // A slot that has just one item's values is that item, even if it shares a number with another.
 
-import slots { Column, Item, Layout, MergeOptions, Merged, Overwrite, merge, numbered, place }
+import random
+import slots { Column, Item, Layout, MergeOptions, Merged, Overwrite, Side, merge, numbered, place }
 
 fn contact(id: Str, name: Str, phone: Str, pickup: Str = "") -> Item {
   Item { id, fields: Map.of_pairs([("name", name), ("phone", phone), ("pickup", pickup)]) }
@@ -53,4 +54,57 @@ test "an unedited slot keeps its item, though an overflow item has the same valu
   items = [contact("cy", "Bob", "555-0201", pickup: "yes"), ann, bob]
   merged = merge_edits(items, [], each(Overwrite.all))
   expect merged.items == items and merged.changes == [] and merged.placement.overflow == ["cy"]
+}
+
+fn shared_number(edit rng: random.Rng) -> Text { "555-020{rng.below(2)}" }
+
+// No two of these have both the same name and the same extension, so a full copy can only be one.
+fn colleague(edit rng: random.Rng, n: Size) -> Item {
+  var item = contact("item{n}", "name{n / 2}", shared_number(edit rng))
+  if n % 2 == 1 { item.fields["ext"] = "1" }
+  item.kind = ["home", "work"][rng.below(2)]
+  item
+}
+
+// This knows which item is which, and so doesn't share a mistake in the rules, as the model would.
+test "a slot that's a copy of an item is that item, whatever is in the others" (seed: u64) {
+  var rng = random.new(seed)
+  layout = Layout(
+    [:open, :open, :open],
+    [
+      Column("name", numbered("name#", 3)),
+      Column("phone", numbered("phone#", 3), :identifying),
+      Column("ext", numbered("ext#", 3), :incidental),
+      Column.for_kind(numbered("type#", 3)),
+    ],
+  )
+
+  for _ in 0..50 {
+    var items = List.filled_by(6, n => colleague(edit rng, n))
+    rng.shuffle(edit items)
+    sent = place(layout, items, none)
+    for edit item in items { item.fields["phone"] = shared_number(edit rng) }
+
+    // The partner copies some items as they are now, and may make up a stranger or leave a gap.
+    var rows = items + [contact("", "Stranger", shared_number(edit rng)), Item { id: "" }]
+    rng.shuffle(edit rows)
+    rows.truncate(3)
+    var record = sent.record()
+    for at, row in rows {
+      for column in layout.columns { record[column.keys[at]] = row.value(column.field) }
+      if rng.below(2) == 0 { record["type{at + 1}"] = "" }
+    }
+
+    options = MergeOptions {
+      winner: Side.all[rng.below(2)],
+      overwrite: Overwrite.all[rng.below(2)],
+    }
+
+    merged = merge(items, sent, record, () => "new", options)
+    for at, row in rows {
+      if row.id != "" {
+        expect merged.placement.slot_of(row.id) == at + 1 and merged.items.has(row)
+      }
+    }
+  }
 }
