@@ -3,7 +3,6 @@
 ## Open questions about the spec
 - **Does a key that's missing from a returned record mean "cleared"?** We say no: it still has the value that was sent, since a wrong guess the other way deletes data. A caller can choose otherwise.
 - **Is a slot that was typed over the same item, or a new one?** The flat record has no ids, so a corrected number looks just like a different one. We say it's the same item, changed. A caller can choose otherwise.
-- **What if an overflow item is typed over one that shares an identifying value with it,** as two people on one switchboard do? We say that the slot's item was edited, even with `:new_item`, so the list then has those values twice. Taking it for the overflow item would delete the slot's item. A caller can make such a column `:ordinary`.
 - **Does clearing a slot delete its item from the full list?** We say yes. If it only went to overflow, it would be sent straight back.
 - **May an item be moved aside for one of equal or lower priority, if both would then fit?** We say no, as the spec's words do. So an item can overflow while a slot that's reserved for another type is empty.
 - **Who wins when both sides changed the same thing?** The spec doesn't say, so the merge is refused until the caller picks a side.
@@ -16,11 +15,12 @@
 4. An item doesn't overflow while a slot that it could use is empty, or holds a lower-priority item.
 5. All the fields of one item share the same slot number.
 6. An overflow item is never deleted because the partner didn't return it.
-7. A record that comes back as it was sent changes nothing in my list. Nor does an unedited slot change its item, whatever happened in the others.
+7. A record that comes back as it was sent changes nothing in my list, even if an overflow item has the same values as a sent one. Nor does an unedited slot change its item, whatever happened in the others.
 8. A merge never repeats an id, and never deletes or adds an item without reporting it.
 9. An item's priority and the fields that have no column are never sent, and a merge never changes them.
 10. Neither side's edit gives way to the other's, unless the caller picked a winner and the conflict is reported.
 11. A merge that promotes an item never deletes one of lower priority, unless I picked `:theirs` and the conflict is reported.
+12. A slot that exactly matches one of my items is never taken for one that it doesn't match, unless the matching item turned up elsewhere or its kind rules that slot out.
 
 ## Other rules
 Placing:
@@ -33,9 +33,13 @@ Placing:
 Merging:
 - A value that's only whitespace is blank. Other values, keys and kinds are compared exactly, so a reformatted number is a change.
 - Keys that aren't in the layout are ignored.
-- A returned slot holds a sent item if they share an identifying value, or agree in every column that isn't incidental. Among several, the most identifying values win, then the most equal columns, then not having moved, and then a slot that accepts the item's kind. A tie goes to the lowest slot that was sent, and then the lowest that was returned.
-- Failing that, it holds a sent item that hasn't turned up, if we've since given that item just the slot's values. The item's own slot comes first. Another has to give a kind or accept the item's.
-- Failing that, it holds the list's first unsent item that passes the same test, if none of its values contradict that item, and it either gives a kind or accepts the item's. Only then does it count as typed over, or as added.
+- A slot matches an item exactly if they agree in every column, apart from a kind that the slot leaves blank. Slots are matched in this order, each step among the items and slots that are left:
+  1. Exactly, to a sent item as it was sent. Ties are settled as in step 4.
+  2. Exactly, to a sent item as the list has it now. The item's own slot comes first. Another has to give a kind or accept the item's.
+  3. Exactly, to the list's first such unsent item, from the lowest slot up. The slot has to give a kind or accept the item's.
+  4. To a sent item as it was sent, if they share an identifying value, or agree in every column that isn't incidental. Among several, the most identifying values win, then the most equal columns, then not having moved, and then a slot that accepts the item's kind. A tie goes to the lowest slot that was sent, and then the lowest that was returned.
+  5. To the list's first unsent item that passes step 4's test, if none of the slot's values contradict that item, and it either gives a kind or accepts the item's.
+  6. Only then does a slot count as typed over, or as added.
 - A kind in the record is believed, even in a slot that's reserved for another, and the next placement moves the item out. A blank kind doesn't erase the item's kind.
 - If the record gives no kind, an item that's added or moved to a slot that doesn't accept it takes the slot's first kind. One that stayed where it was keeps its own, and so does one whose new slot accepts either the kind that was sent or the kind that we've given it since.
 - Our edits to an item's priority or its unsent fields don't count as changing it, if the partner clears it. But `:maybe_displaced` goes by the priorities in the list now, so our edit to one can lead to that conflict.

@@ -15,12 +15,14 @@ pub type Origin = sent(Size) | unsent(Size)
 type Likeness {
   from: Size,
   to: Size,
+  is_exact: Bool,
   shared_identifiers: Size,
   equal_columns: Size,
   fits_slot: Bool,
 }
 
-// Returns each row's origin, or none if it's empty or new. No two rows get the same one.
+// Returns each row's origin, or none if it's empty or new. No two rows get the same one. Every
+// exact match comes before any partial one, since different items may share an identifying value.
 pub fn origins(
   items: [Item],
   sent: Placement,
@@ -35,7 +37,7 @@ pub fn origins(
 
   var found = List<Origin?>.filled(rows.size, none)
   likenesses = strongest_first(sent, rows)
-  for done, Likeness { from, to, .. } in likenesses {
+  for done, Likeness { from, to, is_exact, .. } in likenesses {
     invariant every at, origin in found {
       if origin is some(given) {
         given is :sent(source)
@@ -47,24 +49,29 @@ pub fn origins(
       if pair.from == pair.to and is_echo(sent, rows, pair.to) { found[pair.to] == :sent(pair.to) }
     }
 
-    if found[to] is none and not found.has(:sent(from)) { found[to] = :sent(from) }
+    if is_exact { pair_if_free(edit found, from, to) }
   }
 
-  for (from, to) in agreed_edits(items, sent, rows, found) {
-    if found[to] is none and not found.has(:sent(from)) { found[to] = :sent(from) }
-  }
+  for (from, to) in agreed_edits(items, sent, rows, found) { pair_if_free(edit found, from, to) }
+  pair_unsent_copies(edit found, items, sent, rows)
+
+  for Likeness { from, to, .. } in likenesses { pair_if_free(edit found, from, to) }
 
   for to, returned in rows {
     row = returned else continue
     if found[to] is not none { continue }
     if find_unsent(items, sent, row, sent.layout.slots[to], found) is some(at) {
       found[to] = :unsent(at)
-    } else if overwrite == :same_item and sent.slots[to] is not none and not found.has(:sent(to)) {
-      found[to] = :sent(to)
+    } else if overwrite == :same_item and sent.slots[to] is not none {
+      pair_if_free(edit found, to, to)
     }
   }
 
   found
+}
+
+fn pair_if_free(edit found: [Origin?], from: Size, to: Size) {
+  if found[to] is none and not found.has(:sent(from)) { found[to] = :sent(from) }
 }
 
 fn strongest_first(sent: Placement, rows: [Item?]) -> List<Likeness> {
@@ -107,6 +114,7 @@ fn strongest_first(sent: Placement, rows: [Item?]) -> List<Likeness> {
         likenesses.push(Likeness {
           from,
           to,
+          is_exact: is_copy(layout, item, row),
           shared_identifiers: layout.columns.count(column => identifies(column, item, row)),
           equal_columns: layout.columns.count(column => agree(column, item, row)),
           fits_slot: layout.slots[to].accepts(item.kind),
@@ -167,6 +175,25 @@ fn agreed_edits(
   }
 
   pairs.sorted_by(((from, to)) => from != to)
+}
+
+// Gives each free row the first unsent item that it's a copy of, and that no earlier row has.
+fn pair_unsent_copies(edit found: [Origin?], items: [Item], sent: Placement, rows: [Item?]) {
+  require found.size == rows.size and rows.size == sent.slots.size
+
+  layout = sent.layout
+  for at, item in items {
+    if sent.slot_of(item.id) is not none { continue }
+    for to, returned in rows {
+      if found[to] is none
+          and returned is some(row)
+          and is_copy(layout, item, row)
+          and allows_kind(layout.slots[to], item, row) {
+        found[to] = :unsent(at)
+        break
+      }
+    }
+  }
 }
 
 // Finds an item that the partner typed in without having been sent it. The row may leave values

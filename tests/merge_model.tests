@@ -69,16 +69,15 @@ fn Case.shows_just(self, row: Item, item: Item) -> Bool {
   equal_in(compared, item, row) == compared.size
 }
 
-// Returns the known item that each slot holds, as it was before the partner's edits.
-fn Case.recognize(self) -> List<Item?> {
-  var found = List<Item?>.filled(@sent.slots.size, none)
+// Pairs the sent items and the slots that are left, the most alike first.
+fn Case.pair_as_sent(self, edit found: List<Item?>, exactly: Bool) {
   loop {
     var best: ((Int, Int, Bool, Bool), Int, Item)? = none
     for from, slot in @sent.slots {
       for to in 0..found.size {
         if slot is some(item)
             and @row(to) is some(row)
-            and look_alike(item, row)
+            and (if exactly { @shows_just(row, item) } else { look_alike(item, row) })
             and found[to] is none
             and not found.has(item) {
           score = (
@@ -95,7 +94,12 @@ fn Case.recognize(self) -> List<Item?> {
     (_, winning_slot, winning_item) = best else break
     found[winning_slot] = winning_item
   }
+}
 
+// Returns the known item that each slot holds, as it was before the partner's edits.
+fn Case.recognize(self) -> List<Item?> {
+  var found = List<Item?>.filled(@sent.slots.size, none)
+  @pair_as_sent(edit found, true)
   for may_move in [false, true] {
     for from, slot in @sent.slots {
       for to in 0..found.size {
@@ -111,6 +115,20 @@ fn Case.recognize(self) -> List<Item?> {
     }
   }
 
+  for at in 0..found.size {
+    row = @row(at) else continue
+    for item in @items {
+      if found[at] is none
+          and slot_number(@sent.slots, item.id) is none
+          and not found.has(item)
+          and @shows_just(row, item)
+          and (get(row, "kind") != "" or @accepts(at, item.kind)) {
+        found[at] = item
+      }
+    }
+  }
+
+  @pair_as_sent(edit found, false)
   for at in 0..found.size {
     row = @row(at) else continue
     given = @names.filter(name => get(row, name) != "")
