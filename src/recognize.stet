@@ -182,8 +182,14 @@ fn pair_unsent_copies(edit found: [Origin?], items: [Item], sent: Placement, row
   require found.size == rows.size and rows.size == sent.slots.size
 
   layout = sent.layout
+  values = free_values(layout, rows, found)
+  if values.is_empty() { return }
+
   for at, item in items {
-    if sent.slot_of(item.id) is not none { continue }
+    // This rules out most items, without comparing them with every row.
+    may_match =
+      layout.columns.all(column => column.field == :kind or values.has(item.value(column.field)))
+    if not may_match or sent.slot_of(item.id) is not none { continue }
     for to, returned in rows {
       if found[to] is none
           and returned is some(row)
@@ -194,6 +200,20 @@ fn pair_unsent_copies(edit found: [Origin?], items: [Item], sent: Placement, row
       }
     }
   }
+}
+
+// Every value that's in a row with no origin yet.
+fn free_values(layout: Layout, rows: [Item?], found: [Origin?]) -> Set<Text> {
+  require found.size == rows.size
+
+  var values = Set<Text>()
+  for to, returned in rows {
+    if found[to] is none and returned is some(row) {
+      for column in layout.columns { values.add(row.value(column.field)) }
+    }
+  }
+
+  values
 }
 
 // Finds an item that the partner typed in without having been sent it. The row may leave values

@@ -71,7 +71,13 @@ fn check_place(call: Str, limit: Duration, rule_of: fn(Int) -> Slot, kind_of: fn
 }
 
 // The partner retypes every slot, and we've given the first `our_edits` items one number.
-fn check_merge(call: Str, limit: Duration, our_edits: Size, number_of: fn(Int) -> Text) {
+fn check_merge(
+  call: Str,
+  limit: Duration,
+  our_edits: Size,
+  change_count: Size,
+  number_of: fn(Int) -> Text,
+) {
   var items = phones(10_000, _ => "")
   sent = slots.place(phone_layout(List.filled(1000, Slot.open)), items, none)
   for edit item in items[..our_edits] { item.fields["number"] = "switchboard" }
@@ -79,7 +85,7 @@ fn check_merge(call: Str, limit: Duration, our_edits: Size, number_of: fn(Int) -
   check_time(
     call,
     limit,
-    () => slots.merge(items, sent, record, () => "new").changes.size == 1000 - our_edits,
+    () => slots.merge(items, sent, record, () => "new").changes.size == change_count,
   )
 }
 
@@ -114,6 +120,7 @@ fn main() {
     n => :reserved(["{n}", "any"]),
     n => if n < 500 { "any" } else { "{n % 500}" },
   )
-  check_merge("every slot retyped", limit, 0, n => "new {n}")
-  check_merge("one number for all, on both sides", limit, 1000, _ => "switchboard")
+  check_merge("every slot retyped", limit, 0, 1000, n => "new {n}")
+  check_merge("every slot replaced from the overflow", limit, 0, 2000, n => "{9999 - n}")
+  check_merge("one number for all, on both sides", limit, 1000, 0, _ => "switchboard")
 }
