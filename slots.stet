@@ -129,7 +129,7 @@ pub fn merge<E>(
     every at, slot in result.placement.slots {
       if slot is some(theirs)
           and rules.matches_missing_item(
-            items, sent, result.placement, record, at, options.missing_key,
+            items, sent, result.placement.slots, record, at, options.missing_key,
           ) {
         rules.matches_id(theirs.id, items, sent, record, at, options.missing_key)
       }

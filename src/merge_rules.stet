@@ -45,7 +45,7 @@ pub spec fn has_value(item: Item, field: Field, value: Str) -> Bool {
 pub spec fn matches_missing_item(
   items: [Item],
   sent: Placement,
-  returned: Placement,
+  returned: [Item?],
   record: Record,
   at: Int,
   missing_key: MissingKey,
@@ -58,16 +58,20 @@ pub spec fn matches_missing_item(
 
   (any slot in sent.slots {
     slot is some(base)
-      and not returned.holds(base.id)
+      and not is_seated(returned, base.id)
       and matches(base, sent, record, at, missing_key)
   })
     or any ours in items {
-      not returned.holds(ours.id)
+      not is_seated(returned, ours.id)
         and matches(ours, sent, record, at, missing_key)
         and (gives_kind
           or sent.layout.slots[at].accepts(ours.kind)
           or sent.slots[at]?.id == ours.id)
     }
+}
+
+pub spec fn is_seated(slots: [Item?], id: Str) -> Bool {
+  any slot in slots { slot is some(item) and item.id == id }
 }
 
 // The record's slot at `at` exactly matches the item with this id, as it was sent or as it's in the
@@ -90,7 +94,7 @@ pub spec fn matches_id(
     }
 }
 
-spec fn matches(
+pub spec fn matches(
   item: Item,
   sent: Placement,
   record: Record,

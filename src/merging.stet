@@ -2,11 +2,17 @@
 
 import ./item { DuplicateId, Item, distinct_ids }
 import ./layout { Layout, Slot }
-import ./merge_rules { are_alike, has_id, has_value, is_all_unedited, is_read_from, is_unedited }
+import ./merge_rules {
+  are_alike, has_id, has_value, is_all_unedited, is_read_from, is_unedited, matches_id,
+  matches_missing_item, matches, is_seated,
+}
 import ./placement { Placement, has_no_id_twice }
-import ./recognize { Origin, Overwrite, is_copy, is_echo, origins }
+import ./recognize {
+  Origin, Overwrite, is_copy, is_echo, origins, prefers_exact, is_exact_origin, is_sent_copy,
+  is_agreed_edit, is_unsent_copy,
+}
 import ./reconcile { Change, Conflict, Side, reconcile }
-import ./record { MissingKey, Record, unflatten }
+import ./record { MissingKey, Record, is_row, unflatten }
 
 pub data MergeOptions {
   // The side that wins a conflict. With none, a conflict makes the merge fail.
@@ -86,6 +92,15 @@ fn returned_slots<E>(
     }
   }
 
+  claim if succeeds {
+    every at, slot in result {
+      if slot is some(theirs)
+          and matches_missing_item(items, sent, result, record, at, options.missing_key) {
+        matches_id(theirs.id, items, sent, record, at, options.missing_key)
+      }
+    }
+  }
+
   claim if items.all_distinct(item => item.id)
       and is_all_unedited(sent, record, options.missing_key) {
     succeeds
@@ -118,6 +133,7 @@ fn returned_slots<E>(
     }
 
     invariant returned.size == rows.size
+    invariant every index in 0..at { (returned[index] is none) == (rows[index] is none) }
     invariant every index, slot in returned {
       if index < at {
         is_read_from(slot, sent, record, index, options.missing_key)
@@ -151,6 +167,15 @@ fn returned_slots<E>(
     take_values(edit item, layout, row)
     prove layout.has_content(item)
     returned[at] = item
+  }
+
+  prove every at, slot in returned {
+    if slot is some(theirs)
+        and matches_missing_item(items, sent, returned, record, at, options.missing_key) {
+      matches_id(theirs.id, items, sent, record, at, options.missing_key)
+    }
+  } by {
+    exact_match_is_taken(items, sent, record, options.missing_key, rows, found, returned, at)
   }
 
   returned
@@ -190,5 +215,58 @@ spec fn has_origin(item: Item, origin: Origin?, items: [Item], sent: Placement) 
       from < sent.slots.size and sent.slots[from] is some(base) and base.id == item.id
     some(:unsent(index)) => index < items.size and items[index].id == item.id
     none => not sent.holds(item.id) and not has_id(items, item.id)
+  }
+}
+
+// Restates what `origins` says of rows and origins in terms of the record and ids.
+proof fn exact_match_is_taken(
+  items: [Item],
+  sent: Placement,
+  record: Record,
+  missing_key: MissingKey,
+  rows: [Item?],
+  found: [Origin?],
+  returned: [Item?],
+  at: Int,
+) {
+  require rows.size == sent.slots.size and found.size == rows.size and returned.size == rows.size
+  require 0 <= at < rows.size
+    and is_row(rows[at], sent.layout, sent.slots[at], record, at, missing_key)
+  require items.all_distinct(item => item.id) and prefers_exact(found, items, sent, rows)
+  require every index, slot in returned {
+    if slot is some(item) {
+      rows[index] is not none and has_origin(item, found[index], items, sent)
+    } else {
+      found[index] is none
+    }
+  }
+
+  claim if returned[at] is some(theirs)
+      and matches_missing_item(items, sent, returned, record, at, missing_key) {
+    matches_id(theirs.id, items, sent, record, at, missing_key)
+  }
+
+  if returned[at] is some(theirs) and rows[at] is some(row) {
+    prove every item: Item {
+      is_copy(sent.layout, item, row) == matches(item, sent, record, at, missing_key)
+    }
+
+    if is_exact_origin(found[at], items, sent, rows, at) {
+      prove matches_id(theirs.id, items, sent, record, at, missing_key)
+    } else {
+      prove every from, slot in sent.slots {
+        if slot is some(base)
+            and (is_sent_copy(sent, rows, from, at)
+              or is_agreed_edit(items, sent, rows, from, at)) {
+          is_seated(returned, base.id)
+        }
+      }
+
+      prove every index, ours in items {
+        if is_unsent_copy(items, sent, rows, index, at) { is_seated(returned, ours.id) }
+      }
+
+      prove not matches_missing_item(items, sent, returned, record, at, missing_key)
+    }
   }
 }

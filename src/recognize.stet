@@ -35,6 +35,9 @@ pub fn origins(
     if is_echo(sent, rows, at) { result[at] is some(:sent(from)) and from == at }
   }
 
+  claim prefers_exact(result, items, sent, rows)
+  claim every at, origin in result { origin is none or rows[at] is not none }
+
   var found = List<Origin?>.filled(rows.size, none)
   likenesses = strongest_first(sent, rows)
   for done, Likeness { from, to, is_exact, .. } in likenesses {
@@ -49,15 +52,30 @@ pub fn origins(
       if pair.from == pair.to and is_echo(sent, rows, pair.to) { found[pair.to] == :sent(pair.to) }
     }
 
+    invariant are_exact(found, items, sent, rows)
+    invariant every pair in likenesses[..done] {
+      if pair.is_exact { is_settled(found, :sent(pair.from), pair.to) }
+    }
+
     if is_exact { pair_if_free(edit found, from, to) }
   }
 
-  for (from, to) in agreed_edits(items, sent, rows, found) { pair_if_free(edit found, from, to) }
+  pair_agreed_edits(edit found, items, sent, rows)
   pair_unsent_copies(edit found, items, sent, rows)
+  prove prefers_exact(found, items, sent, rows)
 
-  for Likeness { from, to, .. } in likenesses { pair_if_free(edit found, from, to) }
+  spec exact = found
+  for Likeness { from, to, .. } in likenesses {
+    invariant extends(found, exact)
+    invariant every at, origin in found { origin is none or rows[at] is not none }
+
+    pair_if_free(edit found, from, to)
+  }
 
   for to, returned in rows {
+    invariant extends(found, exact)
+    invariant every at, origin in found { origin is none or rows[at] is not none }
+
     row = returned else continue
     if found[to] is not none { continue }
     if find_unsent(items, sent, row, sent.layout.slots[to], found) is some(at) {
@@ -77,10 +95,8 @@ fn pair_if_free(edit found: [Origin?], from: Size, to: Size) {
 fn strongest_first(sent: Placement, rows: [Item?]) -> List<Likeness> {
   require rows.size == sent.slots.size
   claim every pair in result { is_evidence(pair, sent, rows) }
-  claim every at in 0..rows.size {
-    if is_echo(sent, rows, at) {
-      any pair in result { pair.from == at and pair.to == at }
-    }
+  claim every from in 0..rows.size {
+    every to in 0..rows.size { lists_if_copy(result, sent, rows, from, to) }
   }
 
   // No rival for an echo's item or slot comes before it.
@@ -96,19 +112,17 @@ fn strongest_first(sent: Placement, rows: [Item?]) -> List<Likeness> {
   var likenesses = List<Likeness>()
   for from, before in sent.slots {
     invariant every pair in likenesses { is_evidence(pair, sent, rows) }
-    invariant every at in 0..from {
-      if is_echo(sent, rows, at) {
-        any pair in likenesses { pair.from == at and pair.to == at }
-      }
+    invariant every earlier in 0..from {
+      every at in 0..rows.size { lists_if_copy(likenesses, sent, rows, earlier, at) }
     }
 
     for to, after in rows {
       invariant every pair in likenesses { is_evidence(pair, sent, rows) }
-      invariant every at in 0..(if to > from { from + 1 } else { from }) {
-        if is_echo(sent, rows, at) {
-          any pair in likenesses { pair.from == at and pair.to == at }
-        }
+      invariant every earlier in 0..from {
+        every at in 0..rows.size { lists_if_copy(likenesses, sent, rows, earlier, at) }
       }
+
+      invariant every at in 0..to { lists_if_copy(likenesses, sent, rows, from, at) }
 
       if before is some(item) and after is some(row) and resembles(layout, item, row) {
         likenesses.push(Likeness {
@@ -146,8 +160,31 @@ fn strongest_first(sent: Placement, rows: [Item?]) -> List<Likeness> {
   )
 }
 
-// An item that both sides edited in the same way no longer looks as it was sent. This pairs its old
-// slot with each row that has its new values, and lists first the pairs that aren't a move.
+// An item that both sides edited in the same way no longer looks as it was sent.
+fn pair_agreed_edits(edit found: [Origin?], items: [Item], sent: Placement, rows: [Item?]) {
+  require found.size == rows.size and rows.size == sent.slots.size
+  claim extends(found, old found) and are_all_sent(found) == are_all_sent(old found)
+  claim if are_valid(old found, items, sent) { are_valid(found, items, sent) }
+  claim if are_exact(old found, items, sent, rows) { are_exact(found, items, sent, rows) }
+  claim every from in 0..rows.size {
+    every to in 0..rows.size {
+      if is_agreed_edit(items, sent, rows, from, to) { is_settled(found, :sent(from), to) }
+    }
+  }
+
+  pairs = agreed_edits(items, sent, rows, found)
+  for done, (from, to) in pairs {
+    invariant extends(found, old found)
+    invariant if are_valid(old found, items, sent) { are_valid(found, items, sent) }
+    invariant if are_exact(old found, items, sent, rows) { are_exact(found, items, sent, rows) }
+    invariant every pair in pairs[..done] { is_settled(found, :sent(pair.0), pair.1) }
+
+    pair_if_free(edit found, from, to)
+  }
+}
+
+// Pairs the old slot of each item that hasn't turned up with each row that has its new values, and
+// lists first the pairs that aren't a move.
 fn agreed_edits(
   items: [Item],
   sent: Placement,
@@ -155,17 +192,46 @@ fn agreed_edits(
   taken: [Origin?],
 ) -> List<(Size, Size)> {
   require rows.size == sent.slots.size
-  claim every (from, to) in result {
-    from < sent.slots.size and sent.slots[from] is not none and to < rows.size
+  claim every (from, to) in result { is_agreed_edit(items, sent, rows, from, to) }
+  claim every from in 0..rows.size {
+    every to in 0..rows.size {
+      if is_agreed_edit(items, sent, rows, from, to) {
+        taken.has(:sent(from)) or any pair in result { pair.0 == from and pair.1 == to }
+      }
+    }
   }
 
   layout = sent.layout
   var pairs = List<(Size, Size)>()
   for from, slot in sent.slots {
+    invariant every pair in pairs { is_agreed_edit(items, sent, rows, pair.0, pair.1) }
+    invariant every earlier in 0..from {
+      every at in 0..rows.size {
+        if is_agreed_edit(items, sent, rows, earlier, at) {
+          taken.has(:sent(earlier)) or any pair in pairs { pair.0 == earlier and pair.1 == at }
+        }
+      }
+    }
+
     base = slot else continue
     if taken.has(:sent(from)) { continue }
     ours = items.first_where(item => item.id == base.id) else continue
     for to, returned in rows {
+      invariant every pair in pairs { is_agreed_edit(items, sent, rows, pair.0, pair.1) }
+      invariant every earlier in 0..from {
+        every at in 0..rows.size {
+          if is_agreed_edit(items, sent, rows, earlier, at) {
+            taken.has(:sent(earlier)) or any pair in pairs { pair.0 == earlier and pair.1 == at }
+          }
+        }
+      }
+
+      invariant every at in 0..to {
+        if is_agreed_edit(items, sent, rows, from, at) {
+          any pair in pairs { pair.0 == from and pair.1 == at }
+        }
+      }
+
       if returned is some(row)
           and is_copy(layout, ours, row)
           and (from == to or allows_kind(layout.slots[to], ours, row)) {
@@ -180,17 +246,50 @@ fn agreed_edits(
 // Gives each free row the first unsent item that it's a copy of, and that no earlier row has.
 fn pair_unsent_copies(edit found: [Origin?], items: [Item], sent: Placement, rows: [Item?]) {
   require found.size == rows.size and rows.size == sent.slots.size
+  claim extends(found, old found)
+  claim if are_valid(old found, items, sent) and are_all_sent(old found) {
+    are_valid(found, items, sent)
+  }
+
+  claim if are_exact(old found, items, sent, rows) { are_exact(found, items, sent, rows) }
+  claim every at in 0..items.size {
+    every to in 0..rows.size {
+      if is_unsent_copy(items, sent, rows, at, to) { is_settled(found, :unsent(at), to) }
+    }
+  }
 
   layout = sent.layout
   values = free_values(layout, rows, found)
   if values.is_empty() { return }
 
   for at, item in items {
+    invariant extends(found, old found)
+    invariant if are_valid(old found, items, sent) and are_all_sent(old found) {
+      are_valid(found, items, sent) and every origin in found {
+        if origin is some(:unsent(index)) { index < at }
+      }
+    }
+
+    invariant if are_exact(old found, items, sent, rows) { are_exact(found, items, sent, rows) }
+    invariant every earlier in 0..at {
+      every to in 0..rows.size {
+        if is_unsent_copy(items, sent, rows, earlier, to) {
+          is_settled(found, :unsent(earlier), to)
+        }
+      }
+    }
+
     // This rules out most items, without comparing them with every row.
     may_match =
       layout.columns.all(column => column.field == :kind or values.has(item.value(column.field)))
     if not may_match or sent.slot_of(item.id) is not none { continue }
+    spec before = found
     for to, returned in rows {
+      invariant identical(found, before)
+      invariant every earlier in 0..to {
+        if is_unsent_copy(items, sent, rows, at, earlier) { found[earlier] is not none }
+      }
+
       if found[to] is none
           and returned is some(row)
           and is_copy(layout, item, row)
@@ -199,12 +298,22 @@ fn pair_unsent_copies(edit found: [Origin?], items: [Item], sent: Placement, row
         break
       }
     }
+
+    prove extends(found, before)
+    prove every to in 0..rows.size {
+      if is_unsent_copy(items, sent, rows, at, to) { is_settled(found, :unsent(at), to) }
+    }
   }
 }
 
 // Every value that's in a row with no origin yet.
 fn free_values(layout: Layout, rows: [Item?], found: [Origin?]) -> Set<Text> {
   require found.size == rows.size
+  claim every to, returned in rows {
+    every column in layout.columns {
+      if found[to] is none and returned is some(row) { result.has(row.value(column.field)) }
+    }
+  }
 
   var values = Set<Text>()
   for to, returned in rows {
@@ -244,16 +353,19 @@ fn allows_kind(slot: Slot, item: Item, row: Item) -> Bool {
   row.value(:kind) != "" or slot.accepts(item.kind)
 }
 
-// Whether a row has just the item's values. A blank kind only means that the partner gave none.
+// Whether a row has just the item's values.
 pub fn is_copy(layout: Layout, item: Item, row: Item) -> Bool {
-  layout.columns.all(
-    column => agree(column, item, row) or (column.field == :kind and row.value(:kind) == "")
-  )
+  layout.columns.all(column => copies(column, item, row))
 }
 
 fn resembles(layout: Layout, item: Item, row: Item) -> Bool {
   layout.columns.any(column => identifies(column, item, row))
-    or layout.columns.all(column => column.role == :incidental or agree(column, item, row))
+    or layout.columns.all(column => column.role == :incidental or copies(column, item, row))
+}
+
+// A blank kind only means that the partner gave none.
+fn copies(column: Column, item: Item, row: Item) -> Bool {
+  agree(column, item, row) or (column.field == :kind and row.value(:kind) == "")
 }
 
 fn identifies(column: Column, item: Item, row: Item) -> Bool {
@@ -284,11 +396,115 @@ pub spec fn is_echo(sent: Placement, rows: [Item?], at: Int) -> Bool {
     and every column in sent.layout.columns { item.value(column.field) == row.value(column.field) }
 }
 
+// A row is taken for an item that it's a copy of, or else every such item has gone to another row.
+pub spec fn prefers_exact(found: [Origin?], items: [Item], sent: Placement, rows: [Item?]) -> Bool {
+  every to, origin in found {
+    is_exact_origin(origin, items, sent, rows, to)
+      or ((every from in 0..rows.size {
+        if is_sent_copy(sent, rows, from, to) or is_agreed_edit(items, sent, rows, from, to) {
+          found.has(:sent(from))
+        }
+      })
+        and every at in 0..items.size {
+          if is_unsent_copy(items, sent, rows, at, to) { found.has(:unsent(at)) }
+        })
+  }
+}
+
+pub spec fn is_exact_origin(
+  origin: Origin?,
+  items: [Item],
+  sent: Placement,
+  rows: [Item?],
+  to: Int,
+) -> Bool {
+  match origin {
+    some(:sent(from)) =>
+      is_sent_copy(sent, rows, from, to) or is_agreed_edit(items, sent, rows, from, to)
+    some(:unsent(at)) => is_unsent_copy(items, sent, rows, at, to)
+    none => false
+  }
+}
+
+spec fn are_exact(found: [Origin?], items: [Item], sent: Placement, rows: [Item?]) -> Bool {
+  every to, origin in found {
+    origin is none or is_exact_origin(origin, items, sent, rows, to)
+  }
+}
+
+// The three ways for the row at `to` to match an item exactly.
+pub spec fn is_sent_copy(sent: Placement, rows: [Item?], from: Int, to: Int) -> Bool {
+  0 <= from < sent.slots.size
+    and 0 <= to < rows.size
+    and sent.slots[from] is some(base)
+    and rows[to] is some(row)
+    and is_copy(sent.layout, base, row)
+}
+
+pub spec fn is_agreed_edit(
+  items: [Item],
+  sent: Placement,
+  rows: [Item?],
+  from: Int,
+  to: Int,
+) -> Bool {
+  0 <= from < sent.slots.size
+    and 0 <= to < rows.size
+    and to < sent.slots.size
+    and sent.slots[from] is some(base)
+    and rows[to] is some(row)
+    and items.first_where(item => item.id == base.id) is some(ours)
+    and is_copy(sent.layout, ours, row)
+    and (from == to or allows_kind(sent.layout.slots[to], ours, row))
+}
+
+pub spec fn is_unsent_copy(
+  items: [Item],
+  sent: Placement,
+  rows: [Item?],
+  at: Int,
+  to: Int,
+) -> Bool {
+  0 <= at < items.size
+    and 0 <= to < rows.size
+    and to < sent.slots.size
+    and not sent.holds(items[at].id)
+    and rows[to] is some(row)
+    and is_copy(sent.layout, items[at], row)
+    and allows_kind(sent.layout.slots[to], items[at], row)
+}
+
+// The row at `to` and the item can't be paired any more, since one of them is taken.
+spec fn is_settled(found: [Origin?], origin: Origin, to: Int) -> Bool {
+  0 <= to < found.size and (found[to] is not none or found.has(origin))
+}
+
+// No row has lost the origin that it had.
+spec fn extends(found: [Origin?], before: [Origin?]) -> Bool {
+  found.size == before.size and every at, origin in before { origin is none or found[at] == origin }
+}
+
+spec fn are_all_sent(found: [Origin?]) -> Bool {
+  every origin in found { origin is not some(:unsent(_)) }
+}
+
+spec fn lists_if_copy(
+  likenesses: [Likeness],
+  sent: Placement,
+  rows: [Item?],
+  from: Int,
+  to: Int,
+) -> Bool {
+  not is_sent_copy(sent, rows, from, to)
+    or any pair in likenesses { pair.from == from and pair.to == to }
+}
+
 spec fn is_evidence(pair: Likeness, sent: Placement, rows: [Item?]) -> Bool {
   pair.from < sent.slots.size
     and pair.to < rows.size
     and sent.slots[pair.from] is some(item)
     and rows[pair.to] is some(row)
+    and pair.is_exact == is_copy(sent.layout, item, row)
     and pair.shared_identifiers
       == sent.layout.columns.count(column => identifies(column, item, row))
     and pair.equal_columns == sent.layout.columns.count(column => agree(column, item, row))

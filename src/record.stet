@@ -115,7 +115,7 @@ pub spec fn is_in_use(
   }
 }
 
-spec fn is_row(
+pub spec fn is_row(
   slot: Item?,
   layout: Layout,
   sent: Item?,
