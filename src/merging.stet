@@ -251,9 +251,7 @@ proof fn exact_match_is_taken(
       is_copy(sent.layout, item, row) == matches(item, sent, record, at, missing_key)
     }
 
-    if is_exact_origin(found[at], items, sent, rows, at) {
-      prove matches_id(theirs.id, items, sent, record, at, missing_key)
-    } else {
+    if not is_exact_origin(found[at], items, sent, rows, at) {
       prove every from, slot in sent.slots {
         if slot is some(base)
             and (is_sent_copy(sent, rows, from, at)

@@ -64,18 +64,9 @@ pub fn origins(
   pair_unsent_copies(edit found, items, sent, rows)
   prove prefers_exact(found, items, sent, rows)
 
-  spec exact = found
-  for Likeness { from, to, .. } in likenesses {
-    invariant extends(found, exact)
-    invariant every at, origin in found { origin is none or rows[at] is not none }
-
-    pair_if_free(edit found, from, to)
-  }
-
+  // Only partial matches are left.
+  for Likeness { from, to, .. } in likenesses { pair_if_free(edit found, from, to) }
   for to, returned in rows {
-    invariant extends(found, exact)
-    invariant every at, origin in found { origin is none or rows[at] is not none }
-
     row = returned else continue
     if found[to] is not none { continue }
     if find_unsent(items, sent, row, sent.layout.slots[to], found) is some(at) {
@@ -111,18 +102,12 @@ fn strongest_first(sent: Placement, rows: [Item?]) -> List<Likeness> {
   layout = sent.layout
   var likenesses = List<Likeness>()
   for from, before in sent.slots {
-    invariant every pair in likenesses { is_evidence(pair, sent, rows) }
     invariant every earlier in 0..from {
       every at in 0..rows.size { lists_if_copy(likenesses, sent, rows, earlier, at) }
     }
 
     for to, after in rows {
       invariant every pair in likenesses { is_evidence(pair, sent, rows) }
-      invariant every earlier in 0..from {
-        every at in 0..rows.size { lists_if_copy(likenesses, sent, rows, earlier, at) }
-      }
-
-      invariant every at in 0..to { lists_if_copy(likenesses, sent, rows, from, at) }
 
       if before is some(item) and after is some(row) and resembles(layout, item, row) {
         likenesses.push(Likeness {
@@ -174,9 +159,6 @@ fn pair_agreed_edits(edit found: [Origin?], items: [Item], sent: Placement, rows
 
   pairs = agreed_edits(items, sent, rows, found)
   for done, (from, to) in pairs {
-    invariant extends(found, old found)
-    invariant if are_valid(old found, items, sent) { are_valid(found, items, sent) }
-    invariant if are_exact(old found, items, sent, rows) { are_exact(found, items, sent, rows) }
     invariant every pair in pairs[..done] { is_settled(found, :sent(pair.0), pair.1) }
 
     pair_if_free(edit found, from, to)
@@ -204,15 +186,6 @@ fn agreed_edits(
   layout = sent.layout
   var pairs = List<(Size, Size)>()
   for from, slot in sent.slots {
-    invariant every pair in pairs { is_agreed_edit(items, sent, rows, pair.0, pair.1) }
-    invariant every earlier in 0..from {
-      every at in 0..rows.size {
-        if is_agreed_edit(items, sent, rows, earlier, at) {
-          taken.has(:sent(earlier)) or any pair in pairs { pair.0 == earlier and pair.1 == at }
-        }
-      }
-    }
-
     base = slot else continue
     if taken.has(:sent(from)) { continue }
     ours = items.first_where(item => item.id == base.id) else continue

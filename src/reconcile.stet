@@ -166,6 +166,13 @@ pub fn reconcile(items: [Item], sent: Placement, returned: Placement, winner: Si
         })
 
     theirs = slot else continue
+
+    // Without this step, the last invariant takes a long search.
+    prove clashes_with_deletion(slot, items, sent)
+      == (not items.any(ours => ours.id == theirs.id)
+        and sent.find(theirs.id) is some(base)
+        and differ(base.item, theirs, fields))
+
     if items.any(ours => ours.id == theirs.id) { continue }
     if sent.find(theirs.id) is some(base) {
       // It's been deleted from the list since, and merely coming back doesn't undo that.
