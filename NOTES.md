@@ -1,12 +1,7 @@
 # Notes
 
 ## Open questions about the spec
-- **Does a key that's missing from a returned record mean "cleared"?** We say no: it still has the value that was sent, since a wrong guess the other way deletes data. A caller can choose otherwise.
-- **Is a slot that was typed over the same item, or a new one?** The flat record has no ids, so a corrected number looks just like a different one. We say it's the same item, changed. A caller can choose otherwise.
-- **Does clearing a slot delete its item from the full list?** We say yes. If it only went to overflow, it would be sent straight back.
-- **May an item be moved aside for one of equal or lower priority, if both would then fit?** We say no, as the spec's words do. So an item can overflow while a slot that's reserved for another type is empty.
-- **Who wins when both sides changed the same thing?** The spec doesn't say, so the merge is refused until the caller picks a side.
-- **Should a saved placement with a damaged overflow be refused?** We say no, since that would stop a sync that can go on correctly. Its `overflow` is wrong until the next `place` or `merge`.
+None.
 
 ## Rules that must always hold
 1. Every item of mine is in exactly one place: one slot, or the overflow.
@@ -26,6 +21,7 @@
 Placing:
 - An item qualifies for a slot if the slot accepts its kind, and it has a value in a column that isn't incidental. One with nothing to show overflows, since it would come back looking cleared.
 - Among equal priorities, items that stay put come first, then those that lost a slot, and then the rest. The list's order settles what's left.
+- An item isn't moved aside for one of equal or lower priority, even if both would then fit. So an item can overflow while a slot that's reserved for another type is empty.
 - When a higher priority needs room, the lowest priority that's in its way gives it up, and takes another slot if it can.
 - An item that needs a slot takes the one that accepts the fewest different kinds, and then the lowest number, as long as that leaves room for the others. So slot 1 doesn't always hold the highest priority.
 - Gaps aren't closed up. If the layout changes, an item keeps its slot's number.
@@ -45,3 +41,6 @@ Merging:
 - Our edits to an item's priority or its unsent fields don't count as changing it, if the partner clears it. But `:maybe_displaced` goes by the priorities in the list now, so our edit to one can lead to that conflict.
 - An item that we deleted is never `:maybe_displaced`. Nor is one that we changed, which only gets `:we_changed_they_cleared`.
 - An item that we deleted stays deleted if the partner only returns or moves it, even to a slot that's reserved for another kind. If the partner changed it and wins the conflict, it's added again with its old id.
+
+Saving:
+- A saved placement with a damaged overflow isn't refused. Its `overflow` is wrong until the next `place` or `merge`.
