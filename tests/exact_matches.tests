@@ -35,6 +35,11 @@ test "another name with the same number is a renaming" {
   expect merged.placement.overflow == ["cy"]
 }
 
+test "a slot that leaves out the overflow item's name is an edit of the one that was sent" {
+  merged = merge_edits([ann, bob, cy], [("name2", "")], each(Overwrite.all))
+  expect merged.changes == [:changed("bob", :named("name"), "Bob", "")]
+}
+
 test "an item that both sides gave a cleared item's number isn't taken for that one" {
   moved_in = contact("ann", "Ann", "555-0201")
   edits: List<(Text, Text)> = [("phone1", "555-0201"), ("name2", ""), ("phone2", "")]

@@ -56,6 +56,10 @@ test "the priorities that count are those in the list now" {
   expect merge_slot_2("555-0109", lowered) fails Conflicted { conflicts: [:maybe_displaced("b")] }
 }
 
+test "a lost save still looks like an edit if we've since deleted the item that took the slot" {
+  expect merge_slot_2("555-0109", [a, b]).items == [a, phone("b", "555-0109")]
+}
+
 test "a missing item that we changed has only that conflict, and one that we deleted has none" {
   expect merge_slot_2("555-0109", [a, phone("b", "555-0122"), h]) fails Conflicted {
     conflicts: [:we_changed_they_cleared("b")],
