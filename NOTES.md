@@ -1,7 +1,7 @@
 # Notes
 
 ## Open questions about the spec
-None.
+1. The ticket on forms says that a returned value whose form is blank counts as blank, and also that any value which isn't alike to ours goes into the list as it was returned. For now the first wins: "n/a" typed over a number, in a column of digits, removes the number, and an added item gets none. Should the list get "n/a" instead?
 
 ## Rules that must always hold
 1. Every item of mine is in exactly one place: one slot, or the overflow.
@@ -16,10 +16,19 @@ None.
 10. Neither side's edit gives way to the other's, unless the caller picked a winner and the conflict is reported.
 11. A merge that promotes an item never deletes one of lower priority, unless I picked `:theirs` and the conflict is reported.
 12. A slot that exactly matches one of my items is never taken for one that it doesn't match, unless the matching item turned up elsewhere or its kind rules that slot out.
+13. A slot whose values all come back alike to those sent changes nothing in its item, and a whole record like that changes nothing in my list.
+14. A value that was sent cut is never replaced by a non-blank one of the partner's, unless I picked `:theirs` and the conflict is reported.
+15. No value is sent wider than its column's width.
 
 ## Other rules
+Forms:
+- Two values in a column are alike if their forms are equal. In a column with no form, they have to be equal.
+- Case is changed one character at a time, by Unicode's simple mappings, so Σ always lowers to σ. Nothing is normalized, so e with a combining accent is two characters, and isn't alike to é.
+- Trimming removes Unicode's whitespace, such as a no-break space, but not zero-width characters.
+- A form that's only whitespace is blank, and is sent as "".
+
 Placing:
-- An item qualifies for a slot if the slot accepts its kind, and it has a value in a column that isn't incidental. One with nothing to show overflows, since it would come back looking cleared.
+- An item qualifies for a slot if the slot accepts its kind, and it has a value whose form isn't blank in a column that isn't incidental. One with nothing to show overflows, since it would come back looking cleared.
 - Among equal priorities, items that stay put come first, then those that lost a slot, and then the rest. The list's order settles what's left.
 - An item isn't moved aside for one of equal or lower priority, even if both would then fit. So an item can overflow while a slot that's reserved for another type is empty.
 - When a higher priority needs room, the lowest priority that's in its way gives it up, and takes another slot if it can.
@@ -27,15 +36,18 @@ Placing:
 - Gaps aren't closed up. If the layout changes, an item keeps its slot's number.
 
 Merging:
-- A value that's only whitespace is blank. Other values, keys and kinds are compared exactly, so a reformatted number is a change.
-- Keys that aren't in the layout are ignored.
-- A slot matches an item exactly if they agree in every column, apart from a kind that the slot leaves blank. Slots are matched in this order, each step among the items and slots that are left:
+- A value that's only whitespace is blank, and so is a returned one whose form is. Keys, kinds and our own edits are compared exactly. So is a returned value whose column has no form, and there a reformatted number is a change.
+- Keys that aren't in the layout are ignored. One that's missing and counts as unchanged has the form that was sent under it, and not the whole value.
+- A slot matches an item exactly if they agree in every column, apart from a kind that the slot leaves blank. Every step takes alike values as equal. Slots are matched in this order, each step among the items and slots that are left:
   1. Exactly, to a sent item as it was sent. Ties are settled as in step 4.
   2. Exactly, to a sent item as the list has it now. The item's own slot comes first. Another has to give a kind or accept the item's.
   3. Exactly, to the list's first such unsent item, from the lowest slot up. The slot has to give a kind or accept the item's.
   4. To a sent item as it was sent, if they share an identifying value, or agree in every column that isn't incidental. Among several, the most identifying values win, then the most equal columns, then not having moved, and then a slot that accepts the item's kind. A tie goes to the lowest slot that was sent, and then the lowest that was returned.
   5. To the list's first unsent item that passes step 4's test, if none of the slot's values contradict that item, and it either gives a kind or accepts the item's.
   6. Only then does a slot count as typed over, or as added.
+- A returned value that's alike to the one sent, or else to the list's, stands for that whole value: in the list, in changes and conflicts, and in the merge's placement. Any other is taken as it was returned, even if it isn't in its column's form.
+- A value was cut if its form would be longer without the width. That goes by the value in the placement, so it also covers a long one that the partner gave us in an earlier merge.
+- Changing a value that was cut to one that isn't blank is a conflict for that field alone. If we've also changed that field or deleted the item, only the conflict for that applies.
 - A kind in the record is believed, even in a slot that's reserved for another, and the next placement moves the item out. A blank kind doesn't erase the item's kind.
 - If the record gives no kind, an item that's added or moved to a slot that doesn't accept it takes the slot's first kind. One that stayed where it was keeps its own, and so does one whose new slot accepts either the kind that was sent or the kind that we've given it since.
 - Our edits to an item's priority or its unsent fields don't count as changing it, if the partner clears it. But `:maybe_displaced` goes by the priorities in the list now, so our edit to one can lead to that conflict.
