@@ -2,6 +2,7 @@
 
 pub module
 
+import ./src/form as forms
 import ./src/item as item_module
 import ./src/layout as layouts
 import ./src/merge_rules as rules
@@ -20,6 +21,8 @@ pub type LayoutError = layouts.LayoutError
 pub type Slot = layouts.Slot
 pub type Column = layouts.Column
 pub type Role = layouts.Role
+pub type Form = forms.Form
+pub type LetterCase = forms.LetterCase
 
 pub type Placement = placements.Placement
 pub type Record = records.Record

@@ -1,6 +1,7 @@
 // The shape of the partner's record: what its slots accept, and what their keys are called.
 
 import json { Json }
+import ./form { Form }
 import ./item { Field, Item }
 import ./merge_rules { is_shared }
 
@@ -25,18 +26,40 @@ pub type Column {
   pub readonly field: Field,
   pub readonly keys: List<Text>,
   pub readonly role: Role,
+  // With none, the partner stores just what it's sent.
+  pub readonly form: Form? = none,
 }
+  claim @field != :kind or @form is none
 
 pub Column is Json
 
-pub fn Column.new(name: Str, take keys: List<Text>, role: Role = :ordinary) -> Column {
-  Column { field: :named(name), keys, role }
+pub fn Column.new(
+  name: Str,
+  take keys: List<Text>,
+  role: Role = :ordinary,
+  take form: Form? = none,
+) -> Column {
+  Column { field: :named(name), keys, role, form }
 }
 
 // A column for the item's kind. It's incidental, since a form often shows a type in an empty slot.
 pub fn Column.for_kind(take keys: List<Text>) -> Column {
   Column { field: :kind, keys, role: :incidental }
 }
+
+// Returns a value as the partner keeps it in this column, or "" if that's blank.
+internal fn Column.in_form(self, value: Str) -> Text {
+  if @form is some(form) { form.apply(value) } else if value.is_blank() { "" } else { value }
+}
+
+// Whether the value's form is blank. With no form, this makes no copy.
+internal fn Column.is_blank(self, value: Str) -> Bool {
+  if @form is some(form) { form.apply(value) == "" } else { value.is_blank() }
+}
+
+fn Column.has_width_below_one(self) -> Bool { @form?.width is some(width) and width < 1 }
+
+fn Column.allows_nothing(self) -> Bool { @form?.allowed is some(chars) and chars.is_empty() }
 
 // Makes the keys for slots 1 to `count`, by putting each number in place of the pattern's #.
 pub fn numbered(pattern: Str, count: Size) -> List<Text> {
@@ -47,6 +70,9 @@ pub type Layout { pub readonly slots: List<Slot>, pub readonly columns: List<Col
   where repeated_key(columns) is none
   claim every column in @columns { column.keys.size == @slots.size }
   claim @columns.any(column => column.role != :incidental)
+  claim every column in @columns {
+    not column.has_width_below_one() and not column.allows_nothing()
+  }
   // allow(slow-guard): a layout is the caller's own, and has few columns.
   claim every at, column in @columns {
     every earlier in 0..at { @columns[earlier].field != column.field }
@@ -59,6 +85,8 @@ pub type LayoutError =
   | wrong_key_count(Field)
   | repeated_field(Field)
   | repeated_key(Text)
+  | width_below_one(Field)
+  | no_allowed_characters(Field)
 
 LayoutError is Shown {
   fn text(self) -> Text {
@@ -67,6 +95,8 @@ LayoutError is Shown {
       :wrong_key_count(field) => "the column for {field} needs exactly one key for each slot"
       :repeated_field(field) => "there's more than one column for {field}"
       :repeated_key(key) => "the key {key} is used more than once"
+      :width_below_one(field) => "the column for {field} needs a width of at least 1"
+      :no_allowed_characters(field) => "the column for {field} has to allow some character"
     }
   }
 }
@@ -76,6 +106,11 @@ pub fn Layout.new(take slots: List<Slot>, take columns: List<Column>) -> Layout 
   if columns.all(column => column.role == :incidental) { fail :no_content_column }
   if columns.first_where(column => column.keys.size != slots.size) is some(column) {
     fail :wrong_key_count(column.field)
+  }
+
+  for column in columns {
+    if column.has_width_below_one() { fail :width_below_one(column.field) }
+    if column.allows_nothing() { fail :no_allowed_characters(column.field) }
   }
 
   // With a repeat, one value would overwrite another on the way out or on the way back.
@@ -125,7 +160,9 @@ spec fn has_distinct_keys(columns: [Column]) -> Bool {
 
 // Whether the partner could tell a slot that holds this item from an empty one.
 pub fn Layout.has_content(self, item: Item) -> Bool {
-  @columns.any(column => column.role != :incidental and item.value(column.field) != "")
+  @columns.any(
+    column => column.role != :incidental and not column.is_blank(item.value(column.field))
+  )
 }
 
 // The fields that the partner can change. The kind is one even if it has no column, since moving an

@@ -54,3 +54,24 @@ test "a layout that's read from JSON has to pass the same checks as a new one" {
   expect saved.contains(good)
   expect json.try_decode<Layout>(saved.replace(good, bad)) is none
 }
+
+fn name_layout(form: Form) -> Layout { Layout([:open], [Column("name", ["name"], form: form)]) }
+
+test "a width below 1 or an empty set of characters is refused" {
+  expect name_layout(Form(width: each(0, -1))) fails :width_below_one(:named("name"))
+  expect name_layout(Form(allowed: "")) fails :no_allowed_characters(:named("name"))
+}
+
+test "a saved layout can't have such a form either, or a form for the kind" {
+  layout = Layout(
+    [:open],
+    [Column("name", ["name"]), Column("grade", ["grade"], form: Form(allowed: "A", width: 1))],
+  )
+
+  saved = json.encode(layout)
+  expect json.decode<Layout>(saved) == layout
+
+  (good, bad) = each((`"width":1`, `"width":0`), (`["A"]`, "[]"), (`{"named":"grade"}`, `"kind"`))
+  expect saved.contains(good)
+  expect json.try_decode<Layout>(saved.replace(good, bad)) is none
+}

@@ -22,7 +22,11 @@ pub fn flatten(layout: Layout, slots: [Item?]) -> Record {
         shows(record, other, slots, if index < done { at + 1 } else { at })
       }
 
-      record[column.keys[at]] = if slot is some(item) { item.value(column.field) } else { "" }
+      record[column.keys[at]] = if slot is some(item) {
+        column.in_form(item.value(column.field))
+      } else {
+        ""
+      }
     }
   }
 
