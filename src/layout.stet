@@ -57,6 +57,8 @@ internal fn Column.is_blank(self, value: Str) -> Bool {
   if @form is some(form) { form.apply(value) == "" } else { value.is_blank() }
 }
 
+internal fn Column.are_alike(self, a: Str, b: Str) -> Bool { @in_form(a) == @in_form(b) }
+
 fn Column.has_width_below_one(self) -> Bool { @form?.width is some(width) and width < 1 }
 
 fn Column.allows_nothing(self) -> Bool { @form?.allowed is some(chars) and chars.is_empty() }

@@ -1,15 +1,16 @@
 // Brings a returned record's edits into the full list.
 
+import ./by_form { item_in_form, origins_by_form }
 import ./item { DuplicateId, Item, distinct_ids }
-import ./layout { Layout, Slot }
+import ./layout { Column, Layout, Slot }
 import ./merge_rules {
   are_alike, has_id, has_value, is_all_unedited, is_read_from, is_unedited, matches_id,
   matches_missing_item, matches, is_seated,
 }
 import ./placement { Placement, has_no_id_twice }
 import ./recognize {
-  Origin, Overwrite, is_copy, is_echo, origins, prefers_exact, is_exact_origin, is_sent_copy,
-  is_agreed_edit, is_unsent_copy,
+  Origin, Overwrite, is_copy, is_echo, prefers_exact, is_exact_origin, is_sent_copy, is_agreed_edit,
+  is_unsent_copy,
 }
 import ./reconcile { Change, Conflict, Side, reconcile }
 import ./record { MissingKey, Record, is_row, unflatten }
@@ -61,7 +62,8 @@ pub fn merge<E>(
   Merged { items: outcome.items, placement, changes: outcome.changes, conflicts: outcome.conflicts }
 }
 
-// Returns the item in each slot of the record, as the partner has it.
+// Returns the item in each slot of the record, as the partner has it, but with our whole value
+// wherever the partner's is alike.
 fn returned_slots<E>(
   items: [Item],
   sent: Placement,
@@ -114,7 +116,7 @@ fn returned_slots<E>(
   layout = sent.layout
   rows = unflatten(layout, sent.slots, record, options.missing_key)
   var returned = List<Item?>.filled(rows.size, none)
-  found = origins(items, sent, rows, options.overwrite)
+  found = origins_by_form(items, sent, rows, options.overwrite)
   for at, origin in found {
     invariant has_no_id_twice(returned)
     invariant every item in items { used_ids.has(item.id) }
@@ -164,7 +166,7 @@ fn returned_slots<E>(
       take_reserved_kind(edit item, layout.slots[at])
     }
 
-    take_values(edit item, layout, row)
+    take_values(edit item, items, layout, row)
     prove layout.has_content(item)
     returned[at] = item
   }
@@ -184,7 +186,8 @@ fn returned_slots<E>(
 // A slot's kind is only a guess, so it mustn't undo our change to another kind that fits there, or
 // be the edit that brings back an item which we've deleted.
 fn move_sets_kind(items: [Item], layout: Layout, moved: Item, row: Item, to: Size) -> Bool {
-  ours = items.first_where(item => item.id == moved.id) else return not is_copy(layout, moved, row)
+  ours = items.first_where(item => item.id == moved.id)
+    else return not is_copy(layout, item_in_form(layout, moved), item_in_form(layout, row))
   not layout.slots[to].accepts(ours.kind)
 }
 
@@ -196,7 +199,7 @@ fn take_reserved_kind(edit item: Item, slot: Slot) {
 }
 
 // A blank kind only means that the partner didn't give one.
-fn take_values(edit item: Item, layout: Layout, row: Item) {
+fn take_values(edit item: Item, items: [Item], layout: Layout, row: Item) {
   claim item.id == old item.id
   claim item.value(:kind) == (old item).value(:kind)
     or any column in layout.columns { column.field == :kind and row.value(:kind) != "" }
@@ -204,7 +207,23 @@ fn take_values(edit item: Item, layout: Layout, row: Item) {
 
   for column in layout.columns {
     value = row.value(column.field)
-    if column.field != :kind or value != "" { item.set(column.field, value) }
+    if column.form is not none {
+      item.set(column.field, whole_value(items, item, column, value))
+    } else if column.field != :kind or value != "" {
+      item.set(column.field, value)
+    }
+  }
+}
+
+// A returned value stands for the one of ours that it's alike to: the one that the item was sent
+// with, or else the list's. From here on, values are compared exactly.
+fn whole_value(items: [Item], item: Item, column: Column, returned: Str) -> Text {
+  if column.are_alike(item.value(column.field), returned) { return item.value(column.field) }
+  ours = items.first_where(other => other.id == item.id) else return returned
+  if column.are_alike(ours.value(column.field), returned) {
+    ours.value(column.field)
+  } else {
+    returned
   }
 }
 

@@ -50,7 +50,8 @@ pub spec fn has_only_keys_of(record: Record, layout: Layout) -> Bool {
   }
 }
 
-// Returns what each slot of a returned record holds, as an item that has no id yet.
+// Returns what each slot of a returned record holds, as an item that has no id yet. Its values are
+// as they were returned, but one whose form is blank is left out.
 pub fn unflatten(
   layout: Layout,
   sent: [Item?],
@@ -73,9 +74,9 @@ pub fn unflatten(
       }
 
       if record.get(column.keys[at]) is some(value) {
-        row.set(column.field, value)
+        if not column.is_blank(value) { row.set(column.field, value) }
       } else if missing_key == :unchanged and slot is some(item) {
-        row.set(column.field, item.value(column.field))
+        row.set(column.field, column.in_form(item.value(column.field)))
       }
     }
 

@@ -1,7 +1,10 @@
 // A partner that keeps names in upper case and cut to 8 characters, and only a number's digits.
 
 import json
-import slots { Column, Form, Item, Layout, Placement, numbered, place }
+import slots {
+  Column, Conflicted, Form, Item, Layout, MergeOptions, Merged, Placement, Record, Side, merge,
+  numbered, place,
+}
 
 fn contact(id: Str, name: Str, phone: Str) -> Item {
   Item { id, fields: Map.of_pairs([("name", name), ("phone", phone)]) }
@@ -64,4 +67,137 @@ test "a placement from before there were forms loads with none, and its items ke
   expect older.layout.columns.all(column => column.form is none)
   expect json.encode(older) == saved_without_forms.replace("\n", "")
   expect place(layout(), [d, c, b, a], older) == sent()
+}
+
+// What `edits` doesn't mention comes back as it was sent.
+fn merge_edits(
+  items: [Item],
+  placement: Placement,
+  edits: [(Text, Text)],
+  winner: Side? = none,
+) -> Merged {
+  var record = placement.record()
+  for (key, value) in edits { record[key] = value }
+  merge(items, placement, record, () => "new", MergeOptions { winner })
+}
+
+fn changes_nothing(merged: Merged, items: [Item]) -> Bool {
+  merged.items == items and merged.changes == [] and merged.conflicts == []
+}
+
+test "values that come back alike to those sent change nothing" {
+  placement = each(sent(), json.decode<Placement>(json.encode(sent())))
+  edits = each<List<(Text, Text)>>([], [("name2", "josé"), ("phone2", "555-0102")])
+  merged = merge_edits([a, b, c, d], placement, edits)
+  expect changes_nothing(merged, [a, b, c, d]) and merged.placement == sent()
+}
+
+test "an unedited slot keeps its item, though an overflow item has the same forms" {
+  items = [contact("x", "Alexandria Wu", "555 0101"), a, b, c, d]
+  merged = merge_edits(items, sent(), [])
+  expect changes_nothing(merged, items) and merged.placement.overflow == ["x", "d"]
+}
+
+test "an edit of the partner's that the form hides isn't seen" {
+  merged = merge_edits([a, b, c, d], sent(), [("name1", "Alexandria Wu")])
+  expect changes_nothing(merged, [a, b, c, d])
+}
+
+fn gap_closed() -> Merged {
+  merge_edits([a, b, c, d], sent(), [
+    ("name1", "JOSÉ"),
+    ("phone1", "5550102"),
+    ("name2", "CY"),
+    ("phone2", "5550103"),
+    ("name3", "DOROTHY"),
+    ("phone3", "5550104"),
+  ])
+}
+
+test "items are followed by their forms when the partner closes a gap" {
+  merged = gap_closed()
+  expect merged.changes
+    == [:cleared("a", 1), :moved("b", 2, 1), :moved("c", 3, 2), :promoted("d", 3)]
+  expect merged.items == [b, c, d] and merged.placement.slots == [b, c, d]
+  expect merge_edits(merged.items, merged.placement, [("name3", ""), ("phone3", "")]).changes
+    == [:cleared("d", 3)]
+}
+
+test "an edited value is taken as it was returned, and the item's others stay whole" {
+  merged = merge_edits([a, b, c, d], sent(), [("phone2", "555-0199")])
+  expect merged.changes == [:changed("b", :named("phone"), "555 0102", "555-0199")]
+  expect merged.items == [a, contact("b", " José ", "555-0199"), c, d]
+  expect place(layout(), merged.items, merged.placement).record().get("phone2") == "5550199"
+}
+
+test "an added item's values are taken as they were returned" {
+  merged = merge_edits([a], place(layout(), [a], none), [
+    ("name2", " Bartholomew"),
+    ("phone2", "555-0199"),
+  ])
+  expect merged.items == [a, contact("new", " Bartholomew", "555-0199")]
+}
+
+test "a value that's alike to the list's is an edit that both sides agree on" {
+  items = [a, contact("b", " José ", "555 0199"), c, d]
+  merged = merge_edits(items, sent(), [("phone2", "555-0199")])
+  expect changes_nothing(merged, items)
+  expect merge_edits(items, merged.placement, [("name2", ""), ("phone2", "")]).changes
+    == [:cleared("b", 2)]
+}
+
+test "an edit of ours that the form hides is kept, and can conflict like any other" {
+  items = [contact("a", "Alexandria Wu", "555-0101"), b, c, d]
+  echo = merge_edits(items, sent(), [])
+  expect changes_nothing(echo, items) and echo.placement == sent()
+  expect merge_edits(items, sent(), [("name1", ""), ("phone1", "")]) fails Conflicted {
+    conflicts: [:we_changed_they_cleared("a")],
+  }
+
+  expect merge_edits(items, sent(), [("name1", "ALEX")]) fails Conflicted {
+    conflicts: [:both_changed("a", :named("name"), "Alexandria Wu", "ALEX")],
+  }
+}
+
+test "an item that we deleted only comes back if it's edited, and then with its whole values" {
+  expect changes_nothing(merge_edits([b, c, d], sent(), [], each(none, :theirs)), [b, c, d])
+
+  merged = merge_edits([b, c, d], sent(), [("phone1", "5550111")], :theirs)
+  expect merged.conflicts == [:we_deleted_they_changed("a")]
+  expect merged.items == [b, c, d, contact("a", "Alexandria Ng", "5550111")]
+}
+
+test "an item that we deleted stays deleted if it's only moved to a reserved slot" {
+  reserved = Layout([:open, :reserved(["fax"]), :reserved([])], layout().columns)
+  edits: List<(Text, Text)> = [
+    ("name1", ""),
+    ("phone1", ""),
+    ("name2", "alexandr"),
+    ("phone2", "5550101"),
+  ]
+  expect changes_nothing(merge_edits([], place(reserved, [a], none), edits, :theirs), [])
+}
+
+test "a returned value whose form is blank counts as blank" {
+  expect merge_edits([a, b, c, d], sent(), [("name3", ""), ("phone3", "n/a")]).changes
+    == [:cleared("c", 3)]
+  expect merge_edits([a, b, c, d], sent(), [("phone3", "n/a")]).changes
+    == [:changed("c", :named("phone"), "555.0103", "")]
+}
+
+test "a value that was sent empty because of its form isn't taken for a blanked one" {
+  merged = merge_edits([e, f], place(layout(), [e, f], none), [])
+  expect changes_nothing(merged, [e, f]) and merged.placement.slots == [e, none, none]
+}
+
+test "a missing key has the form that was sent, so a new item doesn't get what was cut" {
+  record: Record = Map.of_pairs([("phone1", "5550111")])
+  merged = merge([a, b, c], sent(), record, () => "new", MergeOptions { overwrite: :new_item })
+  expect merged.items == [b, c, contact("new", "ALEXANDR", "5550111")]
+}
+
+test "a merge uses the forms of the placement that it's given" {
+  older = json.decode<Placement>(saved_without_forms)
+  expect merge_edits([a, b, c, d], older, [("phone1", "5550101")]).changes
+    == [:changed("a", :named("phone"), "555-0101", "5550101")]
 }
