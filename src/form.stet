@@ -36,6 +36,11 @@ pub fn Form.apply(self, value: Str) -> Text {
   if kept.is_blank() { "" } else { kept }
 }
 
+// Whether the value's form would be longer without the width.
+pub fn Form.cuts(self, value: Str) -> Bool {
+  @width is some(width) and @trim(@respell(value)).char_count() > width
+}
+
 // Changes the case, and then drops the characters that aren't allowed.
 fn Form.respell(self, value: Str) -> Text {
   var respelled = ""

@@ -33,6 +33,13 @@ test "a form that's only whitespace is empty" {
   expect Form(width: 2).apply("  a") == ""
 }
 
+test "a value is cut only if the width itself makes it shorter" {
+  form = Form(allowed: "abé ", trims: true, width: 3)
+  expect form.cuts(each("abab", "ab a"))
+  expect not form.cuts(each("", "ééé", " aba ", "a-b-a-"))
+  expect Form(width: 3).cuts("aba ") and not Form(trims: true).cuts(" aba ")
+}
+
 test "a form reads back from JSON" {
   form = each(Form(), Form(:lower, "é+\"1", true, 8))
   expect json.decode<Form>(json.encode(form)) == form

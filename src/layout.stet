@@ -167,6 +167,11 @@ pub fn Layout.has_content(self, item: Item) -> Bool {
   )
 }
 
+// Whether the partner would only be sent the start of this value.
+internal fn Layout.cuts(self, field: Field, value: Str) -> Bool {
+  @columns.any(column => column.form is some(form) and column.field == field and form.cuts(value))
+}
+
 // The fields that the partner can change. The kind is one even if it has no column, since moving an
 // item to a reserved slot changes it.
 internal fn Layout.shared_fields(self) -> List<Field> {

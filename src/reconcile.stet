@@ -2,6 +2,7 @@
 // slots as they came back (theirs).
 
 import ./item { Field, Item, is_same_field }
+import ./layout { Layout }
 import ./merge_rules {
   are_all_alike, is_listed_if_due, is_to_be_deleted, has_id, is_kept_or_cleared, is_old_or_added,
   report_alike, reports_added, reports_cleared, survives, is_update_of, three_way, all_differ,
@@ -34,12 +35,14 @@ Change is Shown {
 
 // Something that the partner did to an item that has also changed in the list since it was sent. An
 // item is maybe displaced if it's missing while a higher priority is promoted. Either the partner
-// replaced it, or we did, in a send whose placement wasn't saved.
+// replaced it, or we did, in a send whose placement wasn't saved. Changing a value that was sent
+// cut is a conflict too, since the partner never saw the rest of it.
 pub type Conflict =
   | both_changed(id: Text, field: Field, ours: Text, theirs: Text)
   | we_changed_they_cleared(id: Text)
   | we_deleted_they_changed(id: Text)
   | maybe_displaced(id: Text)
+  | we_cut_they_changed(id: Text, field: Field, ours: Text, theirs: Text)
 
 Conflict is Shown {
   fn text(self) -> Text {
@@ -49,6 +52,8 @@ Conflict is Shown {
       :we_changed_they_cleared(id) => "we changed {id}, and they cleared it"
       :we_deleted_they_changed(id) => "we deleted {id}, and they changed it"
       :maybe_displaced(id) => "they cleared {id}, or we displaced it with a higher priority"
+      :we_cut_they_changed(id, field, ours, theirs) =>
+        "we sent the {field} of {id} cut from \"{ours}\", and they changed it to \"{theirs}\""
     }
   }
 }
@@ -136,7 +141,14 @@ pub fn reconcile(items: [Item], sent: Placement, returned: Placement, winner: Si
     }
 
     outranked = top_promotion is some(priority) and priority > ours.priority
-    kept = report.merge_item(ours, sent.find(ours.id), returned.find(ours.id), fields, outranked)
+    kept = report.merge_item(
+      ours,
+      sent.find(ours.id),
+      returned.find(ours.id),
+      sent.layout,
+      fields,
+      outranked,
+    )
     if kept is some(item) { merged.push(item) }
   }
 
@@ -224,6 +236,7 @@ fn Report.merge_item(
   ours: Item,
   sent: Seated?,
   returned: Seated?,
+  layout: Layout,
   fields: [Field],
   outranked: Bool,
 ) -> Item? {
@@ -296,7 +309,7 @@ fn Report.merge_item(
           })
     }
 
-    @merge_field(edit item, field, base.item.value(field), theirs.item.value(field))
+    @merge_field(edit item, layout, field, base.item.value(field), theirs.item.value(field))
   }
 
   item
@@ -321,7 +334,14 @@ spec fn has_merged(
   }
 }
 
-fn Report.merge_field(edit self, edit item: Item, field: Field, base: Str, theirs: Str) {
+fn Report.merge_field(
+  edit self,
+  edit item: Item,
+  layout: Layout,
+  field: Field,
+  base: Str,
+  theirs: Str,
+) {
   claim @winner == old @winner and item.priority == old item.priority
   claim still_report(@conflicts, old @conflicts)
   claim if theirs == "" or not theirs.is_blank() {
@@ -337,7 +357,11 @@ fn Report.merge_field(edit self, edit item: Item, field: Field, base: Str, their
 
   ours = item.value(field)
   if theirs == base or theirs == ours { return }
-  if ours != base and @settle(:both_changed(item.id, field, ours, theirs)) == :ours { return }
+  if ours != base {
+    if @settle(:both_changed(item.id, field, ours, theirs)) == :ours { return }
+  } else if theirs != "" and layout.cuts(field, base) {
+    if @settle(:we_cut_they_changed(item.id, field, ours, theirs)) == :ours { return }
+  }
 
   @changes.push(:changed(item.id, field, ours, theirs))
   item.set(field, theirs)

@@ -61,6 +61,8 @@ test "a change or a conflict prints as a phrase" {
     == `we changed the kind of a to "home", and they changed it to "fax"`
   expect "{Conflict.we_changed_they_cleared("a")}" == "we changed a, and they cleared it"
   expect "{Conflict.we_deleted_they_changed("a")}" == "we deleted a, and they changed it"
+  expect "{Conflict.we_cut_they_changed("a", :named("name"), "Dorothy Day", "DOT")}"
+    == `we sent the name of a cut from "Dorothy Day", and they changed it to "DOT"`
   expect "{Conflict.maybe_displaced("a")}"
     == "they cleared a, or we displaced it with a higher priority"
 }

@@ -2,8 +2,8 @@
 
 import json
 import slots {
-  Column, Conflicted, Form, Item, Layout, MergeOptions, Merged, Placement, Record, Side, merge,
-  numbered, place,
+  Column, Conflict, Conflicted, Form, Item, Layout, MergeOptions, Merged, Placement, Record, Side,
+  merge, numbered, place,
 }
 
 fn contact(id: Str, name: Str, phone: Str) -> Item {
@@ -200,4 +200,42 @@ test "a merge uses the forms of the placement that it's given" {
   older = json.decode<Placement>(saved_without_forms)
   expect merge_edits([a, b, c, d], older, [("phone1", "5550101")]).changes
     == [:changed("a", :named("phone"), "555-0101", "5550101")]
+}
+
+test "changing a value that was sent cut is a conflict for that field alone" {
+  edits: List<(Text, Text)> = [("name1", "ALEX"), ("phone1", "5550111")]
+  conflicts: List<Conflict> = [:we_cut_they_changed("a", :named("name"), "Alexandria Ng", "ALEX")]
+  expect merge_edits([a, b, c, d], sent(), edits) fails Conflicted { conflicts }
+
+  (winner, name) = each((Side.ours, "Alexandria Ng"), (Side.theirs, "ALEX"))
+  merged = merge_edits([a, b, c, d], sent(), edits, winner)
+  expect merged.items == [contact("a", name, "5550111"), b, c, d] and merged.conflicts == conflicts
+  expect changes_nothing(merge_edits(merged.items, merged.placement, edits), merged.items)
+}
+
+test "a promoted item's value counts as cut in the next merge" {
+  merged = gap_closed()
+  expect merge_edits(merged.items, merged.placement, [("name3", "DOT")]) fails Conflicted {
+    conflicts: [:we_cut_they_changed("d", :named("name"), "Dorothy Day", "DOT")],
+  }
+}
+
+test "blanking a value that was cut, or changing one that fitted, is no conflict" {
+  merged = merge_edits([a, b, c, d], sent(), [("name1", ""), ("name2", "Josephine")])
+  expect merged.items[0].fields == Map.of_pairs([("phone", "555-0101")])
+  expect merged.items[1..] == [contact("b", "Josephine", "555 0102"), c, d]
+}
+
+test "changing a value that was cut isn't a second conflict if we've deleted the item" {
+  expect merge_edits([b, c, d], sent(), [("name1", "ALEX")]) fails Conflicted {
+    conflicts: [:we_deleted_they_changed("a")],
+  }
+}
+
+test "a value that was cut to a blank is protected too" {
+  narrow =
+    Layout([:open], [Column("name", ["name"], form: Form(width: 1)), Column("phone", ["phone"])])
+  expect merge_edits([b], place(narrow, [b], none), [("name", "J")]) fails Conflicted {
+    conflicts: [:we_cut_they_changed("b", :named("name"), " José ", "J")],
+  }
 }
