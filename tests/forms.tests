@@ -1,6 +1,7 @@
 // A partner that keeps names in upper case and cut to 8 characters, and only a number's digits.
 
 import json
+import random
 import slots {
   Column, Conflict, Conflicted, Form, Item, Layout, MergeOptions, Merged, Placement, Record, Side,
   merge, numbered, place,
@@ -237,5 +238,33 @@ test "a value that was cut to a blank is protected too" {
     Layout([:open], [Column("name", ["name"], form: Form(width: 1)), Column("phone", ["phone"])])
   expect merge_edits([b], place(narrow, [b], none), [("name", "J")]) fails Conflicted {
     conflicts: [:we_cut_they_changed("b", :named("name"), " José ", "J")],
+  }
+}
+
+// Names often share a form, and each number is written in one of several ways.
+fn random_contact(edit rng: random.Rng, n: Size) -> Item {
+  name = ["Alexandria Ng", "Alexandria Wu", " José ", "josé", ""][rng.below(5)]
+  var item = contact("item{n}", name, "555{["-", " ", "."][rng.below(3)]}010{n}")
+  item.fields["may_text"] = ["yes", "no"][rng.below(2)]
+  item
+}
+
+// This knows which item is which, and so doesn't share a mistake in the rules, as the model would.
+test "a partner that drops and reorders items never gives one another's values" (seed: u64) {
+  var rng = random.new(seed)
+  for _ in 0..50 {
+    items = List.filled_by(3 + rng.below(4), n => random_contact(edit rng, n))
+    placement = place(layout(), items, none)
+    var held = copy items
+    rng.shuffle(edit held)
+    held.truncate(rng.below(4))
+
+    merged = merge(items, placement, place(layout(), held, none).record(), () => "new")
+    expect merged.items == items.filter(item => held.has(item) or placement.overflow.has(item.id))
+    for at, item in held {
+      kept = merged.placement.slots[at] else panic("the slot came back in use")
+      expect kept.id == item.id
+        and layout().columns.all(column => kept.value(column.field) == item.value(column.field))
+    }
   }
 }

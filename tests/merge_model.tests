@@ -2,17 +2,43 @@
 
 import random
 import slots {
-  Change, Column, Conflict, Conflicted, Field, Item, Layout, MergeOptions, Placement, Record, Side,
-  Slot, merge, numbered, place,
+  Change, Column, Conflict, Conflicted, Field, Form, Item, Layout, LetterCase, MergeOptions,
+  Placement, Record, Side, Slot, merge, numbered, place,
 }
 
 const identifying: List<Text> = ["number", "email"]
 const content: List<Text> = ["number", "email", "name", "city"]
 const all_names: List<Text> = ["number", "email", "name", "city", "ext", "kind"]
 
+const plain_values: List<Text> = ["", " ", "x", "y", "z"]
+const varied_values: List<Text> = plain_values + ["X", " x", "x-", "-", "xy", "x y", "é", "É", "ßx"]
+
+// The model's own forms, which only know the characters of those values.
+data Habit {
+  letter_case: Text = "",
+  allowed: Text? = none,
+  trims: Bool = false,
+  width: Int? = none,
+}
+
+fn Habit.keep(self, value: Str) -> Text {
+  var text: Text = value
+  if @letter_case == "upper" { text = text.upper_ascii().replace("é", "É") }
+  if @letter_case == "lower" { text = text.lower_ascii().replace("É", "é") }
+  if @allowed is some(allowed) {
+    text = Text.from_chars(text.char_list().filter(char => allowed.char_list().has(char)))
+  }
+
+  if @trims { text = text.trim() }
+  if @width is some(width) { text = Text.from_chars(text.char_list().first_items(width)) }
+  if @trims { text = text.trim() }
+  text
+}
+
 // One merge's inputs. `names` has the layout's columns, and leaves out "kind" if that isn't sent.
 data Case {
   names: List<Text>,
+  habits: Map<Text, Habit>,
   items: List<Item>,
   sent: Placement,
   record: Record,
@@ -35,16 +61,27 @@ fn put(edit item: Item, name: Str, value: Str) {
   }
 }
 
-fn equal_in(names: [Text], a: Item, b: Item) -> Int {
-  names.count(name => get(a, name) == get(b, name))
+fn Case.form_of(self, item: Item, name: Str) -> Text {
+  habit = @habits.get(name) else return get(item, name)
+  kept = habit.keep(get(item, name))
+  if kept.trim() == "" { "" } else { kept }
 }
 
-fn shared_identifiers(a: Item, b: Item) -> Int {
-  equal_in(identifying.filter(name => get(a, name) != ""), a, b)
+fn Case.is_cut(self, item: Item, name: Str) -> Bool {
+  habit = @habits.get(name) else return false
+  Habit { ..habit, width: none }.keep(get(item, name)).size > habit.keep(get(item, name)).size
 }
 
-fn look_alike(a: Item, b: Item) -> Bool {
-  shared_identifiers(a, b) > 0 or equal_in(content, a, b) == content.size
+fn Case.alike_in(self, names: [Text], a: Item, b: Item) -> Int {
+  names.count(name => @form_of(a, name) == @form_of(b, name))
+}
+
+fn Case.shared_identifiers(self, a: Item, b: Item) -> Int {
+  @alike_in(identifying.filter(name => @form_of(a, name) != ""), a, b)
+}
+
+fn Case.look_alike(self, a: Item, b: Item) -> Bool {
+  @shared_identifiers(a, b) > 0 or @alike_in(content, a, b) == content.size
 }
 
 fn Case.accepts(self, at: Int, kind: Str) -> Bool {
@@ -55,10 +92,11 @@ fn Case.row(self, at: Int) -> Item? {
   var row = Item { id: "" }
   for name in @names {
     if @options.missing_key == :unchanged and @sent.slots[at] is some(item) {
-      put(edit row, name, get(item, name))
+      put(edit row, name, @form_of(item, name))
     }
 
     if @record.get("{name}{at + 1}") is some(value) { put(edit row, name, value) }
+    if @form_of(row, name) == "" { put(edit row, name, "") }
   }
 
   if content.any(name => get(row, name) != "") { row } else { none }
@@ -66,7 +104,7 @@ fn Case.row(self, at: Int) -> Item? {
 
 fn Case.shows_just(self, row: Item, item: Item) -> Bool {
   compared = @names.filter(name => name != "kind" or get(row, name) != "")
-  equal_in(compared, item, row) == compared.size
+  @alike_in(compared, item, row) == compared.size
 }
 
 // Pairs the sent items and the slots that are left, the most alike first.
@@ -77,12 +115,12 @@ fn Case.pair_as_sent(self, edit found: List<Item?>, exactly: Bool) {
       for to in 0..found.size {
         if slot is some(item)
             and @row(to) is some(row)
-            and (if exactly { @shows_just(row, item) } else { look_alike(item, row) })
+            and (if exactly { @shows_just(row, item) } else { @look_alike(item, row) })
             and found[to] is none
             and not found.has(item) {
           score = (
-            shared_identifiers(item, row),
-            equal_in(@names, item, row),
+            @shared_identifiers(item, row),
+            @alike_in(@names, item, row),
             from == to,
             @accepts(to, item.kind),
           )
@@ -136,8 +174,8 @@ fn Case.recognize(self) -> List<Item?> {
       if found[at] is none
           and slot_number(@sent.slots, item.id) is none
           and not found.has(item)
-          and look_alike(item, row)
-          and equal_in(given, item, row) == given.size
+          and @look_alike(item, row)
+          and @alike_in(given, item, row) == given.size
           and (given.has("kind") or @accepts(at, item.kind)) {
         found[at] = item
       }
@@ -176,8 +214,11 @@ fn Case.their_slots(self) -> List<Item?> {
       item.kind = kinds.first() else item.kind
     }
 
+    // The item as it was sent, and then as the list has it.
+    known = (@sent.slots.filter_map(slot => slot) + @items).filter(other => other.id == item.id)
     for name in @names {
-      if name != "kind" or get(row, name) != "" { put(edit item, name, get(row, name)) }
+      whole = known.first_where(other => @alike_in([name], other, row) == 1) else row
+      if name != "kind" or get(row, name) != "" { put(edit item, name, get(whole, name)) }
     }
 
     seats[at] = item
@@ -217,12 +258,17 @@ fn Case.expected(self, returned: [Item?]) -> Expected {
         for name in all_names {
           field: Field = if name == "kind" { :kind } else { :named(name) }
           (was, mine, now) = (get(base, name), get(ours, name), get(theirs, name))
-          if now == was or now == mine { continue }
+          if [base, ours].any(other => @alike_in([name], other, theirs) == 1) { continue }
           if mine != was {
             result.conflicts.push(:both_changed(ours.id, field, mine, now))
           }
 
-          if they_win or mine == was {
+          edits_cut_value = mine == was and now != "" and @is_cut(base, name)
+          if edits_cut_value {
+            result.conflicts.push(:we_cut_they_changed(ours.id, field, mine, now))
+          }
+
+          if they_win or (mine == was and not edits_cut_value) {
             result.changes.push(:changed(ours.id, field, mine, now))
             put(edit item, name, now)
           }
@@ -250,12 +296,25 @@ fn Case.expected(self, returned: [Item?]) -> Expected {
 }
 
 fn differs(slot: Item?, item: Item) -> Bool {
-  slot is some(base) and equal_in(all_names, base, item) < all_names.size
+  slot is some(base) and all_names.any(name => get(base, name) != get(item, name))
 }
 
-fn random_value(edit rng: random.Rng) -> Text { ["", " ", "x", "y", "z"][rng.below(5)] }
+fn random_value(edit rng: random.Rng, values: [Text]) -> Text { values[rng.below(values.size)] }
 
-fn random_layout(edit rng: random.Rng, names: [Text]) -> Layout {
+fn random_habit(edit rng: random.Rng) -> Habit {
+  Habit {
+    letter_case: ["", "upper", "lower"][rng.below(3)],
+    allowed: if rng.below(2) == 0 { none } else { ["xyXY", "xéÉ "][rng.below(2)] },
+    trims: rng.below(2) == 0,
+    width: if rng.below(3) == 0 { none } else { 1 + rng.below(2) },
+  }
+}
+
+fn Habit.form(self) -> Form {
+  Form(LetterCase.from_name(@letter_case), @allowed, @trims, @width)
+}
+
+fn random_layout(edit rng: random.Rng, names: [Text], habits: Map<Text, Habit>) -> Layout {
   rules = List<Slot>.filled_by(rng.below(5), _ => {
     if rng.below(2) == 0 {
       :open
@@ -277,25 +336,37 @@ fn random_layout(edit rng: random.Rng, names: [Text]) -> Layout {
       } else {
         :incidental
       },
+      habits.get(name).map(habit => habit.form()),
     )
   }))
 }
 
-fn random_item(edit rng: random.Rng, id: Str) -> Item {
+fn random_item(edit rng: random.Rng, values: [Text], id: Str) -> Item {
   var item = Item { id, priority: rng.below(3) }
-  for name in all_names + ["note"] { put(edit item, name, random_value(edit rng)) }
+  for name in all_names + ["note"] { put(edit item, name, random_value(edit rng, values)) }
   item
 }
 
 // The partner copies any items into slots, retypes some values and leaves out some keys.
-fn edited_record(edit rng: random.Rng, names: [Text], items: [Item], sent: Placement) -> Record {
+fn edited_record(
+  edit rng: random.Rng,
+  values: [Text],
+  names: [Text],
+  items: [Item],
+  sent: Placement,
+) -> Record {
   var record = sent.record()
   for at in 0..sent.slots.size {
     source = if rng.below(2) == 0 { sent.slots[at] } else { items.get(rng.below(items.size + 1)) }
     for name in names {
       key = "{name}{at + 1}"
-      record[key] = get(source else Item { id: "" }, name)
-      if rng.below(8) == 0 { record[key] = random_value(edit rng) }
+
+      // Some partners return just what they were sent, and others a whole value.
+      if source != sent.slots[at] or rng.below(2) == 0 {
+        record[key] = get(source else Item { id: "" }, name)
+      }
+
+      if rng.below(8) == 0 { record[key] = random_value(edit rng, values) }
       if rng.below(12) == 0 { record.swap_remove(key) }
     }
   }
@@ -303,23 +374,29 @@ fn edited_record(edit rng: random.Rng, names: [Text], items: [Item], sent: Place
   record
 }
 
-test "each of a long run of merges gets the model's answer" (seed: u64) {
+fn compare_with_model(seed: u64, with_forms: Bool) {
   var rng = random.new(seed), serial = 0
   names = all_names.first_items(5 + rng.below(2))
-  var items = List<Item>(), sent = place(random_layout(edit rng, names), [], none)
+  values = if with_forms { varied_values } else { plain_values }
+  var habits = Map<Text, Habit>()
+  for name in names {
+    if with_forms and name != "kind" and rng.below(4) > 0 { habits[name] = random_habit(edit rng) }
+  }
+
+  var items = List<Item>(), sent = place(random_layout(edit rng, names, habits), [], none)
   for _ in 0..40 {
     // Sometimes the partner edits again before it's sent anything new.
     if rng.below(3) > 0 {
-      items += List.filled_by(2, n => random_item(edit rng, "item{serial}-{n}"))
+      items += List.filled_by(2, n => random_item(edit rng, values, "item{serial}-{n}"))
       sent = place(sent.layout, items, sent)
     }
 
-    record = edited_record(edit rng, names, items, sent)
+    record = edited_record(edit rng, values, names, items, sent)
     rng.shuffle(edit items)
     items.truncate(3 + rng.below(4))
     for edit item in items {
       name = (all_names + ["note"])[rng.below(7)]
-      if rng.below(2) == 0 { put(edit item, name, random_value(edit rng)) }
+      if rng.below(2) == 0 { put(edit item, name, random_value(edit rng, values)) }
       item.priority = rng.below(3)
     }
 
@@ -328,11 +405,18 @@ test "each of a long run of merges gets the model's answer" (seed: u64) {
       winner: [none, Side.ours, Side.theirs][rng.below(3)],
       missing_key: if rng.below(2) == 0 { :unchanged } else { :cleared },
       overwrite: if rng.below(2) == 0 { :same_item } else { :new_item },
-      new_kind: random_value(edit rng),
+      new_kind: random_value(edit rng, values),
       new_priority: rng.below(3),
     }
 
-    case = Case { names, items, sent, record, options, id_prefix: "new{serial}" }
+    case = Case { names, habits, items, sent, record, options, id_prefix: "new{serial}" }
+    sent_record = sent.record()
+    for at, slot in sent.slots {
+      for name in names {
+        expect sent_record.get("{name}{at + 1}") == case.form_of(slot else Item { id: "" }, name)
+      }
+    }
+
     returned = case.their_slots()
     expected = case.expected(returned)
     var added = 0
@@ -353,4 +437,12 @@ test "each of a long run of merges gets the model's answer" (seed: u64) {
     items = merged.items
     sent = merged.placement
   }
+}
+
+test "each of a long run of merges gets the model's answer" (seed: u64) {
+  compare_with_model(seed, with_forms: false)
+}
+
+test "so does each merge whose columns have forms" (seed: u64) {
+  compare_with_model(seed, with_forms: true)
 }
