@@ -44,6 +44,7 @@ pub fn Form.cuts(self, value: Str) -> Bool {
 // Changes the case, and then drops the characters that aren't allowed.
 fn Form.respell(self, value: Str) -> Text {
   var respelled = ""
+  respelled.reserve(value.size)
   for char in value.chars {
     cased = @in_case(char)
     if @allows(cased) { respelled.push_char(cased) }

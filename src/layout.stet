@@ -52,9 +52,15 @@ internal fn Column.in_form(self, value: Str) -> Text {
   if @form is some(form) { form.apply(value) } else if value.is_blank() { "" } else { value }
 }
 
-// Whether the value's form is blank. With no form, this makes no copy.
-internal fn Column.is_blank(self, value: Str) -> Bool {
-  if @form is some(form) { form.apply(value) == "" } else { value.is_blank() }
+// Whether the column has a form that leaves nothing of the value.
+internal fn Column.blanks(self, value: Str) -> Bool {
+  @form is some(form) and form.apply(value) == ""
+}
+
+// Whether the partner would have anything in this column for the item.
+fn Column.shows(self, item: Item) -> Bool {
+  value = item.value(@field)
+  value != "" and not @blanks(value)
 }
 
 internal fn Column.are_alike(self, a: Str, b: Str) -> Bool { @in_form(a) == @in_form(b) }
@@ -162,9 +168,7 @@ spec fn has_distinct_keys(columns: [Column]) -> Bool {
 
 // Whether the partner could tell a slot that holds this item from an empty one.
 pub fn Layout.has_content(self, item: Item) -> Bool {
-  @columns.any(
-    column => column.role != :incidental and not column.is_blank(item.value(column.field))
-  )
+  @columns.any(column => column.role != :incidental and column.shows(item))
 }
 
 // Whether the partner would only be sent the start of this value.

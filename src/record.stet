@@ -74,7 +74,7 @@ pub fn unflatten(
       }
 
       if record.get(column.keys[at]) is some(value) {
-        if not column.is_blank(value) { row.set(column.field, value) }
+        if not column.blanks(value) { row.set(column.field, value) }
       } else if missing_key == :unchanged and slot is some(item) {
         row.set(column.field, column.in_form(item.value(column.field)))
       }

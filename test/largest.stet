@@ -1,7 +1,7 @@
 // Runs a whole sync at the largest sizes that the README names, and checks that awkward inputs
 // don't take much longer than plain ones.
 
-import slots { Column, Item, Layout, Slot, numbered }
+import slots { Column, Form, Item, Layout, MergeOptions, Slot, numbered }
 
 data WrongAnswer { call: Text }
 data TooSlow { call: Text, took: Duration, limit: Duration }
@@ -89,10 +89,58 @@ fn check_merge(
   )
 }
 
-fn main() {
-  _ = sync(1_000_000, 3)
+// Names are long and accented, and the form has every part and allows thousands of characters.
+fn check_forms(limit: Duration, item_count: Size, slot_count: Size) {
+  ideographs = Text.from_chars(List<Char>.filled_by(7000, n => Char.of(u32(0x4e00 + n)) else ' '))
+  form = Form(:upper, "{ideographs}ABCDEFGHIJKLMNOPQRSTUVWXYZÉÑ 0123456789", trims: true, width: 24)
+  layout = Layout(List.filled(slot_count, Slot.open), [
+    Column("name", numbered("name#", slot_count), :identifying, form),
+  ])
 
-  // The limit comes from a plain sync of the same size, so that it suits any machine.
+  items = List.filled_by(item_count, n => Item {
+    id: "id{n}",
+    fields: Map.of_pairs([("name", " José Muñoz-Peña {n} de la Cruz")]),
+  })
+
+  size = "{item_count} items, {slot_count} slots, with a form"
+  check_time(
+    "{size}: place",
+    limit,
+    () => slots.place(layout, items, none).overflow.size == item_count - slot_count,
+  )
+
+  sent = slots.place(layout, items, none)
+  check_time(
+    "{size}: an echo",
+    limit,
+    () => slots.merge(items, sent, sent.record(), () => "new").changes == [],
+  )
+
+  replaced = slots.place(layout, items.last_items(slot_count), none).record()
+  check_time(
+    "{size}: every slot replaced from the overflow",
+    limit,
+    () => slots.merge(items, sent, replaced, () => "new").changes.size == 2 * slot_count,
+  )
+
+  retyped = Map.of_pairs(
+    List<(Text, Text)>.filled_by(
+      slot_count,
+      n => ("name{n + 1}", "José Muñoz-Peña {n}x de la Cruz"),
+    )
+  )
+  options = MergeOptions { winner: :ours }
+  check_time(
+    "{size}: every slot retyped",
+    limit,
+    () => slots.merge(items, sent, retyped, () => "new", options).conflicts.size == slot_count,
+  )
+}
+
+fn main() {
+  // Each limit comes from a plain sync of the same size, so that it suits any machine.
+  check_forms(sync(1_000_000, 3) * 4, 1_000_000, 3)
+
   limit = sync(10_000, 1000) * 4
   check_place(
     "overlapping reservations",
@@ -123,4 +171,5 @@ fn main() {
   check_merge("every slot retyped", limit, 0, 1000, n => "new {n}")
   check_merge("every slot replaced from the overflow", limit, 0, 2000, n => "{9999 - n}")
   check_merge("one number for all, on both sides", limit, 1000, 0, _ => "switchboard")
+  check_forms(limit, 10_000, 1000)
 }
