@@ -119,10 +119,29 @@ pub fn merge<E>(
     }
   }
 
+  // The part of a value that the partner never saw isn't overwritten, unless the caller lets the
+  // partner win and is told which item was in conflict.
+  claim if succeeds {
+    every ours in items {
+      every kept in result.items {
+        if kept.id == ours.id {
+          rules.loses_no_cut_value_silently(kept, ours, sent, winner, result.conflicts)
+        }
+      }
+    }
+  }
+
   // A returned slot's values all go to one item.
   claim if succeeds {
     identical(result.placement.layout, sent.layout) and every at, slot in result.placement.slots {
       rules.is_read_from(slot, sent, record, at, options.missing_key)
+    }
+  }
+
+  // A returned value stands for our whole value if it's alike, and is otherwise taken as it is.
+  claim if succeeds {
+    every at, slot in result.placement.slots {
+      rules.has_whole_values(slot, items, sent, record, at, options.missing_key)
     }
   }
 
@@ -143,7 +162,7 @@ pub fn merge<E>(
   claim if succeeds {
     every at, slot in sent.slots {
       if rules.is_unedited(sent, record, at, options.missing_key) {
-        rules.are_alike(sent.layout, slot, result.placement.slots[at]) and every ours in items {
+        rules.hold_the_same(sent.layout, slot, result.placement.slots[at]) and every ours in items {
           if slot is some(base) and base.id == ours.id {
             any kept in result.items { identical(kept, ours) }
           }
@@ -152,7 +171,7 @@ pub fn merge<E>(
     }
   }
 
-  // A record that comes back as it was sent is accepted, and changes nothing.
+  // A record that comes back alike to what was sent is accepted, and changes nothing.
   claim if items.all_distinct(item => item.id)
       and rules.is_all_unedited(sent, record, options.missing_key) {
     succeeds

@@ -49,21 +49,36 @@ pub fn Column.for_kind(take keys: List<Text>) -> Column {
 
 // Returns a value as the partner keeps it in this column, or "" if that's blank.
 internal fn Column.in_form(self, value: Str) -> Text {
-  if @form is some(form) { form.apply(value) } else if value.is_blank() { "" } else { value }
+  claim result == @form_of(value)
+
+  if value.is_blank() { "" } else if @form is some(form) { form.apply(value) } else { value }
 }
 
 // Whether the column has a form that leaves nothing of the value.
 internal fn Column.blanks(self, value: Str) -> Bool {
+  claim (result or value.is_blank()) == (@form_of(value) == "")
+
   @form is some(form) and form.apply(value) == ""
 }
 
 // Whether the partner would have anything in this column for the item.
 fn Column.shows(self, item: Item) -> Bool {
+  claim result == (@form_of(item.value(@field)) != "")
+
   value = item.value(@field)
   value != "" and not @blanks(value)
 }
 
-internal fn Column.are_alike(self, a: Str, b: Str) -> Bool { @in_form(a) == @in_form(b) }
+internal fn Column.are_alike(self, a: Str, b: Str) -> Bool {
+  claim result == (@form_of(a) == @form_of(b))
+
+  @in_form(a) == @in_form(b)
+}
+
+// This is `in_form` for claims.
+internal spec fn Column.form_of(self, value: Str) -> Str {
+  if value.is_blank() { "" } else if @form is some(form) { form.applied(value) } else { value }
+}
 
 fn Column.has_width_below_one(self) -> Bool { @form?.width is some(width) and width < 1 }
 
@@ -168,7 +183,15 @@ spec fn has_distinct_keys(columns: [Column]) -> Bool {
 
 // Whether the partner could tell a slot that holds this item from an empty one.
 pub fn Layout.has_content(self, item: Item) -> Bool {
+  claim result == @shows_something(item)
+
   @columns.any(column => column.role != :incidental and column.shows(item))
+}
+
+internal spec fn Layout.shows_something(self, item: Item) -> Bool {
+  any column in @columns {
+    column.role != :incidental and column.form_of(item.value(column.field)) != ""
+  }
 }
 
 // Whether the partner would only be sent the start of this value.

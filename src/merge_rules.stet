@@ -4,17 +4,22 @@
 // they went out, and `returned` has them as they came back.
 
 import ./item { Field, Item, is_same_field }
-import ./layout { Layout }
+import ./layout { Column, Layout }
 import ./placement { Placement }
 import ./reconcile { Change, Conflict, Side }
 import ./record { MissingKey, Record, is_in_use, returned_value }
+
+// In a column with no form, alike values are equal.
+pub spec fn are_alike(column: Column, a: Str, b: Str) -> Bool {
+  column.form_of(a) == column.form_of(b)
+}
 
 pub spec fn has_id(items: [Item], id: Str) -> Bool {
   any item in items { item.id == id }
 }
 
-// `slot` has an item just if the record's slot at `at` is in use, and that one item has all of the
-// slot's values. A blank kind only means that the partner didn't give one.
+// `slot` has an item just if the record's slot at `at` is in use, and that one item's values are
+// alike to all of the slot's. A blank kind only means that the partner didn't give one.
 pub spec fn is_read_from(
   slot: Item?,
   sent: Placement,
@@ -27,17 +32,58 @@ pub spec fn is_read_from(
   (slot is not none) == is_in_use(sent.layout, sent.slots[at], record, at, missing_key)
     and every column in sent.layout.columns {
       if slot is some(item) {
-        has_value(
-          item,
-          column.field,
-          returned_value(record, column, at, sent.slots[at], missing_key),
-        )
+        has_value(item, column, returned_value(record, column, at, sent.slots[at], missing_key))
       }
     }
 }
 
-pub spec fn has_value(item: Item, field: Field, value: Str) -> Bool {
-  item.value(field) == value or (field == :kind and value == "")
+pub spec fn has_value(item: Item, column: Column, value: Str) -> Bool {
+  are_alike(column, item.value(column.field), value) or (column.field == :kind and value == "")
+}
+
+// For each returned value, `slot` has the one that was sent if that's alike, or else the list's if
+// that is, or else just what was returned.
+pub spec fn has_whole_values(
+  slot: Item?,
+  items: [Item],
+  sent: Placement,
+  record: Record,
+  at: Int,
+  missing_key: MissingKey,
+) -> Bool {
+  opaque
+
+  require 0 <= at < sent.slots.size
+
+  theirs = slot else return true
+  every column in sent.layout.columns {
+    column.field == :kind
+      or is_whole_value(
+        theirs,
+        items,
+        sent,
+        column,
+        returned_value(record, column, at, sent.slots[at], missing_key),
+      )
+  }
+}
+
+pub spec fn is_whole_value(
+  theirs: Item,
+  items: [Item],
+  sent: Placement,
+  column: Column,
+  returned: Str,
+) -> Bool {
+  field = column.field
+  if sent.find(theirs.id) is some(base) and are_alike(column, base.item.value(field), returned) {
+    theirs.value(field) == base.item.value(field)
+  } else if items.first_where(item => item.id == theirs.id) is some(ours)
+      and are_alike(column, ours.value(field), returned) {
+    theirs.value(field) == ours.value(field)
+  } else {
+    theirs.value(field) == returned
+  }
 }
 
 // The record's slot at `at` exactly matches an item that no returned slot holds. That's either an
@@ -104,17 +150,20 @@ pub spec fn matches(
   require 0 <= at < sent.slots.size
 
   every column in sent.layout.columns {
-    has_value(item, column.field, returned_value(record, column, at, sent.slots[at], missing_key))
+    has_value(item, column, returned_value(record, column, at, sent.slots[at], missing_key))
   }
 }
 
-// Every value of the slot at `at` came back as it was sent.
+// Every value of the slot at `at` came back alike to the one that was sent.
 pub spec fn is_unedited(sent: Placement, record: Record, at: Int, missing_key: MissingKey) -> Bool {
   require 0 <= at < sent.slots.size
 
   every column in sent.layout.columns {
-    returned_value(record, column, at, sent.slots[at], missing_key)
-      == if sent.slots[at] is some(item) { item.value(column.field) } else { "" }
+    are_alike(
+      column,
+      if sent.slots[at] is some(item) { item.value(column.field) } else { "" },
+      returned_value(record, column, at, sent.slots[at], missing_key),
+    )
   }
 }
 
@@ -123,7 +172,7 @@ pub spec fn is_all_unedited(sent: Placement, record: Record, missing_key: Missin
 }
 
 // Two slots are both empty, or hold one item whose shared fields have the same values.
-pub spec fn are_alike(layout: Layout, first: Item?, second: Item?) -> Bool {
+pub spec fn hold_the_same(layout: Layout, first: Item?, second: Item?) -> Bool {
   (first is none and second is none)
     or (first is some(a) and second is some(b) and a.id == b.id and have_same_values(layout, a, b))
 }
@@ -134,9 +183,9 @@ spec fn have_same_values(layout: Layout, a: Item, b: Item) -> Bool {
   }
 }
 
-pub spec fn are_all_alike(sent: Placement, returned: Placement) -> Bool {
+pub spec fn all_hold_the_same(sent: Placement, returned: Placement) -> Bool {
   returned.slots.size == sent.slots.size
-    and every at, slot in sent.slots { are_alike(sent.layout, slot, returned.slots[at]) }
+    and every at, slot in sent.slots { hold_the_same(sent.layout, slot, returned.slots[at]) }
 }
 
 // An item that wasn't sent is left just as it was, and one that came back is still in the list.
@@ -239,8 +288,14 @@ pub spec fn is_merge_of(
     and (identical(kept, ours) or not have_same_values(layout, base, theirs))
     and every field: Field {
       if is_shared(layout, field) {
-        kept.value(field)
-          == three_way(base.value(field), ours.value(field), theirs.value(field), winner)
+        kept.value(field) == three_way(
+          layout,
+          field,
+          base.value(field),
+          ours.value(field),
+          theirs.value(field),
+          winner,
+        )
       } else {
         is_same_field(kept, ours, field)
       }
@@ -251,9 +306,50 @@ pub spec fn is_shared(layout: Layout, field: Field) -> Bool {
   field == :kind or any column in layout.columns { column.field == field }
 }
 
-// A value that only one side changed is that side's. If both did, it's the winner's.
-pub spec fn three_way(base: Str, ours: Str, theirs: Str, winner: Side) -> Str {
-  if theirs == base { ours } else if ours == base or winner == :theirs { theirs } else { ours }
+// A value that only one side changed is that side's. If both did, it's the winner's, and so is one
+// that the partner overwrote without having seen all of it.
+pub spec fn three_way(
+  layout: Layout,
+  field: Field,
+  base: Str,
+  ours: Str,
+  theirs: Str,
+  winner: Side,
+) -> Str {
+  if theirs == base { return ours }
+  if winner == :theirs or (ours == base and not overwrites_cut(layout, field, base, theirs)) {
+    theirs
+  } else {
+    ours
+  }
+}
+
+spec fn overwrites_cut(layout: Layout, field: Field, base: Str, theirs: Str) -> Bool {
+  theirs != "" and any column in layout.columns {
+    column.field == field and column.form is some(form) and form.cuts(base)
+  }
+}
+
+// Of the values of `ours` that were sent cut, `kept` has each as it was, or has it blank.
+pub spec fn spares_cut_values(kept: Item, ours: Item, base: Item, layout: Layout) -> Bool {
+  every column in layout.columns {
+    if column.form is some(form) and form.cuts(base.value(column.field)) {
+      kept.value(column.field) == ours.value(column.field) or kept.value(column.field) == ""
+    }
+  }
+}
+
+// If a value that was sent cut has been replaced, the partner won a conflict over that item.
+pub spec fn loses_no_cut_value_silently(
+  kept: Item,
+  ours: Item,
+  sent: Placement,
+  winner: Side,
+  conflicts: [Conflict],
+) -> Bool {
+  base = sent.find(ours.id) else return true
+  spares_cut_values(kept, ours, base.item, sent.layout)
+    or (winner == :theirs and reports_conflict(conflicts, ours.id))
 }
 
 // Neither side's edit would have to give way to the other's.
@@ -262,8 +358,7 @@ pub spec fn have_no_clash(items: [Item], sent: Placement, returned: Placement) -
     and every slot in returned.slots { not clashes_with_deletion(slot, items, sent) }
 }
 
-// They cleared an item that we changed or may have displaced, or we both changed the same field in
-// different ways.
+// They cleared an item that we changed or may have displaced, or one of its fields is in conflict.
 pub spec fn clashes_with_edit(
   ours: Item,
   items: [Item],
@@ -276,14 +371,22 @@ pub spec fn clashes_with_edit(
       or is_outranked(ours, items, sent, returned)
 
   any field: Field {
-    is_shared(sent.layout, field) and all_differ(base.item, ours, theirs.item, field)
+    is_shared(sent.layout, field)
+      and values_clash(
+        sent.layout,
+        field,
+        base.item.value(field),
+        ours.value(field),
+        theirs.item.value(field),
+      )
   }
 }
 
-pub spec fn all_differ(a: Item, b: Item, c: Item, field: Field) -> Bool {
-  a.value(field) != b.value(field)
-    and b.value(field) != c.value(field)
-    and a.value(field) != c.value(field)
+// We both changed a value in different ways, or they overwrote one that was sent cut.
+pub spec fn values_clash(layout: Layout, field: Field, base: Str, ours: Str, theirs: Str) -> Bool {
+  theirs != base
+    and theirs != ours
+    and (ours != base or overwrites_cut(layout, field, base, theirs))
 }
 
 // We deleted the item that's in a returned slot, and they changed it.

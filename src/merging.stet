@@ -1,17 +1,17 @@
 // Brings a returned record's edits into the full list.
 
-import ./by_form { item_in_form, origins_by_form }
-import ./item { DuplicateId, Item, distinct_ids }
+import ./by_form {
+  is_alike_echo, item_in_form, matches_origin, matches_row, matches_sent, matches_unsent,
+  origins_by_form, prefers_matches,
+}
+import ./item { DuplicateId, Item, distinct_ids, unless_blank }
 import ./layout { Column, Layout, Slot }
 import ./merge_rules {
-  are_alike, has_id, has_value, is_all_unedited, is_read_from, is_unedited, matches_id,
-  matches_missing_item, matches, is_seated,
+  are_alike, hold_the_same, has_id, has_value, has_whole_values, is_whole_value, is_all_unedited,
+  is_read_from, is_unedited, matches_id, matches_missing_item, matches, is_seated,
 }
 import ./placement { Placement, has_no_id_twice }
-import ./recognize {
-  Origin, Overwrite, is_copy, is_echo, prefers_exact, is_exact_origin, is_sent_copy, is_agreed_edit,
-  is_unsent_copy,
-}
+import ./recognize { Origin, Overwrite, allows_kind, is_copy }
 import ./reconcile { Change, Conflict, Side, reconcile }
 import ./record { MissingKey, Record, is_row, unflatten }
 
@@ -77,7 +77,7 @@ fn returned_slots<E>(
 
   claim if succeeds {
     every slot in result {
-      if slot is some(item) { sent.layout.has_content(item) }
+      if slot is some(item) { sent.layout.shows_something(item) }
     }
   }
 
@@ -87,9 +87,15 @@ fn returned_slots<E>(
   }
 
   claim if succeeds {
+    every at, slot in result {
+      has_whole_values(slot, items, sent, record, at, options.missing_key)
+    }
+  }
+
+  claim if succeeds {
     every at, slot in sent.slots {
       if is_unedited(sent, record, at, options.missing_key) {
-        are_alike(sent.layout, slot, result[at])
+        hold_the_same(sent.layout, slot, result[at])
       }
     }
   }
@@ -131,7 +137,7 @@ fn returned_slots<E>(
     }
 
     invariant every slot in returned {
-      if slot is some(item) { layout.has_content(item) }
+      if slot is some(item) { layout.shows_something(item) }
     }
 
     invariant returned.size == rows.size
@@ -144,17 +150,22 @@ fn returned_slots<E>(
       }
     }
 
+    invariant every index, slot in returned {
+      has_whole_values(slot, items, sent, record, index, options.missing_key)
+    }
+
     invariant every index in 0..at {
       if is_unedited(sent, record, index, options.missing_key) {
-        are_alike(layout, sent.slots[index], returned[index])
+        hold_the_same(layout, sent.slots[index], returned[index])
       }
     }
 
     prove if is_unedited(sent, record, at, options.missing_key) {
-      (sent.slots[at] is none and rows[at] is none) or is_echo(sent, rows, at)
+      (sent.slots[at] is none and rows[at] is none) or is_alike_echo(sent, rows, at)
     }
 
     row = rows[at] else continue
+    prove layout.shows_something(row)
     var item: Item = match origin {
       some(:sent(from)) => sent.slots[from] else panic("a row never comes from an empty slot")
       some(:unsent(index)) => items[index]
@@ -166,8 +177,13 @@ fn returned_slots<E>(
       take_reserved_kind(edit item, layout.slots[at])
     }
 
+    spec known = item
     take_values(edit item, items, layout, row)
-    prove layout.has_content(item)
+    prove layout.shows_something(row)
+    prove layout.shows_something(item)
+    proof whole_values_are_taken(
+      items, sent, record, options.missing_key, at, origin, known, row, item,
+    )
     returned[at] = item
   }
 
@@ -200,12 +216,23 @@ fn take_reserved_kind(edit item: Item, slot: Slot) {
 
 // A blank kind only means that the partner didn't give one.
 fn take_values(edit item: Item, items: [Item], layout: Layout, row: Item) {
-  claim item.id == old item.id
+  claim item.id == old item.id and has_taken(item, old item, items, layout.columns, row)
   claim item.value(:kind) == (old item).value(:kind)
     or any column in layout.columns { column.field == :kind and row.value(:kind) != "" }
-  claim every column in layout.columns { has_value(item, column.field, row.value(column.field)) }
+  claim every column in layout.columns { has_value(item, column, row.value(column.field)) }
+  claim if layout.shows_something(row) { layout.shows_something(item) }
 
-  for column in layout.columns {
+  for done, column in layout.columns {
+    invariant item.id == old item.id
+    invariant has_taken(item, old item, items, layout.columns[..done], row)
+    invariant every later in layout.columns[done..] {
+      item.value(later.field) == (old item).value(later.field)
+    }
+
+    invariant every earlier in layout.columns[..done] {
+      has_value(item, earlier, row.value(earlier.field))
+    }
+
     value = row.value(column.field)
     if column.form is not none {
       item.set(column.field, whole_value(items, item, column, value))
@@ -218,6 +245,10 @@ fn take_values(edit item: Item, items: [Item], layout: Layout, row: Item) {
 // A returned value stands for the one of ours that it's alike to: the one that the item was sent
 // with, or else the list's. From here on, values are compared exactly.
 fn whole_value(items: [Item], item: Item, column: Column, returned: Str) -> Text {
+  claim result == whole_of(items, item.id, item.value(column.field), column, returned)
+  claim are_alike(column, result, returned)
+    and (result == returned or result == unless_blank(result))
+
   if column.are_alike(item.value(column.field), returned) { return item.value(column.field) }
   ours = items.first_where(other => other.id == item.id) else return returned
   if column.are_alike(ours.value(column.field), returned) {
@@ -237,7 +268,70 @@ spec fn has_origin(item: Item, origin: Origin?, items: [Item], sent: Placement) 
   }
 }
 
-// Restates what `origins` says of rows and origins in terms of the record and ids.
+// `first` is the value that the item with this id was sent with, if it was sent.
+spec fn whole_of(items: [Item], id: Str, first: Str, column: Column, returned: Str) -> Str {
+  opaque
+  if are_alike(column, first, returned) { return first }
+  ours = items.first_where(other => other.id == id) else return returned
+  if are_alike(column, ours.value(column.field), returned) {
+    ours.value(column.field)
+  } else {
+    returned
+  }
+}
+
+// `item` is `known`, with the whole value for each of the row's in these columns.
+spec fn has_taken(item: Item, known: Item, items: [Item], columns: [Column], row: Item) -> Bool {
+  every column in columns {
+    column.field == :kind
+      or item.value(column.field)
+        == whole_of(items, known.id, known.value(column.field), column, row.value(column.field))
+  }
+}
+
+// Restates what `take_values` says of a row in terms of the record, the list and what was sent.
+proof fn whole_values_are_taken(
+  items: [Item],
+  sent: Placement,
+  record: Record,
+  missing_key: MissingKey,
+  at: Int,
+  origin: Origin?,
+  known: Item,
+  row: Item,
+  item: Item,
+) {
+  require 0 <= at < sent.slots.size
+    and is_row(row, sent.layout, sent.slots[at], record, at, missing_key)
+  require items.all_distinct(ours => ours.id)
+  require item.id == known.id and has_taken(item, known, items, sent.layout.columns, row)
+  require match origin {
+    some(:sent(from)) => from < sent.slots.size
+      and sent.slots[from] is some(base)
+      and base.id == known.id
+      and identical(base.fields, known.fields)
+    some(:unsent(index)) => index < items.size
+      and items[index].id == known.id
+      and identical(items[index].fields, known.fields)
+      and not sent.holds(known.id)
+    none => not sent.holds(known.id) and not has_id(items, known.id) and known.fields.is_empty()
+  }
+
+  claim has_whole_values(item, items, sent, record, at, missing_key)
+  claim if origin == :sent(at) and is_unedited(sent, record, at, missing_key) {
+    sent.slots[at] is some(base) and every column in sent.layout.columns {
+      column.field == :kind or item.value(column.field) == base.value(column.field)
+    }
+  }
+
+  prove every column in sent.layout.columns {
+    column.field == :kind or is_whole_value(item, items, sent, column, row.value(column.field))
+  } by {
+    unfold whole_of(items, known.id, known.value(column.field), column, row.value(column.field))
+  }
+}
+
+// Restates what `origins_by_form` says of rows and origins in terms of the record and ids.
 proof fn exact_match_is_taken(
   items: [Item],
   sent: Placement,
@@ -251,7 +345,7 @@ proof fn exact_match_is_taken(
   require rows.size == sent.slots.size and found.size == rows.size and returned.size == rows.size
   require 0 <= at < rows.size
     and is_row(rows[at], sent.layout, sent.slots[at], record, at, missing_key)
-  require items.all_distinct(item => item.id) and prefers_exact(found, items, sent, rows)
+  require items.all_distinct(item => item.id) and prefers_matches(found, items, sent, rows)
   require every index, slot in returned {
     if slot is some(item) {
       rows[index] is not none and has_origin(item, found[index], items, sent)
@@ -267,20 +361,30 @@ proof fn exact_match_is_taken(
 
   if returned[at] is some(theirs) and rows[at] is some(row) {
     prove every item: Item {
-      is_copy(sent.layout, item, row) == matches(item, sent, record, at, missing_key)
+      matches_row(sent.layout, item, row) == matches(item, sent, record, at, missing_key)
     }
 
-    if not is_exact_origin(found[at], items, sent, rows, at) {
+    if not matches_origin(found[at], items, sent, rows, at) {
       prove every from, slot in sent.slots {
-        if slot is some(base)
-            and (is_sent_copy(sent, rows, from, at)
-              or is_agreed_edit(items, sent, rows, from, at)) {
+        if slot is some(base) and matches_sent(items, sent, rows, from, at) {
           is_seated(returned, base.id)
         }
       }
 
       prove every index, ours in items {
-        if is_unsent_copy(items, sent, rows, index, at) { is_seated(returned, ours.id) }
+        if matches_unsent(items, sent, rows, index, at) { is_seated(returned, ours.id) }
+      }
+
+      prove every index, ours in items {
+        if sent.holds(ours.id)
+            and matches(ours, sent, record, at, missing_key)
+            and (allows_kind(sent.layout.slots[at], ours, row) or sent.slots[at]?.id == ours.id) {
+          is_seated(returned, ours.id)
+        }
+      } by {
+        if sent.find(ours.id) is some(base) {
+          prove matches_sent(items, sent, rows, base.slot - 1, at)
+        }
       }
 
       prove not matches_missing_item(items, sent, returned, record, at, missing_key)

@@ -3,7 +3,8 @@
 import json { Json }
 import ./item { DuplicateId, Item, distinct_ids }
 import ./layout { Layout }
-import ./record { Record, flatten, has_only_keys_of, shows }
+import ./merge_rules { is_all_unedited }
+import ./record { MissingKey, Record, flatten, has_only_keys_of, is_within_width, shows }
 import ./seating { Candidate }
 
 // Save this between updates. It has its own copy of the layout and of the items in the slots, so a
@@ -37,10 +38,15 @@ fn has_distinct_ids(slots: [Item?]) -> Bool {
   true
 }
 
-// Returns the fields to send. It has every key of the layout, with "" where there's no value.
+// Returns the fields to send. It has every key of the layout, with each value in its column's form,
+// and "" where there's none.
 pub fn Placement.record(self) -> Record {
   claim every column in @layout.columns { shows(result, column, @slots, @slots.size) }
+  claim every column in @layout.columns { is_within_width(result, column, @slots.size) }
   claim has_only_keys_of(result, @layout)
+
+  // A value's form is its own form, so the record is alike to the whole values.
+  claim every missing_key: MissingKey { is_all_unedited(self, result, missing_key) }
 
   flatten(@layout, @slots)
 }

@@ -322,7 +322,7 @@ fn find_unsent(items: [Item], sent: Placement, row: Item, slot: Slot, taken: [Or
 }
 
 // A row that gives no kind has one that its slot accepts.
-fn allows_kind(slot: Slot, item: Item, row: Item) -> Bool {
+pub fn allows_kind(slot: Slot, item: Item, row: Item) -> Bool {
   row.value(:kind) != "" or slot.accepts(item.kind)
 }
 
@@ -350,7 +350,7 @@ fn agree(column: Column, item: Item, row: Item) -> Bool {
 }
 
 // Each origin names a real item, and no two are the same.
-spec fn are_valid(found: [Origin?], items: [Item], sent: Placement) -> Bool {
+pub spec fn are_valid(found: [Origin?], items: [Item], sent: Placement) -> Bool {
   every at, origin in found {
     match origin {
       some(:sent(from)) => from < sent.slots.size and sent.slots[from] is not none

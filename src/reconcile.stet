@@ -4,10 +4,10 @@
 import ./item { Field, Item, is_same_field }
 import ./layout { Layout }
 import ./merge_rules {
-  are_all_alike, is_listed_if_due, is_to_be_deleted, has_id, is_kept_or_cleared, is_old_or_added,
-  report_alike, reports_added, reports_cleared, survives, is_update_of, three_way, all_differ,
-  clashes_with_deletion, clashes_with_edit, have_no_clash, is_promoted, is_outranked,
-  reports_conflict, still_report,
+  all_hold_the_same, is_listed_if_due, is_to_be_deleted, has_id, is_kept_or_cleared,
+  is_old_or_added, report_alike, reports_added, reports_cleared, survives, is_update_of, three_way,
+  values_clash, loses_no_cut_value_silently, spares_cut_values, clashes_with_deletion,
+  clashes_with_edit, have_no_clash, is_promoted, is_outranked, reports_conflict, still_report,
 }
 import ./placement { Placement, Seated }
 
@@ -83,6 +83,14 @@ pub fn reconcile(items: [Item], sent: Placement, returned: Placement, winner: Si
     }
   }
 
+  claim every ours in items {
+    every kept in result.items {
+      if are_distinct and kept.id == ours.id {
+        loses_no_cut_value_silently(kept, ours, sent, winner, result.conflicts)
+      }
+    }
+  }
+
   claim if are_distinct {
     every ours in items {
       has_id(result.items, ours.id) != is_to_be_deleted(ours, items, sent, returned, winner)
@@ -97,7 +105,7 @@ pub fn reconcile(items: [Item], sent: Placement, returned: Placement, winner: Si
     }
   }
 
-  claim if are_all_alike(sent, returned) {
+  claim if all_hold_the_same(sent, returned) {
     identical(result.items, items) and result.changes.is_empty() and result.conflicts.is_empty()
   }
 
@@ -116,13 +124,21 @@ pub fn reconcile(items: [Item], sent: Placement, returned: Placement, winner: Si
       }
     }
 
-    invariant if are_all_alike(sent, returned) {
+    invariant if all_hold_the_same(sent, returned) {
       identical(merged, items[..done]) and report.changes.is_empty() and report.conflicts.is_empty()
     }
 
     invariant every item in items {
       every kept in merged {
         if are_distinct and kept.id == item.id { is_update_of(kept, item, sent, returned, winner) }
+      }
+    }
+
+    invariant every item in items {
+      every kept in merged {
+        if are_distinct and kept.id == item.id {
+          loses_no_cut_value_silently(kept, item, sent, winner, report.conflicts)
+        }
       }
     }
 
@@ -167,7 +183,7 @@ pub fn reconcile(items: [Item], sent: Placement, returned: Placement, winner: Si
       is_listed_if_due(returned.slots[earlier], items, merged, sent, winner)
     }
 
-    invariant if are_all_alike(sent, returned) {
+    invariant if all_hold_the_same(sent, returned) {
       identical(merged, items) and report.changes.is_empty() and report.conflicts.is_empty()
     }
 
@@ -253,7 +269,12 @@ fn Report.merge_item(
       and sent is some(base)
       and returned is some(theirs)
       and result is some(item) {
-    has_merged(item, base.item, ours, theirs.item, fields, @winner)
+    has_merged(item, base.item, ours, theirs.item, layout, fields, @winner)
+  }
+
+  claim if fields.all_distinct(field => field) and sent is some(base) and result is some(item) {
+    spares_cut_values(item, ours, base.item, layout)
+      or (@winner == :theirs and reports_conflict(@conflicts, ours.id))
   }
 
   claim if returned is not none { result is some(item) and item.id == ours.id }
@@ -277,7 +298,13 @@ fn Report.merge_item(
         (none, _) => true
         (some(base), none) => not (outranked or differ(base.item, ours, fields))
         (some(base), some(theirs)) => every field in fields {
-          not all_differ(base.item, ours, theirs.item, field)
+          not values_clash(
+            layout,
+            field,
+            base.item.value(field),
+            ours.value(field),
+            theirs.item.value(field),
+          )
         }
       })
   }
@@ -302,11 +329,22 @@ fn Report.merge_item(
   var item = ours
   for done, field in fields {
     invariant if fields.all_distinct(other => other) {
-      has_merged(item, base.item, ours, theirs.item, fields[..done], @winner)
+      has_merged(item, base.item, ours, theirs.item, layout, fields[..done], @winner)
         and @conflicts.is_empty()
           == ((old @conflicts).is_empty() and every earlier in fields[..done] {
-            not all_differ(base.item, ours, theirs.item, earlier)
+            not values_clash(
+              layout,
+              earlier,
+              base.item.value(earlier),
+              ours.value(earlier),
+              theirs.item.value(earlier),
+            )
           })
+    }
+
+    invariant if fields.all_distinct(other => other) {
+      spares_cut_values(item, ours, base.item, layout)
+        or (@winner == :theirs and reports_conflict(@conflicts, ours.id))
     }
 
     @merge_field(edit item, layout, field, base.item.value(field), theirs.item.value(field))
@@ -321,13 +359,20 @@ spec fn has_merged(
   base: Item,
   ours: Item,
   theirs: Item,
+  layout: Layout,
   fields: [Field],
   winner: Side,
 ) -> Bool {
   item.priority == ours.priority and every field: Field {
     if fields.has(field) {
-      item.value(field)
-        == three_way(base.value(field), ours.value(field), theirs.value(field), winner)
+      item.value(field) == three_way(
+        layout,
+        field,
+        base.value(field),
+        ours.value(field),
+        theirs.value(field),
+        winner,
+      )
     } else {
       is_same_field(item, ours, field)
     }
@@ -345,7 +390,7 @@ fn Report.merge_field(
   claim @winner == old @winner and item.priority == old item.priority
   claim still_report(@conflicts, old @conflicts)
   claim if theirs == "" or not theirs.is_blank() {
-    item.value(field) == three_way(base, (old item).value(field), theirs, @winner)
+    item.value(field) == three_way(layout, field, base, (old item).value(field), theirs, @winner)
   }
 
   claim every other: Field { other == field or is_same_field(item, old item, other) }
@@ -353,7 +398,10 @@ fn Report.merge_field(
   claim item.id == old item.id and report_alike(@changes, old @changes)
   claim @conflicts.is_empty()
     == ((old @conflicts).is_empty()
-      and (theirs == base or (old item).value(field) == base or (old item).value(field) == theirs))
+      and not values_clash(layout, field, base, (old item).value(field), theirs))
+  claim if values_clash(layout, field, base, (old item).value(field), theirs) {
+    reports_conflict(@conflicts, item.id)
+  }
 
   ours = item.value(field)
   if theirs == base or theirs == ours { return }

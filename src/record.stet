@@ -1,6 +1,6 @@
 // Converts between slots and the partner's flat record.
 
-import ./item { Item, unless_blank }
+import ./item { Item }
 import ./layout { Column, Layout }
 
 // The partner's keys, such as "phone1", and their values.
@@ -13,6 +13,7 @@ pub type MissingKey = unchanged | cleared
 pub fn flatten(layout: Layout, slots: [Item?]) -> Record {
   require slots.size == layout.slots.size
   claim every column in layout.columns { shows(result, column, slots, slots.size) }
+  claim every column in layout.columns { is_within_width(result, column, slots.size) }
   claim has_only_keys_of(result, layout)
 
   var record = Record()
@@ -20,6 +21,10 @@ pub fn flatten(layout: Layout, slots: [Item?]) -> Record {
     for done, column in layout.columns {
       invariant every index, other in layout.columns {
         shows(record, other, slots, if index < done { at + 1 } else { at })
+      }
+
+      invariant every index, other in layout.columns {
+        is_within_width(record, other, if index < done { at + 1 } else { at })
       }
 
       record[column.keys[at]] = if slot is some(item) {
@@ -33,11 +38,24 @@ pub fn flatten(layout: Layout, slots: [Item?]) -> Record {
   record
 }
 
-// For each of the first `count` slots, the column's key has the value of the item in that slot.
+// For each of the first `count` slots, the column's key has the form of that slot's item's value.
 pub spec fn shows(record: Record, column: Column, slots: [Item?], count: Int) -> Bool {
   every at in 0..count {
     record.get(column.keys[at]) is some(value)
-      and if slots[at] is some(item) { value == item.value(column.field) } else { value == "" }
+      and if slots[at] is some(item) {
+        value == column.form_of(item.value(column.field))
+      } else {
+        value == ""
+      }
+  }
+}
+
+// In the first `count` slots, no value has more code points than the column's width.
+pub spec fn is_within_width(record: Record, column: Column, count: Int) -> Bool {
+  every at in 0..count {
+    if column.form?.width is some(width) {
+      record.get(column.keys[at]) is some(value) and value.char_count() <= width
+    }
   }
 }
 
@@ -97,9 +115,9 @@ pub spec fn returned_value(
   require 0 <= at < column.keys.size
 
   if record.get(column.keys[at]) is some(value) {
-    unless_blank(value)
+    if column.form_of(value) == "" { "" } else { value }
   } else if missing_key == :unchanged and sent is some(item) {
-    item.value(column.field)
+    column.form_of(item.value(column.field))
   } else {
     ""
   }
