@@ -3,10 +3,10 @@
 import ./item { Item }
 import ./layout { Layout }
 import ./merge_rules { are_alike, has_value }
-import ./placement { Placement, has_no_id_twice }
+import ./placement { Placement }
 import ./recognize {
-  Origin, Overwrite, allows_kind, are_valid, is_agreed_edit, is_copy, is_echo, is_exact_origin,
-  is_sent_copy, is_unsent_copy, origins, prefers_exact,
+  Origin, Overwrite, allows_kind, are_valid, is_agreed_edit, is_copy, is_echo, is_sent_copy,
+  origins, prefers_exact,
 }
 
 // Each value is put in its form just once, since `origins` may compare it with every slot.
@@ -28,7 +28,6 @@ pub fn origins_by_form(
 
   item_forms = items.map(item => item_in_form(layout, item))
   slot_forms = slots_in_form(layout, sent.slots)
-  prove has_no_id_twice(slot_forms)
   prove every slot in slot_forms {
     if slot is some(item) { layout.shows_something(item) }
   }
@@ -45,12 +44,7 @@ pub fn item_in_form(layout: Layout, item: Item) -> Item {
   claim is_form_of(layout, result, item)
 
   var formed = Item { id: item.id, kind: item.kind }
-  for done, column in layout.columns {
-    invariant formed.id == item.id and formed.kind == item.kind
-    invariant every other in layout.columns[..done] {
-      formed.value(other.field) == other.form_of(item.value(other.field))
-    }
-
+  for column in layout.columns {
     if column.field is :named(name) {
       formed.fields[name] = column.in_form(item.value(column.field))
     }
@@ -230,26 +224,7 @@ proof fn forms_decide(
       copy_of_form_matches(sent.layout, base, row, base_form, row_form)
       prove items.find_where(item => item.id == base.id)
         == item_forms.find_where(item => item.id == base_form.id)
-      if items.find_where(item => item.id == base.id) is some(at) {
-        copy_of_form_matches(sent.layout, items[at], row, item_forms[at], row_form)
-      }
     }
-  }
-
-  prove every at in 0..items.size {
-    every to in 0..rows.size {
-      matches_unsent(items, sent, rows, at, to)
-        == is_unsent_copy(item_forms, sent_forms, row_forms, at, to)
-    }
-  } by {
-    if rows[to] is some(row) and row_forms[to] is some(row_form) {
-      copy_of_form_matches(sent.layout, items[at], row, item_forms[at], row_form)
-    }
-  }
-
-  prove every to, origin in found {
-    matches_origin(origin, items, sent, rows, to)
-      == is_exact_origin(origin, item_forms, sent_forms, row_forms, to)
   }
 
   prove prefers_matches(found, items, sent, rows)

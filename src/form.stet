@@ -43,10 +43,7 @@ pub fn Form.apply(self, value: Str) -> Text {
   whole = @trim(respelled)
   kept = if @width is some(width) { @trim(whole.first_chars(width)) } else { whole }
   proof part_is_spelled(self, respelled, whole)
-  proof if @width is some(width) {
-    part_is_spelled(self, whole, whole.first_chars(width))
-    part_is_spelled(self, whole.first_chars(width), kept)
-  }
+  proof if @width is some(width) { part_is_spelled(self, whole, whole.first_chars(width)) }
 
   if kept.is_blank() { "" } else { kept }
 }
@@ -64,7 +61,6 @@ fn Form.respell(self, value: Str) -> Text {
   var respelled = ""
   respelled.reserve(value.size)
   for char in value.chars {
-    invariant @is_spelled(respelled)
     invariant if @is_spelled(value) {
       respelled.bytes + _rest.bytes == value.bytes and @is_spelled(_rest)
     }

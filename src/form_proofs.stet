@@ -10,11 +10,6 @@ proof fn part_is_spelled(form: Form, whole: Str, part: Str) {
     slice_is_spelled(form, whole, part, 0)
   } else {
     prove any at in 0..=whole.size { appears_at(whole, part, at) }
-    prove every at in 0..=whole.size {
-      if appears_at(whole, part, at) and form.is_spelled(whole) { form.is_spelled(part) }
-    } by {
-      slice_is_spelled(form, whole, part, at)
-    }
   }
 }
 
@@ -22,24 +17,15 @@ proof fn slice_is_spelled(form: Form, whole: Str, part: Str, at: Int) {
   claim if appears_at(whole, part, at) and form.is_spelled(whole) { form.is_spelled(part) }
 
   if appears_at(whole, part, at) and part != "" {
-    utf8_match(whole, part, at)
     utf8_chars_cut(whole, at)
-    utf8_chars_cut(whole, at + part.size)
     utf8_chars_join(part, whole.bytes[at + part.size..])
-    prove whole.bytes[at..] == part.bytes + whole.bytes[at + part.size..]
-    prove utf8_chars(whole)
-      == utf8_chars(whole.bytes[..at])
-        + utf8_chars(part)
-        + utf8_chars(whole.bytes[at + part.size..])
-    prove every code in utf8_chars(part) { utf8_chars(whole).has(code) }
     prove every char in part.chars { utf8_chars(whole).has(Int(char)) } by { code_of(part, char) }
-    prove every char in part.chars { whole.chars.remaining().has(char) } by { code_of(whole, char) }
+    prove every char in part.chars { whole.chars.remaining().has(char) }
   }
 }
 
 proof fn code_of(text: Str, char: Char) {
   claim text.chars.remaining().has(char) == utf8_chars(text).has(Int(char))
-  prove text.char_list().map(c => Int(u32(c))) == utf8_chars(text)
 }
 
 // The prover can't read Unicode's tables, so the build tries each character of the first two
@@ -60,10 +46,6 @@ fn is_stable(char: Char) -> Bool {
 
 fn check_cases() -> StableBelow {
   for code in 0..0x2_0000 {
-    invariant every char: Char {
-      if Int(char) < code { is_stable(char) }
-    }
-
     if Char.of(u32(code)) is some(char) and not is_stable(char) { return StableBelow { end: code } }
   }
 
@@ -74,5 +56,4 @@ proof fn case_is_stable(form: Form, char: Char) {
   claim form.in_case(form.in_case(char)) == form.in_case(char)
   prove checked.end == 0x2_0000
   prove if Int(char) >= 0x2_0000 { is_stable(char) }
-  prove if Int(char) < checked.end { is_stable(char) }
 }

@@ -42,7 +42,7 @@ pub fn Column.new(
   Column { field: :named(name), keys, role, form }
 }
 
-// A column for the item's kind. It's incidental, since a form often shows a type in an empty slot.
+// A column for the item's kind. It's incidental, since a partner often has one in an empty slot.
 pub fn Column.for_kind(take keys: List<Text>) -> Column {
   Column { field: :kind, keys, role: :incidental }
 }

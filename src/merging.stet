@@ -165,7 +165,6 @@ fn returned_slots<E>(
     }
 
     row = rows[at] else continue
-    prove layout.shows_something(row)
     var item: Item = match origin {
       some(:sent(from)) => sent.slots[from] else panic("a row never comes from an empty slot")
       some(:unsent(index)) => items[index]
@@ -381,13 +380,7 @@ proof fn exact_match_is_taken(
             and (allows_kind(sent.layout.slots[at], ours, row) or sent.slots[at]?.id == ours.id) {
           is_seated(returned, ours.id)
         }
-      } by {
-        if sent.find(ours.id) is some(base) {
-          prove matches_sent(items, sent, rows, base.slot - 1, at)
-        }
       }
-
-      prove not matches_missing_item(items, sent, returned, record, at, missing_key)
     }
   }
 }
