@@ -14,8 +14,15 @@ stet add "$package" local/slots
 sed 's|^import slots|import local/slots|' "$package/demo/main.stet" > src/main.stet
 stet run src/main.stet
 
-sed -n '/^```stet$/,/^```$/p' "$package/README.md" | grep -v '^```' > src/main.stet
-[ "$(stet run src/main.stet)" = '["555-0103", "555-0102", ""]' ]
+run_readme_example() {
+  awk -v wanted="$1" '/^```/ { inside = ($0 == "```stet" && ++seen == wanted); next } inside' \
+    "$package/README.md" > src/main.stet
+  stet run src/main.stet
+}
+
+[ "$(run_readme_example 1)" = '["555-0103", "555-0102", ""]' ]
+[ "$(run_readme_example 2)" = '["ALEXANDR", "5550101"]
+["Alexandria Ng", "555-0199"]' ]
 
 # A caller can print whatever the package reports or fails with.
 {
