@@ -1,7 +1,7 @@
 # Notes
 
 ## Open questions about the spec
-1. The ticket on forms says that a returned value whose form is blank counts as blank, and also that any value which isn't alike to ours goes into the list as it was returned. For now the first wins: "n/a" typed over a number, in a column of digits, removes the number, and an added item gets none. Should the list get "n/a" instead?
+None.
 
 ## Rules that must always hold
 1. Every item of mine is in exactly one place: one slot, or the overflow.
@@ -36,7 +36,7 @@ Placing:
 - Gaps aren't closed up. If the layout changes, an item keeps its slot's number.
 
 Merging:
-- A value that's only whitespace is blank, and so is a returned one whose form is. Keys, kinds and our own edits are compared exactly. So is a returned value whose column has no form, and there a reformatted number is a change.
+- A value that's only whitespace is blank, and so is a returned one whose form is. So "n/a" typed over a number, in a column of digits, removes the number, and an added item gets none. Keys, kinds and our own edits are compared exactly. So is a returned value whose column has no form, and there a reformatted number is a change.
 - Keys that aren't in the layout are ignored. One that's missing and counts as unchanged has the form that was sent under it, and not the whole value.
 - A slot matches an item exactly if they agree in every column, apart from a kind that the slot leaves blank. Every step takes alike values as equal. Slots are matched in this order, each step among the items and slots that are left:
   1. Exactly, to a sent item as it was sent. Ties are settled as in step 4.
