@@ -1,7 +1,7 @@
 # Notes
 
 ## Open questions about the spec
-None.
+1. Say that mobile and cell both have the code M, in that order. We change a home to a cell, and meanwhile the partner changes its H to M. By the ticket, the partner has made it a mobile, so for now that's a conflict, cell against mobile. Should it count as an edit that both sides agree on instead?
 
 ## Rules that must always hold
 1. Every item of mine is in exactly one place: one slot, or the overflow.
@@ -19,6 +19,7 @@ None.
 13. A slot whose values all come back alike to those sent changes nothing in its item, and a whole record like that changes nothing in my list.
 14. A value that was sent cut is never replaced by a non-blank one of the partner's, unless I picked `:theirs` and the conflict is reported.
 15. No value is sent wider than its column's width.
+16. An item whose kind is in the table is always sent with that kind's code.
 
 ## Other rules
 Forms:
@@ -26,6 +27,12 @@ Forms:
 - Case is changed one character at a time, by Unicode's simple mappings, so Σ always lowers to σ. Nothing is normalized, so e with a combining accent is two characters, and isn't alike to é.
 - Trimming removes Unicode's whitespace, such as a no-break space, but not zero-width characters.
 - A form that's only whitespace is blank, and is sent as "".
+
+Codes, with a table of mobile M and cell M as the example:
+- The partner only gives an item a code if the item is new, or wasn't sent with that code. So a cell that comes back as M is still a cell, even if it was moved or edited, and so is an item whose kind is "M" still an "M". Rule 7 needs that for an unedited slot.
+- The exception is an item that's moved to a slot that doesn't accept its kind, but accepts another with its code. It takes the first of those, as a mobile does in a slot for cell. It keeps its kind wherever it would if the record gave none.
+- In matching slots to items, a code equals every kind that's sent as that code. So an overflow cell that's typed in with M is promoted, and stays a cell. Text that isn't a code only equals that very kind, so "cell" doesn't match a mobile.
+- Text that's both a code and a kind is read as the code.
 
 Placing:
 - An item qualifies for a slot if the slot accepts its kind, and it has a value whose form isn't blank in a column that isn't incidental. One with nothing to show overflows, since it would come back looking cleared.
@@ -38,12 +45,12 @@ Placing:
 Merging:
 - A value that's only whitespace is blank, and so is a returned one whose form is. So "n/a" typed over a number, in a column of digits, removes the number, and an added item gets none. Keys, kinds and our own edits are compared exactly. So is a returned value whose column has no form, and there a reformatted number is a change.
 - Keys that aren't in the layout are ignored. One that's missing and counts as unchanged has the form that was sent under it, and not the whole value.
-- A slot matches an item exactly if they agree in every column, apart from a kind that the slot leaves blank. Every step takes alike values as equal. Slots are matched in this order, each step among the items and slots that are left:
+- A slot matches an item exactly if they agree in every column, apart from a kind that the slot leaves blank. Every step takes alike values as equal. A slot rules out a kind that it doesn't accept if it gives no kind, or gives the code of another that it does accept. Slots are matched in this order, each step among the items and slots that are left:
   1. Exactly, to a sent item as it was sent. Ties are settled as in step 4.
-  2. Exactly, to a sent item as the list has it now. The item's own slot comes first. Another has to give a kind or accept the item's.
-  3. Exactly, to the list's first such unsent item, from the lowest slot up. The slot has to give a kind or accept the item's.
+  2. Exactly, to a sent item as the list has it now. The item's own slot comes first. Another mustn't rule out the item's kind.
+  3. Exactly, to the list's first such unsent item, from the lowest slot up. The slot mustn't rule out the item's kind.
   4. To a sent item as it was sent, if they share an identifying value, or agree in every column that isn't incidental. Among several, the most identifying values win, then the most equal columns, then not having moved, and then a slot that accepts the item's kind. A tie goes to the lowest slot that was sent, and then the lowest that was returned.
-  5. To the list's first unsent item that passes step 4's test, if none of the slot's values contradict that item, and it either gives a kind or accepts the item's.
+  5. To the list's first unsent item that passes step 4's test, if none of the slot's values contradict that item, and it doesn't rule out the item's kind.
   6. Only then does a slot count as typed over, or as added.
 - A returned value that's alike to the one sent, or else to the list's, stands for that whole value: in the list, in changes and conflicts, and in the merge's placement. Any other is taken as it was returned, even if it isn't in its column's form.
 - A value was cut if its form would be longer without the width. That goes by the value in the placement, so it also covers a long one that the partner gave us in an earlier merge.
