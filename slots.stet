@@ -2,6 +2,7 @@
 
 pub module
 
+import ./src/codes
 import ./src/form as forms
 import ./src/item as item_module
 import ./src/layout as layouts
@@ -23,6 +24,7 @@ pub type Column = layouts.Column
 pub type Role = layouts.Role
 pub type Form = forms.Form
 pub type LetterCase = forms.LetterCase
+pub type KindCode = codes.KindCode
 
 pub type Placement = placements.Placement
 pub type Record = records.Record

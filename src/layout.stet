@@ -1,6 +1,7 @@
 // The shape of the partner's record: what its slots accept, and what their keys are called.
 
 import json { Json }
+import ./codes { KindCode, repeated_kind }
 import ./form { Form }
 import ./item { Field, Item }
 import ./merge_rules { is_shared }
@@ -28,10 +29,13 @@ pub type Column {
   pub readonly role: Role,
   // With none, the partner stores just what it's sent.
   pub readonly form: Form? = none,
+  // A kind that isn't listed here is sent as it is.
+  pub readonly codes: List<KindCode> = [],
 }
   claim @field != :kind or @form is none
+  claim @field == :kind or @codes.is_empty()
 
-pub Column is Json
+pub Column is Json { omits_defaults = true }
 
 pub fn Column.new(
   name: Str,
@@ -43,8 +47,14 @@ pub fn Column.new(
 }
 
 // A column for the item's kind. It's incidental, since a partner often has one in an empty slot.
-pub fn Column.for_kind(take keys: List<Text>) -> Column {
-  Column { field: :kind, keys, role: :incidental }
+// `codes` pairs each of our kinds with the partner's code for it, as in [("mobile", "M")].
+pub fn Column.for_kind(take keys: List<Text>, codes: [(Text, Text)] = []) -> Column {
+  Column {
+    field: :kind,
+    keys,
+    role: :incidental,
+    codes: codes.map(((kind, code)) => KindCode { kind, code }),
+  }
 }
 
 // Returns a value as the partner keeps it in this column, or "" if that's blank.
@@ -96,6 +106,10 @@ pub type Layout { pub readonly slots: List<Slot>, pub readonly columns: List<Col
   claim every column in @columns {
     not column.has_width_below_one() and not column.allows_nothing()
   }
+  claim every column in @columns {
+    repeated_kind(column.codes) is none
+      and every entry in column.codes { not entry.kind.is_blank() and not entry.code.is_blank() }
+  }
   // allow(slow-guard): a layout is the caller's own, and has few columns.
   claim every at, column in @columns {
     every earlier in 0..at { @columns[earlier].field != column.field }
@@ -110,6 +124,9 @@ pub type LayoutError =
   | repeated_key(Text)
   | width_below_one(Field)
   | no_allowed_characters(Field)
+  | repeated_kind(Text)
+  | blank_kind(code: Text)
+  | blank_code(kind: Text)
 
 LayoutError is Shown {
   fn text(self) -> Text {
@@ -120,6 +137,9 @@ LayoutError is Shown {
       :repeated_key(key) => "the key {key} is used more than once"
       :width_below_one(field) => "the column for {field} needs a width of at least 1"
       :no_allowed_characters(field) => "the column for {field} has to allow some character"
+      :repeated_kind(kind) => "the table of codes lists the kind {kind} more than once"
+      :blank_kind(code) => "the code \"{code}\" needs a kind that isn't blank"
+      :blank_code(kind) => "the kind {kind} needs a code that isn't blank"
     }
   }
 }
@@ -134,6 +154,12 @@ pub fn Layout.new(take slots: List<Slot>, take columns: List<Column>) -> Layout 
   for column in columns {
     if column.has_width_below_one() { fail :width_below_one(column.field) }
     if column.allows_nothing() { fail :no_allowed_characters(column.field) }
+    for entry in column.codes {
+      if entry.kind.is_blank() { fail :blank_kind(entry.code) }
+      if entry.code.is_blank() { fail :blank_code(entry.kind) }
+    }
+
+    if repeated_kind(column.codes) is some(kind) { fail :repeated_kind(kind) }
   }
 
   // With a repeat, one value would overwrite another on the way out or on the way back.

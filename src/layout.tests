@@ -75,3 +75,35 @@ test "a saved layout can't have such a form either, or a form for the kind" {
   expect saved.contains(good)
   expect json.try_decode<Layout>(saved.replace(good, bad)) is none
 }
+
+fn coded_layout(codes: [(Text, Text)]) -> Layout {
+  Layout([:open], [Column.for_kind(["type"], codes), Column("number", ["phone"])])
+}
+
+test "a table that lists a kind twice, or has a blank kind or code, is refused" {
+  blank = each("", " ")
+  expect coded_layout([("home", "H"), ("home", each("P", "H"))]) fails :repeated_kind("home")
+  expect coded_layout([("home", blank)]) fails :blank_code("home")
+  expect coded_layout([(blank, "O")]) fails :blank_kind("O")
+}
+
+test "a saved layout can't have such a table either, or a table for another field" {
+  layout = coded_layout([("mobile", "M"), ("cell", "M"), ("home", "H")])
+  saved = json.encode(layout)
+  expect json.decode<Layout>(saved) == layout
+
+  (good, bad) = each(
+    (`"cell"`, `"home"`),
+    (`"cell"`, `" "`),
+    (`"H"`, `""`),
+    (`"field":"kind"`, `"field":{"named":"grade"}`),
+  )
+  expect saved.contains(good)
+  expect json.try_decode<Layout>(saved.replace(good, bad)) is none
+}
+
+test "an empty table is the same as none" {
+  plain = Layout([:open], [Column.for_kind(["type"]), Column("number", ["phone"])])
+  expect coded_layout([]) == plain
+  expect json.decode<Layout>(json.encode(plain).replace(`"role"`, `"codes":[],"role"`)) == plain
+}
