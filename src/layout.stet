@@ -1,7 +1,7 @@
 // The shape of the partner's record: what its slots accept, and what their keys are called.
 
 import json { Json }
-import ./codes { KindCode, repeated_kind }
+import ./codes { KindCode, code_of, repeated_kind }
 import ./form { Form }
 import ./item { Field, Item }
 import ./merge_rules { is_shared }
@@ -62,6 +62,11 @@ internal fn Column.in_form(self, value: Str) -> Text {
   claim result == @form_of(value)
 
   if value.is_blank() { "" } else if @form is some(form) { form.apply(value) } else { value }
+}
+
+// Returns what the record has for a value: a kind's code, or else the value's form.
+internal fn Column.as_sent(self, value: Str) -> Text {
+  if code_of(@codes, value) is some(code) { code } else { @in_form(value) }
 }
 
 // Whether the column has a form that leaves nothing of the value.

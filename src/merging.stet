@@ -4,6 +4,7 @@ import ./by_form {
   is_alike_echo, item_in_form, matches_origin, matches_row, matches_sent, matches_unsent,
   origins_by_form, prefers_matches,
 }
+import ./codes { stands_for }
 import ./item { DuplicateId, Item, distinct_ids, unless_blank }
 import ./layout { Column, Layout, Slot }
 import ./merge_rules {
@@ -235,7 +236,8 @@ fn take_values(edit item: Item, items: [Item], layout: Layout, row: Item) {
     value = row.value(column.field)
     if column.form is not none {
       item.set(column.field, whole_value(items, item, column, value))
-    } else if column.field != :kind or value != "" {
+    } else if column.field != :kind
+        or (value != "" and not stands_for(column.codes, value, item.kind)) {
       item.set(column.field, value)
     }
   }

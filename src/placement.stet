@@ -39,7 +39,7 @@ fn has_distinct_ids(slots: [Item?]) -> Bool {
 }
 
 // Returns the fields to send. It has every key of the layout, with each value in its column's form,
-// and "" where there's none.
+// each kind as its code if it has one, and "" where there's no value.
 pub fn Placement.record(self) -> Record {
   claim every column in @layout.columns { shows(result, column, @slots, @slots.size) }
   claim every column in @layout.columns { is_within_width(result, column, @slots.size) }

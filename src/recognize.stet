@@ -1,7 +1,8 @@
 // Works out which item each returned slot holds. The flat record has no ids, so this goes by the
 // values. A row is what one returned slot holds.
 
-import ./item { Item }
+import ./codes { stands_for }
+import ./item { Field, Item }
 import ./layout { Column, Layout, Slot }
 import ./placement { Placement }
 
@@ -306,11 +307,18 @@ fn find_unsent(items: [Item], sent: Placement, row: Item, slot: Slot, taken: [Or
   }
 
   layout = sent.layout
-  var given = layout.columns.map(column => (column.field, row.value(column.field)))
-  given.retain(((_, value)) => value != "")
+
+  // A table is slower to look through, so a column that has one is compared last.
+  var given = List<(Field, Str)>()
+  for column in layout.columns {
+    value = row.value(column.field)
+    if value != "" and column.codes.is_empty() { given.push((column.field, value)) }
+  }
+
   for at, item in items {
     if given.all(((field, value)) => item.value(field) == value)
         and resembles(layout, item, row)
+        and layout.columns.all(column => column.codes.is_empty() or copies(column, item, row))
         and allows_kind(slot, item, row)
         and sent.slot_of(item.id) is none
         and not taken.has(:unsent(at)) {
@@ -346,7 +354,7 @@ fn identifies(column: Column, item: Item, row: Item) -> Bool {
 }
 
 fn agree(column: Column, item: Item, row: Item) -> Bool {
-  item.value(column.field) == row.value(column.field)
+  stands_for(column.codes, row.value(column.field), item.value(column.field))
 }
 
 // Each origin names a real item, and no two are the same.

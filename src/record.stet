@@ -28,7 +28,7 @@ pub fn flatten(layout: Layout, slots: [Item?]) -> Record {
       }
 
       record[column.keys[at]] = if slot is some(item) {
-        column.in_form(item.value(column.field))
+        column.as_sent(item.value(column.field))
       } else {
         ""
       }
@@ -94,7 +94,7 @@ pub fn unflatten(
       if record.get(column.keys[at]) is some(value) {
         if not column.blanks(value) { row.set(column.field, value) }
       } else if missing_key == :unchanged and slot is some(item) {
-        row.set(column.field, column.in_form(item.value(column.field)))
+        row.set(column.field, column.as_sent(item.value(column.field)))
       }
     }
 
