@@ -129,7 +129,7 @@ pub spec fn matches_sent(
     and (matches_row(sent.layout, base, row)
       or (items.first_where(item => item.id == base.id) is some(ours)
         and matches_row(sent.layout, ours, row)
-        and (from == to or allows_kind(sent.layout.slots[to], ours, row))))
+        and (from == to or allows_kind(sent.layout, to, ours, row))))
 }
 
 pub spec fn matches_unsent(
@@ -145,7 +145,7 @@ pub spec fn matches_unsent(
     and not sent.holds(items[at].id)
     and rows[to] is some(row)
     and matches_row(sent.layout, items[at], row)
-    and allows_kind(sent.layout.slots[to], items[at], row)
+    and allows_kind(sent.layout, to, items[at], row)
 }
 
 pub spec fn matches_row(layout: Layout, item: Item, row: Item) -> Bool {

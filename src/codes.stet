@@ -1,6 +1,7 @@
 // The partner's own codes for our kinds.
 
 import json { Json }
+import ./layout { Slot }
 
 // One row of a table. Several kinds may have the same code, so the order of the rows matters.
 pub data KindCode { kind: Text, code: Text }
@@ -20,6 +21,18 @@ pub fn stands_for(codes: [KindCode], text: Str, kind: Str) -> Bool {
   } else {
     kind == text
   }
+}
+
+// Returns the first kind with this code that the slot accepts.
+pub fn accepted_kind(codes: [KindCode], code: Str, slot: Slot) -> Str? {
+  entry = try codes.first_where(entry => entry.code == code and slot.accepts(entry.kind))
+  entry.kind
+}
+
+// Returns the kind that an item gets when the partner gives it this text in this slot.
+pub fn given_kind(codes: [KindCode], text: Str, slot: Slot) -> Str {
+  first = codes.first_where(entry => entry.code == text) else return text
+  accepted_kind(codes, text, slot) else first.kind
 }
 
 // Returns the first kind that the table has already listed.

@@ -230,6 +230,12 @@ internal fn Layout.cuts(self, field: Field, value: Str) -> Bool {
   @columns.any(column => column.form is some(form) and column.field == field and form.cuts(value))
 }
 
+// The table of the kind's column, which is empty if there's no such column.
+internal fn Layout.codes(self) -> [KindCode] {
+  column = @columns.first_where(column => column.field == :kind) else return []
+  column.codes
+}
+
 // The fields that the partner can change. The kind is one even if it has no column, since moving an
 // item to a reserved slot changes it.
 internal fn Layout.shared_fields(self) -> List<Field> {

@@ -4,7 +4,7 @@ import ./by_form {
   is_alike_echo, item_in_form, matches_origin, matches_row, matches_sent, matches_unsent,
   origins_by_form, prefers_matches,
 }
-import ./codes { stands_for }
+import ./codes { KindCode, accepted_kind, given_kind, stands_for }
 import ./item { DuplicateId, Item, distinct_ids, unless_blank }
 import ./layout { Column, Layout, Slot }
 import ./merge_rules {
@@ -173,10 +173,7 @@ fn returned_slots<E>(
     }
 
     if origin is none and not used_ids.add(item.id) { fail DuplicateId { id: item.id } }
-    if origin is none or (origin != :sent(at) and move_sets_kind(items, layout, item, row, at)) {
-      take_reserved_kind(edit item, layout.slots[at])
-    }
-
+    item.kind = returned_kind(items, layout, item, origin, row, at)
     spec known = item
     take_values(edit item, items, layout, row)
     prove layout.shows_something(row)
@@ -199,6 +196,28 @@ fn returned_slots<E>(
   returned
 }
 
+// A blank only means that the partner didn't give a kind, and the code that the item already has
+// doesn't give it another. Either way, only a move can change it.
+fn returned_kind(
+  items: [Item],
+  layout: Layout,
+  item: Item,
+  origin: Origin?,
+  row: Item,
+  at: Size,
+) -> Text {
+  codes = layout.codes()
+  slot = layout.slots[at]
+  text = row.value(:kind)
+  if text != "" and (origin is none or not stands_for(codes, text, item.value(:kind))) {
+    return given_kind(codes, text, slot)
+  }
+
+  if origin == :sent(at) or slot.accepts(item.kind) { return item.kind }
+  if origin is not none and not move_sets_kind(items, layout, item, row, at) { return item.kind }
+  reserved_kind(codes, text, slot) else item.kind
+}
+
 // A slot's kind is only a guess, so it mustn't undo our change to another kind that fits there, or
 // be the edit that brings back an item which we've deleted.
 fn move_sets_kind(items: [Item], layout: Layout, moved: Item, row: Item, to: Size) -> Bool {
@@ -207,14 +226,14 @@ fn move_sets_kind(items: [Item], layout: Layout, moved: Item, row: Item, to: Siz
   not layout.slots[to].accepts(ours.kind)
 }
 
-// Putting a number in the fax slot says that it's a fax number.
-fn take_reserved_kind(edit item: Item, slot: Slot) {
-  if slot is :reserved(kinds) and not kinds.has(item.kind) and kinds.first() is some(kind) {
-    item.kind = kind
-  }
+// Putting a number in the fax slot says that it's a fax number, unless its code says otherwise.
+fn reserved_kind(codes: [KindCode], text: Str, slot: Slot) -> Str? {
+  if text != "" { return accepted_kind(codes, text, slot) }
+  :reserved(kinds) = slot else return none
+  try kinds.first()
 }
 
-// A blank kind only means that the partner didn't give one.
+// Takes every value but the kind.
 fn take_values(edit item: Item, items: [Item], layout: Layout, row: Item) {
   claim item.id == old item.id and has_taken(item, old item, items, layout.columns, row)
   claim item.value(:kind) == (old item).value(:kind)
@@ -236,8 +255,7 @@ fn take_values(edit item: Item, items: [Item], layout: Layout, row: Item) {
     value = row.value(column.field)
     if column.form is not none {
       item.set(column.field, whole_value(items, item, column, value))
-    } else if column.field != :kind
-        or (value != "" and not stands_for(column.codes, value, item.kind)) {
+    } else if column.field != :kind {
       item.set(column.field, value)
     }
   }
@@ -379,7 +397,7 @@ proof fn exact_match_is_taken(
       prove every index, ours in items {
         if sent.holds(ours.id)
             and matches(ours, sent, record, at, missing_key)
-            and (allows_kind(sent.layout.slots[at], ours, row) or sent.slots[at]?.id == ours.id) {
+            and (allows_kind(sent.layout, at, ours, row) or sent.slots[at]?.id == ours.id) {
           is_seated(returned, ours.id)
         }
       }

@@ -1,9 +1,9 @@
 // Works out which item each returned slot holds. The flat record has no ids, so this goes by the
 // values. A row is what one returned slot holds.
 
-import ./codes { stands_for }
+import ./codes { accepted_kind, stands_for }
 import ./item { Field, Item }
-import ./layout { Column, Layout, Slot }
+import ./layout { Column, Layout }
 import ./placement { Placement }
 
 // What it means when a slot's item is nowhere to be found, and unknown values are in its place.
@@ -70,7 +70,7 @@ pub fn origins(
   for to, returned in rows {
     row = returned else continue
     if found[to] is not none { continue }
-    if find_unsent(items, sent, row, sent.layout.slots[to], found) is some(at) {
+    if find_unsent(items, sent, row, to, found) is some(at) {
       found[to] = :unsent(at)
     } else if overwrite == :same_item and sent.slots[to] is not none {
       pair_if_free(edit found, to, to)
@@ -208,7 +208,7 @@ fn agreed_edits(
 
       if returned is some(row)
           and is_copy(layout, ours, row)
-          and (from == to or allows_kind(layout.slots[to], ours, row)) {
+          and (from == to or allows_kind(layout, to, ours, row)) {
         pairs.push((from, to))
       }
     }
@@ -267,7 +267,7 @@ fn pair_unsent_copies(edit found: [Origin?], items: [Item], sent: Placement, row
       if found[to] is none
           and returned is some(row)
           and is_copy(layout, item, row)
-          and allows_kind(layout.slots[to], item, row) {
+          and allows_kind(layout, to, item, row) {
         found[to] = :unsent(at)
         break
       }
@@ -301,7 +301,7 @@ fn free_values(layout: Layout, rows: [Item?], found: [Origin?]) -> Set<Text> {
 
 // Finds an item that the partner typed in without having been sent it. The row may leave values
 // out, but one that differs makes it another item, such as a second extension on one switchboard.
-fn find_unsent(items: [Item], sent: Placement, row: Item, slot: Slot, taken: [Origin?]) -> Size? {
+fn find_unsent(items: [Item], sent: Placement, row: Item, to: Size, taken: [Origin?]) -> Size? {
   claim if result is some(at) {
     at < items.size and not sent.holds(items[at].id) and not taken.has(:unsent(at))
   }
@@ -319,7 +319,7 @@ fn find_unsent(items: [Item], sent: Placement, row: Item, slot: Slot, taken: [Or
     if given.all(((field, value)) => item.value(field) == value)
         and resembles(layout, item, row)
         and layout.columns.all(column => column.codes.is_empty() or copies(column, item, row))
-        and allows_kind(slot, item, row)
+        and allows_kind(layout, to, item, row)
         and sent.slot_of(item.id) is none
         and not taken.has(:unsent(at)) {
       return at
@@ -329,9 +329,11 @@ fn find_unsent(items: [Item], sent: Placement, row: Item, slot: Slot, taken: [Or
   none
 }
 
-// A row that gives no kind has one that its slot accepts.
-pub fn allows_kind(slot: Slot, item: Item, row: Item) -> Bool {
-  row.value(:kind) != "" or slot.accepts(item.kind)
+// A row that gives no kind has one that its slot accepts, and so does one whose code can mean that.
+pub fn allows_kind(layout: Layout, to: Int, item: Item, row: Item) -> Bool {
+  slot = layout.slots[to]
+  text = row.value(:kind)
+  (text != "" and accepted_kind(layout.codes(), text, slot) is none) or slot.accepts(item.kind)
 }
 
 // Whether a row has just the item's values.
@@ -436,7 +438,7 @@ pub spec fn is_agreed_edit(
     and rows[to] is some(row)
     and items.first_where(item => item.id == base.id) is some(ours)
     and is_copy(sent.layout, ours, row)
-    and (from == to or allows_kind(sent.layout.slots[to], ours, row))
+    and (from == to or allows_kind(sent.layout, to, ours, row))
 }
 
 pub spec fn is_unsent_copy(
@@ -452,7 +454,7 @@ pub spec fn is_unsent_copy(
     and not sent.holds(items[at].id)
     and rows[to] is some(row)
     and is_copy(sent.layout, items[at], row)
-    and allows_kind(sent.layout.slots[to], items[at], row)
+    and allows_kind(sent.layout, to, items[at], row)
 }
 
 // The row at `to` and the item can't be paired any more, since one of them is taken.

@@ -2,7 +2,7 @@
 
 import json
 import slots {
-  Column, Item, Layout, MergeOptions, Merged, Placement, Record, merge, numbered, place,
+  Column, Conflicted, Item, Layout, MergeOptions, Merged, Placement, Record, merge, numbered, place,
 }
 
 fn phone(id: Str, kind: Str, number: Str) -> Item {
@@ -141,4 +141,75 @@ test "a merge uses the table of the placement that it's given" {
   older = json.decode<Placement>(saved_without_table)
   expect merge_edits([a, b, c], older, [("kind1", "M")]).changes
     == [:changed("a", :kind, "mobile", "M")]
+}
+
+test "another code gives an item the first kind that has it" {
+  placement = each(sent(), json.decode<Placement>(json.encode(sent())))
+  merged = merge_edits([a, b, c], placement, [("kind2", "M")])
+  expect merged.changes == [:changed("b", :kind, "home", "mobile")]
+  expect merged.items == [a, phone("b", "mobile", "102"), c]
+}
+
+test "an added item gets the first kind with its code that the slot accepts, or else the first" {
+  (slot, code, kind, next_slot) =
+    each((2, "M", "mobile", 2), (3, "M", "cell", 3), (3, "H", "home", 2))
+  placement = place(layout(["cell"]), [a], none)
+  merged = merge_edits([a], placement, typed(slot, code, "106"), MergeOptions {
+    new_kind: each("", "cell", "M"),
+  })
+
+  expect merged.items == [a, phone("new", kind, "106")] and merged.changes == [:added("new", slot)]
+  expect place(placement.layout, merged.items, merged.placement).slot_of("new") == next_slot
+}
+
+test "it's the table's order that counts, and not the slot's" {
+  placement = place(layout(["fax", "cell", "mobile"]), [c], none)
+  expect merge_edits([c], placement, [("kind3", "M")]).changes
+    == [:changed("c", :kind, "fax", "mobile")]
+}
+
+test "a conflict over a code gives our kinds" {
+  ours = each("work", "cell")
+  expect merge_edits([a, phone("b", ours, "102"), c], sent(), [("kind2", "M")]) fails Conflicted {
+    conflicts: [:both_changed("b", :kind, ours, "mobile")],
+  }
+}
+
+test "a code for the kind that we've given the item too changes nothing" {
+  items = [a, phone("b", "mobile", "102"), c]
+  expect changes_nothing(merge_edits(items, sent(), [("kind2", "M")]), items)
+}
+
+test "an item that's moved to a reserved slot with its code only takes a kind that has that code" {
+  move = typed(1, "", "") + typed(3, "M", "101")
+  expect merge_edits([a], place(layout(["fax", "cell"]), [a], none), move).changes
+    == [:moved("a", 1, 3), :changed("a", :kind, "mobile", "cell")]
+
+  cell = phone("a", "cell", "101")
+  expect merge_edits([cell], place(layout(), [cell], none), move).changes == [:moved("a", 1, 3)]
+}
+
+test "such a move doesn't undo our deletion, or our change to a kind that fits there" {
+  items: List<Item> = each([], [phone("a", "fax", "101")])
+  placement = place(layout(["fax", "cell"]), [a], none)
+  merged = merge_edits(items, placement, typed(1, "", "") + typed(3, "M", "101"))
+  expect merged.items == items and merged.conflicts == []
+}
+
+test "of two overflow items with one number and code, a reserved slot promotes the one it accepts" {
+  items = [a, b, phone("x", "mobile", "104"), d]
+  placement = place(layout(["cell"]), [a, b], none)
+  expect merge_edits(items, placement, typed(3, "M", "104")).changes == [:promoted("d", 3)]
+}
+
+test "text that's both a code and a kind is read as the code" {
+  crossed = Layout(
+    [:open],
+    [Column.for_kind(["kind1"], [("1", "2"), ("2", "1")]), Column("phone", ["phone1"])],
+  )
+  items = [phone("x", "1", "101")]
+  placement = place(crossed, items, none)
+  expect placement.record().get("kind1") == "2"
+  expect changes_nothing(merge_edits(items, placement, []), items)
+  expect merge_edits(items, placement, [("kind1", "1")]).changes == [:changed("x", :kind, "1", "2")]
 }
