@@ -1,6 +1,7 @@
 // A partner that has its own codes for our kinds, and only one for both mobile and cell.
 
 import json
+import random
 import slots {
   Column, Conflicted, Item, Layout, MergeOptions, Merged, Placement, Record, merge, numbered, place,
 }
@@ -212,4 +213,24 @@ test "text that's both a code and a kind is read as the code" {
   expect placement.record().get("kind1") == "2"
   expect changes_nothing(merge_edits(items, placement, []), items)
   expect merge_edits(items, placement, [("kind1", "1")]).changes == [:changed("x", :kind, "1", "2")]
+}
+
+// This knows which item is which, and so doesn't share a mistake in the rules, as the model would.
+test "a partner that only drops and reorders items never changes a kind" (seed: u64) {
+  var rng = random.new(seed)
+  open = Layout([:open, :open, :open], layout().columns)
+  for _ in 0..50 {
+    items = List.filled_by(3 + rng.below(4), n => {
+      phone("item{n}", ["mobile", "cell", "home", "work", "M", ""][rng.below(6)], "10{n}")
+    })
+
+    placement = place(open, items, none)
+    var held = copy items
+    rng.shuffle(edit held)
+    held.truncate(rng.below(4))
+
+    merged = merge(items, placement, place(open, held, none).record(), () => "new")
+    expect merged.items == items.filter(item => held.has(item) or placement.overflow.has(item.id))
+    expect merged.placement.slots.filter_map(slot => slot) == held
+  }
 }

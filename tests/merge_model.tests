@@ -39,6 +39,7 @@ fn Habit.keep(self, value: Str) -> Text {
 data Case {
   names: List<Text>,
   habits: Map<Text, Habit>,
+  codes: Map<Text, Text>,
   items: List<Item>,
   sent: Placement,
   record: Record,
@@ -67,6 +68,15 @@ fn Case.form_of(self, item: Item, name: Str) -> Text {
   if kept.trim() == "" { "" } else { kept }
 }
 
+fn Case.as_sent(self, item: Item, name: Str) -> Text {
+  if name == "kind" and @codes.get(item.kind) is some(code) { code } else { @form_of(item, name) }
+}
+
+// The kinds whose code the row has, in the table's order.
+fn Case.coded_kinds(self, row: Item) -> List<Text> {
+  @codes.keys().filter(kind => @codes.get(kind) == row.kind)
+}
+
 fn Case.is_cut(self, item: Item, name: Str) -> Bool {
   habit = @habits.get(name) else return false
   Habit { ..habit, width: none }.keep(get(item, name)).size > habit.keep(get(item, name)).size
@@ -74,6 +84,13 @@ fn Case.is_cut(self, item: Item, name: Str) -> Bool {
 
 fn Case.alike_in(self, names: [Text], a: Item, b: Item) -> Int {
   names.count(name => @form_of(a, name) == @form_of(b, name))
+}
+
+// A row that has a code is compared with what the item would be sent as.
+fn Case.shown_in(self, names: [Text], item: Item, row: Item) -> Int {
+  var compared = item
+  if @coded_kinds(row) != [] { compared.kind = @as_sent(item, "kind") }
+  @alike_in(names, compared, row)
 }
 
 fn Case.shared_identifiers(self, a: Item, b: Item) -> Int {
@@ -88,11 +105,16 @@ fn Case.accepts(self, at: Int, kind: Str) -> Bool {
   if @sent.layout.slots[at] is :reserved(kinds) { kinds.has(kind) } else { true }
 }
 
+fn Case.rules_out(self, at: Int, row: Item, kind: Str) -> Bool {
+  not @accepts(at, kind)
+    and (get(row, "kind") == "" or @coded_kinds(row).any(other => @accepts(at, other)))
+}
+
 fn Case.row(self, at: Int) -> Item? {
   var row = Item { id: "" }
   for name in @names {
     if @options.missing_key == :unchanged and @sent.slots[at] is some(item) {
-      put(edit row, name, @form_of(item, name))
+      put(edit row, name, @as_sent(item, name))
     }
 
     if @record.get("{name}{at + 1}") is some(value) { put(edit row, name, value) }
@@ -104,7 +126,7 @@ fn Case.row(self, at: Int) -> Item? {
 
 fn Case.shows_just(self, row: Item, item: Item) -> Bool {
   compared = @names.filter(name => name != "kind" or get(row, name) != "")
-  @alike_in(compared, item, row) == compared.size
+  @shown_in(compared, item, row) == compared.size
 }
 
 // Pairs the sent items and the slots that are left, the most alike first.
@@ -120,7 +142,7 @@ fn Case.pair_as_sent(self, edit found: List<Item?>, exactly: Bool) {
             and not found.has(item) {
           score = (
             @shared_identifiers(item, row),
-            @alike_in(@names, item, row),
+            @shown_in(@names, item, row),
             from == to,
             @accepts(to, item.kind),
           )
@@ -144,7 +166,7 @@ fn Case.recognize(self) -> List<Item?> {
         if @items.first_where(item => slot?.id == item.id) is some(ours)
             and @row(to) is some(row)
             and @shows_just(row, ours)
-            and (from == to or (may_move and (get(row, "kind") != "" or @accepts(to, ours.kind))))
+            and (from == to or (may_move and not @rules_out(to, row, ours.kind)))
             and found[to] is none
             and not found.has(slot) {
           found[to] = slot
@@ -160,7 +182,7 @@ fn Case.recognize(self) -> List<Item?> {
           and slot_number(@sent.slots, item.id) is none
           and not found.has(item)
           and @shows_just(row, item)
-          and (get(row, "kind") != "" or @accepts(at, item.kind)) {
+          and not @rules_out(at, row, item.kind) {
         found[at] = item
       }
     }
@@ -175,8 +197,8 @@ fn Case.recognize(self) -> List<Item?> {
           and slot_number(@sent.slots, item.id) is none
           and not found.has(item)
           and @look_alike(item, row)
-          and @alike_in(given, item, row) == given.size
-          and (given.has("kind") or @accepts(at, item.kind)) {
+          and @shown_in(given, item, row) == given.size
+          and not @rules_out(at, row, item.kind) {
         found[at] = item
       }
     }
@@ -208,17 +230,27 @@ fn Case.their_slots(self) -> List<Item?> {
     has_stayed = slot_number(@sent.slots, item.id) == at + 1
     fits_now = @items.any(ours => ours.id == item.id and @accepts(at, ours.kind))
     is_deleted = seats[at] is not none and not @items.any(ours => ours.id == item.id)
-    if not (has_stayed or fits_now or (is_deleted and @shows_just(row, item)))
-        and not @accepts(at, item.kind)
-        and @sent.layout.slots[at] is :reserved(kinds) {
-      item.kind = kinds.first() else item.kind
+    is_misplaced = not (has_stayed or fits_now or (is_deleted and @shows_just(row, item)))
+      and not @accepts(at, item.kind)
+    coded = @coded_kinds(row)
+    fitting = coded.filter(kind => @accepts(at, kind))
+    if get(row, "kind") == "" {
+      if is_misplaced and @sent.layout.slots[at] is :reserved(kinds) {
+        item.kind = kinds.first() else item.kind
+      }
+    } else if coded == [] {
+      item.kind = row.kind
+    } else if seats[at] is none
+        or @as_sent(item, "kind") != row.kind
+        or (is_misplaced and fitting != []) {
+      item.kind = (fitting + coded)[0]
     }
 
     // The item as it was sent, and then as the list has it.
     known = (@sent.slots.filter_map(slot => slot) + @items).filter(other => other.id == item.id)
     for name in @names {
       whole = known.first_where(other => @alike_in([name], other, row) == 1) else row
-      if name != "kind" or get(row, name) != "" { put(edit item, name, get(whole, name)) }
+      if name != "kind" { put(edit item, name, get(whole, name)) }
     }
 
     seats[at] = item
@@ -314,7 +346,22 @@ fn Habit.form(self) -> Form {
   Form(LetterCase.from_name(@letter_case), @allowed, @trims, @width)
 }
 
-fn random_layout(edit rng: random.Rng, names: [Text], habits: Map<Text, Habit>) -> Layout {
+// Kinds often share a code, and a code may be spelled like a kind.
+fn random_codes(edit rng: random.Rng) -> Map<Text, Text> {
+  var kinds: List<Text> = ["x", "y", "z"]
+  rng.shuffle(edit kinds)
+  Map.of(
+    kinds.first_items(1 + rng.below(3)),
+    kind => (kind, random_value(edit rng, ["1", "1", "1", "2", "x"])),
+  )
+}
+
+fn random_layout(
+  edit rng: random.Rng,
+  names: [Text],
+  habits: Map<Text, Habit>,
+  codes: Map<Text, Text>,
+) -> Layout {
   rules = List<Slot>.filled_by(rng.below(5), _ => {
     if rng.below(2) == 0 {
       :open
@@ -325,7 +372,10 @@ fn random_layout(edit rng: random.Rng, names: [Text], habits: Map<Text, Habit>) 
 
   Layout(rules, names.map(name => {
     keys = numbered("{name}#", rules.size)
-    if name == "kind" { return Column.for_kind(keys) }
+    if name == "kind" {
+      return Column.for_kind(keys, codes.map((kind, code) => (kind, code)))
+    }
+
     Column(
       name,
       keys,
@@ -352,6 +402,7 @@ fn edited_record(
   edit rng: random.Rng,
   values: [Text],
   names: [Text],
+  codes: Map<Text, Text>,
   items: [Item],
   sent: Placement,
 ) -> Record {
@@ -367,6 +418,10 @@ fn edited_record(
       }
 
       if rng.below(8) == 0 { record[key] = random_value(edit rng, values) }
+      if name == "kind" and codes.get(record.get(key) else "") is some(code) and rng.below(4) > 0 {
+        record[key] = code
+      }
+
       if rng.below(12) == 0 { record.swap_remove(key) }
     }
   }
@@ -374,16 +429,17 @@ fn edited_record(
   record
 }
 
-fn compare_with_model(seed: u64, with_forms: Bool) {
+fn compare_with_model(seed: u64, with_forms: Bool, with_codes: Bool = false) {
   var rng = random.new(seed), serial = 0
-  names = all_names.first_items(5 + rng.below(2))
-  values = if with_forms { varied_values } else { plain_values }
+  names = all_names.first_items(if with_codes { 6 } else { 5 + rng.below(2) })
+  codes = if with_codes { random_codes(edit rng) } else { Map<Text, Text>() }
+  values = (if with_forms { varied_values } else { plain_values }) + codes.values()
   var habits = Map<Text, Habit>()
   for name in names {
     if with_forms and name != "kind" and rng.below(4) > 0 { habits[name] = random_habit(edit rng) }
   }
 
-  var items = List<Item>(), sent = place(random_layout(edit rng, names, habits), [], none)
+  var items = List<Item>(), sent = place(random_layout(edit rng, names, habits, codes), [], none)
   for _ in 0..40 {
     // Sometimes the partner edits again before it's sent anything new.
     if rng.below(3) > 0 {
@@ -391,7 +447,7 @@ fn compare_with_model(seed: u64, with_forms: Bool) {
       sent = place(sent.layout, items, sent)
     }
 
-    record = edited_record(edit rng, values, names, items, sent)
+    record = edited_record(edit rng, values, names, codes, items, sent)
     rng.shuffle(edit items)
     items.truncate(3 + rng.below(4))
     for edit item in items {
@@ -409,11 +465,11 @@ fn compare_with_model(seed: u64, with_forms: Bool) {
       new_priority: rng.below(3),
     }
 
-    case = Case { names, habits, items, sent, record, options, id_prefix: "new{serial}" }
+    case = Case { names, habits, codes, items, sent, record, options, id_prefix: "new{serial}" }
     sent_record = sent.record()
     for at, slot in sent.slots {
       for name in names {
-        expect sent_record.get("{name}{at + 1}") == case.form_of(slot else Item { id: "" }, name)
+        expect sent_record.get("{name}{at + 1}") == case.as_sent(slot else Item { id: "" }, name)
       }
     }
 
@@ -445,4 +501,8 @@ test "each of a long run of merges gets the model's answer" (seed: u64) {
 
 test "so does each merge whose columns have forms" (seed: u64) {
   compare_with_model(seed, with_forms: true)
+}
+
+test "so does each merge whose kinds have codes" (seed: u64) {
+  compare_with_model(seed, with_forms: seed % 4 == 0, with_codes: true)
 }
