@@ -307,8 +307,6 @@ fn find_unsent(items: [Item], sent: Placement, row: Item, to: Size, taken: [Orig
   }
 
   layout = sent.layout
-
-  // A table is slower to look through, so a column that has one is compared last.
   var given = List<(Field, Str)>()
   for column in layout.columns {
     value = row.value(column.field)
@@ -318,7 +316,7 @@ fn find_unsent(items: [Item], sent: Placement, row: Item, to: Size, taken: [Orig
   for at, item in items {
     if given.all(((field, value)) => item.value(field) == value)
         and resembles(layout, item, row)
-        and layout.columns.all(column => column.codes.is_empty() or copies(column, item, row))
+        and copies_code(layout, item, row)
         and allows_kind(layout, to, item, row)
         and sent.slot_of(item.id) is none
         and not taken.has(:unsent(at)) {
@@ -338,7 +336,13 @@ pub fn allows_kind(layout: Layout, to: Int, item: Item, row: Item) -> Bool {
 
 // Whether a row has just the item's values.
 pub fn is_copy(layout: Layout, item: Item, row: Item) -> Bool {
-  layout.columns.all(column => copies(column, item, row))
+  layout.columns.all(column => not column.codes.is_empty() or copies(column, item, row))
+    and copies_code(layout, item, row)
+}
+
+// A table is slow to look through, so a column that has one is compared after the others.
+fn copies_code(layout: Layout, item: Item, row: Item) -> Bool {
+  layout.columns.all(column => column.codes.is_empty() or copies(column, item, row))
 }
 
 fn resembles(layout: Layout, item: Item, row: Item) -> Bool {
@@ -352,7 +356,9 @@ fn copies(column: Column, item: Item, row: Item) -> Bool {
 }
 
 fn identifies(column: Column, item: Item, row: Item) -> Bool {
-  column.role == :identifying and row.value(column.field) != "" and agree(column, item, row)
+  if column.role != :identifying { return false }
+  value = row.value(column.field)
+  value != "" and stands_for(column.codes, value, item.value(column.field))
 }
 
 fn agree(column: Column, item: Item, row: Item) -> Bool {

@@ -137,9 +137,42 @@ fn check_forms(limit: Duration, item_count: Size, slot_count: Size) {
   )
 }
 
+// The table has a hundred kinds, two to a code, and every item has the last of them.
+fn check_codes(limit: Duration, item_count: Size, slot_count: Size) {
+  codes = List<(Text, Text)>.filled_by(100, n => ("kind{n}", "K{n / 2}"))
+  layout = Layout(List.filled(slot_count, Slot.open), [
+    Column.for_kind(numbered("type#", slot_count), codes),
+    Column("number", numbered("phone#", slot_count), :identifying),
+  ])
+
+  items = phones(item_count, _ => "kind99")
+  sent = slots.place(layout, items, none)
+  size = "{item_count} items, {slot_count} slots, with a table"
+  replaced = slots.place(layout, items.last_items(slot_count), none).record()
+  check_time(
+    "{size}: every slot replaced from the overflow",
+    limit,
+    () => slots.merge(items, sent, replaced, () => "new").changes.size == 2 * slot_count,
+  )
+
+  var retyped = sent.record()
+  for n in 1..=slot_count {
+    retyped["type{n}"] = "K48"
+    retyped["phone{n}"] = "new {n}"
+  }
+
+  check_time(
+    "{size}: every slot retyped",
+    limit,
+    () => slots.merge(items, sent, retyped, () => "new").changes.size == 2 * slot_count,
+  )
+}
+
 fn main() {
   // Each limit comes from a plain sync of the same size, so that it suits any machine.
-  check_forms(sync(1_000_000, 3) * 4, 1_000_000, 3)
+  long_list_limit = sync(1_000_000, 3) * 4
+  check_forms(long_list_limit, 1_000_000, 3)
+  check_codes(long_list_limit, 1_000_000, 3)
 
   limit = sync(10_000, 1000) * 4
   check_place(
@@ -172,4 +205,5 @@ fn main() {
   check_merge("every slot replaced from the overflow", limit, 0, 2000, n => "{9999 - n}")
   check_merge("one number for all, on both sides", limit, 1000, 0, _ => "switchboard")
   check_forms(limit, 10_000, 1000)
+  check_codes(limit, 10_000, 1000)
 }
