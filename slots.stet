@@ -147,6 +147,13 @@ pub fn merge<E>(
     }
   }
 
+  // A code that's new to an item gives it the table's first kind that fits the slot.
+  claim if succeeds {
+    every at, slot in result.placement.slots {
+      rules.has_due_kind(slot, items, sent, record, at, options.missing_key)
+    }
+  }
+
   // A slot that exactly matches an item is never taken for one that it doesn't match, unless that
   // item turned up elsewhere or its kind rules the slot out.
   claim if succeeds {

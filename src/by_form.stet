@@ -2,7 +2,7 @@
 
 import ./item { Item }
 import ./layout { Layout }
-import ./merge_rules { are_alike, has_value }
+import ./merge_rules { has_value, is_returned_as }
 import ./placement { Placement }
 import ./recognize {
   Origin, Overwrite, allows_kind, are_valid, is_agreed_edit, is_copy, is_echo, is_sent_copy,
@@ -77,7 +77,7 @@ pub spec fn is_alike_echo(sent: Placement, rows: [Item?], at: Int) -> Bool {
     and sent.slots[at] is some(item)
     and rows[at] is some(row)
     and every column in sent.layout.columns {
-      are_alike(column, item.value(column.field), row.value(column.field))
+      is_returned_as(column, item.value(column.field), row.value(column.field))
     }
 }
 

@@ -1,9 +1,9 @@
 // The shape of the partner's record: what its slots accept, and what their keys are called.
 
 import json { Json }
-import ./codes { KindCode, code_of, repeated_kind }
+import ./codes { KindCode, can_mean, code_of, coded, has_no_blank, repeated_kind }
 import ./form { Form }
-import ./item { Field, Item }
+import ./item { Field, Item, unless_blank }
 import ./merge_rules { is_shared }
 
 // A slot is open to every kind of item, or reserved for some kinds.
@@ -66,6 +66,8 @@ internal fn Column.in_form(self, value: Str) -> Text {
 
 // Returns what the record has for a value: a kind's code, or else the value's form.
 internal fn Column.as_sent(self, value: Str) -> Text {
+  claim result == @sent_value(value)
+
   if code_of(@codes, value) is some(code) { code } else { @in_form(value) }
 }
 
@@ -95,6 +97,22 @@ internal spec fn Column.form_of(self, value: Str) -> Str {
   if value.is_blank() { "" } else if @form is some(form) { form.applied(value) } else { value }
 }
 
+// This is `as_sent` for claims.
+internal spec fn Column.sent_value(self, value: Str) -> Str {
+  opaque
+
+  claim if @codes.is_empty() { result == @form_of(value) }
+  claim every entry in @codes {
+    if entry.kind == value and @codes.all_distinct(other => other.kind) { result == entry.code }
+  }
+
+  claim if has_no_blank(@codes) {
+    result == unless_blank(result) and can_mean(@codes, @form_of(result), @form_of(value))
+  }
+
+  if @codes.any(entry => entry.kind == value) { coded(@codes, value) } else { @form_of(value) }
+}
+
 fn Column.has_width_below_one(self) -> Bool { @form?.width is some(width) and width < 1 }
 
 fn Column.allows_nothing(self) -> Bool { @form?.allowed is some(chars) and chars.is_empty() }
@@ -112,8 +130,13 @@ pub type Layout { pub readonly slots: List<Slot>, pub readonly columns: List<Col
     not column.has_width_below_one() and not column.allows_nothing()
   }
   claim every column in @columns {
-    repeated_kind(column.codes) is none
-      and every entry in column.codes { not entry.kind.is_blank() and not entry.code.is_blank() }
+    every entry in column.codes { not entry.kind.is_blank() and not entry.code.is_blank() }
+  }
+  // allow(slow-guard): a layout is the caller's own, and has few kinds.
+  claim every column in @columns {
+    every at, entry in column.codes {
+      every earlier in 0..at { column.codes[earlier].kind != entry.kind }
+    }
   }
   // allow(slow-guard): a layout is the caller's own, and has few columns.
   claim every at, column in @columns {
@@ -232,6 +255,8 @@ internal fn Layout.cuts(self, field: Field, value: Str) -> Bool {
 
 // The table of the kind's column, which is empty if there's no such column.
 internal fn Layout.codes(self) -> [KindCode] {
+  claim every column in @columns { column.field != :kind or result == column.codes }
+
   column = @columns.first_where(column => column.field == :kind) else return []
   column.codes
 }

@@ -3,6 +3,7 @@
 // `items` is the list before the merge, and `merged` is the list after it. `sent` has the slots as
 // they went out, and `returned` has them as they came back.
 
+import ./codes { accepts_code, can_mean, is_given_kind }
 import ./item { Field, Item, is_same_field }
 import ./layout { Column, Layout }
 import ./placement { Placement }
@@ -12,6 +13,11 @@ import ./record { MissingKey, Record, is_in_use, returned_value }
 // In a column with no form, alike values are equal.
 pub spec fn are_alike(column: Column, a: Str, b: Str) -> Bool {
   column.form_of(a) == column.form_of(b)
+}
+
+// A returned value is alike to ours. Where there's a table, that includes our kind's code.
+pub spec fn is_returned_as(column: Column, ours: Str, returned: Str) -> Bool {
+  can_mean(column.codes, column.form_of(returned), column.form_of(ours))
 }
 
 pub spec fn has_id(items: [Item], id: Str) -> Bool {
@@ -38,7 +44,7 @@ pub spec fn is_read_from(
 }
 
 pub spec fn has_value(item: Item, column: Column, value: Str) -> Bool {
-  are_alike(column, item.value(column.field), value) or (column.field == :kind and value == "")
+  is_returned_as(column, item.value(column.field), value) or (column.field == :kind and value == "")
 }
 
 // For each returned value, `slot` has the one that was sent if that's alike, or else the list's if
@@ -86,6 +92,49 @@ pub spec fn is_whole_value(
   }
 }
 
+// If the record gives a kind or a code at `at`, the item there has the kind that it's due.
+pub spec fn has_due_kind(
+  slot: Item?,
+  items: [Item],
+  sent: Placement,
+  record: Record,
+  at: Int,
+  missing_key: MissingKey,
+) -> Bool {
+  opaque
+
+  require 0 <= at < sent.slots.size
+
+  theirs = slot else return true
+  every column in sent.layout.columns {
+    text = returned_value(record, column, at, sent.slots[at], missing_key)
+    column.field != :kind or text == "" or is_due_kind(theirs, items, sent, column, at, text)
+  }
+}
+
+// An item that comes back with the code that it was sent with keeps its kind, unless it's moved to
+// a slot that only accepts another with that code. This says nothing of an item that's promoted.
+pub spec fn is_due_kind(
+  theirs: Item,
+  items: [Item],
+  sent: Placement,
+  column: Column,
+  at: Int,
+  text: Str,
+) -> Bool {
+  require 0 <= at < sent.slots.size
+
+  rule = sent.layout.slots[at]
+  is_given = is_given_kind(column.codes, text, rule, theirs.kind)
+  base = sent.find(theirs.id) else return is_given or has_id(items, theirs.id)
+  if not can_mean(column.codes, text, base.item.value(:kind)) { return is_given }
+  theirs.kind == base.item.kind
+    or (is_given
+      and base.slot != at + 1
+      and not rule.accepts(base.item.kind)
+      and rule.accepts(theirs.kind))
+}
+
 // The record's slot at `at` exactly matches an item that no returned slot holds. That's either an
 // item as it was sent, or one as it's in the list, whose kind doesn't rule the slot out.
 pub spec fn matches_missing_item(
@@ -98,8 +147,12 @@ pub spec fn matches_missing_item(
 ) -> Bool {
   require 0 <= at < sent.slots.size
 
-  gives_kind = any column in sent.layout.columns {
-    column.field == :kind and returned_value(record, column, at, sent.slots[at], missing_key) != ""
+  // A code that the slot has a kind for says no more than the slot does.
+  overrides_slot = any column in sent.layout.columns {
+    text = returned_value(record, column, at, sent.slots[at], missing_key)
+    column.field == :kind
+      and text != ""
+      and not accepts_code(column.codes, text, sent.layout.slots[at])
   }
 
   (any slot in sent.slots {
@@ -110,7 +163,7 @@ pub spec fn matches_missing_item(
     or any ours in items {
       not is_seated(returned, ours.id)
         and matches(ours, sent, record, at, missing_key)
-        and (gives_kind
+        and (overrides_slot
           or sent.layout.slots[at].accepts(ours.kind)
           or sent.slots[at]?.id == ours.id)
     }
@@ -159,7 +212,7 @@ pub spec fn is_unedited(sent: Placement, record: Record, at: Int, missing_key: M
   require 0 <= at < sent.slots.size
 
   every column in sent.layout.columns {
-    are_alike(
+    is_returned_as(
       column,
       if sent.slots[at] is some(item) { item.value(column.field) } else { "" },
       returned_value(record, column, at, sent.slots[at], missing_key),

@@ -4,17 +4,20 @@ import ./by_form {
   is_alike_echo, item_in_form, matches_origin, matches_row, matches_sent, matches_unsent,
   origins_by_form, prefers_matches,
 }
-import ./codes { KindCode, accepted_kind, given_kind, stands_for }
+import ./codes {
+  KindCode, accepted_kind, can_mean, has_no_blank, given_kind, is_given_kind, stands_for,
+}
 import ./item { DuplicateId, Item, distinct_ids, unless_blank }
 import ./layout { Column, Layout, Slot }
 import ./merge_rules {
   are_alike, hold_the_same, has_id, has_value, has_whole_values, is_whole_value, is_all_unedited,
-  is_read_from, is_unedited, matches_id, matches_missing_item, matches, is_seated,
+  is_read_from, is_unedited, matches_id, matches_missing_item, matches, is_seated, has_due_kind,
+  is_due_kind,
 }
 import ./placement { Placement, has_no_id_twice }
 import ./recognize { Origin, Overwrite, allows_kind, is_copy }
 import ./reconcile { Change, Conflict, Side, reconcile }
-import ./record { MissingKey, Record, is_row, unflatten }
+import ./record { MissingKey, Record, is_row, returned_value, unflatten }
 
 pub data MergeOptions {
   // The side that wins a conflict. With none, a conflict makes the merge fail.
@@ -94,6 +97,12 @@ fn returned_slots<E>(
   }
 
   claim if succeeds {
+    every at, slot in result {
+      has_due_kind(slot, items, sent, record, at, options.missing_key)
+    }
+  }
+
+  claim if succeeds {
     every at, slot in sent.slots {
       if is_unedited(sent, record, at, options.missing_key) {
         hold_the_same(sent.layout, slot, result[at])
@@ -155,15 +164,17 @@ fn returned_slots<E>(
       has_whole_values(slot, items, sent, record, index, options.missing_key)
     }
 
+    invariant every index, slot in returned {
+      has_due_kind(slot, items, sent, record, index, options.missing_key)
+    }
+
     invariant every index in 0..at {
       if is_unedited(sent, record, index, options.missing_key) {
         hold_the_same(layout, sent.slots[index], returned[index])
       }
     }
 
-    prove if is_unedited(sent, record, at, options.missing_key) {
-      (sent.slots[at] is none and rows[at] is none) or is_alike_echo(sent, rows, at)
-    }
+    proof unedited_row_is_echo(sent, record, options.missing_key, rows, at)
 
     row = rows[at] else continue
     var item: Item = match origin {
@@ -173,14 +184,17 @@ fn returned_slots<E>(
     }
 
     if origin is none and not used_ids.add(item.id) { fail DuplicateId { id: item.id } }
+    spec before = item
     item.kind = returned_kind(items, layout, item, origin, row, at)
     spec known = item
     take_values(edit item, items, layout, row)
+    proof row_is_taken(layout, row, item)
     prove layout.shows_something(row)
     prove layout.shows_something(item)
     proof whole_values_are_taken(
       items, sent, record, options.missing_key, at, origin, known, row, item,
     )
+    proof due_kind_is_taken(items, sent, record, options.missing_key, at, origin, before, row, item)
     returned[at] = item
   }
 
@@ -206,6 +220,13 @@ fn returned_kind(
   row: Item,
   at: Size,
 ) -> Text {
+  claim if row.value(:kind) == "" and origin == :sent(at) { result == item.kind }
+  claim every column in layout.columns {
+    if column.field == :kind and row.value(:kind) != "" {
+      is_kind_for(result, item, origin, column, layout.slots[at], row.value(:kind), at)
+    }
+  }
+
   codes = layout.codes()
   slot = layout.slots[at]
   text = row.value(:kind)
@@ -236,20 +257,21 @@ fn reserved_kind(codes: [KindCode], text: Str, slot: Slot) -> Str? {
 // Takes every value but the kind.
 fn take_values(edit item: Item, items: [Item], layout: Layout, row: Item) {
   claim item.id == old item.id and has_taken(item, old item, items, layout.columns, row)
-  claim item.value(:kind) == (old item).value(:kind)
-    or any column in layout.columns { column.field == :kind and row.value(:kind) != "" }
-  claim every column in layout.columns { has_value(item, column, row.value(column.field)) }
-  claim if layout.shows_something(row) { layout.shows_something(item) }
+  claim item.kind == old item.kind
+  claim every column in layout.columns {
+    column.field == :kind or are_alike(column, item.value(column.field), row.value(column.field))
+  }
 
   for done, column in layout.columns {
-    invariant item.id == old item.id
+    invariant item.id == old item.id and item.kind == old item.kind
     invariant has_taken(item, old item, items, layout.columns[..done], row)
     invariant every later in layout.columns[done..] {
       item.value(later.field) == (old item).value(later.field)
     }
 
     invariant every earlier in layout.columns[..done] {
-      has_value(item, earlier, row.value(earlier.field))
+      earlier.field == :kind
+        or are_alike(earlier, item.value(earlier.field), row.value(earlier.field))
     }
 
     value = row.value(column.field)
@@ -305,6 +327,114 @@ spec fn has_taken(item: Item, known: Item, items: [Item], columns: [Column], row
     column.field == :kind
       or item.value(column.field)
         == whole_of(items, known.id, known.value(column.field), column, row.value(column.field))
+  }
+}
+
+// `kind` is the one for an item that was `before`, and came back at `at` with `text` as its kind.
+spec fn is_kind_for(
+  kind: Str,
+  before: Item,
+  origin: Origin?,
+  column: Column,
+  slot: Slot,
+  text: Str,
+  at: Int,
+) -> Bool {
+  is_given = is_given_kind(column.codes, text, slot, kind)
+  not kind.is_blank()
+    and can_mean(column.codes, text, kind)
+    and if origin is none or not can_mean(column.codes, text, before.value(:kind)) {
+      is_given
+    } else {
+      kind == before.kind
+        or (is_given
+          and not (origin is some(:sent(from)) and from == at)
+          and not slot.accepts(before.kind)
+          and slot.accepts(kind))
+    }
+}
+
+proof fn unedited_row_is_echo(
+  sent: Placement,
+  record: Record,
+  missing_key: MissingKey,
+  rows: [Item?],
+  at: Int,
+) {
+  require rows.size == sent.slots.size
+    and 0 <= at < rows.size
+    and is_row(rows[at], sent.layout, sent.slots[at], record, at, missing_key)
+  claim if is_unedited(sent, record, at, missing_key) {
+    (sent.slots[at] is none and rows[at] is none) or is_alike_echo(sent, rows, at)
+  }
+
+  prove every column in sent.layout.columns { has_no_blank(column.codes) }
+
+  if is_unedited(sent, record, at, missing_key) {
+    prove every column in sent.layout.columns {
+      (returned_value(record, column, at, sent.slots[at], missing_key) != "")
+        == (sent.slots[at] is some(item) and column.form_of(item.value(column.field)) != "")
+    }
+  }
+}
+
+// Puts together what `returned_kind` and `take_values` say of a row.
+proof fn row_is_taken(layout: Layout, row: Item, item: Item) {
+  require every column in layout.columns {
+    if column.field != :kind {
+      are_alike(column, item.value(column.field), row.value(column.field))
+    } else {
+      row.value(:kind) == ""
+        or (not item.kind.is_blank() and can_mean(column.codes, row.value(:kind), item.kind))
+    }
+  }
+
+  claim every column in layout.columns { has_value(item, column, row.value(column.field)) }
+  claim if layout.shows_something(row) { layout.shows_something(item) }
+}
+
+// Restates what `returned_kind` says of a row in terms of the record and what was sent.
+proof fn due_kind_is_taken(
+  items: [Item],
+  sent: Placement,
+  record: Record,
+  missing_key: MissingKey,
+  at: Int,
+  origin: Origin?,
+  before: Item,
+  row: Item,
+  item: Item,
+) {
+  require 0 <= at < sent.slots.size
+    and is_row(row, sent.layout, sent.slots[at], record, at, missing_key)
+  require item.id == before.id and has_origin(before, origin, items, sent)
+  require if origin is some(:sent(from)) {
+    sent.slots[from]?.kind == before.kind
+  } else {
+    not sent.holds(before.id)
+  }
+
+  require every column in sent.layout.columns {
+    if column.field == :kind and row.value(:kind) != "" {
+      is_kind_for(item.kind, before, origin, column, sent.layout.slots[at], row.value(:kind), at)
+    }
+  }
+
+  claim has_due_kind(item, items, sent, record, at, missing_key)
+
+  if origin is some(:sent(from)) {
+    prove sent.find(item.id) is some(base)
+      and base.slot == from + 1
+      and base.item.kind == before.kind
+      and base.item.value(:kind) == before.value(:kind)
+  } else {
+    prove sent.find(item.id) is none
+  }
+
+  prove every column in sent.layout.columns {
+    if column.field == :kind and row.value(:kind) != "" {
+      is_due_kind(item, items, sent, column, at, row.value(:kind))
+    }
   }
 }
 

@@ -1,10 +1,13 @@
 // Which item is in which slot, and which ones didn't fit.
 
 import json { Json }
+import ./codes { has_no_blank }
 import ./item { DuplicateId, Item, distinct_ids }
 import ./layout { Layout }
 import ./merge_rules { is_all_unedited }
-import ./record { MissingKey, Record, flatten, has_only_keys_of, is_within_width, shows }
+import ./record {
+  MissingKey, Record, flatten, has_only_keys_of, is_within_width, shows, shows_codes,
+}
 import ./seating { Candidate }
 
 // Save this between updates. It has its own copy of the layout and of the items in the slots, so a
@@ -43,10 +46,15 @@ fn has_distinct_ids(slots: [Item?]) -> Bool {
 pub fn Placement.record(self) -> Record {
   claim every column in @layout.columns { shows(result, column, @slots, @slots.size) }
   claim every column in @layout.columns { is_within_width(result, column, @slots.size) }
+  claim every column in @layout.columns { shows_codes(result, column, @slots) }
   claim has_only_keys_of(result, @layout)
 
   // A value's form is its own form, so the record is alike to the whole values.
   claim every missing_key: MissingKey { is_all_unedited(self, result, missing_key) }
+
+  prove every column in @layout.columns {
+    has_no_blank(column.codes) and column.codes.all_distinct(entry => entry.kind)
+  }
 
   flatten(@layout, @slots)
 }

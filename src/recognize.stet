@@ -1,7 +1,7 @@
 // Works out which item each returned slot holds. The flat record has no ids, so this goes by the
 // values. A row is what one returned slot holds.
 
-import ./codes { accepted_kind, stands_for }
+import ./codes { accepted_kind, can_mean, has_no_blank, stands_for }
 import ./item { Field, Item }
 import ./layout { Column, Layout }
 import ./placement { Placement }
@@ -329,6 +329,8 @@ fn find_unsent(items: [Item], sent: Placement, row: Item, to: Size, taken: [Orig
 
 // A row that gives no kind has one that its slot accepts, and so does one whose code can mean that.
 pub fn allows_kind(layout: Layout, to: Int, item: Item, row: Item) -> Bool {
+  require 0 <= to < layout.slots.size
+
   slot = layout.slots[to]
   text = row.value(:kind)
   (text != "" and accepted_kind(layout.codes(), text, slot) is none) or slot.accepts(item.kind)
@@ -382,7 +384,9 @@ pub spec fn is_echo(sent: Placement, rows: [Item?], at: Int) -> Bool {
     and at < sent.slots.size
     and sent.slots[at] is some(item)
     and rows[at] is some(row)
-    and every column in sent.layout.columns { item.value(column.field) == row.value(column.field) }
+    and every column in sent.layout.columns {
+      can_mean(column.codes, row.value(column.field), item.value(column.field))
+    }
 }
 
 // A row is taken for an item that it's a copy of, or else every such item has gone to another row.
@@ -506,4 +510,14 @@ proof fn echo_is_strongest(echo: Likeness, rival: Likeness, sent: Placement, row
   require rival.from == echo.from or rival.to == echo.to
   claim rival.shared_identifiers <= echo.shared_identifiers
   claim rival.equal_columns <= echo.equal_columns
+
+  if sent.slots[echo.from] is some(item)
+      and rows[echo.to] is some(row)
+      and sent.slots[rival.from] is some(other)
+      and rows[rival.to] is some(other_row) {
+    prove every column in sent.layout.columns { has_no_blank(column.codes) }
+    prove every column in sent.layout.columns {
+      if identifies(column, other, other_row) { identifies(column, item, row) }
+    }
+  }
 }

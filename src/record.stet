@@ -38,15 +38,27 @@ pub fn flatten(layout: Layout, slots: [Item?]) -> Record {
   record
 }
 
-// For each of the first `count` slots, the column's key has the form of that slot's item's value.
+// For each of the first `count` slots, the column's key has what's sent for that slot's item's
+// value.
 pub spec fn shows(record: Record, column: Column, slots: [Item?], count: Int) -> Bool {
   every at in 0..count {
     record.get(column.keys[at]) is some(value)
       and if slots[at] is some(item) {
-        value == column.form_of(item.value(column.field))
+        value == column.sent_value(item.value(column.field))
       } else {
         value == ""
       }
+  }
+}
+
+// Each item whose kind is in the column's table is sent with that kind's code.
+pub spec fn shows_codes(record: Record, column: Column, slots: [Item?]) -> Bool {
+  every at, slot in slots {
+    every entry in column.codes {
+      if slot is some(item) and item.kind == entry.kind {
+        record.get(column.keys[at]) == entry.code
+      }
+    }
   }
 }
 
@@ -91,6 +103,8 @@ pub fn unflatten(
           == if index < done { returned_value(record, other, at, slot, missing_key) } else { "" }
       }
 
+      invariant row.kind == "" or any other in layout.columns { other.field == :kind }
+
       if record.get(column.keys[at]) is some(value) {
         if not column.blanks(value) { row.set(column.field, value) }
       } else if missing_key == :unchanged and slot is some(item) {
@@ -117,7 +131,7 @@ pub spec fn returned_value(
   if record.get(column.keys[at]) is some(value) {
     if column.form_of(value) == "" { "" } else { value }
   } else if missing_key == :unchanged and sent is some(item) {
-    column.form_of(item.value(column.field))
+    column.sent_value(item.value(column.field))
   } else {
     ""
   }
@@ -153,5 +167,8 @@ pub spec fn is_row(
       if slot is some(row) {
         row.value(column.field) == returned_value(record, column, at, sent, missing_key)
       }
+    }
+    and if slot is some(row) {
+      row.kind == "" or any column in layout.columns { column.field == :kind }
     }
 }
