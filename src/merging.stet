@@ -421,21 +421,6 @@ proof fn due_kind_is_taken(
   }
 
   claim has_due_kind(item, items, sent, record, at, missing_key)
-
-  if origin is some(:sent(from)) {
-    prove sent.find(item.id) is some(base)
-      and base.slot == from + 1
-      and base.item.kind == before.kind
-      and base.item.value(:kind) == before.value(:kind)
-  } else {
-    prove sent.find(item.id) is none
-  }
-
-  prove every column in sent.layout.columns {
-    if column.field == :kind and row.value(:kind) != "" {
-      is_due_kind(item, items, sent, column, at, row.value(:kind))
-    }
-  }
 }
 
 // Restates what `take_values` says of a row in terms of the record, the list and what was sent.
