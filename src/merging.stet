@@ -12,7 +12,6 @@ import ./layout { Column, Layout, Slot }
 import ./merge_rules {
   are_alike, hold_the_same, has_id, has_value, has_whole_values, is_whole_value, is_all_unedited,
   is_read_from, is_unedited, matches_id, matches_missing_item, matches, is_seated, has_due_kind,
-  is_due_kind,
 }
 import ./placement { Placement, has_no_id_twice }
 import ./recognize { Origin, Overwrite, allows_kind, is_copy }
