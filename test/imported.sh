@@ -23,6 +23,8 @@ run_readme_example() {
 [ "$(run_readme_example 1)" = '["555-0103", "555-0102", ""]' ]
 [ "$(run_readme_example 2)" = '["ALEXANDR", "5550101"]
 ["Alexandria Ng", "555-0199"]' ]
+[ "$(run_readme_example 3)" = '["M", "101", "H", "102"]
+["cell", "mobile"]' ]
 
 # A caller can print whatever the package reports or fails with.
 {
