@@ -63,6 +63,16 @@ pub fn origins(
 
   pair_agreed_edits(edit found, items, sent, rows)
   pair_unsent_copies(edit found, items, sent, rows)
+
+  // Without this step, the next takes a long search.
+  prove are_exact(found, items, sent, rows) and every from in 0..rows.size {
+    every to in 0..rows.size {
+      if is_sent_copy(sent, rows, from, to) or is_agreed_edit(items, sent, rows, from, to) {
+        is_settled(found, :sent(from), to)
+      }
+    }
+  }
+
   prove prefers_exact(found, items, sent, rows)
 
   // Only partial matches are left.
