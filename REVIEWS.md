@@ -23,3 +23,31 @@ Each of these follows README.md or NOTES.md, but could hurt a user. The worst co
 9. **An empty record with `missing_key: :cleared` deletes every sent item,** so a caller has to tell a failed fetch from an empty one.
 
 The open question in NOTES.md behaves as it says there: the merge is refused, cell against mobile. A damaged overflow loads, and did no harm.
+
+## 2027-01-08, second review, at 8bea8aa
+One bug found. It loses no data.
+
+### The bug: a merge is refused for an edit that we never made
+**Input.** There are two open slots, and the columns are name (ordinary) and phone (identifying). The list is ann (Ann, 1), bob (Bob, 2) and cy (Cy, 3), so cy overflows. The options are the defaults, and we never edit the list.
+1. Slot 2 comes back with a blank name and the phone 3. The merge rightly clears bob and promotes cy. We keep its `items` and `placement`, as README.md says to.
+2. Before we send again, slot 2 comes back empty. We merge that record with those items and that placement.
+
+**The right answer** is that cy is cleared from slot 2, with no conflict. README.md gives `:we_changed_they_cleared` only for an item that we've changed, and says that `conflicts` is otherwise empty here. It's also the answer if the partner typed "Cy" too in step 1, or if we sent between the two steps.
+
+**What it did.** It failed with `Conflicted`: "we changed cy, and they cleared it". With `winner: :ours`, cy stays, and the next record sends the partner the contact that it removed. If step 2 gives the name Cyril instead, the merge is refused with `we changed the name of cy to "Cy", and they changed it to "Cyril"`, though only the partner changed it.
+
+### What I tried
+All from separate programs that import the package, and aimed at what the first review left out.
+- 120,000 drawn merges, with edits on both sides, changes of layout, and often several merges between sends. They had few distinct values, so many ties. Every slot was recognized as in a new model, written from the six steps in NOTES.md. Sending only the changed keys, or only the filled ones with `:cleared`, gave the same answers, and merging or placing again changed nothing.
+- The same histories on earlier releases. Without a table, every answer was as at b81b0ff, and without forms too, as at e1e6c85. Plain placements and their JSON were also the same as at 568c9d7 and 9b78f84. The largest sizes were about as fast as at b81b0ff.
+- Both cases of every Unicode character, against Python's tables, and an extreme form through JSON. The only differences were four letters that have no capital in Python's Unicode 14.
+- A million items with a previous placement that went through JSON, 100 kinds to a slot, 200 columns, and a value of 10 MB. Each call took under 0.7 s. An echo of 1,000 slots with one number for all took 0.7 s with a table of 100 kinds, and 4 s with one of 1,000.
+- `stet test` and `stet release` in an importing program. Both pass.
+
+### For the owner to decide
+These are new, and each follows README.md or NOTES.md. The worst come first. They use the bug's layout and list, and the unsent field pickup is "yes" for ann and "no" for bob.
+1. **A number that passes to another person takes the unsent fields with it, even with `:new_item`.** The partner swaps only the two phones. Ann is renamed Bob and bob is renamed Ann, so Bob may now pick up and Ann may not, with no conflict. Bob also gets ann's id and pickup if the partner removes Ann, or gives her a new number, and gives Bob her old one.
+2. **Correcting a number while closing a gap keeps the wrong person.** The partner removes Ann, and slot 1 comes back as Bob, 9. Bob is deleted, and ann becomes Bob, 9 with her own pickup, though the name matches the missing bob. With `:new_item`, both are deleted and Bob is added with no pickup.
+3. **With `:new_item`, correcting a number in place deletes the item.** Slot 2 comes back as Bob, 9. Bob loses his id and pickup, though his name and slot are the same. README.md recommends that option for people, so neither setting is safe for them.
+4. **Ids from a counter can make a merge fail.** We delete the sent item with the highest id, and `new_id` gives the list's highest plus one. If the partner has added an item, the merge fails with "more than one item has the id 2", though the list has none with it. README.md doesn't say that a new id must also differ from those in the placement.
+5. **A value that's left in an emptied slot is forgotten.** A partner that only sends changed keys blanks a number but keeps its extension, and later types in another number. The added item has no extension, so the next record erases it.
