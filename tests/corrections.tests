@@ -1,6 +1,7 @@
 // The partner corrects a person's number, so that only the name shows who it is.
 
-import slots { Item, MergeOptions, Merged, Overwrite }
+import random
+import slots { Column, Form, Item, Layout, MergeOptions, Merged, Overwrite, merge, numbered, place }
 import ./people { ann, bob, cy, merge_edits, person, send, typed }
 
 fn merge_people(edits: [(Text, Text)], overwrite: Overwrite) -> Merged {
@@ -24,4 +25,33 @@ test "another name with another number is typed over, or is a new item" {
     == [ann, person("bob", "Zed", "9", "no"), cy]
   expect merge_people(typed(2, "Zed", "9"), :new_item).items
     == [ann, cy, person("new", "Zed", "9", "")]
+}
+
+// This knows which item is which, and so doesn't share a mistake in the rules, as the model would.
+test "a person who still has their name or their number is still that person" (seed: u64) {
+  var rng = random.new(seed)
+  for _ in 0..50 {
+    form = if rng.below(2) == 0 { none } else { Form(:upper) }
+    layout = Layout(List.filled(4, :open), [
+      Column("name", numbered("name#", 4), :ordinary, form),
+      Column("phone", numbered("phone#", 4), :identifying),
+      Column("ext", numbered("ext#", 4), :incidental),
+    ])
+
+    items = List.filled_by(rng.below(7), n => person("item{n}", "Name {n}", "{n}", "pickup {n}"))
+    sent = place(layout, items, none)
+
+    // The partner drops some people, reorders the rest, and corrects a value of each.
+    var held = sent.slots.filter_map(slot => slot).filter(_ => rng.below(4) > 0)
+    rng.shuffle(edit held)
+    for edit item in held {
+      item.fields[["name", "phone"][rng.below(2)]] = "NEW FOR {item.id.upper_ascii()}"
+      if rng.below(2) == 0 { item.fields["ext"] = "7" }
+    }
+
+    options = MergeOptions { overwrite: Overwrite.all[rng.below(2)] }
+    merged = merge(items, sent, place(layout, held, none).record(), () => "new", options)
+    expect merged.items.sorted_by(item => item.id[..])
+      == (held + items.filter(item => sent.overflow.has(item.id))).sorted_by(item => item.id[..])
+  }
 }
