@@ -51,7 +51,8 @@ Merging:
   3. Exactly, to the list's first such unsent item, from the lowest slot up. The slot mustn't rule out the item's kind.
   4. To a sent item as it was sent, if they share an identifying value, or agree in every column that isn't incidental. Among several, the most identifying values win, then the most equal columns, then not having moved, and then a slot that accepts the item's kind. A tie goes to the lowest slot that was sent, and then the lowest that was returned.
   5. To the list's first unsent item that passes step 4's test, if none of the slot's values contradict that item, and it doesn't rule out the item's kind.
-  6. Only then does a slot count as typed over, or as added.
+  6. To a sent item as it was sent, if they agree in every ordinary column, blanks included, those aren't all blank, and they differ in just one identifying column. Ties are settled as in step 4.
+  7. Only then does a slot count as typed over, or as added.
 - A returned value that's alike to the one sent, or else to the list's, stands for that whole value: in the list, in changes and conflicts, and in the merge's placement. Any other is taken as it was returned, even if it isn't in its column's form.
 - A value was cut if its form would be longer without the width. That goes by the value in the placement, so it also covers a long one that the partner gave us in an earlier merge.
 - Changing a value that was cut to one that isn't blank is a conflict for that field alone. If we've also changed that field or deleted the item, only the conflict for that applies.

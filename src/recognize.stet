@@ -79,10 +79,17 @@ pub fn origins(
   for Likeness { from, to, .. } in likenesses { pair_if_free(edit found, from, to) }
   for to, returned in rows {
     row = returned else continue
-    if found[to] is not none { continue }
-    if find_unsent(items, sent, row, to, found) is some(at) {
+    if found[to] is none and find_unsent(items, sent, row, to, found) is some(at) {
       found[to] = :unsent(at)
-    } else if overwrite == :same_item and sent.slots[to] is not none {
+    }
+  }
+
+  for Likeness { from, to, .. } in corrections(sent, rows, found) {
+    pair_if_free(edit found, from, to)
+  }
+
+  for to, row in rows {
+    if overwrite == :same_item and row is not none and sent.slots[to] is not none {
       pair_if_free(edit found, to, to)
     }
   }
@@ -121,14 +128,7 @@ fn strongest_first(sent: Placement, rows: [Item?]) -> List<Likeness> {
       invariant every pair in likenesses { is_evidence(pair, sent, rows) }
 
       if before is some(item) and after is some(row) and resembles(layout, item, row) {
-        likenesses.push(Likeness {
-          from,
-          to,
-          is_exact: is_copy(layout, item, row),
-          shared_identifiers: layout.columns.count(column => identifies(column, item, row)),
-          equal_columns: layout.columns.count(column => agree(column, item, row)),
-          fits_slot: layout.slots[to].accepts(item.kind),
-        })
+        likenesses.push(likeness(layout, from, item, to, row))
       }
     }
   }
@@ -146,14 +146,45 @@ fn strongest_first(sent: Placement, rows: [Item?]) -> List<Likeness> {
     echo_is_strongest(pair, rival, sent, rows)
   }
 
-  likenesses.sorted_by(
-    pair => (
-      -pair.shared_identifiers,
-      -pair.equal_columns,
-      pair.from != pair.to,
-      not pair.fits_slot,
-    )
-  )
+  likenesses.sorted_by(rank)
+}
+
+// Pairs each sent item that hasn't turned up with each free row that corrects it, strongest first.
+fn corrections(sent: Placement, rows: [Item?], taken: [Origin?]) -> List<Likeness> {
+  require rows.size == sent.slots.size and taken.size == rows.size
+  claim every pair in result { is_evidence(pair, sent, rows) }
+
+  layout = sent.layout
+  var likenesses = List<Likeness>()
+  for from, slot in sent.slots {
+    item = slot else continue
+    if taken.has(:sent(from)) or not has_ordinary_value(layout, item) { continue }
+    for to, returned in rows {
+      if taken[to] is none and returned is some(row) and is_correction(layout, item, row) {
+        likenesses.push(likeness(layout, from, item, to, row))
+      }
+    }
+  }
+
+  likenesses.sorted_by(rank)
+}
+
+fn likeness(layout: Layout, from: Size, item: Item, to: Size, row: Item) -> Likeness {
+  require to < layout.slots.size
+
+  Likeness {
+    from,
+    to,
+    is_exact: is_copy(layout, item, row),
+    shared_identifiers: layout.columns.count(column => identifies(column, item, row)),
+    equal_columns: layout.columns.count(column => agree(column, item, row)),
+    fits_slot: layout.slots[to].accepts(item.kind),
+  }
+}
+
+// The strongest likeness has the lowest rank.
+fn rank(pair: Likeness) -> (Int, Int, Bool, Bool) {
+  (-pair.shared_identifiers, -pair.equal_columns, pair.from != pair.to, not pair.fits_slot)
 }
 
 // An item that both sides edited in the same way no longer looks as it was sent.
@@ -360,6 +391,17 @@ fn copies_code(layout: Layout, item: Item, row: Item) -> Bool {
 fn resembles(layout: Layout, item: Item, row: Item) -> Bool {
   layout.columns.any(column => identifies(column, item, row))
     or layout.columns.all(column => column.role == :incidental or copies(column, item, row))
+}
+
+// The row has the item's ordinary values, and all of its identifying ones but one.
+fn is_correction(layout: Layout, item: Item, row: Item) -> Bool {
+  layout.columns.all(column => column.role != :ordinary or agree(column, item, row))
+    and layout.columns.count(column => column.role == :identifying and not agree(column, item, row))
+      == 1
+}
+
+fn has_ordinary_value(layout: Layout, item: Item) -> Bool {
+  layout.columns.any(column => column.role == :ordinary and item.value(column.field) != "")
 }
 
 // A blank kind only means that the partner gave none.

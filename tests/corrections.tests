@@ -27,6 +27,25 @@ test "another name with another number is typed over, or is a new item" {
     == [ann, cy, person("new", "Zed", "9", "")]
 }
 
+test "a blank name doesn't follow a corrected number" {
+  items = [ann, person("bob", "", "2", "no")]
+  merged = merge_edits(items, send(items), typed(2, "", "9"), MergeOptions { overwrite: :new_item })
+  expect merged.changes == [:cleared("bob", 2), :added("new", 2)]
+}
+
+test "of two people with one name, a corrected number is that of the one who hasn't moved" {
+  items = [ann, person("other", "Ann", "2", "no")]
+  edits = typed(1, "", "") + typed(2, "Ann", "9")
+  merged = merge_edits(items, send(items), edits, MergeOptions { overwrite: each(Overwrite.all) })
+  expect merged.items == [person("other", "Ann", "9", "no")]
+}
+
+test "an overflow item that a slot matches comes before a correction" {
+  items = [ann, bob, person("other", "Bob", "9", "ask")]
+  expect merge_edits(items, send(items), typed(2, "Bob", "9")).changes
+    == [:cleared("bob", 2), :promoted("other", 2)]
+}
+
 // This knows which item is which, and so doesn't share a mistake in the rules, as the model would.
 test "a person who still has their name or their number is still that person" (seed: u64) {
   var rng = random.new(seed)

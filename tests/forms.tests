@@ -192,9 +192,16 @@ test "a value that was sent empty because of its form isn't taken for a blanked 
 }
 
 test "a missing key has the form that was sent, so a new item doesn't get what was cut" {
+  record: Record =
+    Map.of_pairs([("phone1", "5550111"), ("name2", "ALEXANDR"), ("phone2", "5550101")])
+  merged = merge([a, b, c], sent(), record, () => "new", MergeOptions { overwrite: :new_item })
+  expect merged.items == [a, c, contact("new", "ALEXANDR", "5550111")]
+}
+
+test "a number that's corrected beside a cut name leaves the name whole" {
   record: Record = Map.of_pairs([("phone1", "5550111")])
   merged = merge([a, b, c], sent(), record, () => "new", MergeOptions { overwrite: :new_item })
-  expect merged.items == [b, c, contact("new", "ALEXANDR", "5550111")]
+  expect merged.items == [contact("a", "Alexandria Ng", "5550111"), b, c]
 }
 
 test "a merge uses the forms of the placement that it's given" {

@@ -7,6 +7,7 @@ import slots {
 }
 
 const identifying: List<Text> = ["number", "email"]
+const ordinary: List<Text> = ["name", "city"]
 const content: List<Text> = ["number", "email", "name", "city"]
 const all_names: List<Text> = ["number", "email", "name", "city", "ext", "kind"]
 
@@ -101,6 +102,12 @@ fn Case.look_alike(self, a: Item, b: Item) -> Bool {
   @shared_identifiers(a, b) > 0 or @alike_in(content, a, b) == content.size
 }
 
+fn Case.corrects(self, row: Item, item: Item) -> Bool {
+  ordinary.any(name => @form_of(item, name) != "")
+    and @alike_in(ordinary, item, row) == ordinary.size
+    and @alike_in(identifying, item, row) == identifying.size - 1
+}
+
 fn Case.accepts(self, at: Int, kind: Str) -> Bool {
   if @sent.layout.slots[at] is :reserved(kinds) { kinds.has(kind) } else { true }
 }
@@ -130,14 +137,14 @@ fn Case.shows_just(self, row: Item, item: Item) -> Bool {
 }
 
 // Pairs the sent items and the slots that are left, the most alike first.
-fn Case.pair_as_sent(self, edit found: List<Item?>, exactly: Bool) {
+fn Case.pair_as_sent(self, edit found: List<Item?>, matches: fn(Item, Item) -> Bool) {
   loop {
     var best: ((Int, Int, Bool, Bool), Int, Item)? = none
     for from, slot in @sent.slots {
       for to in 0..found.size {
         if slot is some(item)
             and @row(to) is some(row)
-            and (if exactly { @shows_just(row, item) } else { @look_alike(item, row) })
+            and matches(row, item)
             and found[to] is none
             and not found.has(item) {
           score = (
@@ -159,7 +166,7 @@ fn Case.pair_as_sent(self, edit found: List<Item?>, exactly: Bool) {
 // Returns the known item that each slot holds, as it was before the partner's edits.
 fn Case.recognize(self) -> List<Item?> {
   var found = List<Item?>.filled(@sent.slots.size, none)
-  @pair_as_sent(edit found, true)
+  @pair_as_sent(edit found, (row, item) => @shows_just(row, item))
   for may_move in [false, true] {
     for from, slot in @sent.slots {
       for to in 0..found.size {
@@ -188,7 +195,7 @@ fn Case.recognize(self) -> List<Item?> {
     }
   }
 
-  @pair_as_sent(edit found, false)
+  @pair_as_sent(edit found, (row, item) => @look_alike(item, row))
   for at in 0..found.size {
     row = @row(at) else continue
     given = @names.filter(name => get(row, name) != "")
@@ -202,7 +209,11 @@ fn Case.recognize(self) -> List<Item?> {
         found[at] = item
       }
     }
+  }
 
+  @pair_as_sent(edit found, (row, item) => @corrects(row, item))
+  for at in 0..found.size {
+    if @row(at) is none { continue }
     if found[at] is none and @options.overwrite == :same_item and not found.has(@sent.slots[at]) {
       found[at] = @sent.slots[at]
     }
