@@ -1,6 +1,10 @@
 // The partner types in an overflow item, but not just as the list has it.
 
-import slots { Conflicted, Item, MergeOptions, Merged, Overwrite }
+import random
+import slots {
+  Change, Column, Conflicted, Field, Item, Layout, MergeOptions, Merged, Overwrite, merge, numbered,
+  place,
+}
 import ./people { ann, bob, cy, merge_edits, person, send, typed }
 
 const nameless = person("cy", "", "3", "ask")
@@ -31,4 +35,64 @@ test "a corrected number comes before an overflow item that has it and no name" 
 test "another name contradicts an overflow item" {
   expect merge_people([ann, bob, cy], typed(2, "Cyril", "3")).items
     == [ann, person("bob", "Cyril", "3", "no"), cy]
+}
+
+const details: List<Field> = [:kind, :named("name"), :named("email"), :named("ext")]
+
+fn detailed_layout() -> Layout {
+  Layout(
+    [:open, :open],
+    [
+      Column.for_kind(numbered("kind#", 2), [("home", "H"), ("work", "W")]),
+      Column("name", numbered("name#", 2)),
+      Column("email", numbered("email#", 2), :identifying),
+      Column("ext", numbered("ext#", 2), :incidental),
+      Column("phone", numbered("phone#", 2), :identifying),
+    ],
+  )
+}
+
+fn full_person(n: Size) -> Item {
+  var item = person("item{n}", "Name {n}", "{n}", "pickup {n}")
+  item.kind = ["home", "work"][n % 2]
+  item.fields["email"] = "{n}@example.com"
+  item.fields["ext"] = "{n % 3}"
+  item
+}
+
+fn with_some_details(edit rng: random.Rng, take item: Item) -> Item {
+  for field in details {
+    if rng.below(2) == 0 { item.set(field, "") }
+  }
+
+  item
+}
+
+// This knows which item is which, and so doesn't share a mistake in the rules, as the model would.
+test "an overflow item that's typed in is that item, whichever details each side has" (seed: u64) {
+  var rng = random.new(seed)
+  for _ in 0..50 {
+    items = List.filled_by(5, n => with_some_details(edit rng, full_person(n)))
+    sent = place(detailed_layout(), items, none)
+    var overflow: List<Size> = [2, 3, 4]
+    rng.shuffle(edit overflow)
+    held = overflow[..2].map(n => with_some_details(edit rng, full_person(n)))
+
+    var expected = copy items[2..], gains = List<Change>()
+    for edit item in expected {
+      theirs = held.first_where(other => other.id == item.id) else continue
+      for field in details {
+        if item.value(field) == "" and theirs.value(field) != "" {
+          item.set(field, theirs.value(field))
+          gains.push(:changed(item.id, field, "", theirs.value(field)))
+        }
+      }
+    }
+
+    options = MergeOptions { overwrite: Overwrite.all[rng.below(2)] }
+    record = place(sent.layout, held, none).record()
+    merged = merge(items, sent, record, () => "new{rng.below(1_000_000)}", options)
+    expect merged.items == expected
+    expect merged.changes.filter(change => change is :changed(_, _, _, _)) == gains
+  }
 }
