@@ -2,6 +2,7 @@
 
 ## Open questions about the spec
 1. Say that mobile and cell both have the code M, in that order. We change a home to a cell, and meanwhile the partner changes its H to M. By the ticket, the partner has made it a mobile, so for now that's a conflict, cell against mobile. Should it count as an edit that both sides agree on instead?
+2. An overflow item has the extension "ask at desk", in a column of digits, and the partner types it in with the extension 7. Is that a blank to fill in? For now it isn't, since rule 6 protects the text. So the 7 contradicts the item, and the slot counts as typed over or added.
 
 ## Rules that must always hold
 1. Every item of mine is in exactly one place: one slot, or the overflow.
@@ -9,7 +10,7 @@
 3. An item keeps its slot unless it no longer qualifies, or a higher-priority item needs the room.
 4. An item doesn't overflow while a slot that it could use is empty, or holds a lower-priority item.
 5. All the fields of one item share the same slot number.
-6. An overflow item is never deleted because the partner didn't return it.
+6. A merge never deletes or changes an overflow item, except that promoting it may fill in its blanks, and that's reported.
 7. A record that comes back as it was sent changes nothing in my list, even if an overflow item has the same values as a sent one. Nor does an unedited slot change its item, whatever happened in the others.
 8. A merge never repeats an id, and never deletes or adds an item without reporting it.
 9. An item's priority and the fields that have no column are never sent, and a merge never changes them.
@@ -52,7 +53,8 @@ Merging:
   4. To a sent item as it was sent, if they share an identifying value, or agree in every column that isn't incidental. Among several, the most identifying values win, then the most equal columns, then not having moved, and then a slot that accepts the item's kind. A tie goes to the lowest slot that was sent, and then the lowest that was returned.
   5. To the list's first unsent item that passes step 4's test, if none of the slot's values contradict that item, and it doesn't rule out the item's kind.
   6. To a sent item as it was sent, if they agree in every ordinary column, blanks included, those aren't all blank, and they differ in just one identifying column. Ties are settled as in step 4.
-  7. Only then does a slot count as typed over, or as added.
+  7. As in step 5, but a value or a kind that the item lacks doesn't contradict it, and no slot rules out an item that has no kind. The item gains what it lacked, which may be its slot's first kind.
+  8. Only then does a slot count as typed over, or as added.
 - A returned value that's alike to the one sent, or else to the list's, stands for that whole value: in the list, in changes and conflicts, and in the merge's placement. Any other is taken as it was returned, even if it isn't in its column's form.
 - A value was cut if its form would be longer without the width. That goes by the value in the placement, so it also covers a long one that the partner gave us in an earlier merge.
 - Changing a value that was cut to one that isn't blank is a conflict for that field alone. If we've also changed that field or deleted the item, only the conflict for that applies.

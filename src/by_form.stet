@@ -21,7 +21,7 @@ pub fn origins_by_form(
 
   layout = sent.layout
   if layout.columns.all(column => column.form is none) {
-    found = origins(items, sent, rows, overwrite)
+    found = origins(items, items, sent, rows, overwrite)
     proof forms_decide(found, items, sent, rows, items, sent, rows)
     return found
   }
@@ -34,7 +34,7 @@ pub fn origins_by_form(
 
   sent_forms = Placement.of_slots(layout, slot_forms, [])
   row_forms = slots_in_form(layout, rows)
-  found = origins(item_forms, sent_forms, row_forms, overwrite)
+  found = origins(item_forms, items, sent_forms, row_forms, overwrite)
   proof forms_decide(found, items, sent, rows, item_forms, sent_forms, row_forms)
   found
 }

@@ -45,6 +45,8 @@ pub fn Item.value(self, field: Field) -> Str {
   if value.is_blank() { "" } else { value }
 }
 
+internal fn Item.lacks(self, field: Field) -> Bool { @value(field) == "" }
+
 pub spec fn unless_blank(value: Str) -> Str {
   if value.is_blank() { "" } else { value }
 }

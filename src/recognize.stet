@@ -22,15 +22,20 @@ type Likeness {
   fits_slot: Bool,
 }
 
+// An item that wasn't sent, and its place in the list.
+type Unsent { at: Size, item: read Item, whole: read Item }
+
 // Returns each row's origin, or none if it's empty or new. No two rows get the same one. Every
 // exact match comes before any partial one, since different items may share an identifying value.
+// `whole_items` is `items` before their values were put in form. It shows which are really blank.
 pub fn origins(
   items: [Item],
+  whole_items: [Item],
   sent: Placement,
   rows: [Item?],
   overwrite: Overwrite,
 ) -> List<Origin?> {
-  require rows.size == sent.slots.size
+  require rows.size == sent.slots.size and whole_items.size == items.size
   claim result.size == rows.size and are_valid(result, items, sent)
   claim every at in 0..rows.size {
     if is_echo(sent, rows, at) { result[at] is some(:sent(from)) and from == at }
@@ -77,17 +82,13 @@ pub fn origins(
 
   // Only partial matches are left.
   for Likeness { from, to, .. } in likenesses { pair_if_free(edit found, from, to) }
-  for to, returned in rows {
-    row = returned else continue
-    if found[to] is none and find_unsent(items, sent, row, to, found) is some(at) {
-      found[to] = :unsent(at)
-    }
-  }
-
+  lookalikes = unsent_lookalikes(items, whole_items, sent, rows, found)
+  pair_unsent(edit found, lookalikes, sent.layout, rows, may_add: false)
   for Likeness { from, to, .. } in corrections(sent, rows, found) {
     pair_if_free(edit found, from, to)
   }
 
+  pair_unsent(edit found, lookalikes, sent.layout, rows, may_add: true)
   for to, row in rows {
     if overwrite == :same_item and row is not none and sent.slots[to] is not none {
       pair_if_free(edit found, to, to)
@@ -340,32 +341,107 @@ fn free_values(layout: Layout, rows: [Item?], found: [Origin?]) -> Set<Text> {
   values
 }
 
-// Finds an item that the partner typed in without having been sent it. The row may leave values
-// out, but one that differs makes it another item, such as a second extension on one switchboard.
-fn find_unsent(items: [Item], sent: Placement, row: Item, to: Size, taken: [Origin?]) -> Size? {
-  claim if result is some(at) {
-    at < items.size and not sent.holds(items[at].id) and not taken.has(:unsent(at))
-  }
+// Returns the unsent items that may resemble a free row. That's seldom many, however long the list.
+fn unsent_lookalikes(
+  items: [Item],
+  whole_items: [Item],
+  sent: Placement,
+  rows: [Item?],
+  found: [Origin?],
+) -> List<Unsent> {
+  require found.size == rows.size and whole_items.size == items.size
+  claim are_unsent(result, items, sent)
 
   layout = sent.layout
+  var lookalikes = List<Unsent>()
+  values = free_values(layout, rows, found)
+  if values.is_empty() { return lookalikes }
+
+  for at, item in items {
+    if may_resemble(layout, item, values) and sent.slot_of(item.id) is none {
+      lookalikes.push(Unsent { at, item, whole: whole_items[at] })
+    }
+  }
+
+  lookalikes
+}
+
+// This is true of every item that resembles a row with these values.
+fn may_resemble(layout: Layout, item: Item, values: Set<Text>) -> Bool {
+  var may_agree = true
+  for column in layout.columns {
+    if column.role == :incidental { continue }
+    value = item.value(column.field)
+    if column.field != :kind and not values.has(value) {
+      may_agree = false
+    } else if column.role == :identifying and value != "" {
+      return true
+    }
+  }
+
+  may_agree
+}
+
+// Gives each free row the first of these items that it can be, and that no earlier row has.
+fn pair_unsent(
+  edit found: [Origin?],
+  lookalikes: [Unsent],
+  layout: Layout,
+  rows: [Item?],
+  may_add: Bool,
+) {
+  require found.size == rows.size and rows.size == layout.slots.size
+
+  for to, returned in rows {
+    if found[to] is none
+        and returned is some(row)
+        and find_unsent(lookalikes, layout, row, to, found, may_add) is some(at) {
+      found[to] = :unsent(at)
+    }
+  }
+}
+
+// Finds an item that the partner typed in without having been sent it. The row may leave values
+// out, and with `may_add` it may have some that the item lacks. But one that differs makes it
+// another item, such as a second extension on one switchboard.
+fn find_unsent(
+  lookalikes: [Unsent],
+  layout: Layout,
+  row: Item,
+  to: Size,
+  taken: [Origin?],
+  may_add: Bool,
+) -> Size? {
+  require to < layout.slots.size
+  claim if result is some(at) {
+    lookalikes.any(unsent => unsent.at == at) and not taken.has(:unsent(at))
+  }
+
   var given = List<(Field, Str)>()
   for column in layout.columns {
     value = row.value(column.field)
-    if value != "" and column.codes.is_empty() { given.push((column.field, value)) }
+    if value != "" and column.field != :kind { given.push((column.field, value)) }
   }
 
-  for at, item in items {
-    if given.all(((field, value)) => item.value(field) == value)
+  for Unsent { at, item, whole } in lookalikes {
+    if given.all(((field, value)) => item.value(field) == value or (may_add and whole.lacks(field)))
         and resembles(layout, item, row)
-        and copies_code(layout, item, row)
-        and allows_kind(layout, to, item, row)
-        and sent.slot_of(item.id) is none
+        and (has_kind_of(layout, to, item, row) or (may_add and whole.lacks(:kind)))
         and not taken.has(:unsent(at)) {
       return at
     }
   }
 
   none
+}
+
+// The item's kind suits both the row and its slot, just as it is.
+fn has_kind_of(layout: Layout, to: Size, item: Item, row: Item) -> Bool {
+  require to < layout.slots.size
+
+  text = row.value(:kind)
+  (text == "" or stands_for(layout.codes(), text, item.value(:kind)))
+    and allows_kind(layout, to, item, row)
 }
 
 // A row that gives no kind has one that its slot accepts, and so does one whose code can mean that.
@@ -527,6 +603,12 @@ spec fn is_settled(found: [Origin?], origin: Origin, to: Int) -> Bool {
 // No row has lost the origin that it had.
 spec fn extends(found: [Origin?], before: [Origin?]) -> Bool {
   found.size == before.size and every at, origin in before { origin is none or found[at] == origin }
+}
+
+spec fn are_unsent(lookalikes: [Unsent], items: [Item], sent: Placement) -> Bool {
+  every unsent in lookalikes {
+    unsent.at < items.size and not sent.holds(items[unsent.at].id)
+  }
 }
 
 spec fn are_all_sent(found: [Origin?]) -> Bool {

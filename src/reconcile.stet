@@ -310,8 +310,8 @@ fn Report.merge_item(
   }
 
   base = sent else {
-    if returned is some(theirs) { @changes.push(:promoted(ours.id, theirs.slot)) }
-    return ours
+    theirs = returned else return ours
+    return @promote(ours, theirs, fields)
   }
 
   theirs = returned else {
@@ -348,6 +348,21 @@ fn Report.merge_item(
     }
 
     @merge_field(edit item, layout, field, base.item.value(field), theirs.item.value(field))
+  }
+
+  item
+}
+
+// The partner never had this item from us, so it can add to it, but can't take anything away.
+fn Report.promote(edit self, ours: Item, theirs: Seated, fields: [Field]) -> Item {
+  @changes.push(:promoted(ours.id, theirs.slot))
+  var item = ours
+  for field in fields {
+    value = theirs.item.value(field)
+    if value != "" and ours.lacks(field) {
+      @changes.push(:changed(ours.id, field, ours.value(field), value))
+      item.set(field, value)
+    }
   }
 
   item

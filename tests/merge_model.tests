@@ -53,6 +53,10 @@ fn get(item: Item, name: Str) -> Text {
   if value.trim() == "" { "" } else { value }
 }
 
+fn field_named(name: Str) -> Field {
+  if name == "kind" { :kind } else { :named(name) }
+}
+
 fn put(edit item: Item, name: Str, value: Str) {
   if name == "kind" {
     item.kind = value
@@ -163,6 +167,21 @@ fn Case.pair_as_sent(self, edit found: List<Item?>, matches: fn(Item, Item) -> B
   }
 }
 
+// Gives each slot that's left the list's first unsent item that matches it.
+fn Case.pair_unsent(self, edit found: List<Item?>, matches: fn(Int, Item, Item) -> Bool) {
+  for at in 0..found.size {
+    row = @row(at) else continue
+    for item in @items {
+      if found[at] is none
+          and slot_number(@sent.slots, item.id) is none
+          and not found.has(item)
+          and matches(at, row, item) {
+        found[at] = item
+      }
+    }
+  }
+}
+
 // Returns the known item that each slot holds, as it was before the partner's edits.
 fn Case.recognize(self) -> List<Item?> {
   var found = List<Item?>.filled(@sent.slots.size, none)
@@ -182,36 +201,26 @@ fn Case.recognize(self) -> List<Item?> {
     }
   }
 
-  for at in 0..found.size {
-    row = @row(at) else continue
-    for item in @items {
-      if found[at] is none
-          and slot_number(@sent.slots, item.id) is none
-          and not found.has(item)
-          and @shows_just(row, item)
-          and not @rules_out(at, row, item.kind) {
-        found[at] = item
-      }
-    }
-  }
+  @pair_unsent(edit found, (at, row, item) => {
+    @shows_just(row, item) and not @rules_out(at, row, item.kind)
+  })
 
   @pair_as_sent(edit found, (row, item) => @look_alike(item, row))
-  for at in 0..found.size {
-    row = @row(at) else continue
+  @pair_unsent(edit found, (at, row, item) => {
     given = @names.filter(name => get(row, name) != "")
-    for item in @items {
-      if found[at] is none
-          and slot_number(@sent.slots, item.id) is none
-          and not found.has(item)
-          and @look_alike(item, row)
-          and @shown_in(given, item, row) == given.size
-          and not @rules_out(at, row, item.kind) {
-        found[at] = item
-      }
-    }
-  }
+    @look_alike(item, row)
+      and @shown_in(given, item, row) == given.size
+      and not @rules_out(at, row, item.kind)
+  })
 
   @pair_as_sent(edit found, (row, item) => @corrects(row, item))
+  @pair_unsent(edit found, (at, row, item) => {
+    both_have = @names.filter(name => get(row, name) != "" and get(item, name) != "")
+    @look_alike(item, row)
+      and @shown_in(both_have, item, row) == both_have.size
+      and (get(item, "kind") == "" or not @rules_out(at, row, item.kind))
+  })
+
   for at in 0..found.size {
     if @row(at) is none { continue }
     if found[at] is none and @options.overwrite == :same_item and not found.has(@sent.slots[at]) {
@@ -283,7 +292,17 @@ fn Case.expected(self, returned: [Item?]) -> Expected {
     var item = ours
     match (slot_number(@sent.slots, ours.id), slot_number(returned, ours.id)) {
       (none, none) => {}
-      (none, some(to)) => result.changes.push(:promoted(ours.id, to))
+      (none, some(to)) => {
+        result.changes.push(:promoted(ours.id, to))
+        theirs = returned[to - 1] else panic("it was found there")
+        for name in all_names {
+          (mine, now) = (get(ours, name), get(theirs, name))
+          if now != "" and now != mine {
+            result.changes.push(:changed(ours.id, field_named(name), mine, now))
+            put(edit item, name, now)
+          }
+        }
+      }
       (some(from), none) => {
         we_changed = differs(@sent.slots[from - 1], ours)
         is_outranked = promoted.any(other => other.priority > ours.priority)
@@ -299,7 +318,7 @@ fn Case.expected(self, returned: [Item?]) -> Expected {
         base = @sent.slots[from - 1] else panic("it was found there")
         theirs = returned[to - 1] else panic("it was found there")
         for name in all_names {
-          field: Field = if name == "kind" { :kind } else { :named(name) }
+          field = field_named(name)
           (was, mine, now) = (get(base, name), get(ours, name), get(theirs, name))
           if [base, ours].any(other => @alike_in([name], other, theirs) == 1) { continue }
           if mine != was {

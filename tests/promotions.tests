@@ -2,8 +2,8 @@
 
 import random
 import slots {
-  Change, Column, Conflicted, Field, Item, Layout, MergeOptions, Merged, Overwrite, merge, numbered,
-  place,
+  Change, Column, Conflicted, Field, Form, Item, Layout, MergeOptions, Merged, Overwrite, merge,
+  numbered, place,
 }
 import ./people { ann, bob, cy, merge_edits, person, send, typed }
 
@@ -35,6 +35,34 @@ test "a corrected number comes before an overflow item that has it and no name" 
 test "another name contradicts an overflow item" {
   expect merge_people([ann, bob, cy], typed(2, "Cyril", "3")).items
     == [ann, person("bob", "Cyril", "3", "no"), cy]
+}
+
+test "an overflow item that needs nothing added comes before an earlier one that does" {
+  other = person("other", "Cy", "3", "no")
+  expect merge_people([ann, bob, nameless, other], typed(2, "Cy", "3")).changes
+    == [:cleared("bob", 2), :promoted("other", 2)]
+}
+
+test "an overflow item with no kind takes that of the reserved slot that it's typed into" {
+  sent = place(Layout([:open, :reserved(["fax"])], send([]).layout.columns), [ann, cy], none)
+  expect merge_edits([ann, cy], sent, typed(2, "Cy", "3")).changes
+    == [:promoted("cy", 2), :changed("cy", :kind, "", "fax")]
+}
+
+test "a value that its form blanks isn't a blank to fill in" {
+  layout = Layout(
+    [:open],
+    [
+      Column("phone", ["phone1"], :identifying),
+      Column("ext", ["ext1"], :incidental, Form(allowed: "0123456789")),
+    ],
+  )
+
+  var at_desk = cy
+  at_desk.fields["ext"] = "ask at desk"
+  edits: List<(Text, Text)> = [("phone1", "3"), ("ext1", "7")]
+  merged = merge_edits([ann, at_desk], place(layout, [ann], none), edits)
+  expect merged.items[1] == at_desk and merged.placement.overflow == ["cy"]
 }
 
 const details: List<Field> = [:kind, :named("name"), :named("email"), :named("ext")]

@@ -87,6 +87,18 @@ test "a partner who knows which item is which ends up with the same list" {
   }
 }
 
+// An overflow item, with any blanks that the merge says that its promotion filled in.
+fn filled_in(take item: Item, merged: Merged) -> Item {
+  if merged.placement.slot_of(item.id) is none { return item }
+  for change in merged.changes {
+    if change is :changed(id, field, "", after) and id == item.id and item.value(field) == "" {
+      item.set(field, after)
+    }
+  }
+
+  item
+}
+
 test "whatever both sides do, the overflow survives, and an echo or a repeat changes nothing" {
   options = MergeOptions {
     winner: each(:ours, :theirs),
@@ -115,7 +127,7 @@ test "whatever both sides do, the overflow survives, and an echo or a repeat cha
 
     merged = world.merge(items, sent, record, options)
     for item in items {
-      if sent.overflow.has(item.id) { expect merged.items.has(item) }
+      if sent.overflow.has(item.id) { expect merged.items.has(filled_in(item, merged)) }
       is_cleared = merged.changes.any(change => change is :cleared(id, _) and id == item.id)
       expect merged.items.count(kept => kept.id == item.id) == if is_cleared { 0 } else { 1 }
     }
