@@ -203,6 +203,30 @@ test "of two overflow items with one number and code, a reserved slot promotes t
   expect merge_edits(items, placement, typed(3, "M", "104")).changes == [:promoted("d", 3)]
 }
 
+const home = phone("a", "home", "101")
+const mobile = phone("d", "mobile", "104")
+
+// Slot 1 has the home, slot 2 is for a cell, and the mobile overflows.
+fn sent_without_mobile() -> Placement {
+  columns = [
+    Column.for_kind(numbered("kind#", 2), codes[..3]),
+    Column("phone", numbered("phone#", 2), :identifying),
+  ]
+
+  place(Layout([:open, :reserved(["cell"])], columns), [home, mobile], none)
+}
+
+test "an overflow mobile that's typed into a slot for cell is promoted, and becomes a cell" {
+  merged = merge_edits([home, mobile], sent_without_mobile(), typed(2, "M", "104"))
+  expect merged.changes == [:promoted("d", 2), :changed("d", :kind, "mobile", "cell")]
+  expect merged.items == [home, d] and merged.placement.slots == [home, d]
+}
+
+test "with no code, that number is added as a cell, and the mobile is left alone" {
+  expect merge_edits([home, mobile], sent_without_mobile(), typed(2, "", "104")).items
+    == [home, mobile, phone("new", "cell", "104")]
+}
+
 test "text that's both a code and a kind is read as the code" {
   crossed = Layout(
     [:open],
