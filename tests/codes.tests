@@ -258,3 +258,19 @@ test "a partner that only drops and reorders items never changes a kind" (seed: 
     expect merged.placement.slots.filter_map(slot => slot) == held
   }
 }
+
+test "an item that's put in any slot with its code ends the same, sent or not" (seed: u64) {
+  var rng = random.new(seed)
+  kinds: List<Text> = ["mobile", "cell", "home", "fax", "work", "M"]
+  for _ in 0..50 {
+    reserved = layout(kinds.filter(_ => rng.below(3) == 0))
+    items = [phone("x", kinds[rng.below(kinds.size)], "101")]
+    in_slot_1 = place(reserved, items, place(layout([]), items, none))
+    code = in_slot_1.record().get("kind1") else panic("the record has every key")
+    edits = typed(1, "", "") + typed(2 + rng.below(2), code, "101")
+
+    promoted = merge_edits(items, place(reserved, [], none), edits)
+    expect promoted.items == merge_edits(items, in_slot_1, edits).items
+    expect place(layout([]), promoted.items, none).record() == in_slot_1.record()
+  }
+}
