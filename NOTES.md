@@ -10,7 +10,7 @@
 3. An item keeps its slot unless it no longer qualifies, or a higher-priority item needs the room.
 4. An item doesn't overflow while a slot that it could use is empty, or holds a lower-priority item.
 5. All the fields of one item share the same slot number.
-6. A merge never deletes or changes an overflow item, except that promoting it may fill in its blanks, and that's reported.
+6. A merge never deletes or changes an overflow item, except that promoting it may fill in its blanks or give it another kind with the same code, and that's reported.
 7. A record that comes back as it was sent changes nothing in my list, even if an overflow item has the same values as a sent one. Nor does an unedited slot change its item, whatever happened in the others.
 8. A merge never repeats an id, and never deletes or adds an item without reporting it.
 9. An item's priority and the fields that have no column are never sent, and a merge never changes them.
@@ -31,7 +31,7 @@ Forms:
 
 Codes, with a table of mobile M and cell M as the example:
 - The partner only gives an item a code if the item is new, or wasn't sent with that code. So a cell that comes back as M is still a cell, even if it was moved or edited, and so is an item whose kind is "M" still an "M". Rule 7 needs that for an unedited slot.
-- The exception is an item that's moved to a slot that doesn't accept its kind, but accepts another with its code. It takes the first of those, as a mobile does in a slot for cell. It keeps its kind wherever it would if the record gave none.
+- The exception is an item that's moved or promoted to a slot that doesn't accept its kind, but accepts another with its code. It takes the first of those, as a mobile does in a slot for cell. It keeps its kind wherever it would if the record gave none.
 - In matching slots to items, a code equals every kind that's sent as that code. So an overflow cell that's typed in with M is promoted, and stays a cell. Text that isn't a code only equals that very kind, so "cell" doesn't match a mobile.
 - Text that's both a code and a kind is read as the code.
 
@@ -53,7 +53,7 @@ Merging:
   4. To a sent item as it was sent, if they share an identifying value, or agree in every column that isn't incidental. Among several, the most identifying values win, then the most equal columns, then not having moved, and then a slot that accepts the item's kind. A tie goes to the lowest slot that was sent, and then the lowest that was returned.
   5. To the list's first unsent item that passes step 4's test, if none of the slot's values contradict that item, and it doesn't rule out the item's kind.
   6. To a sent item as it was sent, if they agree in every ordinary column, blanks included, those aren't all blank, and they differ in just one identifying column. Ties are settled as in step 4.
-  7. As in step 5, but a value or a kind that the item lacks doesn't contradict it, and no slot rules out an item that has no kind. The item gains what it lacked, which may be its slot's first kind.
+  7. As in step 5, but a value or a kind that the item lacks doesn't contradict it, and a slot only rules out the item's kind if the item has one and the record gives none. The item gains what it lacked, which may be its slot's first kind.
   8. Only then does a slot count as typed over, or as added.
 - A returned value that's alike to the one sent, or else to the list's, stands for that whole value: in the list, in changes and conflicts, and in the merge's placement. Any other is taken as it was returned, even if it isn't in its column's form.
 - A value was cut if its form would be longer without the width. That goes by the value in the placement, so it also covers a long one that the partner gave us in an earlier merge.

@@ -27,6 +27,10 @@ pub fn stands_for(codes: [KindCode], text: Str, kind: Str) -> Bool {
   }
 }
 
+pub fn share_a_code(codes: [KindCode], kind: Str, other: Str) -> Bool {
+  (code_of(codes, kind) else kind) == (code_of(codes, other) else other)
+}
+
 // Returns the first kind with this code that the slot accepts.
 pub fn accepted_kind(codes: [KindCode], code: Str, slot: Slot) -> Str? {
   claim (result is not none) == accepts_code(codes, code, slot)

@@ -83,12 +83,12 @@ pub fn origins(
   // Only partial matches are left.
   for Likeness { from, to, .. } in likenesses { pair_if_free(edit found, from, to) }
   lookalikes = unsent_lookalikes(items, whole_items, sent, rows, found)
-  pair_unsent(edit found, lookalikes, sent.layout, rows, may_add: false)
+  pair_unsent(edit found, lookalikes, sent.layout, rows, may_change: false)
   for Likeness { from, to, .. } in corrections(sent, rows, found) {
     pair_if_free(edit found, from, to)
   }
 
-  pair_unsent(edit found, lookalikes, sent.layout, rows, may_add: true)
+  pair_unsent(edit found, lookalikes, sent.layout, rows, may_change: true)
   for to, row in rows {
     if overwrite == :same_item and row is not none and sent.slots[to] is not none {
       pair_if_free(edit found, to, to)
@@ -388,21 +388,21 @@ fn pair_unsent(
   lookalikes: [Unsent],
   layout: Layout,
   rows: [Item?],
-  may_add: Bool,
+  may_change: Bool,
 ) {
   require found.size == rows.size and rows.size == layout.slots.size
 
   for to, returned in rows {
     if found[to] is none
         and returned is some(row)
-        and find_unsent(lookalikes, layout, row, to, found, may_add) is some(at) {
+        and find_unsent(lookalikes, layout, row, to, found, may_change) is some(at) {
       found[to] = :unsent(at)
     }
   }
 }
 
 // Finds an item that the partner typed in without having been sent it. The row may leave values
-// out, and with `may_add` it may have some that the item lacks. But one that differs makes it
+// out, and with `may_change` it may have some that the item lacks. But one that differs makes it
 // another item, such as a second extension on one switchboard.
 fn find_unsent(
   lookalikes: [Unsent],
@@ -410,7 +410,7 @@ fn find_unsent(
   row: Item,
   to: Size,
   taken: [Origin?],
-  may_add: Bool,
+  may_change: Bool,
 ) -> Size? {
   require to < layout.slots.size
   claim if result is some(at) {
@@ -424,9 +424,13 @@ fn find_unsent(
   }
 
   for Unsent { at, item, whole } in lookalikes {
-    if given.all(((field, value)) => item.value(field) == value or (may_add and whole.lacks(field)))
+    is_contradicted = given.any(((field, value)) => {
+      item.value(field) != value and not (may_change and whole.lacks(field))
+    })
+
+    if not is_contradicted
         and resembles(layout, item, row)
-        and (has_kind_of(layout, to, item, row) or (may_add and whole.lacks(:kind)))
+        and suits_kind(layout, to, item, row, may_change)
         and not taken.has(:unsent(at)) {
       return at
     }
@@ -435,13 +439,15 @@ fn find_unsent(
   none
 }
 
-// The item's kind suits both the row and its slot, just as it is.
-fn has_kind_of(layout: Layout, to: Size, item: Item, row: Item) -> Bool {
+// Whether a row and its slot suit the item's kind. With `may_change`, they may give the item a kind
+// if it has none, or another that has the same code.
+fn suits_kind(layout: Layout, to: Size, item: Item, row: Item, may_change: Bool) -> Bool {
   require to < layout.slots.size
 
-  text = row.value(:kind)
-  (text == "" or stands_for(layout.codes(), text, item.value(:kind)))
-    and allows_kind(layout, to, item, row)
+  if may_change and item.lacks(:kind) { return true }
+  if row.lacks(:kind) { return layout.slots[to].accepts(item.kind) }
+  stands_for(layout.codes(), row.value(:kind), item.value(:kind))
+    and (may_change or allows_kind(layout, to, item, row))
 }
 
 // A row that gives no kind has one that its slot accepts, and so does one whose code can mean that.

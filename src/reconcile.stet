@@ -1,6 +1,7 @@
 // A three-way merge, by id, of the list as it is now (ours), the slots as they were sent, and the
 // slots as they came back (theirs).
 
+import ./codes { share_a_code }
 import ./item { Field, Item, is_same_field }
 import ./layout { Layout }
 import ./merge_rules {
@@ -311,7 +312,7 @@ fn Report.merge_item(
 
   base = sent else {
     theirs = returned else return ours
-    return @promote(ours, theirs, fields)
+    return @promote(ours, theirs, layout, fields)
   }
 
   theirs = returned else {
@@ -353,19 +354,26 @@ fn Report.merge_item(
   item
 }
 
-// The partner never had this item from us, so it can add to it, but can't take anything away.
-fn Report.promote(edit self, ours: Item, theirs: Seated, fields: [Field]) -> Item {
+// Returns what becomes of an item that the partner typed in without having been sent it.
+fn Report.promote(edit self, ours: Item, theirs: Seated, layout: Layout, fields: [Field]) -> Item {
   @changes.push(:promoted(ours.id, theirs.slot))
   var item = ours
   for field in fields {
     value = theirs.item.value(field)
-    if value != "" and ours.lacks(field) {
+    if promotion_sets(layout, field, ours.value(field), value) {
       @changes.push(:changed(ours.id, field, ours.value(field), value))
       item.set(field, value)
     }
   }
 
   item
+}
+
+// The partner never had the item from us, so it can only fill in a blank, or swap the kind for one
+// that it can't tell from ours.
+fn promotion_sets(layout: Layout, field: Field, ours: Str, theirs: Str) -> Bool {
+  if theirs == "" or theirs == ours { return false }
+  ours == "" or (field == :kind and share_a_code(layout.codes(), ours, theirs))
 }
 
 // `item` is `ours`, with just these fields merged.

@@ -218,7 +218,7 @@ fn Case.recognize(self) -> List<Item?> {
     both_have = @names.filter(name => get(row, name) != "" and get(item, name) != "")
     @look_alike(item, row)
       and @shown_in(both_have, item, row) == both_have.size
-      and (get(item, "kind") == "" or not @rules_out(at, row, item.kind))
+      and (get(item, "kind") == "" or get(row, "kind") != "" or @accepts(at, item.kind))
   })
 
   for at in 0..found.size {
