@@ -1,6 +1,10 @@
 // Two names are cut to the same text, so the record can't show which one the partner removed.
 
-import slots { Column, Conflicted, Form, Item, Layout, MergeOptions, Merged, Side, numbered, place }
+import random
+import slots {
+  Column, Conflicted, Form, Item, Layout, MergeOptions, Merged, Overwrite, Side, merge, numbered,
+  place,
+}
 import ./people { merge_edits }
 
 fn named(id: Str, name: Str) -> Item { Item { id, fields: Map.of_pairs([("name", name)]) } }
@@ -37,4 +41,50 @@ test "names that would be sent the same without the width are no conflict" {
   items = [ng, named("wu", "ALEXANDRIA NG")]
   expect merge_edits(items, place(layout(), items, none), [("name2", "")]).changes
     == [:cleared("wu", 2)]
+}
+
+fn random_layout(edit rng: random.Rng) -> Layout {
+  Layout(List.filled(4, :open), [
+    Column("name", numbered("name#", 4), :ordinary, Form(:upper, width: 1 + rng.below(3))),
+    Column("phone", numbered("phone#", 4), :identifying, Form(width: 1 + rng.below(2))),
+    Column("ext", numbered("ext#", 4), :incidental, Form(width: 1 + rng.below(2))),
+  ])
+}
+
+// No two of these have the same values, but a width often hides that.
+fn random_people(edit rng: random.Rng) -> List<Item> {
+  var people = List.filled_by(16, n => Item {
+    id: "item{n}",
+    fields: Map.of_pairs([
+      ("name", ["A", "Al", "Ali", "Bo"][n % 4]),
+      ("phone", "1{n / 4 % 2}"),
+      ("ext", "7{n / 8}"),
+    ]),
+  })
+
+  rng.shuffle(edit people)
+  people.truncate(rng.below(5))
+  people
+}
+
+// This knows which item is which, and so doesn't share a mistake in the rules, as the model would.
+test "nobody whom the partner kept is deleted, unless it won a conflict over them" (seed: u64) {
+  var rng = random.new(seed)
+  for _ in 0..50 {
+    items = random_people(edit rng)
+    sent = place(random_layout(edit rng), items, none)
+    var held = items.filter(_ => rng.below(3) > 0)
+    rng.shuffle(edit held)
+
+    options = MergeOptions {
+      winner: Side.all[rng.below(2)],
+      overwrite: Overwrite.all[rng.below(2)],
+    }
+
+    merged = merge(items, sent, place(sent.layout, held, none).record(), () => "new", options)
+    for item in held {
+      is_in_conflict = merged.conflicts.any(conflict => "{conflict}".contains(" {item.id},"))
+      expect merged.items.has(item) or (options.winner == :theirs and is_in_conflict)
+    }
+  }
 }
