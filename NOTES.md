@@ -3,6 +3,7 @@
 ## Open questions about the spec
 1. Say that mobile and cell both have the code M, in that order. We change a home to a cell, and meanwhile the partner changes its H to M. By the ticket, the partner has made it a mobile, so for now that's a conflict, cell against mobile. Should it count as an edit that both sides agree on instead?
 2. An overflow item has the extension "ask at desk", in a column of digits, and the partner types it in with the extension 7. Is that a blank to fill in? For now it isn't, since rule 6 protects the text. So the 7 contradicts the item, and the slot counts as typed over or added.
+3. Two names are cut alike, but their numbers differ. The partner removes one person and corrects the other's number, so the record fits either. Should that be `:we_cut_they_cleared` too? For now it isn't, since they weren't sent with just the same values. The tie is settled as in step 4 below, and the other item is cleared.
 
 ## Rules that must always hold
 1. Every item of mine is in exactly one place: one slot, or the overflow.
@@ -21,6 +22,7 @@
 14. A value that was sent cut is never replaced by a non-blank one of the partner's, unless I picked `:theirs` and the conflict is reported.
 15. No value is sent wider than its column's width.
 16. An item whose kind is in the table is always sent with that kind's code.
+17. When only a width hides which of two items the partner removed, neither is deleted unless I picked `:theirs` and the conflict is reported.
 
 ## Other rules
 Forms:
@@ -61,7 +63,8 @@ Merging:
 - A kind in the record is believed, even in a slot that's reserved for another, and the next placement moves the item out. A blank kind doesn't erase the item's kind.
 - If the record gives no kind, an item that's added or moved to a slot that doesn't accept it takes the slot's first kind. One that stayed where it was keeps its own, and so does one whose new slot accepts either the kind that was sent or the kind that we've given it since.
 - Our edits to an item's priority or its unsent fields don't count as changing it, if the partner clears it. But `:maybe_displaced` goes by the priorities in the list now, so our edit to one can lead to that conflict.
-- An item that we deleted is never `:maybe_displaced`. Nor is one that we changed, which only gets `:we_changed_they_cleared`.
+- A missing item gets only the first conflict that applies, of `:we_changed_they_cleared`, `:maybe_displaced` and `:we_cut_they_cleared`. One that we deleted gets none.
+- For `:we_cut_they_cleared`, the other item may be recognized by any step, even as typed over, and we may have deleted it. Kinds with one code are sent as the same value.
 - An item that we deleted stays deleted if the partner only returns or moves it, even to a slot that's reserved for another kind. If the partner changed it and wins the conflict, it's added again with its old id.
 
 Saving:

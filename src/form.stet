@@ -53,6 +53,12 @@ pub fn Form.cuts(self, value: Str) -> Bool {
   @width is some(width) and @trim(@respell(value)).char_count() > width
 }
 
+// Whether two values would have different forms without the width.
+pub fn Form.differ_uncut(self, a: Str, b: Str) -> Bool {
+  (first, second) = (@respell(a), @respell(b))
+  @trim(first) != @trim(second) and not (first.is_blank() and second.is_blank())
+}
+
 // Changes the case, and then drops the characters that aren't allowed.
 fn Form.respell(self, value: Str) -> Text {
   claim @is_spelled(result)

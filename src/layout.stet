@@ -253,6 +253,20 @@ internal fn Layout.cuts(self, field: Field, value: Str) -> Bool {
   @columns.any(column => column.form is some(form) and column.field == field and form.cuts(value))
 }
 
+// Returns what the record has for an item, column by column.
+internal fn Layout.sent_values(self, item: Item) -> List<Text> {
+  @columns.map(column => column.as_sent(item.value(column.field)))
+}
+
+// Whether a column that has a width would tell two items apart without it.
+internal fn Layout.differ_uncut(self, a: Item, b: Item) -> Bool {
+  @columns.any(column => {
+    column.form is some(form)
+      and form.width is not none
+      and form.differ_uncut(a.value(column.field), b.value(column.field))
+  })
+}
+
 // The table of the kind's column, which is empty if there's no such column.
 internal fn Layout.codes(self) -> [KindCode] {
   claim every column in @columns { column.field != :kind or result == column.codes }

@@ -463,7 +463,7 @@ pub spec fn reports_conflict(conflicts: [Conflict], id: Str) -> Bool {
     match conflict {
       :both_changed(about, _, _, _) | :we_cut_they_changed(about, _, _, _) => about == id
       :we_changed_they_cleared(about) | :we_deleted_they_changed(about) => about == id
-      :maybe_displaced(about) => about == id
+      :maybe_displaced(about) | :we_cut_they_cleared(about) => about == id
     }
   }
 }

@@ -37,13 +37,15 @@ Change is Shown {
 // Something that the partner did to an item that has also changed in the list since it was sent. An
 // item is maybe displaced if it's missing while a higher priority is promoted. Either the partner
 // replaced it, or we did, in a send whose placement wasn't saved. Changing a value that was sent
-// cut is a conflict too, since the partner never saw the rest of it.
+// cut is a conflict too, since the partner never saw the rest of it. So is clearing one of two
+// items that were cut to the same values, since the record can't show which of them is left.
 pub type Conflict =
   | both_changed(id: Text, field: Field, ours: Text, theirs: Text)
   | we_changed_they_cleared(id: Text)
   | we_deleted_they_changed(id: Text)
   | maybe_displaced(id: Text)
   | we_cut_they_changed(id: Text, field: Field, ours: Text, theirs: Text)
+  | we_cut_they_cleared(id: Text)
 
 Conflict is Shown {
   fn text(self) -> Text {
@@ -55,6 +57,8 @@ Conflict is Shown {
       :maybe_displaced(id) => "they cleared {id}, or we displaced it with a higher priority"
       :we_cut_they_changed(id, field, ours, theirs) =>
         "we sent the {field} of {id} cut from \"{ours}\", and they changed it to \"{theirs}\""
+      :we_cut_they_cleared(id) =>
+        "they cleared {id}, or another item that was cut to the same values"
     }
   }
 }
@@ -112,6 +116,7 @@ pub fn reconcile(items: [Item], sent: Placement, returned: Placement, winner: Si
 
   fields = sent.layout.shared_fields()
   top_promotion = highest_promoted_priority(items, sent, returned)
+  twins = missing_twins(sent, returned)
   var report = Report { winner }, merged = List<Item>()
   for done, ours in items {
     invariant if are_distinct { merged.all_distinct(kept => kept.id) }
@@ -165,6 +170,7 @@ pub fn reconcile(items: [Item], sent: Placement, returned: Placement, winner: Si
       sent.layout,
       fields,
       outranked,
+      twins.has(ours.id),
     )
     if kept is some(item) { merged.push(item) }
   }
@@ -238,6 +244,33 @@ fn highest_promoted_priority(items: [Item], sent: Placement, returned: Placement
   highest
 }
 
+// Returns the ids of the missing items that only a width makes the same as one that came back.
+fn missing_twins(sent: Placement, returned: Placement) -> List<Text> {
+  layout = sent.layout
+  var twins = List<Text>()
+  if layout.columns.all(column => column.form?.width is none) { return twins }
+
+  var survivors = List<(Item, List<Text>)>()
+  for slot in sent.slots {
+    if slot is some(item) and returned.find(item.id) is not none {
+      survivors.push((item, layout.sent_values(item)))
+    }
+  }
+
+  for slot in sent.slots {
+    item = slot else continue
+    if returned.find(item.id) is not none { continue }
+    values = layout.sent_values(item)
+    if survivors.any(
+      ((other, its_values)) => its_values == values and layout.differ_uncut(item, other)
+    ) {
+      twins.push(item.id)
+    }
+  }
+
+  twins
+}
+
 type Report { winner: Side, changes: List<Change> = [], conflicts: List<Conflict> = [] }
 
 // Records a conflict, and returns the side that wins it.
@@ -247,7 +280,7 @@ fn Report.settle(edit self, take conflict: Conflict) -> Side {
 }
 
 // Returns what becomes of an item in the list, or none if it's deleted. It's `outranked` if the
-// merge promotes a higher priority.
+// merge promotes a higher priority, and `has_twin` if an item that was cut to its values came back.
 fn Report.merge_item(
   edit self,
   ours: Item,
@@ -256,6 +289,7 @@ fn Report.merge_item(
   layout: Layout,
   fields: [Field],
   outranked: Bool,
+  has_twin: Bool,
 ) -> Item? {
   claim @winner == old @winner and still_report(@conflicts, old @conflicts)
   claim if sent is none { result is some(item) and identical(item, ours) }
@@ -320,6 +354,8 @@ fn Report.merge_item(
       if @settle(:we_changed_they_cleared(ours.id)) == :ours { return ours }
     } else if outranked {
       if @settle(:maybe_displaced(ours.id)) == :ours { return ours }
+    } else if has_twin {
+      if @settle(:we_cut_they_cleared(ours.id)) == :ours { return ours }
     }
 
     @changes.push(:cleared(ours.id, base.slot))

@@ -65,4 +65,6 @@ test "a change or a conflict prints as a phrase" {
     == `we sent the name of a cut from "Dorothy Day", and they changed it to "DOT"`
   expect "{Conflict.maybe_displaced("a")}"
     == "they cleared a, or we displaced it with a higher priority"
+  expect "{Conflict.we_cut_they_cleared("a")}"
+    == "they cleared a, or another item that was cut to the same values"
 }

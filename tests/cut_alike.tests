@@ -2,8 +2,8 @@
 
 import random
 import slots {
-  Column, Conflicted, Form, Item, Layout, MergeOptions, Merged, Overwrite, Side, merge, numbered,
-  place,
+  Column, Conflict, Conflicted, Form, Item, Layout, MergeOptions, Merged, Overwrite, Side, merge,
+  numbered, place,
 }
 import ./people { merge_edits }
 
@@ -24,13 +24,33 @@ fn merge_one_name(items: [Item], name: Text, winner: Side? = none) -> Merged {
 
 test "neither of two names that were cut alike is deleted, unless the partner wins" {
   name = each("ALEXANDR", "Alexandria Wu")
-  expect merge_one_name([ng, wu], name) fails Conflicted { .. }
+  conflicts: List<Conflict> = [:we_cut_they_cleared("wu")]
+  expect merge_one_name([ng, wu], name) fails Conflicted { conflicts }
 
   kept = merge_one_name([ng, wu], name, :ours)
   expect kept.items == [ng, wu] and kept.changes == [] and kept.placement.overflow == ["wu"]
 
   cleared = merge_one_name([ng, wu], name, :theirs)
   expect cleared.items == [ng] and cleared.changes == [:cleared("wu", 2)]
+  expect kept.conflicts == conflicts and cleared.conflicts == conflicts
+}
+
+test "there's no conflict if we deleted the missing one, but there is if we deleted the other" {
+  expect merge_one_name([ng], "ALEXANDR").items == [ng]
+  expect merge_one_name([wu], "ALEXANDR") fails Conflicted {
+    conflicts: [:we_cut_they_cleared("wu")],
+  }
+}
+
+test "a missing one that we changed or may have displaced has only that conflict" {
+  expect merge_one_name([ng, named("wu", "Alex Wu")], "ALEXANDR") fails Conflicted {
+    conflicts: [:we_changed_they_cleared("wu")],
+  }
+
+  items = [ng, wu, Item { ..named("bo", "Bo"), priority: 1 }]
+  expect merge_edits(items, place(layout(), [ng, wu], none), [("name2", "BO")]) fails Conflicted {
+    conflicts: [:maybe_displaced("wu")],
+  }
 }
 
 test "if both names are removed, there's no doubt" {
@@ -83,7 +103,7 @@ test "nobody whom the partner kept is deleted, unless it won a conflict over the
 
     merged = merge(items, sent, place(sent.layout, held, none).record(), () => "new", options)
     for item in held {
-      is_in_conflict = merged.conflicts.any(conflict => "{conflict}".contains(" {item.id},"))
+      is_in_conflict = merged.conflicts.has(:we_cut_they_cleared(item.id))
       expect merged.items.has(item) or (options.winner == :theirs and is_in_conflict)
     }
   }

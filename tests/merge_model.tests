@@ -87,6 +87,14 @@ fn Case.is_cut(self, item: Item, name: Str) -> Bool {
   Habit { ..habit, width: none }.keep(get(item, name)).size > habit.keep(get(item, name)).size
 }
 
+// Two items are sent the same, but wouldn't be if no column had a width.
+fn Case.are_twins(self, a: Item, b: Item) -> Bool {
+  var wide = self
+  for name, habit in @habits { wide.habits[name] = Habit { ..habit, width: none } }
+  @names.all(name => @as_sent(a, name) == @as_sent(b, name))
+    and @names.any(name => wide.as_sent(a, name) != wide.as_sent(b, name))
+}
+
 fn Case.alike_in(self, names: [Text], a: Item, b: Item) -> Int {
   names.count(name => @form_of(a, name) == @form_of(b, name))
 }
@@ -308,7 +316,18 @@ fn Case.expected(self, returned: [Item?]) -> Expected {
         is_outranked = promoted.any(other => other.priority > ours.priority)
         if we_changed { result.conflicts.push(:we_changed_they_cleared(ours.id)) }
         if is_outranked and not we_changed { result.conflicts.push(:maybe_displaced(ours.id)) }
-        if they_win or not (we_changed or is_outranked) {
+        base = @sent.slots[from - 1] else panic("it was found there")
+        has_twin = @sent.slots.any(slot => {
+          slot is some(other)
+            and slot_number(returned, other.id) is not none
+            and @are_twins(base, other)
+        })
+
+        if has_twin and not (we_changed or is_outranked) {
+          result.conflicts.push(:we_cut_they_cleared(ours.id))
+        }
+
+        if they_win or not (we_changed or is_outranked or has_twin) {
           result.changes.push(:cleared(ours.id, from))
           continue
         }
