@@ -1,7 +1,11 @@
 // A conflict only says that we changed an item if we did.
 
 import json
-import slots { Conflicted, Item, Merged, Placement }
+import random
+import slots {
+  Column, Conflicted, Field, Form, Item, Layout, MergeOptions, Merged, Overwrite, Placement, Record,
+  Side, merge, numbered, place,
+}
 import ./people { ann, bob, cy, merge_edits, person, send, typed }
 
 // The partner replaces Bob with just Cy's number, and then edits again before we send.
@@ -42,5 +46,90 @@ test "but each of those is a conflict if we've renamed it meanwhile" {
 
   expect merge_again(items, typed(2, "Cyril", "3")) fails Conflicted {
     conflicts: [:both_changed("cy", :named("name"), "Cyd", "Cyril")],
+  }
+}
+
+const fields: List<Field> = [:kind, :named("name"), :named("phone"), :named("ext")]
+const kinds: List<Text> = ["", "mobile", "cell", "home"]
+const values: List<Text> = ["", "", "x", "X", "y", "xyz", "xyw", "-"]
+
+fn random_layout(edit rng: random.Rng) -> Layout {
+  form = if rng.below(2) == 0 { none } else { Form(:lower, "wxyz", width: 2) }
+  var columns: List<Column> = [
+    Column("name", numbered("name#", 3), :ordinary, form),
+    Column("phone", numbered("phone#", 3), :identifying),
+    Column("ext", numbered("ext#", 3), :incidental, form),
+  ]
+
+  if rng.below(4) > 0 {
+    columns.push(Column.for_kind(numbered("kind#", 3), [("mobile", "M"), ("cell", "M")]))
+  }
+
+  Layout([:open, :open, :reserved([kinds[rng.below(4)]])], columns)
+}
+
+fn random_value(edit rng: random.Rng, field: Field) -> Text {
+  if field == :kind { kinds[rng.below(kinds.size)] } else { values[rng.below(values.size)] }
+}
+
+// The partner types any of our items into some slots, leaves values out, and retypes others.
+fn edited_record(edit rng: random.Rng, items: [Item], placement: Placement) -> Record {
+  var record = placement.record()
+  for at in 0..3 {
+    source = if rng.below(3) == 0 { items.get(rng.below(items.size + 1)) } else { none }
+    for column in placement.layout.columns {
+      key = column.keys[at]
+      if source is some(item) { record[key] = item.value(column.field) }
+      if rng.below(5) == 0 { record[key] = "" }
+      if rng.below(10) == 0 { record[key] = random_value(edit rng, column.field) }
+      if record.get(key) is some("mobile" | "cell") { record[key] = "M" }
+    }
+  }
+
+  record
+}
+
+// This knows what we did, and so doesn't share a mistake in the rules, as the model would.
+test "over many merges between sends, we're only blamed for what we changed or kept" (seed: u64) {
+  var rng = random.new(seed), serial = 0
+  for _ in 0..10 {
+    var items = List.filled_by(7, n => Item { id: "item{n}" })
+    for edit item in items {
+      for field in fields { item.set(field, random_value(edit rng, field)) }
+    }
+
+    var placement = place(random_layout(edit rng), items, none), ours = Set<(Text, Field)>()
+    for _ in 0..6 {
+      if items.size > 0 and rng.below(2) == 0 {
+        (at, field) = (rng.below(items.size), fields[rng.below(fields.size)])
+        items[at].set(field, random_value(edit rng, field))
+        ours.add((items[at].id, field))
+      }
+
+      options = MergeOptions {
+        winner: Side.all[rng.below(2)],
+        overwrite: Overwrite.all[rng.below(2)],
+      }
+
+      merged = merge(items, placement, edited_record(edit rng, items, placement), () => {
+        serial += 1
+        "new{serial}"
+      }, options)
+
+      for conflict in merged.conflicts {
+        match conflict {
+          :both_changed(id, field, _, _) => expect ours.has((id, field))
+          :we_changed_they_cleared(id) => expect fields.any(field => ours.has((id, field)))
+          :we_cut_they_changed(id, field, _, _) => if options.winner == :ours {
+            ours.add((id, field))
+          }
+          :we_deleted_they_changed(id) => panic("we never deleted {id}")
+          :maybe_displaced(_) | :we_cut_they_cleared(_) => {}
+        }
+      }
+
+      items = merged.items
+      placement = reloaded(merged.placement)
+    }
   }
 }
