@@ -23,6 +23,7 @@
 15. No value is sent wider than its column's width.
 16. An item whose kind is in the table is always sent with that kind's code.
 17. When only a width hides which of two items the partner removed, neither is deleted unless I picked `:theirs` and the conflict is reported.
+18. No conflict says that we changed an item, unless we did, or kept our side by picking `:ours`.
 
 ## Other rules
 Forms:
@@ -62,6 +63,7 @@ Merging:
 - Changing a value that was cut to one that isn't blank is a conflict for that field alone. If we've also changed that field or deleted the item, only the conflict for that applies.
 - A kind in the record is believed, even in a slot that's reserved for another, and the next placement moves the item out. A blank kind doesn't erase the item's kind.
 - If the record gives no kind, an item that's added or moved to a slot that doesn't accept it takes the slot's first kind. One that stayed where it was keeps its own, and so does one whose new slot accepts either the kind that was sent or the kind that we've given it since.
+- A promoted item keeps the values that its slot leaves out. Until the next `place`, the partner's edits to those are measured from the blank, and ours from the value that the item had. So such a value doesn't count as cut, and our blanking it is an edit until a merge finds both sides blank.
 - Our edits to an item's priority or its unsent fields don't count as changing it, if the partner clears it. But `:maybe_displaced` goes by the priorities in the list now, so our edit to one can lead to that conflict.
 - A missing item gets only the first conflict that applies, of `:we_changed_they_cleared`, `:maybe_displaced` and `:we_cut_they_cleared`. One that we deleted gets none.
 - For `:we_cut_they_cleared`, the other item may be recognized by any step, even as typed over, and we may have deleted it. Kinds with one code are sent as the same value.
@@ -69,3 +71,4 @@ Merging:
 
 Saving:
 - A saved placement with a damaged overflow isn't refused. Its `overflow` is wrong until the next `place` or `merge`.
+- One that an older version's merge wrote has no `baselines`. Until the next `place`, a value that its promotion left out still looks like an edit of ours.

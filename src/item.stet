@@ -64,6 +64,10 @@ pub fn Item.set(edit self, field: Field, value: Str) {
   }
 }
 
+pub fn differ(a: Item, b: Item, fields: [Field]) -> Bool {
+  fields.any(field => a.value(field) != b.value(field))
+}
+
 // This is stricter than comparing values, since it tells a blank field from a missing one.
 pub spec fn is_same_field(a: Item, b: Item, field: Field) -> Bool {
   match field {

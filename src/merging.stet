@@ -1,5 +1,6 @@
 // Brings a returned record's edits into the full list.
 
+import ./baselines { next_baselines }
 import ./by_form {
   is_alike_echo, item_in_form, matches_origin, matches_row, matches_sent, matches_unsent,
   origins_by_form, prefers_matches,
@@ -61,7 +62,8 @@ pub fn merge<E>(
     fail Conflicted { conflicts: outcome.conflicts }
   }
 
-  placement = Placement.of_slots(sent.layout, returned, outcome.items)
+  baselines = next_baselines(outcome.items, sent, returned)
+  placement = Placement.of_slots(sent.layout, returned, outcome.items, baselines)
   Merged { items: outcome.items, placement, changes: outcome.changes, conflicts: outcome.conflicts }
 }
 

@@ -18,12 +18,18 @@ pub type Placement {
   pub readonly slots: List<Item?>,
   // The ids of the items that have no slot, in the list's order.
   pub readonly overflow: List<Text>,
+  // The partner may type an item into a slot without some of its values. This has each such item
+  // with those values too, so that the next merge doesn't take them for edits of ours.
+  pub readonly baselines: List<Item> = [],
 }
   where slots.size == layout.slots.size
     and has_distinct_ids(slots)
     and all_have_content(layout, slots)
 
-pub Placement is Json { is_saved = true }
+pub Placement is Json {
+  is_saved = true
+  omits_defaults = true
+}
 
 // An item with nothing to show would come back looking cleared, and be deleted.
 fn all_have_content(layout: Layout, slots: [Item?]) -> Bool {
@@ -62,12 +68,13 @@ pub fn Placement.record(self) -> Record {
 // Returns the number of an item's slot, counting from 1.
 pub fn Placement.slot_of(self, id: Str) -> Int? { @index_of(id).map(at => at + 1) }
 
-// An item, and the number of its slot.
-internal data Seated { item: read Item, slot: Int }
+// An item as the partner has it, and the number of its slot. The partner's edits are measured from
+// `item`, and ours from `baseline`.
+internal data Seated { item: read Item, baseline: read Item, slot: Int }
 
 internal fn Placement.find(self, id: Str) -> Seated? {
   claim (result is not none) == @holds(id)
-  claim if result is some(Seated { item, slot }) {
+  claim if result is some(Seated { item, slot, .. }) {
     item.id == id
       and 1 <= slot <= @slots.size
       and @slots[slot - 1] is some(held)
@@ -75,7 +82,8 @@ internal fn Placement.find(self, id: Str) -> Seated? {
   }
 
   at = try @index_of(id)
-  Seated { item: try @slots[at], slot: at + 1 }
+  item = try @slots[at]
+  Seated { item, baseline: @baselines.first_where(other => other.id == id) else item, slot: at + 1 }
 }
 
 fn Placement.index_of(self, id: Str) -> Size? {
@@ -140,13 +148,19 @@ fn seated_items(seats: [Size?], items: [Item]) -> List<Item?> {
 }
 
 // Those of `items` that aren't in `slots` are the overflow.
-internal fn Placement.of_slots(layout: Layout, slots: [Item?], items: [Item]) -> Placement {
+internal fn Placement.of_slots(
+  layout: Layout,
+  slots: [Item?],
+  items: [Item],
+  baselines: [Item] = [],
+) -> Placement {
   claim identical(result.layout, layout) and identical(result.slots, slots)
+  claim identical(result.baselines, baselines)
   claim every item in items { result.overflow.has(item.id) != result.holds(item.id) }
   claim result.overflow_is_rest_of(items)
   claim if items.all_distinct(item => item.id) { result.overflow.all_distinct(id => id) }
 
-  var placement = Placement { layout, slots, overflow: [] }
+  var placement = Placement { layout, slots, overflow: [], baselines }
   for item in items {
     if placement.index_of(item.id) is none { placement.overflow.push(item.id) }
   }

@@ -2,7 +2,7 @@
 // slots as they came back (theirs).
 
 import ./codes { share_a_code }
-import ./item { Field, Item, is_same_field }
+import ./item { Field, Item, differ, is_same_field }
 import ./layout { Layout }
 import ./merge_rules {
   all_hold_the_same, is_listed_if_due, is_to_be_deleted, has_id, is_kept_or_cleared,
@@ -350,7 +350,7 @@ fn Report.merge_item(
   }
 
   theirs = returned else {
-    if differ(base.item, ours, fields) {
+    if differ(base.baseline, ours, fields) {
       if @settle(:we_changed_they_cleared(ours.id)) == :ours { return ours }
     } else if outranked {
       if @settle(:maybe_displaced(ours.id)) == :ours { return ours }
@@ -384,7 +384,14 @@ fn Report.merge_item(
         or (@winner == :theirs and reports_conflict(@conflicts, ours.id))
     }
 
-    @merge_field(edit item, layout, field, base.item.value(field), theirs.item.value(field))
+    @merge_field(
+      edit item,
+      layout,
+      field,
+      base.item.value(field),
+      base.baseline.value(field),
+      theirs.item.value(field),
+    )
   }
 
   item
@@ -444,6 +451,7 @@ fn Report.merge_field(
   layout: Layout,
   field: Field,
   base: Str,
+  baseline: Str,
   theirs: Str,
 ) {
   claim @winner == old @winner and item.priority == old item.priority
@@ -464,7 +472,7 @@ fn Report.merge_field(
 
   ours = item.value(field)
   if theirs == base or theirs == ours { return }
-  if ours != base {
+  if ours != baseline {
     if @settle(:both_changed(item.id, field, ours, theirs)) == :ours { return }
   } else if theirs != "" and layout.cuts(field, base) {
     if @settle(:we_cut_they_changed(item.id, field, ours, theirs)) == :ours { return }
@@ -472,8 +480,4 @@ fn Report.merge_field(
 
   @changes.push(:changed(item.id, field, ours, theirs))
   item.set(field, theirs)
-}
-
-fn differ(a: Item, b: Item, fields: [Field]) -> Bool {
-  fields.any(field => a.value(field) != b.value(field))
 }

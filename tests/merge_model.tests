@@ -36,6 +36,9 @@ fn Habit.keep(self, value: Str) -> Text {
   text
 }
 
+// The values that promotions have left out since the last send, by the item's id and the column.
+type LeftOut = Map<(Text, Text), Text>
+
 // One merge's inputs. `names` has the layout's columns, and leaves out "kind" if that isn't sent.
 data Case {
   names: List<Text>,
@@ -43,6 +46,7 @@ data Case {
   codes: Map<Text, Text>,
   items: List<Item>,
   sent: Placement,
+  left_out: LeftOut,
   record: Record,
   options: MergeOptions,
   id_prefix: Text,
@@ -312,11 +316,11 @@ fn Case.expected(self, returned: [Item?]) -> Expected {
         }
       }
       (some(from), none) => {
-        we_changed = differs(@sent.slots[from - 1], ours)
+        base = @sent.slots[from - 1] else panic("it was found there")
+        we_changed = all_names.any(name => @we_changed(base, ours, name))
         is_outranked = promoted.any(other => other.priority > ours.priority)
         if we_changed { result.conflicts.push(:we_changed_they_cleared(ours.id)) }
         if is_outranked and not we_changed { result.conflicts.push(:maybe_displaced(ours.id)) }
-        base = @sent.slots[from - 1] else panic("it was found there")
         has_twin = @sent.slots.any(slot => {
           slot is some(other)
             and slot_number(returned, other.id) is not none
@@ -338,18 +342,19 @@ fn Case.expected(self, returned: [Item?]) -> Expected {
         theirs = returned[to - 1] else panic("it was found there")
         for name in all_names {
           field = field_named(name)
-          (was, mine, now) = (get(base, name), get(ours, name), get(theirs, name))
+          (mine, now) = (get(ours, name), get(theirs, name))
           if [base, ours].any(other => @alike_in([name], other, theirs) == 1) { continue }
-          if mine != was {
+          we_changed = @we_changed(base, ours, name)
+          if we_changed {
             result.conflicts.push(:both_changed(ours.id, field, mine, now))
           }
 
-          edits_cut_value = mine == was and now != "" and @is_cut(base, name)
+          edits_cut_value = not we_changed and now != "" and @is_cut(base, name)
           if edits_cut_value {
             result.conflicts.push(:we_cut_they_changed(ours.id, field, mine, now))
           }
 
-          if they_win or (mine == was and not edits_cut_value) {
+          if they_win or not (we_changed or edits_cut_value) {
             result.changes.push(:changed(ours.id, field, mine, now))
             put(edit item, name, now)
           }
@@ -374,6 +379,27 @@ fn Case.expected(self, returned: [Item?]) -> Expected {
   }
 
   result
+}
+
+fn Case.we_changed(self, base: Item, ours: Item, name: Text) -> Bool {
+  get(ours, name) != (@left_out.get((ours.id, name)) else get(base, name))
+}
+
+fn Case.still_left_out(self, returned: [Item?], merged: [Item]) -> LeftOut {
+  var left_out = LeftOut()
+  for kept in merged {
+    theirs = returned.filter_map(slot => slot).first_where(item => item.id == kept.id) else continue
+    for name in all_names {
+      if get(theirs, name) != "" or get(kept, name) == "" { continue }
+      if slot_number(@sent.slots, kept.id) is none {
+        left_out[(kept.id, name)] = get(kept, name)
+      } else if @left_out.get((kept.id, name)) is some(value) {
+        left_out[(kept.id, name)] = value
+      }
+    }
+  }
+
+  left_out
 }
 
 fn differs(slot: Item?, item: Item) -> Bool {
@@ -489,11 +515,13 @@ fn compare_with_model(seed: u64, with_forms: Bool, with_codes: Bool = false) {
   }
 
   var items = List<Item>(), sent = place(random_layout(edit rng, names, habits, codes), [], none)
+  var left_out = LeftOut()
   for _ in 0..40 {
     // Sometimes the partner edits again before it's sent anything new.
     if rng.below(3) > 0 {
       items += List.filled_by(2, n => random_item(edit rng, values, "item{serial}-{n}"))
       sent = place(sent.layout, items, sent)
+      left_out.clear()
     }
 
     record = edited_record(edit rng, values, names, codes, items, sent)
@@ -514,7 +542,18 @@ fn compare_with_model(seed: u64, with_forms: Bool, with_codes: Bool = false) {
       new_priority: rng.below(3),
     }
 
-    case = Case { names, habits, codes, items, sent, record, options, id_prefix: "new{serial}" }
+    case = Case {
+      names,
+      habits,
+      codes,
+      items,
+      sent,
+      left_out,
+      record,
+      options,
+      id_prefix: "new{serial}",
+    }
+
     sent_record = sent.record()
     for at, slot in sent.slots {
       for name in names {
@@ -539,6 +578,7 @@ fn compare_with_model(seed: u64, with_forms: Bool, with_codes: Bool = false) {
     expect Expected { items: merged.items, changes: merged.changes, conflicts: merged.conflicts }
       == expected
     expect merged.placement.slots == returned
+    left_out = case.still_left_out(returned, merged.items)
     items = merged.items
     sent = merged.placement
   }

@@ -49,6 +49,23 @@ test "but each of those is a conflict if we've renamed it meanwhile" {
   }
 }
 
+test "the name is still no edit of ours after the partner has moved the item" {
+  moved = merge_again([ann, cy], typed(1, "", "3") + typed(2, "", ""))
+  expect merge_edits(moved.items, moved.placement, typed(1, "", "")).changes == [:cleared("cy", 1)]
+}
+
+test "the name is no longer remembered once it's typed in or sent" {
+  expect merge_again([ann, cy], typed(2, "Cy", "3")).placement == send([ann, cy])
+  expect place(send([]).layout, [ann, cy], promotion().placement) == send([ann, cy])
+}
+
+test "an item that comes back after we deleted it has just the partner's values" {
+  options = MergeOptions { winner: :theirs }
+  restored = merge_edits([ann], promotion().placement, typed(2, "", "4"), options)
+  expect restored.items == [ann, person("cy", "", "4", "ask")]
+  expect merge_edits(restored.items, restored.placement, typed(2, "", "")).items == [ann]
+}
+
 const fields: List<Field> = [:kind, :named("name"), :named("phone"), :named("ext")]
 const kinds: List<Text> = ["", "mobile", "cell", "home"]
 const values: List<Text> = ["", "", "x", "X", "y", "xyz", "xyw", "-"]
