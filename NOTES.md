@@ -1,9 +1,8 @@
 # Notes
 
 ## Open questions about the spec
-1. Say that mobile and cell both have the code M, in that order. We change a home to a cell, and meanwhile the partner changes its H to M. By the ticket, the partner has made it a mobile, so for now that's a conflict, cell against mobile. Should it count as an edit that both sides agree on instead?
-2. An overflow item has the extension "ask at desk", in a column of digits, and the partner types it in with the extension 7. Is that a blank to fill in? For now it isn't, since rule 6 protects the text. So the 7 contradicts the item, and the slot counts as typed over or added.
-3. Two names are cut alike, but their numbers differ. The partner removes one person and corrects the other's number, so the record fits either. Should that be `:we_cut_they_cleared` too? For now it isn't, since they weren't sent with just the same values. The tie is settled as in step 4 below, and the other item is cleared.
+1. An overflow item has the extension "ask at desk", in a column of digits, and the partner types it in with the extension 7. Is that a blank to fill in? For now it isn't, since rule 6 protects the text. So the 7 contradicts the item, and the slot counts as typed over or added.
+2. Two names are cut alike, but their numbers differ. The partner removes one person and corrects the other's number, so the record fits either. Should that be `:we_cut_they_cleared` too? For now it isn't, since they weren't sent with just the same values. The tie is settled as in step 4 below, and the other item is cleared.
 
 ## Rules that must always hold
 1. Every item of mine is in exactly one place: one slot, or the overflow.
@@ -35,6 +34,7 @@ Forms:
 Codes, with a table of mobile M and cell M as the example:
 - The partner only gives an item a code if the item is new, or wasn't sent with that code. So a cell that comes back as M is still a cell, even if it was moved or edited, and so is an item whose kind is "M" still an "M". Rule 7 needs that for an unedited slot.
 - The exception is an item that's moved or promoted to a slot that doesn't accept its kind, but accepts another with its code. It takes the first of those, as a mobile does in a slot for cell. It keeps its kind wherever it would if the record gave none.
+- If the partner gives an item the code of the kind that we've since given it, our kind stays, with no conflict or change of kind. That holds even in a slot that's reserved for another kind with that code.
 - In matching slots to items, a code equals every kind that's sent as that code. So an overflow cell that's typed in with M is promoted, and stays a cell. Text that isn't a code only equals that very kind, so "cell" doesn't match a mobile.
 - Text that's both a code and a kind is read as the code.
 

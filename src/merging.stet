@@ -232,6 +232,14 @@ fn returned_kind(
   slot = layout.slots[at]
   text = row.value(:kind)
   if text != "" and (origin is none or not stands_for(codes, text, item.value(:kind))) {
+    // The partner can't tell the kinds with one code apart, so it agrees with any that we've
+    // chosen.
+    if origin is some(:sent(_))
+        and items.first_where(other => other.id == item.id) is some(ours)
+        and stands_for(codes, text, ours.value(:kind)) {
+      return ours.kind
+    }
+
     return given_kind(codes, text, slot)
   }
 

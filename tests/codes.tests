@@ -170,14 +170,13 @@ test "it's the table's order that counts, and not the slot's" {
 }
 
 test "a conflict over a code gives our kinds" {
-  ours = each("work", "cell")
-  expect merge_edits([a, phone("b", ours, "102"), c], sent(), [("kind2", "M")]) fails Conflicted {
-    conflicts: [:both_changed("b", :kind, ours, "mobile")],
+  expect merge_edits([a, phone("b", "work", "102"), c], sent(), [("kind2", "M")]) fails Conflicted {
+    conflicts: [:both_changed("b", :kind, "work", "mobile")],
   }
 }
 
 test "a code for the kind that we've given the item too changes nothing" {
-  items = [a, phone("b", "mobile", "102"), c]
+  items = [a, phone("b", each("mobile", "cell", "M"), "102"), c]
   expect changes_nothing(merge_edits(items, sent(), [("kind2", "M")]), items)
 }
 
@@ -225,6 +224,24 @@ test "an overflow mobile that's typed into a slot for cell is promoted, and beco
 test "with no code, that number is added as a cell, and the mobile is left alone" {
   expect merge_edits([home, mobile], sent_without_mobile(), typed(2, "", "104")).items
     == [home, mobile, phone("new", "cell", "104")]
+}
+
+test "the code of the kind that we've since given an item leaves that kind, whoever wins" {
+  options = MergeOptions { winner: each(none, :ours, :theirs) }
+  items = [Item { ..home, kind: "cell" }, mobile]
+  merged = merge_edits(items, sent_without_mobile(), [("kind1", "M")], options)
+  expect changes_nothing(merged, items) and merged.placement.slots == [items[0], none]
+}
+
+test "so it does in a slot for another kind with that code, but another kind is a conflict" {
+  items = [Item { ..home, kind: "mobile" }]
+  merged = merge_edits(items, sent_without_mobile(), typed(1, "", "") + typed(2, "M", "101"))
+  expect merged.items == items and merged.changes == [:moved("a", 1, 2)]
+
+  work = [Item { ..home, kind: "work" }, mobile]
+  expect merge_edits(work, sent_without_mobile(), [("kind1", "M")]) fails Conflicted {
+    conflicts: [:both_changed("a", :kind, "work", "mobile")],
+  }
 }
 
 test "text that's both a code and a kind is read as the code" {

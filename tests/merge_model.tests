@@ -272,6 +272,10 @@ fn Case.their_slots(self) -> List<Item?> {
       }
     } else if coded == [] {
       item.kind = row.kind
+    } else if @as_sent(item, "kind") != row.kind
+        and @items.first_where(ours => ours.id == item.id) is some(ours)
+        and @as_sent(ours, "kind") == row.kind {
+      item.kind = ours.kind
     } else if seats[at] is none
         or @as_sent(item, "kind") != row.kind
         or (is_misplaced and fitting != []) {
