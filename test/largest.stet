@@ -168,11 +168,75 @@ fn check_codes(limit: Duration, item_count: Size, slot_count: Size) {
   )
 }
 
+fn people_layout(slot_count: Size, form: Form? = none) -> Layout {
+  Layout(List.filled(slot_count, Slot.open), [
+    Column("name", numbered("name#", slot_count), :ordinary, form),
+    Column("number", numbered("phone#", slot_count), :identifying),
+  ])
+}
+
+fn people(count: Size, values_of: fn(Int) -> (Text, Text)) -> List<Item> {
+  List.filled_by(count, n => {
+    (name, number) = values_of(n)
+    Item { id: "id{n}", fields: Map.of_pairs([("name", name), ("number", number)]) }
+  })
+}
+
+// Every slot needs one of the last steps of matching, or is missing beside a name that's cut alike.
+fn check_people(limit: Duration, item_count: Size, slot_count: Size) {
+  layout = people_layout(slot_count)
+  items =
+    people(item_count, n => (if n < item_count - slot_count { "name {n}" } else { "" }, "{n}"))
+  sent = slots.place(layout, items, none)
+  size = "{item_count} people, {slot_count} slots"
+  corrected = slots.place(layout, people(slot_count, n => ("name {n}", "new {n}")), none).record()
+  check_time(
+    "{size}: every number corrected",
+    limit,
+    () => slots.merge(items, sent, corrected, () => "new").changes.size == slot_count,
+  )
+
+  named =
+    slots.place(layout, people(slot_count, n => ("new", "{item_count - 1 - n}")), none).record()
+  check_time(
+    "{size}: every slot promoted with a new name",
+    limit,
+    () => slots.merge(items, sent, named, () => "new").changes.size == 3 * slot_count,
+  )
+
+  last_named = item_count - slot_count - 1
+  unnamed = slots.place(layout, people(slot_count, n => ("", "{last_named - n}")), none).record()
+  promoted = slots.merge(items, sent, unnamed, () => "new")
+  check_time(
+    "{size}: an echo after every slot was promoted without its name",
+    limit,
+    () => slots.merge(promoted.items, promoted.placement, unnamed, () => "new").changes == [],
+  )
+
+  narrow = people_layout(slot_count, Form(:upper, width: 24))
+  twins = people(item_count, n => ("José Muñoz-Peña de la Cruz {n % 2}", "{n / 2}"))
+  sent_twins = slots.place(narrow, twins, none)
+  var halved = sent_twins.record()
+  for n in 2..=slot_count by 2 {
+    halved["name{n}"] = ""
+    halved["phone{n}"] = ""
+  }
+
+  options = MergeOptions { winner: :ours }
+  check_time(
+    "{size}: one of each two that are cut alike removed",
+    limit,
+    () => slots.merge(twins, sent_twins, halved, () => "new", options).conflicts.size
+      == slot_count / 2,
+  )
+}
+
 fn main() {
   // Each limit comes from a plain sync of the same size, so that it suits any machine.
   long_list_limit = sync(1_000_000, 3) * 4
   check_forms(long_list_limit, 1_000_000, 3)
   check_codes(long_list_limit, 1_000_000, 3)
+  check_people(long_list_limit, 1_000_000, 3)
 
   limit = sync(10_000, 1000) * 4
   check_place(
@@ -206,4 +270,5 @@ fn main() {
   check_merge("one number for all, on both sides", limit, 1000, 0, _ => "switchboard")
   check_forms(limit, 10_000, 1000)
   check_codes(limit, 10_000, 1000)
+  check_people(limit, 10_000, 1000)
 }
