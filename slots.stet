@@ -121,6 +121,42 @@ pub fn merge<E>(
     }
   }
 
+  // Nor does a width cost an item its place, by hiding which of two the partner removed.
+  claim if succeeds {
+    every ours in items {
+      if rules.is_missing_twin(ours.id, sent, result.placement) {
+        rules.has_id(result.items, ours.id)
+          or (options.winner == :theirs and rules.reports_conflict(result.conflicts, ours.id))
+      }
+    }
+  }
+
+  // Whatever an item that wasn't sent gains is reported.
+  claim if succeeds {
+    every ours in items {
+      every kept in result.items {
+        if kept.id == ours.id and not sent.holds(ours.id) {
+          rules.reports_edits(result.changes, kept, ours)
+        }
+      }
+    }
+  }
+
+  // We're only said to have changed what looks edited. Nothing does after `place`, and a merge only
+  // makes it so by keeping our side of a conflict.
+  claim if succeeds { rules.blame_only_edits(result.conflicts, items, sent) }
+  claim if fails Conflicted { conflicts } { rules.blame_only_edits(conflicts, items, sent) }
+  claim if succeeds {
+    every kept in result.items {
+      every field: Field {
+        if rules.looks_edited(kept, field, result.placement) {
+          items.any(ours => ours.id == kept.id and rules.looks_edited(ours, field, sent))
+            or (options.winner == :ours and rules.reports_conflict(result.conflicts, kept.id))
+        }
+      }
+    }
+  }
+
   // The part of a value that the partner never saw isn't overwritten, unless the caller lets the
   // partner win and is told which item was in conflict.
   claim if succeeds {

@@ -28,6 +28,8 @@ pub fn stands_for(codes: [KindCode], text: Str, kind: Str) -> Bool {
 }
 
 pub fn share_a_code(codes: [KindCode], kind: Str, other: Str) -> Bool {
+  claim result == (coded(codes, kind) == coded(codes, other))
+
   (code_of(codes, kind) else kind) == (code_of(codes, other) else other)
 }
 

@@ -255,7 +255,14 @@ internal fn Layout.cuts(self, field: Field, value: Str) -> Bool {
 
 // Returns what the record has for an item, column by column.
 internal fn Layout.sent_values(self, item: Item) -> List<Text> {
+  claim @are_sent_values(result, item)
+
   @columns.map(column => column.as_sent(item.value(column.field)))
+}
+
+internal spec fn Layout.are_sent_values(self, values: [Text], item: Item) -> Bool {
+  values.size == @columns.size
+    and every at, column in @columns { values[at] == column.sent_value(item.value(column.field)) }
 }
 
 // Whether a column that has a width would tell two items apart without it.

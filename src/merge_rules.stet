@@ -3,10 +3,10 @@
 // `items` is the list before the merge, and `merged` is the list after it. `sent` has the slots as
 // they went out, and `returned` has them as they came back.
 
-import ./codes { accepts_code, can_mean, is_given_kind }
+import ./codes { accepts_code, can_mean, coded, is_given_kind }
 import ./item { Field, Item, is_same_field }
 import ./layout { Column, Layout }
-import ./placement { Placement }
+import ./placement { Placement, Seated }
 import ./reconcile { Change, Conflict, Side }
 import ./record { MissingKey, Record, is_in_use, returned_value }
 
@@ -113,7 +113,8 @@ pub spec fn has_due_kind(
 }
 
 // An item that comes back with the code that it was sent with keeps its kind, unless it's moved to
-// a slot that only accepts another with that code. This says nothing of an item that's promoted.
+// a slot that only accepts another with that code. One that comes back with the code of the kind
+// that we've since given it has that kind. This says nothing of an item that's promoted.
 pub spec fn is_due_kind(
   theirs: Item,
   items: [Item],
@@ -127,12 +128,25 @@ pub spec fn is_due_kind(
   rule = sent.layout.slots[at]
   is_given = is_given_kind(column.codes, text, rule, theirs.kind)
   base = sent.find(theirs.id) else return is_given or has_id(items, theirs.id)
-  if not can_mean(column.codes, text, base.item.value(:kind)) { return is_given }
+  if not can_mean(column.codes, text, base.item.value(:kind)) {
+    return if our_kind(items, theirs.id, column, text) is some(kind) {
+      theirs.kind == kind
+    } else {
+      is_given
+    }
+  }
+
   theirs.kind == base.item.kind
     or (is_given
       and base.slot != at + 1
       and not rule.accepts(base.item.kind)
       and rule.accepts(theirs.kind))
+}
+
+// The kind that the item with this id has in the list, if the text can mean it.
+pub spec fn our_kind(items: [Item], id: Str, column: Column, text: Str) -> Str? {
+  ours = try items.first_where(item => item.id == id)
+  if can_mean(column.codes, text, ours.value(:kind)) { ours.kind } else { none }
 }
 
 // The record's slot at `at` exactly matches an item that no returned slot holds. That's either an
@@ -241,9 +255,10 @@ pub spec fn all_hold_the_same(sent: Placement, returned: Placement) -> Bool {
     and every at, slot in sent.slots { hold_the_same(sent.layout, slot, returned.slots[at]) }
 }
 
-// An item that wasn't sent is left just as it was, and one that came back is still in the list.
+// An item that was neither sent nor returned is left just as it was, and one that came back is
+// still in the list.
 pub spec fn survives(item: Item, sent: Placement, returned: Placement, merged: [Item]) -> Bool {
-  (sent.holds(item.id) or any kept in merged { identical(kept, item) })
+  (sent.holds(item.id) or returned.holds(item.id) or any kept in merged { identical(kept, item) })
     and (not returned.holds(item.id) or any kept in merged { kept.id == item.id })
 }
 
@@ -264,8 +279,37 @@ pub spec fn is_to_be_deleted(
   sent.find(ours.id) is some(base)
     and not returned.holds(ours.id)
     and (winner == :theirs
-      or (have_same_values(sent.layout, base.item, ours)
-        and not is_outranked(ours, items, sent, returned)))
+      or (have_same_values(sent.layout, base.baseline, ours)
+        and not is_outranked(ours, items, sent, returned)
+        and not is_missing_twin(ours.id, sent, returned)))
+}
+
+// The item with this id was sent and is missing, and one that was cut to its values came back.
+pub spec fn is_missing_twin(id: Str, sent: Placement, returned: Placement) -> Bool {
+  opaque
+
+  claim if result { sent.holds(id) and not returned.holds(id) }
+
+  not returned.holds(id) and any slot in sent.slots {
+    slot is some(item) and item.id == id and has_twin(item, sent, returned)
+  }
+}
+
+pub spec fn has_twin(item: Item, sent: Placement, returned: Placement) -> Bool {
+  any slot in sent.slots {
+    slot is some(other) and returned.holds(other.id) and are_twins(sent.layout, item, other)
+  }
+}
+
+// Two items are sent with just the same values, and wouldn't be but for a width.
+pub spec fn are_twins(layout: Layout, a: Item, b: Item) -> Bool {
+  opaque
+
+  claim if result { layout.columns.any(column => column.form?.width is not none) }
+
+  (every column in layout.columns {
+    column.sent_value(a.value(column.field)) == column.sent_value(b.value(column.field))
+  }) and layout.differ_uncut(a, b)
 }
 
 // An item of the list came back in a slot without having been sent.
@@ -312,7 +356,7 @@ pub spec fn is_listed_if_due(
   has_id(merged, theirs.id) == (has_id(items, theirs.id) or is_to_be_added(theirs, sent, winner))
 }
 
-// `kept` is what has become of `ours`. It can only differ if it was both sent and returned.
+// `kept` is what has become of `ours`. It can only differ if it was returned.
 pub spec fn is_update_of(
   kept: Item,
   ours: Item,
@@ -320,17 +364,43 @@ pub spec fn is_update_of(
   returned: Placement,
   winner: Side,
 ) -> Bool {
-  if sent.find(ours.id) is some(base) and returned.find(ours.id) is some(theirs) {
-    is_merge_of(kept, base.item, ours, theirs.item, sent.layout, winner)
-  } else {
-    identical(kept, ours)
+  opaque
+  theirs = returned.find(ours.id) else return identical(kept, ours)
+  base = sent.find(ours.id) else return is_promotion_of(kept, ours, theirs.item, sent.layout)
+  is_merge_of(kept, base, ours, theirs.item, sent.layout, winner)
+}
+
+// A promoted item takes the partner's value for each shared field that may be set.
+pub spec fn is_promotion_of(kept: Item, ours: Item, theirs: Item, layout: Layout) -> Bool {
+  kept.id == ours.id and kept.priority == ours.priority and every field: Field {
+    if is_shared(layout, field) and is_gain(layout, field, ours.value(field), theirs.value(field)) {
+      kept.value(field) == theirs.value(field)
+    } else {
+      is_same_field(kept, ours, field)
+    }
+  }
+}
+
+// The new value fills in a blank, or is another kind with the same code.
+pub spec fn is_gain(layout: Layout, field: Field, before: Str, after: Str) -> Bool {
+  after != ""
+    and after != before
+    and (before == ""
+      or (field == :kind and coded(layout.codes(), before) == coded(layout.codes(), after)))
+}
+
+// Each value in which `kept` differs from `ours` is reported as a change.
+pub spec fn reports_edits(changes: [Change], kept: Item, ours: Item) -> Bool {
+  every field: Field {
+    kept.value(field) == ours.value(field)
+      or reports_change(changes, ours.id, field, ours.value(field), kept.value(field))
   }
 }
 
 // The partner can change an item's kind and the fields that have a column, and nothing else.
 pub spec fn is_merge_of(
   kept: Item,
-  base: Item,
+  base: Seated,
   ours: Item,
   theirs: Item,
   layout: Layout,
@@ -338,17 +408,11 @@ pub spec fn is_merge_of(
 ) -> Bool {
   kept.id == ours.id
     and kept.priority == ours.priority
-    and (identical(kept, ours) or not have_same_values(layout, base, theirs))
+    and (identical(kept, ours) or not have_same_values(layout, base.item, theirs))
     and every field: Field {
       if is_shared(layout, field) {
-        kept.value(field) == three_way(
-          layout,
-          field,
-          base.value(field),
-          ours.value(field),
-          theirs.value(field),
-          winner,
-        )
+        kept.value(field)
+          == three_way(layout, field, base, ours.value(field), theirs.value(field), winner)
       } else {
         is_same_field(kept, ours, field)
       }
@@ -364,13 +428,15 @@ pub spec fn is_shared(layout: Layout, field: Field) -> Bool {
 pub spec fn three_way(
   layout: Layout,
   field: Field,
-  base: Str,
+  base: Seated,
   ours: Str,
   theirs: Str,
   winner: Side,
 ) -> Str {
-  if theirs == base { return ours }
-  if winner == :theirs or (ours == base and not overwrites_cut(layout, field, base, theirs)) {
+  if theirs == base.item.value(field) { return ours }
+  if winner == :theirs
+      or (ours == base.baseline.value(field)
+        and not overwrites_cut(layout, field, base.item.value(field), theirs)) {
     theirs
   } else {
     ours
@@ -411,35 +477,77 @@ pub spec fn have_no_clash(items: [Item], sent: Placement, returned: Placement) -
     and every slot in returned.slots { not clashes_with_deletion(slot, items, sent) }
 }
 
-// They cleared an item that we changed or may have displaced, or one of its fields is in conflict.
+// They cleared an item that we changed, may have displaced or cut like another, or one of its
+// fields is in conflict.
 pub spec fn clashes_with_edit(
   ours: Item,
   items: [Item],
   sent: Placement,
   returned: Placement,
 ) -> Bool {
+  opaque
   base = sent.find(ours.id) else return false
   theirs = returned.find(ours.id)
-    else return not have_same_values(sent.layout, base.item, ours)
+    else return not have_same_values(sent.layout, base.baseline, ours)
       or is_outranked(ours, items, sent, returned)
+      or is_missing_twin(ours.id, sent, returned)
 
   any field: Field {
     is_shared(sent.layout, field)
-      and values_clash(
-        sent.layout,
-        field,
-        base.item.value(field),
-        ours.value(field),
-        theirs.item.value(field),
-      )
+      and values_clash(sent.layout, field, base, ours.value(field), theirs.item.value(field))
   }
 }
 
 // We both changed a value in different ways, or they overwrote one that was sent cut.
-pub spec fn values_clash(layout: Layout, field: Field, base: Str, ours: Str, theirs: Str) -> Bool {
-  theirs != base
+pub spec fn values_clash(
+  layout: Layout,
+  field: Field,
+  base: Seated,
+  ours: Str,
+  theirs: Str,
+) -> Bool {
+  theirs != base.item.value(field)
     and theirs != ours
-    and (ours != base or overwrites_cut(layout, field, base, theirs))
+    and (ours != base.baseline.value(field)
+      or overwrites_cut(layout, field, base.item.value(field), theirs))
+}
+
+// A merge with this placement would take the item's field for one that we've changed.
+pub spec fn looks_edited(item: Item, field: Field, placement: Placement) -> Bool {
+  is_shared(placement.layout, field)
+    and placement.find(item.id) is some(base)
+    and item.value(field) != base.baseline.value(field)
+}
+
+// If a conflict says that we changed an item, it's about this one, which differs from its baseline.
+pub spec fn is_fair_to(conflict: Conflict, ours: Item, baseline: Item, layout: Layout) -> Bool {
+  match conflict {
+    :both_changed(id, field, _, _) =>
+      id == ours.id and is_shared(layout, field) and ours.value(field) != baseline.value(field)
+    :we_changed_they_cleared(id) => id == ours.id and not have_same_values(layout, baseline, ours)
+    else => true
+  }
+}
+
+// Each conflict that says that we changed something is about what looks edited.
+pub spec fn blame_only_edits(conflicts: [Conflict], items: [Item], sent: Placement) -> Bool {
+  every conflict in conflicts { blames_only_edit(conflict, items, sent) }
+}
+
+pub spec fn blames_only_edit(conflict: Conflict, items: [Item], sent: Placement) -> Bool {
+  opaque
+
+  claim if conflict is :we_deleted_they_changed(_) { result }
+
+  match conflict {
+    :both_changed(id, field, _, _) => any ours in items {
+      ours.id == id and looks_edited(ours, field, sent)
+    }
+    :we_changed_they_cleared(id) => any ours in items {
+      ours.id == id and any field: Field { looks_edited(ours, field, sent) }
+    }
+    else => true
+  }
 }
 
 // We deleted the item that's in a returned slot, and they changed it.
@@ -456,6 +564,27 @@ pub spec fn reports_cleared(changes: [Change], id: Str) -> Bool {
 
 pub spec fn reports_added(changes: [Change], id: Str) -> Bool {
   any change in changes { change is :added(added, _) and added == id }
+}
+
+pub spec fn reports_change(
+  changes: [Change],
+  id: Str,
+  field: Field,
+  before: Str,
+  after: Str,
+) -> Bool {
+  any change in changes {
+    change is :changed(about, what, from, to)
+      and about == id
+      and what == field
+      and from == before
+      and to == after
+  }
+}
+
+// Each change that was reported still is.
+pub spec fn still_list(changes: [Change], earlier: [Change]) -> Bool {
+  every change in earlier { changes.has(change) }
 }
 
 pub spec fn reports_conflict(conflicts: [Conflict], id: Str) -> Bool {

@@ -1,6 +1,6 @@
 // Brings a returned record's edits into the full list.
 
-import ./baselines { next_baselines }
+import ./baselines { next_baselines, only_conflicts_look_edited }
 import ./by_form {
   is_alike_echo, item_in_form, matches_origin, matches_row, matches_sent, matches_unsent,
   origins_by_form, prefers_matches,
@@ -8,11 +8,13 @@ import ./by_form {
 import ./codes {
   KindCode, accepted_kind, can_mean, has_no_blank, given_kind, is_given_kind, stands_for,
 }
-import ./item { DuplicateId, Item, distinct_ids, unless_blank }
+import ./item { DuplicateId, Field, Item, distinct_ids, unless_blank }
 import ./layout { Column, Layout, Slot }
 import ./merge_rules {
   are_alike, hold_the_same, has_id, has_value, has_whole_values, is_whole_value, is_all_unedited,
   is_read_from, is_unedited, matches_id, matches_missing_item, matches, is_seated, has_due_kind,
+  our_kind, is_to_be_deleted, looks_edited, is_update_of, clashes_with_edit, is_missing_twin,
+  have_no_clash,
 }
 import ./placement { Placement, has_no_id_twice }
 import ./recognize { Origin, Overwrite, allows_kind, is_copy }
@@ -56,14 +58,42 @@ pub fn merge<E>(
   options: MergeOptions = MergeOptions {},
 ) -> Merged fails DuplicateId | Conflicted | E {
   returned = returned_slots(items, sent, record, new_id, options)
-  outcome =
-    reconcile(items, sent, Placement.of_slots(sent.layout, returned, []), options.winner else :ours)
+  theirs = Placement.of_slots(sent.layout, returned, [])
+  winner = options.winner else :ours
+  outcome = reconcile(items, sent, theirs, winner)
   if options.winner is none and not outcome.conflicts.is_empty() {
     fail Conflicted { conflicts: outcome.conflicts }
   }
 
   baselines = next_baselines(outcome.items, sent, returned)
   placement = Placement.of_slots(sent.layout, returned, outcome.items, baselines)
+  proof only_slots_matter(items, outcome.items, sent, theirs, placement, winner)
+  prove every kept in outcome.items {
+    every field: Field {
+      if looks_edited(kept, field, placement) {
+        any ours in items {
+          ours.id == kept.id
+            and (looks_edited(ours, field, sent)
+              or (winner == :ours and clashes_with_edit(ours, items, sent, placement)))
+        }
+      }
+    }
+  } by {
+    only_conflicts_look_edited(items, kept, outcome.items, sent, placement, winner, field)
+  }
+
+  prove every at, slot in sent.slots {
+    every ours in items {
+      if hold_the_same(sent.layout, slot, placement.slots[at])
+          and slot is some(base)
+          and base.id == ours.id {
+        any kept in outcome.items { identical(kept, ours) }
+      }
+    }
+  } by {
+    unedited_item_is_kept(ours, outcome.items, sent, placement, winner, at)
+  }
+
   Merged { items: outcome.items, placement, changes: outcome.changes, conflicts: outcome.conflicts }
 }
 
@@ -224,7 +254,7 @@ fn returned_kind(
   claim if row.value(:kind) == "" and origin == :sent(at) { result == item.kind }
   claim every column in layout.columns {
     if column.field == :kind and row.value(:kind) != "" {
-      is_kind_for(result, item, origin, column, layout.slots[at], row.value(:kind), at)
+      is_kind_for(result, items, item, origin, column, layout.slots[at], row.value(:kind), at)
     }
   }
 
@@ -342,6 +372,7 @@ spec fn has_taken(item: Item, known: Item, items: [Item], columns: [Column], row
 // `kind` is the one for an item that was `before`, and came back at `at` with `text` as its kind.
 spec fn is_kind_for(
   kind: Str,
+  items: [Item],
   before: Item,
   origin: Origin?,
   column: Column,
@@ -353,7 +384,11 @@ spec fn is_kind_for(
   not kind.is_blank()
     and can_mean(column.codes, text, kind)
     and if origin is none or not can_mean(column.codes, text, before.value(:kind)) {
-      is_given
+      if origin is some(:sent(_)) and our_kind(items, before.id, column, text) is some(ours) {
+        kind == ours
+      } else {
+        is_given
+      }
     } else {
       kind == before.kind
         or (is_given
@@ -361,6 +396,76 @@ spec fn is_kind_for(
           and not slot.accepts(before.kind)
           and slot.accepts(kind))
     }
+}
+
+// What `reconcile` claims of the returned slots holds for the merge's placement, which has them
+// too.
+proof fn only_slots_matter(
+  items: [Item],
+  merged: [Item],
+  sent: Placement,
+  returned: Placement,
+  placement: Placement,
+  winner: Side,
+) {
+  require identical(returned.slots, placement.slots)
+  claim have_no_clash(items, sent, returned) == have_no_clash(items, sent, placement)
+  claim every ours in items {
+    clashes_with_edit(ours, items, sent, returned)
+        == clashes_with_edit(ours, items, sent, placement)
+      and if is_missing_twin(ours.id, sent, placement) {
+        clashes_with_edit(ours, items, sent, placement)
+      }
+  }
+
+  claim every ours in items {
+    is_to_be_deleted(ours, items, sent, returned, winner)
+      == is_to_be_deleted(ours, items, sent, placement, winner)
+  }
+
+  claim every ours in items {
+    every kept in merged {
+      is_update_of(kept, ours, sent, returned, winner)
+        == is_update_of(kept, ours, sent, placement, winner)
+    }
+  }
+
+  prove every ours in items {
+    (returned.find(ours.id) is none) == (placement.find(ours.id) is none)
+      and if returned.find(ours.id) is some(first) and placement.find(ours.id) is some(second) {
+        identical(first.item, second.item)
+      }
+  }
+
+  prove every ours in items {
+    is_missing_twin(ours.id, sent, returned) == is_missing_twin(ours.id, sent, placement)
+  }
+
+  prove every ours in items {
+    clashes_with_edit(ours, items, sent, returned)
+      == clashes_with_edit(ours, items, sent, placement)
+  }
+}
+
+proof fn unedited_item_is_kept(
+  ours: Item,
+  merged: [Item],
+  sent: Placement,
+  placement: Placement,
+  winner: Side,
+  at: Int,
+) {
+  require 0 <= at < sent.slots.size and at < placement.slots.size
+  require not placement.holds(ours.id) or has_id(merged, ours.id)
+  require every kept in merged {
+    if kept.id == ours.id { is_update_of(kept, ours, sent, placement, winner) }
+  }
+
+  claim if hold_the_same(sent.layout, sent.slots[at], placement.slots[at])
+      and sent.slots[at] is some(base)
+      and base.id == ours.id {
+    any kept in merged { identical(kept, ours) }
+  }
 }
 
 proof fn unedited_row_is_echo(
@@ -425,7 +530,16 @@ proof fn due_kind_is_taken(
 
   require every column in sent.layout.columns {
     if column.field == :kind and row.value(:kind) != "" {
-      is_kind_for(item.kind, before, origin, column, sent.layout.slots[at], row.value(:kind), at)
+      is_kind_for(
+        item.kind,
+        items,
+        before,
+        origin,
+        column,
+        sent.layout.slots[at],
+        row.value(:kind),
+        at,
+      )
     }
   }
 

@@ -2,9 +2,9 @@
 
 import json { Json }
 import ./codes { has_no_blank }
-import ./item { DuplicateId, Item, distinct_ids }
+import ./item { DuplicateId, Field, Item, distinct_ids }
 import ./layout { Layout }
-import ./merge_rules { is_all_unedited }
+import ./merge_rules { is_all_unedited, looks_edited }
 import ./record {
   MissingKey, Record, flatten, has_only_keys_of, is_within_width, shows, shows_codes,
 }
@@ -74,8 +74,9 @@ internal data Seated { item: read Item, baseline: read Item, slot: Int }
 
 internal fn Placement.find(self, id: Str) -> Seated? {
   claim (result is not none) == @holds(id)
-  claim if result is some(Seated { item, slot, .. }) {
+  claim if result is some(Seated { item, baseline, slot }) {
     item.id == id
+      and identical(baseline, @baselines.first_where(other => other.id == id) else item)
       and 1 <= slot <= @slots.size
       and @slots[slot - 1] is some(held)
       and identical(held, item)
@@ -109,6 +110,12 @@ pub fn place(layout: Layout, items: [Item], previous: Placement?) -> Placement f
 
   claim if succeeds {
     result.overflow_is_rest_of(items) and result.overflow.all_distinct(id => id)
+  }
+
+  claim if succeeds {
+    every item in items {
+      every field: Field { not looks_edited(item, field, result) }
+    }
   }
 
   claim if succeeds and previous is some(before) {

@@ -66,8 +66,18 @@ pub fn origins(
     if is_exact { pair_if_free(edit found, from, to) }
   }
 
+  prove every from in 0..rows.size {
+    every to in 0..rows.size {
+      if is_sent_copy(sent, rows, from, to) { is_settled(found, :sent(from), to) }
+    }
+  }
+
+  spec as_sent = found
   pair_agreed_edits(edit found, items, sent, rows)
+  spec as_listed = found
   pair_unsent_copies(edit found, items, sent, rows)
+  proof stays_settled(as_listed, as_sent)
+  proof stays_settled(found, as_listed)
 
   // Without this step, the next takes a long search.
   prove are_exact(found, items, sent, rows) and every from in 0..rows.size {
@@ -80,7 +90,33 @@ pub fn origins(
 
   prove prefers_exact(found, items, sent, rows)
 
-  // Only partial matches are left.
+  prove every at in 0..rows.size {
+    if is_echo(sent, rows, at) { found[at] is some(:sent(from)) and from == at }
+  }
+
+  spec exact = found
+  pair_partial_matches(edit found, likenesses, items, whole_items, sent, rows, overwrite)
+  proof stays_settled(found, exact)
+  found
+}
+
+// Tries each weaker way to match on the rows that are left, from the strongest down.
+fn pair_partial_matches(
+  edit found: [Origin?],
+  likenesses: [Likeness],
+  items: [Item],
+  whole_items: [Item],
+  sent: Placement,
+  rows: [Item?],
+  overwrite: Overwrite,
+) {
+  require found.size == rows.size
+    and rows.size == sent.slots.size
+    and whole_items.size == items.size
+  proved require every pair in likenesses { is_evidence(pair, sent, rows) }
+  claim extends(found, old found) and fills_only_rows(found, old found, rows)
+  claim if are_valid(old found, items, sent) { are_valid(found, items, sent) }
+
   for Likeness { from, to, .. } in likenesses { pair_if_free(edit found, from, to) }
   lookalikes = unsent_lookalikes(items, whole_items, sent, rows, found)
   pair_unsent(edit found, lookalikes, sent.layout, rows, may_change: false)
@@ -94,8 +130,6 @@ pub fn origins(
       pair_if_free(edit found, to, to)
     }
   }
-
-  found
 }
 
 fn pair_if_free(edit found: [Origin?], from: Size, to: Size) {
@@ -391,6 +425,13 @@ fn pair_unsent(
   may_change: Bool,
 ) {
   require found.size == rows.size and rows.size == layout.slots.size
+  claim extends(found, old found) and fills_only_rows(found, old found, rows)
+  claim every at, origin in found {
+    origin == (old found)[at]
+      or (origin is some(:unsent(index))
+        and lookalikes.any(unsent => unsent.at == index)
+        and every other, rival in found { other == at or rival != origin })
+  }
 
   for to, returned in rows {
     if found[to] is none
@@ -611,6 +652,13 @@ spec fn extends(found: [Origin?], before: [Origin?]) -> Bool {
   found.size == before.size and every at, origin in before { origin is none or found[at] == origin }
 }
 
+// No empty row has gained an origin.
+spec fn fills_only_rows(found: [Origin?], before: [Origin?], rows: [Item?]) -> Bool {
+  found.size == rows.size
+    and before.size == rows.size
+    and every at, origin in found { rows[at] is not none or origin == before[at] }
+}
+
 spec fn are_unsent(lookalikes: [Unsent], items: [Item], sent: Placement) -> Bool {
   every unsent in lookalikes {
     unsent.at < items.size and not sent.holds(items[unsent.at].id)
@@ -641,6 +689,13 @@ spec fn is_evidence(pair: Likeness, sent: Placement, rows: [Item?]) -> Bool {
     and pair.shared_identifiers
       == sent.layout.columns.count(column => identifies(column, item, row))
     and pair.equal_columns == sent.layout.columns.count(column => agree(column, item, row))
+}
+
+proof fn stays_settled(found: [Origin?], before: [Origin?]) {
+  require extends(found, before)
+  claim every origin: Origin {
+    if before.has(origin) { found.has(origin) }
+  }
 }
 
 // Nothing can be more like an item, or a row, than its echo.

@@ -9,6 +9,8 @@ import ./merge_rules {
   is_old_or_added, report_alike, reports_added, reports_cleared, survives, is_update_of, three_way,
   values_clash, loses_no_cut_value_silently, spares_cut_values, clashes_with_deletion,
   clashes_with_edit, have_no_clash, is_promoted, is_outranked, reports_conflict, still_report,
+  blame_only_edits, blames_only_edit, is_fair_to, is_gain, is_missing_twin, is_promotion_of,
+  is_shared, reports_edits, still_list, has_twin, are_twins,
 }
 import ./placement { Placement, Seated }
 
@@ -105,8 +107,17 @@ pub fn reconcile(items: [Item], sent: Placement, returned: Placement, winner: Si
   claim every slot in returned.slots { is_listed_if_due(slot, items, result.items, sent, winner) }
   claim result.conflicts.is_empty() == have_no_clash(items, sent, returned)
   claim every ours in items {
-    if is_outranked(ours, items, sent, returned) {
-      has_id(result.items, ours.id) or reports_conflict(result.conflicts, ours.id)
+    if clashes_with_edit(ours, items, sent, returned) {
+      reports_conflict(result.conflicts, ours.id)
+    }
+  }
+
+  claim blame_only_edits(result.conflicts, items, sent)
+  claim every ours in items {
+    every kept in result.items {
+      if are_distinct and kept.id == ours.id and not sent.holds(ours.id) {
+        reports_edits(result.changes, kept, ours)
+      }
     }
   }
 
@@ -157,12 +168,22 @@ pub fn reconcile(items: [Item], sent: Placement, returned: Placement, winner: Si
     }
 
     invariant every item in items[..done] {
-      if is_outranked(item, items, sent, returned) {
-        has_id(merged, item.id) or reports_conflict(report.conflicts, item.id)
+      if clashes_with_edit(item, items, sent, returned) {
+        reports_conflict(report.conflicts, item.id)
+      }
+    }
+
+    invariant blame_only_edits(report.conflicts, items, sent)
+    invariant every item in items {
+      every kept in merged {
+        if are_distinct and kept.id == item.id and not sent.holds(item.id) {
+          reports_edits(report.changes, kept, item)
+        }
       }
     }
 
     outranked = top_promotion is some(priority) and priority > ours.priority
+    spec before = report
     kept = report.merge_item(
       ours,
       sent.find(ours.id),
@@ -172,11 +193,28 @@ pub fn reconcile(items: [Item], sent: Placement, returned: Placement, winner: Si
       outranked,
       twins.has(ours.id),
     )
+    prove report.conflicts.is_empty()
+          == (before.conflicts.is_empty() and not clashes_with_edit(ours, items, sent, returned))
+        and if clashes_with_edit(ours, items, sent, returned) {
+          reports_conflict(report.conflicts, ours.id)
+        } by {
+      unfold clashes_with_edit(ours, items, sent, returned)
+    }
+
+    prove kept is none or is_update_of(kept else ours, ours, sent, returned, winner) by {
+      unfold is_update_of(kept else ours, ours, sent, returned, winner)
+    }
+
+    prove every conflict in report.conflicts { blames_only_edit(conflict, items, sent) } by {
+      unfold blames_only_edit(conflict, items, sent)
+    }
+
     if kept is some(item) { merged.push(item) }
   }
 
   for at, slot in returned.slots {
     invariant every item in items { survives(item, sent, returned, merged) }
+    invariant blame_only_edits(report.conflicts, items, sent)
     invariant if are_distinct { merged.all_distinct(kept => kept.id) }
 
     invariant every kept in merged {
@@ -246,29 +284,62 @@ fn highest_promoted_priority(items: [Item], sent: Placement, returned: Placement
 
 // Returns the ids of the missing items that only a width makes the same as one that came back.
 fn missing_twins(sent: Placement, returned: Placement) -> List<Text> {
+  claim every id: Text { result.has(id) == is_missing_twin(id, sent, returned) }
+
   layout = sent.layout
   var twins = List<Text>()
   if layout.columns.all(column => column.form?.width is none) { return twins }
 
   var survivors = List<(Item, List<Text>)>()
-  for slot in sent.slots {
+  for done, slot in sent.slots {
+    invariant every (item, values) in survivors {
+      returned.holds(item.id)
+        and layout.are_sent_values(values, item)
+        and any other in sent.slots { identical(other, some(item)) }
+    }
+
+    invariant every earlier in sent.slots[..done] {
+      if earlier is some(item) and returned.holds(item.id) {
+        any pair in survivors { identical(pair.0, item) }
+      }
+    }
+
     if slot is some(item) and returned.find(item.id) is not none {
       survivors.push((item, layout.sent_values(item)))
     }
   }
 
-  for slot in sent.slots {
+  for done, slot in sent.slots {
+    invariant every id in twins { is_missing_twin(id, sent, returned) }
+    invariant every earlier in sent.slots[..done] {
+      if earlier is some(item) and not returned.holds(item.id) and has_twin(item, sent, returned) {
+        twins.has(item.id)
+      }
+    }
+
     item = slot else continue
     if returned.find(item.id) is not none { continue }
     values = layout.sent_values(item)
-    if survivors.any(
-      ((other, its_values)) => its_values == values and layout.differ_uncut(item, other)
-    ) {
-      twins.push(item.id)
+    is_twin =
+      survivors.any(((other, its_values)) => are_cut_alike(layout, item, values, other, its_values))
+    prove is_twin == has_twin(item, sent, returned)
+    prove is_twin == is_missing_twin(item.id, sent, returned) by {
+      unfold is_missing_twin(item.id, sent, returned)
     }
+
+    if is_twin { twins.push(item.id) }
   }
 
   twins
+}
+
+// Each item comes with its sent values, so that they aren't put in their forms for every pair.
+fn are_cut_alike(layout: Layout, a: Item, a_values: [Text], b: Item, b_values: [Text]) -> Bool {
+  claim if layout.are_sent_values(a_values, a) and layout.are_sent_values(b_values, b) {
+    result == are_twins(layout, a, b)
+  }
+
+  a_values == b_values and layout.differ_uncut(a, b)
 }
 
 type Report { winner: Side, changes: List<Change> = [], conflicts: List<Conflict> = [] }
@@ -280,7 +351,7 @@ fn Report.settle(edit self, take conflict: Conflict) -> Side {
 }
 
 // Returns what becomes of an item in the list, or none if it's deleted. It's `outranked` if the
-// merge promotes a higher priority, and `has_twin` if an item that was cut to its values came back.
+// merge promotes a higher priority, and `is_twin` if an item that was cut to its values came back.
 fn Report.merge_item(
   edit self,
   ours: Item,
@@ -289,22 +360,49 @@ fn Report.merge_item(
   layout: Layout,
   fields: [Field],
   outranked: Bool,
-  has_twin: Bool,
+  is_twin: Bool,
 ) -> Item? {
-  claim @winner == old @winner and still_report(@conflicts, old @conflicts)
-  claim if sent is none { result is some(item) and identical(item, ours) }
-  claim if sent is some(base) and returned is none {
-    (result is none) == (@winner == :theirs or not (outranked or differ(base.item, ours, fields)))
+  spec is_in_conflict = match (sent, returned) {
+    (none, _) => false
+    (some(base), none) => outranked or is_twin or differ(base.baseline, ours, fields)
+    (some(base), some(theirs)) => any field in fields {
+      values_clash(layout, field, base, ours.value(field), theirs.item.value(field))
+    }
   }
 
-  claim if outranked and result is none { reports_conflict(@conflicts, ours.id) }
+  claim @winner == old @winner and still_report(@conflicts, old @conflicts)
+  claim still_list(@changes, old @changes)
+  claim if fields.all_distinct(field => field)
+      and every field in fields { is_shared(layout, field) } {
+    every conflict in @conflicts {
+      (old @conflicts).has(conflict)
+        or (sent is some(base) and is_fair_to(conflict, ours, base.baseline, layout))
+    }
+  }
+
+  claim if sent is none {
+    result is some(item) and @conflicts == old @conflicts and reports_edits(@changes, item, ours)
+  }
+
+  claim if sent is none and returned is some(theirs) and result is some(item) {
+    has_gained(item, ours, theirs.item, layout, fields)
+  }
+
+  claim if sent is some(base) and returned is none {
+    (result is none)
+      == (@winner == :theirs or not (outranked or is_twin or differ(base.baseline, ours, fields)))
+  }
+
+  claim if fields.all_distinct(field => field) and is_in_conflict {
+    reports_conflict(@conflicts, ours.id)
+  }
 
   claim if returned is none and result is some(item) { identical(item, ours) }
   claim if fields.all_distinct(field => field)
       and sent is some(base)
       and returned is some(theirs)
       and result is some(item) {
-    has_merged(item, base.item, ours, theirs.item, layout, fields, @winner)
+    has_merged(item, base, ours, theirs.item, layout, fields, @winner)
   }
 
   claim if fields.all_distinct(field => field) and sent is some(base) and result is some(item) {
@@ -328,20 +426,7 @@ fn Report.merge_item(
   }
 
   claim if fields.all_distinct(field => field) {
-    @conflicts.is_empty()
-      == ((old @conflicts).is_empty() and match (sent, returned) {
-        (none, _) => true
-        (some(base), none) => not (outranked or differ(base.item, ours, fields))
-        (some(base), some(theirs)) => every field in fields {
-          not values_clash(
-            layout,
-            field,
-            base.item.value(field),
-            ours.value(field),
-            theirs.item.value(field),
-          )
-        }
-      })
+    @conflicts.is_empty() == ((old @conflicts).is_empty() and not is_in_conflict)
   }
 
   base = sent else {
@@ -354,7 +439,7 @@ fn Report.merge_item(
       if @settle(:we_changed_they_cleared(ours.id)) == :ours { return ours }
     } else if outranked {
       if @settle(:maybe_displaced(ours.id)) == :ours { return ours }
-    } else if has_twin {
+    } else if is_twin {
       if @settle(:we_cut_they_cleared(ours.id)) == :ours { return ours }
     }
 
@@ -366,16 +451,10 @@ fn Report.merge_item(
   var item = ours
   for done, field in fields {
     invariant if fields.all_distinct(other => other) {
-      has_merged(item, base.item, ours, theirs.item, layout, fields[..done], @winner)
+      has_merged(item, base, ours, theirs.item, layout, fields[..done], @winner)
         and @conflicts.is_empty()
           == ((old @conflicts).is_empty() and every earlier in fields[..done] {
-            not values_clash(
-              layout,
-              earlier,
-              base.item.value(earlier),
-              ours.value(earlier),
-              theirs.item.value(earlier),
-            )
+            not values_clash(layout, earlier, base, ours.value(earlier), theirs.item.value(earlier))
           })
     }
 
@@ -384,14 +463,14 @@ fn Report.merge_item(
         or (@winner == :theirs and reports_conflict(@conflicts, ours.id))
     }
 
-    @merge_field(
-      edit item,
-      layout,
-      field,
-      base.item.value(field),
-      base.baseline.value(field),
-      theirs.item.value(field),
-    )
+    invariant every earlier in fields[..done] {
+      if fields.all_distinct(other => other)
+          and values_clash(layout, earlier, base, ours.value(earlier), theirs.item.value(earlier)) {
+        reports_conflict(@conflicts, ours.id)
+      }
+    }
+
+    @merge_field(edit item, layout, field, base, theirs.item.value(field))
   }
 
   item
@@ -399,9 +478,16 @@ fn Report.merge_item(
 
 // Returns what becomes of an item that the partner typed in without having been sent it.
 fn Report.promote(edit self, ours: Item, theirs: Seated, layout: Layout, fields: [Field]) -> Item {
+  claim @winner == old @winner and @conflicts == old @conflicts
+  claim still_list(@changes, old @changes) and report_alike(@changes, old @changes)
+  claim has_gained(result, ours, theirs.item, layout, fields)
+    and reports_edits(@changes, result, ours)
+
   @changes.push(:promoted(ours.id, theirs.slot))
   var item = ours
-  for field in fields {
+  for done, field in fields {
+    invariant has_gained(item, ours, theirs.item, layout, fields[..done])
+
     value = theirs.item.value(field)
     if promotion_sets(layout, field, ours.value(field), value) {
       @changes.push(:changed(ours.id, field, ours.value(field), value))
@@ -415,14 +501,27 @@ fn Report.promote(edit self, ours: Item, theirs: Seated, layout: Layout, fields:
 // The partner never had the item from us, so it can only fill in a blank, or swap the kind for one
 // that it can't tell from ours.
 fn promotion_sets(layout: Layout, field: Field, ours: Str, theirs: Str) -> Bool {
+  claim result == is_gain(layout, field, ours, theirs)
+
   if theirs == "" or theirs == ours { return false }
   ours == "" or (field == :kind and share_a_code(layout.codes(), ours, theirs))
+}
+
+// `item` is `ours`, with what it gains in just these fields.
+spec fn has_gained(item: Item, ours: Item, theirs: Item, layout: Layout, fields: [Field]) -> Bool {
+  item.id == ours.id and item.priority == ours.priority and every field: Field {
+    if fields.has(field) and is_gain(layout, field, ours.value(field), theirs.value(field)) {
+      item.value(field) == theirs.value(field)
+    } else {
+      is_same_field(item, ours, field)
+    }
+  }
 }
 
 // `item` is `ours`, with just these fields merged.
 spec fn has_merged(
   item: Item,
-  base: Item,
+  base: Seated,
   ours: Item,
   theirs: Item,
   layout: Layout,
@@ -431,14 +530,8 @@ spec fn has_merged(
 ) -> Bool {
   item.priority == ours.priority and every field: Field {
     if fields.has(field) {
-      item.value(field) == three_way(
-        layout,
-        field,
-        base.value(field),
-        ours.value(field),
-        theirs.value(field),
-        winner,
-      )
+      item.value(field)
+        == three_way(layout, field, base, ours.value(field), theirs.value(field), winner)
     } else {
       is_same_field(item, ours, field)
     }
@@ -450,18 +543,26 @@ fn Report.merge_field(
   edit item: Item,
   layout: Layout,
   field: Field,
-  base: Str,
-  baseline: Str,
+  base: Seated,
   theirs: Str,
 ) {
   claim @winner == old @winner and item.priority == old item.priority
-  claim still_report(@conflicts, old @conflicts)
+  claim still_report(@conflicts, old @conflicts) and still_list(@changes, old @changes)
+  claim every conflict in @conflicts {
+    (old @conflicts).has(conflict)
+      or not is_shared(layout, field)
+      or is_fair_to(conflict, old item, base.baseline, layout)
+  }
+
   claim if theirs == "" or not theirs.is_blank() {
     item.value(field) == three_way(layout, field, base, (old item).value(field), theirs, @winner)
   }
 
   claim every other: Field { other == field or is_same_field(item, old item, other) }
-  claim if theirs == base { identical(item, old item) and identical(self, old self) }
+  claim if theirs == base.item.value(field) {
+    identical(item, old item) and identical(self, old self)
+  }
+
   claim item.id == old item.id and report_alike(@changes, old @changes)
   claim @conflicts.is_empty()
     == ((old @conflicts).is_empty()
@@ -470,11 +571,11 @@ fn Report.merge_field(
     reports_conflict(@conflicts, item.id)
   }
 
-  ours = item.value(field)
-  if theirs == base or theirs == ours { return }
-  if ours != baseline {
+  (sent, ours) = (base.item.value(field), item.value(field))
+  if theirs == sent or theirs == ours { return }
+  if ours != base.baseline.value(field) {
     if @settle(:both_changed(item.id, field, ours, theirs)) == :ours { return }
-  } else if theirs != "" and layout.cuts(field, base) {
+  } else if theirs != "" and layout.cuts(field, sent) {
     if @settle(:we_cut_they_changed(item.id, field, ours, theirs)) == :ours { return }
   }
 
