@@ -110,34 +110,37 @@ spec fn next_value(before: Seated?, kept: Item, theirs: Item, field: Field) -> S
 // With these baselines, a merge only makes a value look edited by keeping our side of a conflict.
 pub proof fn only_conflicts_look_edited(
   items: [Item],
-  kept: Item,
   merged: [Item],
   sent: Placement,
   placement: Placement,
   winner: Side,
-  field: Field,
 ) {
-  require identical(placement.layout, sent.layout) and any item in merged { identical(item, kept) }
+  require identical(placement.layout, sent.layout)
   require are_next_baselines(placement.baselines, merged, sent, placement.slots)
-  require has_id(items, kept.id)
-    or any slot in placement.slots { slot is some(theirs) and identical(theirs, kept) }
-  require every ours in items {
-    if kept.id == ours.id { is_update_of(kept, ours, sent, placement, winner) }
+  require every kept in merged {
+    has_id(items, kept.id)
+      or any slot in placement.slots { slot is some(theirs) and identical(theirs, kept) }
   }
 
-  claim if looks_edited(kept, field, placement) {
-    any ours in items {
-      ours.id == kept.id
-        and (looks_edited(ours, field, sent)
-          or (winner == :ours and clashes_with_edit(ours, items, sent, placement)))
+  require every ours in items {
+    every kept in merged {
+      if kept.id == ours.id { is_update_of(kept, ours, sent, placement, winner) }
     }
   }
 
-  if looks_edited(kept, field, placement) and placement.find(kept.id) is some(theirs) {
-    prove kept.value(field) != next_value(sent.find(kept.id), kept, theirs.item, field)
-    prove has_id(items, kept.id)
-    if items.first_where(item => item.id == kept.id) is some(ours) {
-      prove is_update_of(kept, ours, sent, placement, winner)
+  claim every kept in merged {
+    every field: Field {
+      if looks_edited(kept, field, placement) {
+        any ours in items {
+          ours.id == kept.id
+            and (looks_edited(ours, field, sent)
+              or (winner == :ours and clashes_with_edit(ours, items, sent, placement)))
+        }
+      }
+    }
+  } by {
+    if looks_edited(kept, field, placement) and placement.find(kept.id) is some(theirs) {
+      prove kept.value(field) != next_value(sent.find(kept.id), kept, theirs.item, field)
     }
   }
 }

@@ -8,13 +8,12 @@ import ./by_form {
 import ./codes {
   KindCode, accepted_kind, can_mean, has_no_blank, given_kind, is_given_kind, stands_for,
 }
-import ./item { DuplicateId, Field, Item, distinct_ids, unless_blank }
+import ./item { DuplicateId, Item, distinct_ids, unless_blank }
 import ./layout { Column, Layout, Slot }
 import ./merge_rules {
   are_alike, hold_the_same, has_id, has_value, has_whole_values, is_whole_value, is_all_unedited,
   is_read_from, is_unedited, matches_id, matches_missing_item, matches, is_seated, has_due_kind,
-  our_kind, is_to_be_deleted, looks_edited, is_update_of, clashes_with_edit, is_missing_twin,
-  have_no_clash,
+  our_kind, is_to_be_deleted, is_update_of, clashes_with_edit, is_missing_twin, have_no_clash,
 }
 import ./placement { Placement, has_no_id_twice }
 import ./recognize { Origin, Overwrite, allows_kind, is_copy }
@@ -68,32 +67,8 @@ pub fn merge<E>(
   baselines = next_baselines(outcome.items, sent, returned)
   placement = Placement.of_slots(sent.layout, returned, outcome.items, baselines)
   proof only_slots_matter(items, outcome.items, sent, theirs, placement, winner)
-  prove every kept in outcome.items {
-    every field: Field {
-      if looks_edited(kept, field, placement) {
-        any ours in items {
-          ours.id == kept.id
-            and (looks_edited(ours, field, sent)
-              or (winner == :ours and clashes_with_edit(ours, items, sent, placement)))
-        }
-      }
-    }
-  } by {
-    only_conflicts_look_edited(items, kept, outcome.items, sent, placement, winner, field)
-  }
-
-  prove every at, slot in sent.slots {
-    every ours in items {
-      if hold_the_same(sent.layout, slot, placement.slots[at])
-          and slot is some(base)
-          and base.id == ours.id {
-        any kept in outcome.items { identical(kept, ours) }
-      }
-    }
-  } by {
-    unedited_item_is_kept(ours, outcome.items, sent, placement, winner, at)
-  }
-
+  proof only_conflicts_look_edited(items, outcome.items, sent, placement, winner)
+  proof unedited_items_are_kept(items, outcome.items, sent, placement, winner)
   Merged { items: outcome.items, placement, changes: outcome.changes, conflicts: outcome.conflicts }
 }
 
@@ -431,13 +406,6 @@ proof fn only_slots_matter(
   }
 
   prove every ours in items {
-    (returned.find(ours.id) is none) == (placement.find(ours.id) is none)
-      and if returned.find(ours.id) is some(first) and placement.find(ours.id) is some(second) {
-        identical(first.item, second.item)
-      }
-  }
-
-  prove every ours in items {
     is_missing_twin(ours.id, sent, returned) == is_missing_twin(ours.id, sent, placement)
   }
 
@@ -447,24 +415,29 @@ proof fn only_slots_matter(
   }
 }
 
-proof fn unedited_item_is_kept(
-  ours: Item,
+proof fn unedited_items_are_kept(
+  items: [Item],
   merged: [Item],
   sent: Placement,
   placement: Placement,
   winner: Side,
-  at: Int,
 ) {
-  require 0 <= at < sent.slots.size and at < placement.slots.size
-  require not placement.holds(ours.id) or has_id(merged, ours.id)
-  require every kept in merged {
-    if kept.id == ours.id { is_update_of(kept, ours, sent, placement, winner) }
+  require placement.slots.size == sent.slots.size
+  require every ours in items { not placement.holds(ours.id) or has_id(merged, ours.id) }
+  require every ours in items {
+    every kept in merged {
+      if kept.id == ours.id { is_update_of(kept, ours, sent, placement, winner) }
+    }
   }
 
-  claim if hold_the_same(sent.layout, sent.slots[at], placement.slots[at])
-      and sent.slots[at] is some(base)
-      and base.id == ours.id {
-    any kept in merged { identical(kept, ours) }
+  claim every at, slot in sent.slots {
+    every ours in items {
+      if hold_the_same(sent.layout, slot, placement.slots[at])
+          and slot is some(base)
+          and base.id == ours.id {
+        any kept in merged { identical(kept, ours) }
+      }
+    }
   }
 }
 

@@ -58,7 +58,6 @@ pub fn origins(
       if pair.from == pair.to and is_echo(sent, rows, pair.to) { found[pair.to] == :sent(pair.to) }
     }
 
-    invariant are_exact(found, items, sent, rows)
     invariant every pair in likenesses[..done] {
       if pair.is_exact { is_settled(found, :sent(pair.from), pair.to) }
     }
@@ -77,7 +76,6 @@ pub fn origins(
   spec as_listed = found
   pair_unsent_copies(edit found, items, sent, rows)
   proof stays_settled(as_listed, as_sent)
-  proof stays_settled(found, as_listed)
 
   // Without this step, the next takes a long search.
   prove are_exact(found, items, sent, rows) and every from in 0..rows.size {
@@ -88,11 +86,8 @@ pub fn origins(
     }
   }
 
+  // Every exact match has been made, and the partial ones only fill rows that are still free.
   prove prefers_exact(found, items, sent, rows)
-
-  prove every at in 0..rows.size {
-    if is_echo(sent, rows, at) { found[at] is some(:sent(from)) and from == at }
-  }
 
   spec exact = found
   pair_partial_matches(edit found, likenesses, items, whole_items, sent, rows, overwrite)

@@ -10,7 +10,7 @@ import ./merge_rules {
   values_clash, loses_no_cut_value_silently, spares_cut_values, clashes_with_deletion,
   clashes_with_edit, have_no_clash, is_promoted, is_outranked, reports_conflict, still_report,
   blame_only_edits, blames_only_edit, is_fair_to, is_gain, is_missing_twin, is_promotion_of,
-  is_shared, reports_edits, still_list, has_twin, are_twins,
+  is_shared, reports_edits, still_list, are_twins,
 }
 import ./placement { Placement, Seated }
 
@@ -309,25 +309,15 @@ fn missing_twins(sent: Placement, returned: Placement) -> List<Text> {
     }
   }
 
-  for done, slot in sent.slots {
+  for slot in sent.slots {
     invariant every id in twins { is_missing_twin(id, sent, returned) }
-    invariant every earlier in sent.slots[..done] {
-      if earlier is some(item) and not returned.holds(item.id) and has_twin(item, sent, returned) {
-        twins.has(item.id)
-      }
-    }
 
     item = slot else continue
     if returned.find(item.id) is not none { continue }
     values = layout.sent_values(item)
-    is_twin =
-      survivors.any(((other, its_values)) => are_cut_alike(layout, item, values, other, its_values))
-    prove is_twin == has_twin(item, sent, returned)
-    prove is_twin == is_missing_twin(item.id, sent, returned) by {
-      unfold is_missing_twin(item.id, sent, returned)
+    if survivors.any(((other, sent_as)) => are_cut_alike(layout, item, values, other, sent_as)) {
+      twins.push(item.id)
     }
-
-    if is_twin { twins.push(item.id) }
   }
 
   twins
@@ -485,9 +475,7 @@ fn Report.promote(edit self, ours: Item, theirs: Seated, layout: Layout, fields:
 
   @changes.push(:promoted(ours.id, theirs.slot))
   var item = ours
-  for done, field in fields {
-    invariant has_gained(item, ours, theirs.item, layout, fields[..done])
-
+  for field in fields {
     value = theirs.item.value(field)
     if promotion_sets(layout, field, ours.value(field), value) {
       @changes.push(:changed(ours.id, field, ours.value(field), value))
