@@ -18,7 +18,7 @@
 11. A merge that promotes an item never deletes one of lower priority, unless I picked `:theirs` and the conflict is reported.
 12. A slot that exactly matches one of my items is never taken for one that it doesn't match, unless the matching item turned up elsewhere or its kind rules that slot out.
 13. A slot whose values all come back alike to those sent changes nothing in its item, and a whole record like that changes nothing in my list.
-14. A value that was sent cut is never replaced by a non-blank one of the partner's, unless I picked `:theirs` and the conflict is reported.
+14. While an item stays in the list, a value of it that was sent cut is never replaced by a non-blank one, unless I picked `:theirs` and the conflict is reported. But an edit that's taken for a new item clears the old one, as with `overwrite: :new_item`, and a cut value doesn't make that a conflict.
 15. No value is sent wider than its column's width.
 16. An item whose kind is in the table is always sent with that kind's code.
 17. When only a width hides which of two items the partner removed, neither is deleted unless I picked `:theirs` and the conflict is reported.
