@@ -44,3 +44,11 @@ test "a form reads back from JSON" {
   form = each(Form(), Form(:lower, "é+\"1", true, 8))
   expect json.decode<Form>(json.encode(form)) == form
 }
+
+test "values differ uncut just if the form's other parts leave them different" {
+  form = Form(:upper, "ABC ", width: 1)
+  expect form.differ_uncut("ab", "ac") and form.differ_uncut(" a", "")
+  expect not form.differ_uncut("ab", "A-B")
+  expect not form.differ_uncut("x y", "x  y")
+  expect not Form(trims: true, width: 1).differ_uncut("ab", " ab ")
+}

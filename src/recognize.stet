@@ -22,7 +22,7 @@ type Likeness {
   fits_slot: Bool,
 }
 
-// An item that wasn't sent, and its place in the list.
+// An item that wasn't sent, with its place in the list, its values' forms and its whole values.
 type Unsent { at: Size, item: read Item, whole: read Item }
 
 // Returns each row's origin, or none if it's empty or new. No two rows get the same one. Every

@@ -8,9 +8,9 @@ import ./merge_rules {
   all_hold_the_same, is_listed_if_due, is_to_be_deleted, has_id, is_kept_or_cleared,
   is_old_or_added, report_alike, reports_added, reports_cleared, survives, is_update_of, three_way,
   values_clash, loses_no_cut_value_silently, spares_cut_values, clashes_with_deletion,
-  clashes_with_edit, have_no_clash, is_promoted, is_outranked, reports_conflict, still_report,
-  blame_only_edits, blames_only_edit, is_fair_to, is_gain, is_missing_twin, is_promotion_of,
-  is_shared, reports_edits, still_list, are_twins,
+  clashes_with_edit, have_no_clash, is_promoted, reports_conflict, still_report, blame_only_edits,
+  blames_only_edit, is_fair_to, is_gain, is_missing_twin, is_shared, reports_edits, still_list,
+  are_twins,
 }
 import ./placement { Placement, Seated }
 

@@ -1,7 +1,7 @@
 // The partner corrects a person's number, so that only the name shows who it is.
 
 import random
-import slots { Column, Form, Item, Layout, MergeOptions, Merged, Overwrite, merge, numbered, place }
+import slots { Column, Form, Layout, MergeOptions, Merged, Overwrite, merge, numbered, place }
 import ./people { ann, bob, cy, merge_edits, person, send, typed }
 
 fn merge_people(edits: [(Text, Text)], overwrite: Overwrite) -> Merged {
