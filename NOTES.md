@@ -33,7 +33,7 @@ Forms:
 
 Codes, with a table of mobile M and cell M as the example:
 - The partner only gives an item a code if the item is new, or wasn't sent with that code. So a cell that comes back as M is still a cell, even if it was moved or edited, and so is an item whose kind is "M" still an "M". Rule 7 needs that for an unedited slot.
-- The exception is an item that's moved or promoted to a slot that doesn't accept its kind, but accepts another with its code. It takes the first of those, as a mobile does in a slot for cell. It keeps its kind wherever it would if the record gave none.
+- The exception is an item that's moved or promoted to a slot that doesn't accept its kind, but accepts another with its code. It takes the first of those, as a mobile does in a slot for cell. A moved one keeps its kind wherever it would if the record gave none.
 - If the partner gives an item the code of the kind that we've since given it, our kind stays, with no conflict or change of kind. That holds even in a slot that's reserved for another kind with that code.
 - In matching slots to items, a code equals every kind that's sent as that code. So an overflow cell that's typed in with M is promoted, and stays a cell. Text that isn't a code only equals that very kind, so "cell" doesn't match a mobile.
 - Text that's both a code and a kind is read as the code.
