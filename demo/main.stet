@@ -4,7 +4,7 @@ import json
 import slots { Column, Item, Layout, Placement, numbered }
 import uuid
 
-fn phone(id: Str, kind: Str, number: Str, priority: Int = 0) -> Item {
+fn phone(id: Str, number: Str, kind: Str, priority: Int = 0) -> Item {
   Item { id, kind, priority, fields: Map.of_pairs([("number", number)]) }
 }
 
@@ -17,10 +17,10 @@ fn main() {
   columns = [Column("number", numbered("phone#", 3), :identifying)]
   layout = Layout([:open, :open, :reserved(["fax"])], columns)
   items = [
-    phone("home", "voice", "555-0101"),
-    phone("mobile", "voice", "555-0102", priority: 1),
-    phone("cabin", "voice", "555-0103"),
-    phone("fax", "fax", "555-0104"),
+    phone("home", "555-0101", "voice"),
+    phone("mobile", "555-0102", "voice", priority: 1),
+    phone("cabin", "555-0103", "voice"),
+    phone("fax", "555-0104", "fax"),
   ]
 
   placement = slots.place(layout, items, none)

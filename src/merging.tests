@@ -17,8 +17,8 @@ fn merge_book(edits: [(Text, Text)], options: MergeOptions = MergeOptions {}) ->
 
 test "a changed item keeps its id, its priority and the fields that weren't sent" {
   merged = merge_book([("phone1", "9")])
-  expect merged.items == [with_field(book()[0], "number", "9"), book()[1], book()[2]]
-  expect merged.changes == [:changed("a", :named("number"), "1", "9")]
+  expect merged.items == [with_field(book()[0], "phone", "9"), book()[1], book()[2]]
+  expect merged.changes == [:changed("a", :named("phone"), "1", "9")]
 }
 
 test "a swap leaves the list alone, and the next placement keeps it" {
@@ -122,7 +122,7 @@ test "a conflict is refused until the caller picks a side" {
   items = [phone("a", "8")]
   record: Record = Map.of_pairs([("phone1", "9")])
   expect merge(items, sent_book(), record, () => "new") fails Conflicted {
-    conflicts: [:both_changed("a", :named("number"), "8", "9")],
+    conflicts: [:both_changed("a", :named("phone"), "8", "9")],
   }
 
   (winner, number) = each((Side.ours, "8"), (Side.theirs, "9"))
@@ -160,7 +160,7 @@ test "a failure to make an id reaches the caller" {
 }
 
 test "a refusal's message says what's wrong, and leaves out the items' values" {
-  refusal = Conflicted { conflicts: [:both_changed("a", :named("number"), "555-0101", "555-0102")] }
+  refusal = Conflicted { conflicts: [:both_changed("a", :named("phone"), "555-0101", "555-0102")] }
   expect "{refusal}" == "the record has 1 conflict with changes to the list"
   expect "{DuplicateId { id: "a" }}" == "more than one item has the id a"
 }

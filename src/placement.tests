@@ -86,7 +86,7 @@ test "a saved placement that's been damaged is refused" {
     (`"phone1",`, ""),
     ("phone2", "phone1"),
     // An unedited record would delete an item that has nothing to show.
-    (`"number":"1"`, `"number":" "`),
+    (`"phone":"1"`, `"phone":" "`),
   )
 
   expect saved.contains(good)

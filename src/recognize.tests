@@ -130,15 +130,15 @@ test "a shared identifying value outweighs more equal columns" {
   layout = Layout(
     [:open, :open],
     [
-      Column("number", numbered("phone#", 2), :identifying),
+      Column("phone", numbered("phone#", 2), :identifying),
       Column("email", numbered("email#", 2), :identifying),
       Column("name", numbered("name#", 2)),
       Column("country", numbered("country#", 2)),
     ],
   )
 
-  ann = with_field(contact("a", "Ann", "a@x"), "number", "100")
-  bob = with_field(contact("b", "Bob", "b@x"), "number", "100")
+  ann = with_field(contact("a", "Ann", "a@x"), "phone", "100")
+  bob = with_field(contact("b", "Bob", "b@x"), "phone", "100")
 
   // The row is in Bob's slot, and has three of his values but only two of Ann's.
   ann_abroad = with_field(ann, "country", "AU")

@@ -11,8 +11,8 @@ fn outcome(ours: [Item], theirs: [Item], winner: Side) -> Outcome {
 test "edits to different fields are both kept" {
   ours = with_field(phone("a", "1"), "ext", "7")
   expect outcome([ours], [phone("a", "2")], each(Side.all)) == Outcome {
-    items: [with_field(ours, "number", "2")],
-    changes: [:changed("a", :named("number"), "1", "2")],
+    items: [with_field(ours, "phone", "2")],
+    changes: [:changed("a", :named("phone"), "1", "2")],
   }
 }
 
@@ -29,12 +29,12 @@ test "an echo doesn't undo our edit or our deletion" {
 }
 
 test "both sides changed one field" {
-  conflicts: List<Conflict> = [:both_changed("a", :named("number"), "2", "3")]
+  conflicts: List<Conflict> = [:both_changed("a", :named("phone"), "2", "3")]
   expect outcome([phone("a", "2")], [phone("a", "3")], :ours)
     == Outcome { items: [phone("a", "2")], conflicts }
   expect outcome([phone("a", "2")], [phone("a", "3")], :theirs) == Outcome {
     items: [phone("a", "3")],
-    changes: [:changed("a", :named("number"), "2", "3")],
+    changes: [:changed("a", :named("phone"), "2", "3")],
     conflicts,
   }
 }

@@ -1,18 +1,18 @@
-// A phone book for the other tests.
+// Phone numbers and their layouts, for the tests here and in tests/.
 
 import ./item { Item }
 import ./layout { Column, Layout, Slot, numbered }
 import ./placement { Placement }
 
 pub fn phone(id: Str, number: Str, kind: Str = "home", priority: Int = 0) -> Item {
-  Item { id, kind, priority, fields: Map.of_pairs([("number", number)]) }
+  Item { id, kind, priority, fields: Map.of_pairs([("phone", number)]) }
 }
 
 pub fn only(kind: Str) -> Slot { :reserved([kind]) }
 
 // Has just phone1, phone2 and so on.
 pub fn phone_layout(slots: [Slot]) -> Layout {
-  Layout(slots, [Column("number", numbered("phone#", slots.size), :identifying)])
+  Layout(slots, [Column("phone", numbered("phone#", slots.size), :identifying)])
 }
 
 // Writes the slots and then the overflow, as in "a - c | b d".
@@ -25,7 +25,7 @@ pub fn picture(placement: Placement) -> Text {
 // Has phone1, ext1 and type1, and so on.
 pub fn detailed_layout(slots: [Slot]) -> Layout {
   Layout(slots, [
-    Column("number", numbered("phone#", slots.size), :identifying),
+    Column("phone", numbered("phone#", slots.size), :identifying),
     Column("ext", numbered("ext#", slots.size), :incidental),
     Column.for_kind(numbered("type#", slots.size)),
   ])

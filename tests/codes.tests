@@ -5,16 +5,13 @@ import random
 import slots {
   Column, Conflicted, Item, Layout, MergeOptions, Merged, Placement, Record, merge, numbered, place,
 }
+import /src/samples { phone }
 
-fn phone(id: Str, kind: Str, number: Str) -> Item {
-  Item { id, kind, fields: Map.of_pairs([("phone", number)]) }
-}
-
-const a = phone("a", "mobile", "101")
-const b = phone("b", "home", "102")
-const c = phone("c", "fax", "103")
-const d = phone("d", "cell", "104")
-const e = phone("e", "work", "105")
+const a = phone("a", "101", "mobile")
+const b = phone("b", "102", "home")
+const c = phone("c", "103", "fax")
+const d = phone("d", "104", "cell")
+const e = phone("e", "105", "work")
 
 const codes: List<(Text, Text)> = [("mobile", "M"), ("cell", "M"), ("home", "H"), ("fax", "F")]
 
@@ -81,14 +78,14 @@ fn changes_nothing(merged: Merged, items: [Item]) -> Bool {
 }
 
 test "a code that comes back as it was sent changes nothing, whichever kind it was sent for" {
-  items = [phone("x", each("mobile", "cell", "M"), "104")]
+  items = [phone("x", "104", each("mobile", "cell", "M"))]
   placement = place(layout(), items, none)
   merged = merge(items, placement, each(placement.record(), Record()), () => "new")
   expect changes_nothing(merged, items) and merged.placement == placement
 }
 
 test "an unedited slot keeps its cell, though a mobile with the same number overflowed" {
-  items = [d, b, phone("x", "mobile", "104")]
+  items = [d, b, phone("x", "104", "mobile")]
   expect changes_nothing(merge_edits(items, place(layout(), items, none), []), items)
 }
 
@@ -98,7 +95,7 @@ test "a cell stays a cell when its number is edited" {
 }
 
 test "a code that comes back as it was sent doesn't undo our change of kind, or our deletion" {
-  items: List<Item> = each([phone("d", "work", "104")], [phone("d", "mobile", "104")], [])
+  items: List<Item> = each([phone("d", "104", "work")], [phone("d", "104", "mobile")], [])
   expect changes_nothing(merge_edits(items, place(layout(), [d], none), []), items)
 }
 
@@ -112,7 +109,7 @@ test "items that swap slots keep their kinds" {
 }
 
 test "items with one number are told apart by their codes" {
-  items = [d, phone("x", "home", "104")]
+  items = [d, phone("x", "104", "home")]
   merged = merge_edits(items, place(layout(), items, none), typed(1, "H", "104") + typed(2, "", ""))
   expect merged.changes == [:cleared("d", 1), :moved("x", 2, 1)]
 }
@@ -148,7 +145,7 @@ test "another code gives an item the first kind that has it" {
   placement = each(sent(), json.decode<Placement>(json.encode(sent())))
   merged = merge_edits([a, b, c], placement, [("kind2", "M")])
   expect merged.changes == [:changed("b", :kind, "home", "mobile")]
-  expect merged.items == [a, phone("b", "mobile", "102"), c]
+  expect merged.items == [a, phone("b", "102", "mobile"), c]
 }
 
 test "an added item gets the first kind with its code that the slot accepts, or else the first" {
@@ -159,7 +156,7 @@ test "an added item gets the first kind with its code that the slot accepts, or 
     new_kind: each("", "cell", "M"),
   })
 
-  expect merged.items == [a, phone("new", kind, "106")] and merged.changes == [:added("new", slot)]
+  expect merged.items == [a, phone("new", "106", kind)] and merged.changes == [:added("new", slot)]
   expect place(placement.layout, merged.items, merged.placement).slot_of("new") == next_slot
 }
 
@@ -170,13 +167,13 @@ test "it's the table's order that counts, and not the slot's" {
 }
 
 test "a conflict over a code gives our kinds" {
-  expect merge_edits([a, phone("b", "work", "102"), c], sent(), [("kind2", "M")]) fails Conflicted {
+  expect merge_edits([a, phone("b", "102", "work"), c], sent(), [("kind2", "M")]) fails Conflicted {
     conflicts: [:both_changed("b", :kind, "work", "mobile")],
   }
 }
 
 test "a code for the kind that we've given the item too changes nothing" {
-  items = [a, phone("b", each("mobile", "cell", "M"), "102"), c]
+  items = [a, phone("b", "102", each("mobile", "cell", "M")), c]
   expect changes_nothing(merge_edits(items, sent(), [("kind2", "M")]), items)
 }
 
@@ -185,25 +182,25 @@ test "an item that's moved to a reserved slot with its code only takes a kind th
   expect merge_edits([a], place(layout(["fax", "cell"]), [a], none), move).changes
     == [:moved("a", 1, 3), :changed("a", :kind, "mobile", "cell")]
 
-  cell = phone("a", "cell", "101")
+  cell = phone("a", "101", "cell")
   expect merge_edits([cell], place(layout(), [cell], none), move).changes == [:moved("a", 1, 3)]
 }
 
 test "such a move doesn't undo our deletion, or our change to a kind that fits there" {
-  items: List<Item> = each([], [phone("a", "fax", "101")])
+  items: List<Item> = each([], [phone("a", "101", "fax")])
   placement = place(layout(["fax", "cell"]), [a], none)
   merged = merge_edits(items, placement, typed(1, "", "") + typed(3, "M", "101"))
   expect merged.items == items and merged.conflicts == []
 }
 
 test "of two overflow items with one number and code, a reserved slot promotes the one it accepts" {
-  items = [a, b, phone("x", "mobile", "104"), d]
+  items = [a, b, phone("x", "104", "mobile"), d]
   placement = place(layout(["cell"]), [a, b], none)
   expect merge_edits(items, placement, typed(3, "M", "104")).changes == [:promoted("d", 3)]
 }
 
-const home = phone("a", "home", "101")
-const mobile = phone("d", "mobile", "104")
+const home = phone("a", "101", "home")
+const mobile = phone("d", "104", "mobile")
 
 // Slot 1 has the home, slot 2 is for a cell, and the mobile overflows.
 fn sent_without_mobile() -> Placement {
@@ -223,7 +220,7 @@ test "an overflow mobile that's typed into a slot for cell is promoted, and beco
 
 test "with no code, that number is added as a cell, and the mobile is left alone" {
   expect merge_edits([home, mobile], sent_without_mobile(), typed(2, "", "104")).items
-    == [home, mobile, phone("new", "cell", "104")]
+    == [home, mobile, phone("new", "104", "cell")]
 }
 
 test "the code of the kind that we've since given an item leaves that kind, whoever wins" {
@@ -249,7 +246,7 @@ test "text that's both a code and a kind is read as the code" {
     [:open],
     [Column.for_kind(["kind1"], [("1", "2"), ("2", "1")]), Column("phone", ["phone1"])],
   )
-  items = [phone("x", "1", "101")]
+  items = [phone("x", "101", "1")]
   placement = place(crossed, items, none)
   expect placement.record().get("kind1") == "2"
   expect changes_nothing(merge_edits(items, placement, []), items)
@@ -262,7 +259,7 @@ test "a partner that only drops and reorders items never changes a kind" (seed: 
   open = Layout([:open, :open, :open], layout().columns)
   for _ in 0..50 {
     items = List.filled_by(3 + rng.below(4), n => {
-      phone("item{n}", ["mobile", "cell", "home", "work", "M", ""][rng.below(6)], "10{n}")
+      phone("item{n}", "10{n}", ["mobile", "cell", "home", "work", "M", ""][rng.below(6)])
     })
 
     placement = place(open, items, none)
@@ -281,7 +278,7 @@ test "an item that's put in any slot with its code ends the same, sent or not" (
   kinds: List<Text> = ["mobile", "cell", "home", "fax", "work", "M"]
   for _ in 0..50 {
     reserved = layout(kinds.filter(_ => rng.below(3) == 0))
-    items = [phone("x", kinds[rng.below(kinds.size)], "101")]
+    items = [phone("x", "101", kinds[rng.below(kinds.size)])]
     in_slot_1 = place(reserved, items, place(layout([]), items, none))
     code = in_slot_1.record().get("kind1") else panic("the record has every key")
     edits = typed(1, "", "") + typed(2 + rng.below(2), code, "101")

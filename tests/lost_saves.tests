@@ -1,18 +1,8 @@
 // A send arrives, but its placement isn't saved, so the record is merged with the one before it.
 
 import random
-import slots {
-  Column, Conflicted, Item, Layout, MergeOptions, Merged, Record, Side, Slot, merge, numbered,
-  place,
-}
-
-fn phone_layout(rules: [Slot]) -> Layout {
-  Layout(rules, [Column("phone", numbered("phone#", rules.size), :identifying)])
-}
-
-fn phone(id: Str, number: Str, priority: Int = 0, kind: Str = "") -> Item {
-  Item { id, kind, priority, fields: Map.of_pairs([("phone", number)]) }
-}
+import slots { Conflicted, Item, MergeOptions, Merged, Record, Side, Slot, merge, place }
+import /src/samples { phone, phone_layout }
 
 const a = phone("a", "555-0101")
 const b = phone("b", "555-0102")
@@ -69,9 +59,12 @@ test "a missing item that we changed has only that conflict, and one that we del
 }
 
 test "an item may have been displaced by a promotion into another slot" {
-  sent: List<Item> = [phone("a", "555-0101", 1, "work"), phone("b", "555-0102", 0, "work")]
+  sent: List<Item> = [
+    phone("a", "555-0101", "work", priority: 1),
+    phone("b", "555-0102", "work", priority: 0),
+  ]
   layout = phone_layout([:reserved(["work", "home"]), :reserved(["work", "fax"])])
-  items = sent + [phone("h", "555-0109", 5, "home")]
+  items = sent + [phone("h", "555-0109", "home", priority: 5)]
   record: Record = Map.of_pairs([("phone1", "555-0109"), ("phone2", "555-0101")])
   merged =
     merge(items, place(layout, sent, none), record, () => "new", MergeOptions { winner: :ours })
@@ -86,7 +79,7 @@ fn random_slot(edit rng: random.Rng) -> Slot {
 }
 
 fn random_phone(edit rng: random.Rng, number: Int) -> Item {
-  phone("item{number}", "{number}", rng.below(4), kinds[rng.below(3)])
+  phone("item{number}", "{number}", kinds[rng.below(3)], priority: rng.below(4))
 }
 
 test "whatever we add or rank anew, an echo of the unsaved send leaves our list alone" (seed: u64) {
