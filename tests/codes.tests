@@ -3,9 +3,10 @@
 import json
 import random
 import slots {
-  Column, Conflicted, Item, Layout, MergeOptions, Merged, Placement, Record, merge, numbered, place,
+  Column, Conflicted, Item, Layout, MergeOptions, Placement, Record, merge, numbered, place,
 }
 import /src/samples { phone }
+import ./helpers { changes_nothing, merge_edits, reloaded, typed }
 
 const a = phone("a", "101", "mobile")
 const b = phone("b", "102", "home")
@@ -27,9 +28,7 @@ fn layout(third_slot: [Text] = ["fax"]) -> Layout {
 
 fn sent() -> Placement { place(layout(), [a, b, c], none) }
 
-test "the table is saved with the placement" {
-  expect json.decode<Placement>(json.encode(sent())) == sent()
-}
+test "the table is saved with the placement" { expect reloaded(sent()) == sent() }
 
 // The package wrote this before it had tables, apart from the line breaks.
 const saved_without_table = """
@@ -56,27 +55,6 @@ test "the record has each kind's code, and a kind that isn't in the table as it 
   expect sent().slots == [a, b, c]
 }
 
-// What `edits` doesn't mention comes back as it was sent.
-fn merge_edits(
-  items: [Item],
-  placement: Placement,
-  edits: [(Text, Text)],
-  options: MergeOptions = MergeOptions {},
-) -> Merged {
-  var record = placement.record()
-  for (key, value) in edits { record[key] = value }
-  merge(items, placement, record, () => "new", options)
-}
-
-// The edits that put a kind and a number in a slot.
-fn typed(slot: Int, kind: Text, number: Text) -> List<(Text, Text)> {
-  [("kind{slot}", kind), ("phone{slot}", number)]
-}
-
-fn changes_nothing(merged: Merged, items: [Item]) -> Bool {
-  merged.items == items and merged.changes == [] and merged.conflicts == []
-}
-
 test "a code that comes back as it was sent changes nothing, whichever kind it was sent for" {
   items = [phone("x", "104", each("mobile", "cell", "M"))]
   placement = place(layout(), items, none)
@@ -100,23 +78,24 @@ test "a code that comes back as it was sent doesn't undo our change of kind, or 
 }
 
 test "items that swap slots keep their kinds" {
-  expect merge_edits([a, b, c], sent(), typed(1, "H", "102") + typed(2, "M", "101")).changes
-    == [:moved("a", 1, 2), :moved("b", 2, 1)]
+  edits = typed(1, kind: "H", phone: "102") + typed(2, kind: "M", phone: "101")
+  expect merge_edits([a, b, c], sent(), edits).changes == [:moved("a", 1, 2), :moved("b", 2, 1)]
 
-  swap = typed(1, "M", "101") + typed(2, "M", "104")
+  swap = typed(1, kind: "M", phone: "101") + typed(2, kind: "M", phone: "104")
   expect merge_edits([d, a], place(layout(), [d, a], none), swap).changes
     == [:moved("d", 1, 2), :moved("a", 2, 1)]
 }
 
 test "items with one number are told apart by their codes" {
   items = [d, phone("x", "104", "home")]
-  merged = merge_edits(items, place(layout(), items, none), typed(1, "H", "104") + typed(2, "", ""))
+  edits = typed(1, kind: "H", phone: "104") + typed(2, kind: "", phone: "")
+  merged = merge_edits(items, place(layout(), items, none), edits)
   expect merged.changes == [:cleared("d", 1), :moved("x", 2, 1)]
 }
 
 test "an overflow cell that's typed in with its code is promoted, and stays a cell" {
   items = [a, b, c, d]
-  merged = merge_edits(items, sent(), typed(2, "M", "104"))
+  merged = merge_edits(items, sent(), typed(2, kind: "M", phone: "104"))
   expect merged.changes == [:cleared("b", 2), :promoted("d", 2)]
   expect merged.items == [a, c, d] and merged.placement.slots == [a, d, c]
 }
@@ -142,7 +121,7 @@ test "a merge uses the table of the placement that it's given" {
 }
 
 test "another code gives an item the first kind that has it" {
-  placement = each(sent(), json.decode<Placement>(json.encode(sent())))
+  placement = each(sent(), reloaded(sent()))
   merged = merge_edits([a, b, c], placement, [("kind2", "M")])
   expect merged.changes == [:changed("b", :kind, "home", "mobile")]
   expect merged.items == [a, phone("b", "102", "mobile"), c]
@@ -152,7 +131,7 @@ test "an added item gets the first kind with its code that the slot accepts, or 
   (slot, code, kind, next_slot) =
     each((2, "M", "mobile", 2), (3, "M", "cell", 3), (3, "H", "home", 2))
   placement = place(layout(["cell"]), [a], none)
-  merged = merge_edits([a], placement, typed(slot, code, "106"), MergeOptions {
+  merged = merge_edits([a], placement, typed(slot, kind: code, phone: "106"), MergeOptions {
     new_kind: each("", "cell", "M"),
   })
 
@@ -178,7 +157,7 @@ test "a code for the kind that we've given the item too changes nothing" {
 }
 
 test "an item that's moved to a reserved slot with its code only takes a kind that has that code" {
-  move = typed(1, "", "") + typed(3, "M", "101")
+  move = typed(1, kind: "", phone: "") + typed(3, kind: "M", phone: "101")
   expect merge_edits([a], place(layout(["fax", "cell"]), [a], none), move).changes
     == [:moved("a", 1, 3), :changed("a", :kind, "mobile", "cell")]
 
@@ -189,14 +168,16 @@ test "an item that's moved to a reserved slot with its code only takes a kind th
 test "such a move doesn't undo our deletion, or our change to a kind that fits there" {
   items: List<Item> = each([], [phone("a", "101", "fax")])
   placement = place(layout(["fax", "cell"]), [a], none)
-  merged = merge_edits(items, placement, typed(1, "", "") + typed(3, "M", "101"))
+  move = typed(1, kind: "", phone: "") + typed(3, kind: "M", phone: "101")
+  merged = merge_edits(items, placement, move)
   expect merged.items == items and merged.conflicts == []
 }
 
 test "of two overflow items with one number and code, a reserved slot promotes the one it accepts" {
   items = [a, b, phone("x", "104", "mobile"), d]
   placement = place(layout(["cell"]), [a, b], none)
-  expect merge_edits(items, placement, typed(3, "M", "104")).changes == [:promoted("d", 3)]
+  expect merge_edits(items, placement, typed(3, kind: "M", phone: "104")).changes
+    == [:promoted("d", 3)]
 }
 
 const home = phone("a", "101", "home")
@@ -213,13 +194,13 @@ fn sent_without_mobile() -> Placement {
 }
 
 test "an overflow mobile that's typed into a slot for cell is promoted, and becomes a cell" {
-  merged = merge_edits([home, mobile], sent_without_mobile(), typed(2, "M", "104"))
+  merged = merge_edits([home, mobile], sent_without_mobile(), typed(2, kind: "M", phone: "104"))
   expect merged.changes == [:promoted("d", 2), :changed("d", :kind, "mobile", "cell")]
   expect merged.items == [home, d] and merged.placement.slots == [home, d]
 }
 
 test "with no code, that number is added as a cell, and the mobile is left alone" {
-  expect merge_edits([home, mobile], sent_without_mobile(), typed(2, "", "104")).items
+  expect merge_edits([home, mobile], sent_without_mobile(), typed(2, kind: "", phone: "104")).items
     == [home, mobile, phone("new", "104", "cell")]
 }
 
@@ -232,7 +213,8 @@ test "the code of the kind that we've since given an item leaves that kind, whoe
 
 test "so it does in a slot for another kind with that code, but another kind is a conflict" {
   items = [Item { ..home, kind: "mobile" }]
-  merged = merge_edits(items, sent_without_mobile(), typed(1, "", "") + typed(2, "M", "101"))
+  edits = typed(1, kind: "", phone: "") + typed(2, kind: "M", phone: "101")
+  merged = merge_edits(items, sent_without_mobile(), edits)
   expect merged.items == items and merged.changes == [:moved("a", 1, 2)]
 
   work = [Item { ..home, kind: "work" }, mobile]
@@ -281,7 +263,7 @@ test "an item that's put in any slot with its code ends the same, sent or not" (
     items = [phone("x", "101", kinds[rng.below(kinds.size)])]
     in_slot_1 = place(reserved, items, place(layout([]), items, none))
     code = in_slot_1.record().get("kind1") else panic("the record has every key")
-    edits = typed(1, "", "") + typed(2 + rng.below(2), code, "101")
+    edits = typed(1, kind: "", phone: "") + typed(2 + rng.below(2), kind: code, phone: "101")
 
     promoted = merge_edits(items, place(reserved, [], none), edits)
     expect promoted.items == merge_edits(items, in_slot_1, edits).items

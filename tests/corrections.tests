@@ -1,48 +1,47 @@
 // The partner corrects a person's number, so that only the name shows who it is.
 
 import random
-import slots { Column, Form, Layout, MergeOptions, Merged, Overwrite, merge, numbered, place }
-import ./people { ann, bob, cy, merge_edits, person, send, typed }
-
-fn merge_people(edits: [(Text, Text)], overwrite: Overwrite) -> Merged {
-  merge_edits([ann, bob, cy], send([ann, bob, cy]), edits, MergeOptions { overwrite })
-}
+import slots { Column, Form, Layout, MergeOptions, Overwrite, merge, numbered, place }
+import ./helpers { ann, bob, cy, merge_edits, merge_people, person, send, typed }
 
 test "a person whose number is corrected is followed when the partner closes a gap" {
-  merged = merge_people(typed(1, "Bob", "9") + typed(2, "", ""), each(Overwrite.all))
+  edits = typed(1, name: "Bob", phone: "9") + typed(2, name: "", phone: "")
+  merged = merge_people([ann, bob, cy], edits, each(Overwrite.all))
   expect merged.items == [person("bob", "Bob", "9", "no"), cy] and merged.conflicts == []
   expect merged.changes
     == [:cleared("ann", 1), :moved("bob", 2, 1), :changed("bob", :named("phone"), "2", "9")]
 }
 
 test "correcting a number in place changes just that number" {
-  expect merge_people(typed(2, "Bob", "9"), each(Overwrite.all)).changes
+  edits = typed(2, name: "Bob", phone: "9")
+  expect merge_people([ann, bob, cy], edits, each(Overwrite.all)).changes
     == [:changed("bob", :named("phone"), "2", "9")]
 }
 
 test "another name with another number is typed over, or is a new item" {
-  expect merge_people(typed(2, "Zed", "9"), :same_item).items
+  expect merge_people([ann, bob, cy], typed(2, name: "Zed", phone: "9"), :same_item).items
     == [ann, person("bob", "Zed", "9", "no"), cy]
-  expect merge_people(typed(2, "Zed", "9"), :new_item).items
+  expect merge_people([ann, bob, cy], typed(2, name: "Zed", phone: "9"), :new_item).items
     == [ann, cy, person("new", "Zed", "9", "")]
 }
 
 test "a blank name doesn't follow a corrected number" {
   items = [ann, person("bob", "", "2", "no")]
-  merged = merge_edits(items, send(items), typed(2, "", "9"), MergeOptions { overwrite: :new_item })
+  edits = typed(2, name: "", phone: "9")
+  merged = merge_edits(items, send(items), edits, MergeOptions { overwrite: :new_item })
   expect merged.changes == [:cleared("bob", 2), :added("new", 2)]
 }
 
 test "of two people with one name, a corrected number is that of the one who hasn't moved" {
   items = [ann, person("other", "Ann", "2", "no")]
-  edits = typed(1, "", "") + typed(2, "Ann", "9")
+  edits = typed(1, name: "", phone: "") + typed(2, name: "Ann", phone: "9")
   merged = merge_edits(items, send(items), edits, MergeOptions { overwrite: each(Overwrite.all) })
   expect merged.items == [person("other", "Ann", "9", "no")]
 }
 
 test "an overflow item that a slot matches comes before a correction" {
   items = [ann, bob, person("other", "Bob", "9", "ask")]
-  expect merge_edits(items, send(items), typed(2, "Bob", "9")).changes
+  expect merge_edits(items, send(items), typed(2, name: "Bob", phone: "9")).changes
     == [:cleared("bob", 2), :promoted("other", 2)]
 }
 

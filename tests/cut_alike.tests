@@ -5,12 +5,10 @@ import slots {
   Column, Conflict, Conflicted, Form, Item, Layout, MergeOptions, Merged, Overwrite, Side, merge,
   numbered, place,
 }
-import ./people { merge_edits }
+import ./helpers { merge_edits, person }
 
-fn named(id: Str, name: Str) -> Item { Item { id, fields: Map.of_pairs([("name", name)]) } }
-
-const ng = named("ng", "Alexandria Ng")
-const wu = named("wu", "Alexandria Wu")
+const ng = person("ng", "Alexandria Ng")
+const wu = person("wu", "Alexandria Wu")
 
 fn layout() -> Layout {
   Layout([:open, :open], [Column("name", numbered("name#", 2), form: Form(:upper, width: 8))])
@@ -43,11 +41,11 @@ test "there's no conflict if we deleted the missing one, but there is if we dele
 }
 
 test "a missing one that we changed or may have displaced has only that conflict" {
-  expect merge_one_name([ng, named("wu", "Alex Wu")], "ALEXANDR") fails Conflicted {
+  expect merge_one_name([ng, person("wu", "Alex Wu")], "ALEXANDR") fails Conflicted {
     conflicts: [:we_changed_they_cleared("wu")],
   }
 
-  items = [ng, wu, Item { ..named("bo", "Bo"), priority: 1 }]
+  items = [ng, wu, Item { ..person("bo", "Bo"), priority: 1 }]
   expect merge_edits(items, place(layout(), [ng, wu], none), [("name2", "BO")]) fails Conflicted {
     conflicts: [:maybe_displaced("wu")],
   }
@@ -58,7 +56,7 @@ test "if both names are removed, there's no doubt" {
 }
 
 test "names that would be sent the same without the width are no conflict" {
-  items = [ng, named("wu", "ALEXANDRIA NG")]
+  items = [ng, person("wu", "ALEXANDRIA NG")]
   expect merge_edits(items, place(layout(), items, none), [("name2", "")]).changes
     == [:cleared("wu", 2)]
 }

@@ -1,63 +1,45 @@
 // A slot that has just one item's values is that item, even if it shares a number with another.
 
 import random
-import slots { Column, Item, Layout, MergeOptions, Merged, Overwrite, Side, merge, numbered, place }
+import slots { Column, Item, Layout, MergeOptions, Overwrite, Side, merge, numbered, place }
+import ./helpers { ann, bob, changes_nothing, merge_people, person }
 
-fn contact(id: Str, name: Str, phone: Str, pickup: Str = "") -> Item {
-  Item { id, fields: Map.of_pairs([("name", name), ("phone", phone), ("pickup", pickup)]) }
-}
-
-const ann = contact("ann", "Ann", "555-0202")
-const bob = contact("bob", "Bob", "555-0201", pickup: "no")
-const cy = contact("cy", "Cy", "555-0201", pickup: "yes")
-
-// Ann and Bob were sent, and Cy overflowed.
-fn merge_edits(items: [Item], edits: [(Text, Text)], overwrite: Overwrite) -> Merged {
-  layout = Layout(
-    [:open, :open],
-    [Column("name", numbered("name#", 2)), Column("phone", numbered("phone#", 2), :identifying)],
-  )
-
-  sent = place(layout, [ann, bob, cy], none)
-  var record = sent.record()
-  for (key, value) in edits { record[key] = value }
-  merge(items, sent, record, () => "new", MergeOptions { overwrite })
-}
+// This Cy shares Bob's number.
+const cy = person("cy", "Cy", "2", "ask")
 
 test "an overflow item that's typed over one with the same number replaces it" {
-  merged = merge_edits([ann, bob, cy], [("name2", "Cy")], each(Overwrite.all))
+  merged = merge_people([ann, bob, cy], [("name2", "Cy")], each(Overwrite.all))
   expect merged.changes == [:cleared("bob", 2), :promoted("cy", 2)] and merged.items == [ann, cy]
 }
 
 test "another name with the same number is a renaming" {
-  merged = merge_edits([ann, bob, cy], [("name2", "Robert")], each(Overwrite.all))
-  expect merged.items == [ann, contact("bob", "Robert", "555-0201", pickup: "no"), cy]
+  merged = merge_people([ann, bob, cy], [("name2", "Robert")], each(Overwrite.all))
+  expect merged.items == [ann, person("bob", "Robert", "2", "no"), cy]
   expect merged.placement.overflow == ["cy"]
 }
 
 test "a slot that leaves out the overflow item's name is an edit of the one that was sent" {
-  merged = merge_edits([ann, bob, cy], [("name2", "")], each(Overwrite.all))
+  merged = merge_people([ann, bob, cy], [("name2", "")], each(Overwrite.all))
   expect merged.changes == [:changed("bob", :named("name"), "Bob", "")]
 }
 
 test "an item that both sides gave a cleared item's number isn't taken for that one" {
-  moved_in = contact("ann", "Ann", "555-0201")
-  edits: List<(Text, Text)> = [("phone1", "555-0201"), ("name2", ""), ("phone2", "")]
-  merged = merge_edits([moved_in, bob, cy], edits, each(Overwrite.all))
+  moved_in = person("ann", "Ann", "2", "yes")
+  edits: List<(Text, Text)> = [("phone1", "2"), ("name2", ""), ("phone2", "")]
+  merged = merge_people([moved_in, bob, cy], edits, each(Overwrite.all))
   expect merged.changes == [:cleared("bob", 2)] and merged.items == [moved_in, cy]
   expect merged.conflicts == []
 }
 
 test "a sent item that both sides renamed comes before an overflow item with the same values" {
-  items = [ann, contact("bob", "Cy", "555-0201", pickup: "no"), cy]
-  merged = merge_edits(items, [("name2", "Cy")], each(Overwrite.all))
-  expect merged.items == items and merged.changes == [] and merged.conflicts == []
-  expect merged.placement.overflow == ["cy"]
+  items = [ann, person("bob", "Cy", "2", "no"), cy]
+  merged = merge_people(items, [("name2", "Cy")], each(Overwrite.all))
+  expect changes_nothing(merged, items) and merged.placement.overflow == ["cy"]
 }
 
 test "an unedited slot keeps its item, though an overflow item has the same values" {
-  items = [contact("cy", "Bob", "555-0201", pickup: "yes"), ann, bob]
-  merged = merge_edits(items, [], each(Overwrite.all))
+  items = [person("cy", "Bob", "2", "ask"), ann, bob]
+  merged = merge_people(items, [], each(Overwrite.all))
   expect merged.items == items and merged.changes == [] and merged.placement.overflow == ["cy"]
 }
 
@@ -65,7 +47,7 @@ fn shared_number(edit rng: random.Rng) -> Text { "555-020{rng.below(2)}" }
 
 // No two of these have both the same name and the same extension, so a full copy can only be one.
 fn colleague(edit rng: random.Rng, n: Size) -> Item {
-  var item = contact("item{n}", "name{n / 2}", shared_number(edit rng))
+  var item = person("item{n}", "name{n / 2}", shared_number(edit rng))
   if n % 2 == 1 { item.fields["ext"] = "1" }
   item.kind = ["home", "work"][rng.below(2)]
   item
@@ -91,7 +73,7 @@ test "a slot that's a copy of an item is that item, whatever is in the others" (
     for edit item in items { item.fields["phone"] = shared_number(edit rng) }
 
     // The partner copies some items as they are now, and may make up a stranger or leave a gap.
-    var rows = items + [contact("", "Stranger", shared_number(edit rng)), Item { id: "" }]
+    var rows = items + [person("", "Stranger", shared_number(edit rng)), Item { id: "" }]
     rng.shuffle(edit rows)
     rows.truncate(3)
     var record = sent.record()

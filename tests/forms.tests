@@ -6,15 +6,12 @@ import slots {
   Column, Conflict, Conflicted, Form, Item, Layout, MergeOptions, Merged, Placement, Record, Side,
   merge, numbered, place,
 }
+import ./helpers { changes_nothing, merge_edits, person, reloaded }
 
-fn contact(id: Str, name: Str, phone: Str) -> Item {
-  Item { id, fields: Map.of_pairs([("name", name), ("phone", phone)]) }
-}
-
-const a = contact("a", "Alexandria Ng", "555-0101")
-const b = contact("b", " José ", "555 0102")
-const c = contact("c", "Cy", "555.0103")
-const d = contact("d", "Dorothy Day", "555-0104")
+const a = person("a", "Alexandria Ng", "555-0101")
+const b = person("b", " José ", "555 0102")
+const c = person("c", "Cy", "555.0103")
+const d = person("d", "Dorothy Day", "555-0104")
 
 fn layout() -> Layout {
   Layout(
@@ -34,11 +31,11 @@ test "the record has each value in its column's form, and the placement has the 
 }
 
 test "forms are saved with the placement" {
-  loaded = json.decode<Placement>(json.encode(sent()))
+  loaded = reloaded(sent())
   expect loaded == sent() and loaded.record() == sent().record()
 }
 
-const e = contact("e", "Ed", "ask at desk")
+const e = person("e", "Ed", "ask at desk")
 const f = Item { id: "f", fields: Map.of_pairs([("phone", "unknown")]) }
 
 test "a value whose form is blank is sent empty, and isn't something to show" {
@@ -70,31 +67,15 @@ test "a placement from before there were forms loads with none, and its items ke
   expect place(layout(), [d, c, b, a], older) == sent()
 }
 
-// What `edits` doesn't mention comes back as it was sent.
-fn merge_edits(
-  items: [Item],
-  placement: Placement,
-  edits: [(Text, Text)],
-  winner: Side? = none,
-) -> Merged {
-  var record = placement.record()
-  for (key, value) in edits { record[key] = value }
-  merge(items, placement, record, () => "new", MergeOptions { winner })
-}
-
-fn changes_nothing(merged: Merged, items: [Item]) -> Bool {
-  merged.items == items and merged.changes == [] and merged.conflicts == []
-}
-
 test "values that come back alike to those sent change nothing" {
-  placement = each(sent(), json.decode<Placement>(json.encode(sent())))
+  placement = each(sent(), reloaded(sent()))
   edits = each<List<(Text, Text)>>([], [("name2", "josé"), ("phone2", "555-0102")])
   merged = merge_edits([a, b, c, d], placement, edits)
   expect changes_nothing(merged, [a, b, c, d]) and merged.placement == sent()
 }
 
 test "an unedited slot keeps its item, though an overflow item has the same forms" {
-  items = [contact("x", "Alexandria Wu", "555 0101"), a, b, c, d]
+  items = [person("x", "Alexandria Wu", "555 0101"), a, b, c, d]
   merged = merge_edits(items, sent(), [])
   expect changes_nothing(merged, items) and merged.placement.overflow == ["x", "d"]
 }
@@ -127,7 +108,7 @@ test "items are followed by their forms when the partner closes a gap" {
 test "an edited value is taken as it was returned, and the item's others stay whole" {
   merged = merge_edits([a, b, c, d], sent(), [("phone2", "555-0199")])
   expect merged.changes == [:changed("b", :named("phone"), "555 0102", "555-0199")]
-  expect merged.items == [a, contact("b", " José ", "555-0199"), c, d]
+  expect merged.items == [a, person("b", " José ", "555-0199"), c, d]
   expect place(layout(), merged.items, merged.placement).record().get("phone2") == "5550199"
 }
 
@@ -136,11 +117,11 @@ test "an added item's values are taken as they were returned" {
     ("name2", " Bartholomew"),
     ("phone2", "555-0199"),
   ])
-  expect merged.items == [a, contact("new", " Bartholomew", "555-0199")]
+  expect merged.items == [a, person("new", " Bartholomew", "555-0199")]
 }
 
 test "a value that's alike to the list's is an edit that both sides agree on" {
-  items = [a, contact("b", " José ", "555 0199"), c, d]
+  items = [a, person("b", " José ", "555 0199"), c, d]
   merged = merge_edits(items, sent(), [("phone2", "555-0199")])
   expect changes_nothing(merged, items)
   expect merge_edits(items, merged.placement, [("name2", ""), ("phone2", "")]).changes
@@ -148,7 +129,7 @@ test "a value that's alike to the list's is an edit that both sides agree on" {
 }
 
 test "an edit of ours that the form hides is kept, and can conflict like any other" {
-  items = [contact("a", "Alexandria Wu", "555-0101"), b, c, d]
+  items = [person("a", "Alexandria Wu", "555-0101"), b, c, d]
   echo = merge_edits(items, sent(), [])
   expect changes_nothing(echo, items) and echo.placement == sent()
   expect merge_edits(items, sent(), [("name1", ""), ("phone1", "")]) fails Conflicted {
@@ -161,11 +142,12 @@ test "an edit of ours that the form hides is kept, and can conflict like any oth
 }
 
 test "an item that we deleted only comes back if it's edited, and then with its whole values" {
-  expect changes_nothing(merge_edits([b, c, d], sent(), [], each(none, :theirs)), [b, c, d])
+  options = MergeOptions { winner: each(none, :theirs) }
+  expect changes_nothing(merge_edits([b, c, d], sent(), [], options), [b, c, d])
 
-  merged = merge_edits([b, c, d], sent(), [("phone1", "5550111")], :theirs)
+  merged = merge_edits([b, c, d], sent(), [("phone1", "5550111")], MergeOptions { winner: :theirs })
   expect merged.conflicts == [:we_deleted_they_changed("a")]
-  expect merged.items == [b, c, d, contact("a", "Alexandria Ng", "5550111")]
+  expect merged.items == [b, c, d, person("a", "Alexandria Ng", "5550111")]
 }
 
 test "an item that we deleted stays deleted if it's only moved to a reserved slot" {
@@ -176,7 +158,8 @@ test "an item that we deleted stays deleted if it's only moved to a reserved slo
     ("name2", "alexandr"),
     ("phone2", "5550101"),
   ]
-  expect changes_nothing(merge_edits([], place(reserved, [a], none), edits, :theirs), [])
+  merged = merge_edits([], place(reserved, [a], none), edits, MergeOptions { winner: :theirs })
+  expect changes_nothing(merged, [])
 }
 
 test "a returned value whose form is blank counts as blank" {
@@ -195,13 +178,13 @@ test "a missing key has the form that was sent, so a new item doesn't get what w
   record: Record =
     Map.of_pairs([("phone1", "5550111"), ("name2", "ALEXANDR"), ("phone2", "5550101")])
   merged = merge([a, b, c], sent(), record, () => "new", MergeOptions { overwrite: :new_item })
-  expect merged.items == [a, c, contact("new", "ALEXANDR", "5550111")]
+  expect merged.items == [a, c, person("new", "ALEXANDR", "5550111")]
 }
 
 test "a number that's corrected beside a cut name leaves the name whole" {
   record: Record = Map.of_pairs([("phone1", "5550111")])
   merged = merge([a, b, c], sent(), record, () => "new", MergeOptions { overwrite: :new_item })
-  expect merged.items == [contact("a", "Alexandria Ng", "5550111"), b, c]
+  expect merged.items == [person("a", "Alexandria Ng", "5550111"), b, c]
 }
 
 test "a merge uses the forms of the placement that it's given" {
@@ -216,8 +199,8 @@ test "changing a value that was sent cut is a conflict for that field alone" {
   expect merge_edits([a, b, c, d], sent(), edits) fails Conflicted { conflicts }
 
   (winner, name) = each((Side.ours, "Alexandria Ng"), (Side.theirs, "ALEX"))
-  merged = merge_edits([a, b, c, d], sent(), edits, winner)
-  expect merged.items == [contact("a", name, "5550111"), b, c, d] and merged.conflicts == conflicts
+  merged = merge_edits([a, b, c, d], sent(), edits, MergeOptions { winner })
+  expect merged.items == [person("a", name, "5550111"), b, c, d] and merged.conflicts == conflicts
   expect changes_nothing(merge_edits(merged.items, merged.placement, edits), merged.items)
 }
 
@@ -231,7 +214,7 @@ test "a promoted item's value counts as cut in the next merge" {
 test "blanking a value that was cut, or changing one that fitted, is no conflict" {
   merged = merge_edits([a, b, c, d], sent(), [("name1", ""), ("name2", "Josephine")])
   expect merged.items[0].fields == Map.of_pairs([("phone", "555-0101")])
-  expect merged.items[1..] == [contact("b", "Josephine", "555 0102"), c, d]
+  expect merged.items[1..] == [person("b", "Josephine", "555 0102"), c, d]
 }
 
 test "changing a value that was cut isn't a second conflict if we've deleted the item" {
@@ -249,9 +232,10 @@ test "a value that was cut to a blank is protected too" {
 }
 
 // Names often share a form, and each number is written in one of several ways.
-fn random_contact(edit rng: random.Rng, n: Size) -> Item {
-  name = ["Alexandria Ng", "Alexandria Wu", " José ", "josé", ""][rng.below(5)]
-  var item = contact("item{n}", name, "555{["-", " ", "."][rng.below(3)]}010{n}")
+fn random_person(edit rng: random.Rng, n: Size) -> Item {
+  var item = Item { id: "item{n}" }
+  item.fields["name"] = ["Alexandria Ng", "Alexandria Wu", " José ", "josé", ""][rng.below(5)]
+  item.fields["phone"] = "555{["-", " ", "."][rng.below(3)]}010{n}"
   item.fields["may_text"] = ["yes", "no"][rng.below(2)]
   item
 }
@@ -260,7 +244,7 @@ fn random_contact(edit rng: random.Rng, n: Size) -> Item {
 test "a partner that drops and reorders items never gives one another's values" (seed: u64) {
   var rng = random.new(seed)
   for _ in 0..50 {
-    items = List.filled_by(3 + rng.below(4), n => random_contact(edit rng, n))
+    items = List.filled_by(3 + rng.below(4), n => random_person(edit rng, n))
     placement = place(layout(), items, none)
     var held = copy items
     rng.shuffle(edit held)

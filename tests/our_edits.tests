@@ -1,19 +1,16 @@
 // A conflict only says that we changed an item if we did.
 
-import json
 import random
 import slots {
   Column, Conflicted, Field, Form, Item, Layout, MergeOptions, Merged, Overwrite, Placement, Record,
   Side, merge, numbered, place,
 }
-import ./people { ann, bob, cy, merge_edits, person, send, typed }
-
-// The partner replaces Bob with just Cy's number, and then edits again before we send.
-fn promotion() -> Merged {
-  merge_edits([ann, bob, cy], send([ann, bob, cy]), typed(2, "", "3"))
+import ./helpers {
+  ann, bob, cy, merge_edits, merge_people, people_layout, person, reloaded, send, typed,
 }
 
-fn reloaded(placement: Placement) -> Placement { json.decode<Placement>(json.encode(placement)) }
+// The partner replaces Bob with just Cy's number, and then edits again before we send.
+fn promotion() -> Merged { merge_people([ann, bob, cy], typed(2, name: "", phone: "3")) }
 
 fn merge_again(items: [Item], edits: [(Text, Text)]) -> Merged {
   placement = promotion().placement
@@ -24,46 +21,48 @@ test "an item that's promoted without its name keeps it, and the same record cha
   merged = promotion()
   expect merged.items == [ann, cy] and merged.changes == [:cleared("bob", 2), :promoted("cy", 2)]
   expect merged.placement.record().values() == ["Ann", "1", "", "3"]
-  expect merge_again([ann, cy], typed(2, "", "3")) == Merged { ..merged, changes: [] }
+  expect merge_again([ann, cy], typed(2, name: "", phone: "3")) == Merged { ..merged, changes: [] }
 }
 
 test "the partner can then clear it" {
-  merged = merge_again([ann, cy], typed(2, "", ""))
+  merged = merge_again([ann, cy], typed(2, name: "", phone: ""))
   expect merged.items == [ann] and merged.changes == [:cleared("cy", 2)]
 }
 
 test "the partner can then give it another name" {
-  merged = merge_again([ann, cy], typed(2, "Cyril", "3"))
+  merged = merge_again([ann, cy], typed(2, name: "Cyril", phone: "3"))
   expect merged.items == [ann, person("cy", "Cyril", "3", "ask")]
   expect merged.changes == [:changed("cy", :named("name"), "Cy", "Cyril")]
 }
 
 test "but each of those is a conflict if we've renamed it meanwhile" {
   items = [ann, person("cy", "Cyd", "3", "ask")]
-  expect merge_again(items, typed(2, "", "")) fails Conflicted {
+  expect merge_again(items, typed(2, name: "", phone: "")) fails Conflicted {
     conflicts: [:we_changed_they_cleared("cy")],
   }
 
-  expect merge_again(items, typed(2, "Cyril", "3")) fails Conflicted {
+  expect merge_again(items, typed(2, name: "Cyril", phone: "3")) fails Conflicted {
     conflicts: [:both_changed("cy", :named("name"), "Cyd", "Cyril")],
   }
 }
 
 test "the name is still no edit of ours after the partner has moved the item" {
-  moved = merge_again([ann, cy], typed(1, "", "3") + typed(2, "", ""))
-  expect merge_edits(moved.items, moved.placement, typed(1, "", "")).changes == [:cleared("cy", 1)]
+  moved = merge_again([ann, cy], typed(1, name: "", phone: "3") + typed(2, name: "", phone: ""))
+  expect merge_edits(moved.items, moved.placement, typed(1, name: "", phone: "")).changes
+    == [:cleared("cy", 1)]
 }
 
 test "the name is no longer remembered once it's typed in or sent" {
-  expect merge_again([ann, cy], typed(2, "Cy", "3")).placement == send([ann, cy])
-  expect place(send([]).layout, [ann, cy], promotion().placement) == send([ann, cy])
+  expect merge_again([ann, cy], typed(2, name: "Cy", phone: "3")).placement == send([ann, cy])
+  expect place(people_layout(), [ann, cy], promotion().placement) == send([ann, cy])
 }
 
 test "an item that comes back after we deleted it has just the partner's values" {
   options = MergeOptions { winner: :theirs }
-  restored = merge_edits([ann], promotion().placement, typed(2, "", "4"), options)
+  restored = merge_edits([ann], promotion().placement, typed(2, name: "", phone: "4"), options)
   expect restored.items == [ann, person("cy", "", "4", "ask")]
-  expect merge_edits(restored.items, restored.placement, typed(2, "", "")).items == [ann]
+  expect merge_edits(restored.items, restored.placement, typed(2, name: "", phone: "")).items
+    == [ann]
 }
 
 const fields: List<Field> = [:kind, :named("name"), :named("phone"), :named("ext")]

@@ -2,19 +2,15 @@
 
 import random
 import slots {
-  Change, Column, Conflicted, Field, Form, Item, Layout, MergeOptions, Merged, Overwrite, merge,
-  numbered, place,
+  Change, Column, Conflicted, Field, Form, Item, Layout, MergeOptions, Overwrite, merge, numbered,
+  place,
 }
-import ./people { ann, bob, cy, merge_edits, person, send, typed }
+import ./helpers { ann, bob, cy, merge_edits, merge_people, people_layout, person, typed }
 
 const nameless = person("cy", "", "3", "ask")
 
-fn merge_people(items: [Item], edits: [(Text, Text)], overwrite: Overwrite = :same_item) -> Merged {
-  merge_edits(items, send([ann, bob]), edits, MergeOptions { overwrite })
-}
-
 test "an overflow item that's typed in with one more detail is promoted, and gains it" {
-  merged = merge_people([ann, bob, nameless], typed(2, "Cy", "3"), each(Overwrite.all))
+  merged = merge_people([ann, bob, nameless], typed(2, name: "Cy", phone: "3"), each(Overwrite.all))
   expect merged.changes
     == [:cleared("bob", 2), :promoted("cy", 2), :changed("cy", :named("name"), "", "Cy")]
   expect merged.items == [ann, cy] and merged.placement.slots == [ann, cy]
@@ -22,30 +18,32 @@ test "an overflow item that's typed in with one more detail is promoted, and gai
 
 test "such a promotion may have displaced a lower priority" {
   items = [ann, bob, Item { ..nameless, priority: 1 }]
-  expect merge_people(items, typed(2, "Cy", "3"), each(Overwrite.all)) fails Conflicted {
+  edits = typed(2, name: "Cy", phone: "3")
+  expect merge_people(items, edits, each(Overwrite.all)) fails Conflicted {
     conflicts: [:maybe_displaced("bob")],
   }
 }
 
 test "a corrected number comes before an overflow item that has it and no name" {
-  expect merge_people([ann, bob, nameless], typed(2, "Bob", "3"), each(Overwrite.all)).changes
+  edits = typed(2, name: "Bob", phone: "3")
+  expect merge_people([ann, bob, nameless], edits, each(Overwrite.all)).changes
     == [:changed("bob", :named("phone"), "2", "3")]
 }
 
 test "another name contradicts an overflow item" {
-  expect merge_people([ann, bob, cy], typed(2, "Cyril", "3")).items
+  expect merge_people([ann, bob, cy], typed(2, name: "Cyril", phone: "3")).items
     == [ann, person("bob", "Cyril", "3", "no"), cy]
 }
 
 test "an overflow item that needs nothing added comes before an earlier one that does" {
   other = person("other", "Cy", "3", "no")
-  expect merge_people([ann, bob, nameless, other], typed(2, "Cy", "3")).changes
+  expect merge_people([ann, bob, nameless, other], typed(2, name: "Cy", phone: "3")).changes
     == [:cleared("bob", 2), :promoted("other", 2)]
 }
 
 test "an overflow item with no kind takes that of the reserved slot that it's typed into" {
-  sent = place(Layout([:open, :reserved(["fax"])], send([]).layout.columns), [ann, cy], none)
-  expect merge_edits([ann, cy], sent, typed(2, "Cy", "3")).changes
+  sent = place(Layout([:open, :reserved(["fax"])], people_layout().columns), [ann, cy], none)
+  expect merge_edits([ann, cy], sent, typed(2, name: "Cy", phone: "3")).changes
     == [:promoted("cy", 2), :changed("cy", :kind, "", "fax")]
 }
 
@@ -67,7 +65,7 @@ test "a value that its form blanks isn't a blank to fill in" {
 
 const details: List<Field> = [:kind, :named("name"), :named("email"), :named("ext")]
 
-fn detailed_layout() -> Layout {
+fn layout_with_details() -> Layout {
   Layout(
     [:open, :open],
     [
@@ -101,7 +99,7 @@ test "an overflow item that's typed in is that item, whichever details each side
   var rng = random.new(seed)
   for _ in 0..50 {
     items = List.filled_by(5, n => with_some_details(edit rng, full_person(n)))
-    sent = place(detailed_layout(), items, none)
+    sent = place(layout_with_details(), items, none)
     var overflow: List<Size> = [2, 3, 4]
     rng.shuffle(edit overflow)
     held = overflow[..2].map(n => with_some_details(edit rng, full_person(n)))
