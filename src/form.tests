@@ -16,6 +16,10 @@ test "only a form that trims loses whitespace, and only at the ends" {
   expect Form().apply(" a ") == " a "
 }
 
+test "trimming keeps a zero-width space" {
+  expect Form(trims: true).apply(" \u{200b}a ") == "\u{200b}a"
+}
+
 test "a width counts code points, after dropping and trimming" {
   expect Form(width: 3).apply("é😀e\u{301}") == "é😀e"
   expect Form(allowed: "123", width: 2).apply("-1-2-3") == "12"

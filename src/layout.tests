@@ -1,6 +1,7 @@
 import json
 
 expect numbered("phone#_ext", 2) == ["phone1_ext", "phone2_ext"]
+expect numbered("line#-#", 2) == ["line1-1", "line2-2"]
 
 test "a reserved slot accepts only its own kinds, as they're spelled" {
   slot = Slot.reserved(["home", "work"])
@@ -106,4 +107,21 @@ test "an empty table is the same as none" {
   plain = Layout([:open], [Column.for_kind(["type"]), Column("number", ["phone"])])
   expect coded_layout([]) == plain
   expect json.decode<Layout>(json.encode(plain).replace(`"role"`, `"codes":[],"role"`)) == plain
+}
+
+test "a refusal says what's wrong with the layout" {
+  phone = Field.named("phone")
+  expect "{LayoutError.no_content_column}" == "a layout needs a column that isn't incidental"
+  expect "{LayoutError.wrong_key_count(phone)}"
+    == "the column for phone needs exactly one key for each slot"
+  expect "{LayoutError.repeated_field(phone)}" == "there's more than one column for phone"
+  expect "{LayoutError.repeated_key("phone1")}" == "the key phone1 is used more than once"
+  expect "{LayoutError.width_below_one(phone)}"
+    == "the column for phone needs a width of at least 1"
+  expect "{LayoutError.no_allowed_characters(phone)}"
+    == "the column for phone has to allow some character"
+  expect "{LayoutError.repeated_kind("home")}"
+    == "the table of codes lists the kind home more than once"
+  expect "{LayoutError.blank_kind("H")}" == `the code "H" needs a kind that isn't blank`
+  expect "{LayoutError.blank_code("home")}" == "the kind home needs a code that isn't blank"
 }

@@ -1,4 +1,4 @@
-// The partner corrects a person's number, so that only the name shows who it is.
+// The partner gives a person another number, so that only the name can show who it is.
 
 import random
 import slots { Column, Form, Layout, MergeOptions, Overwrite, merge, numbered, place }
@@ -43,6 +43,39 @@ test "an overflow item that a slot matches comes before a correction" {
   items = [ann, bob, person("other", "Bob", "9", "ask")]
   expect merge_edits(items, send(items), typed(2, name: "Bob", phone: "9")).changes
     == [:cleared("bob", 2), :promoted("other", 2)]
+}
+
+test "if two numbers are swapped, each item follows its number and is renamed" {
+  swap = typed(1, phone: "2") + typed(2, phone: "1")
+  merged = merge_people([ann, bob], swap, each(Overwrite.all))
+  expect merged.items == [person("ann", "Bob", "1", "yes"), person("bob", "Ann", "2", "no")]
+  expect merged.conflicts == []
+  expect merged.changes == [
+    :moved("ann", 1, 2),
+    :changed("ann", :named("name"), "Ann", "Bob"),
+    :moved("bob", 2, 1),
+    :changed("bob", :named("name"), "Bob", "Ann"),
+  ]
+}
+
+test "but if the name is identifying too, only the numbers change" {
+  name = Column("name", numbered("name#", 2), :identifying)
+  phone = Column("phone", numbered("phone#", 2), :identifying)
+  sent = place(Layout([:open, :open], [name, phone]), [ann, bob], none)
+  swap = typed(1, phone: "2") + typed(2, phone: "1")
+  merged = merge_edits([ann, bob], sent, swap, MergeOptions { overwrite: each(Overwrite.all) })
+  expect merged.conflicts == []
+  expect merged.changes
+    == [:changed("ann", :named("phone"), "1", "2"), :changed("bob", :named("phone"), "2", "1")]
+}
+
+test "a label that comes back with another number is taken for a correction" {
+  items = [person("a", "Work", "1"), person("b", "Home", "2")]
+  edits = typed(1, name: "Home", phone: "2") + typed(2, name: "Work", phone: "9")
+  merged = merge_edits(items, send(items), edits, MergeOptions { overwrite: each(Overwrite.all) })
+  expect merged.conflicts == []
+  expect merged.changes
+    == [:moved("a", 1, 2), :changed("a", :named("phone"), "1", "9"), :moved("b", 2, 1)]
 }
 
 // This knows which item is which, and so doesn't share a mistake in the rules, as the model would.

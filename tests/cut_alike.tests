@@ -5,7 +5,7 @@ import slots {
   Column, Conflict, Conflicted, Form, Item, Layout, MergeOptions, Merged, Overwrite, Side, merge,
   numbered, place,
 }
-import ./helpers { merge_edits, person }
+import ./helpers { merge_edits, narrow_layout, person, typed }
 
 const ng = person("ng", "Alexandria Ng")
 const wu = person("wu", "Alexandria Wu")
@@ -59,6 +59,33 @@ test "names that would be sent the same without the width are no conflict" {
   items = [ng, person("wu", "ALEXANDRIA NG")]
   expect merge_edits(items, place(layout(), items, none), [("name2", "")]).changes
     == [:cleared("wu", 2)]
+}
+
+// These two have different numbers, so they aren't twins.
+const numbered_ng = person("ng", "Alexandria Ng", "1")
+const numbered_wu = person("wu", "Alexandria Wu", "2")
+
+fn merge_numbered(edits: [(Text, Text)], overwrite: Overwrite) -> Merged {
+  items = [numbered_ng, numbered_wu]
+  merge_edits(items, place(narrow_layout(), items, none), edits, MergeOptions { overwrite })
+}
+
+test "if their numbers differ, removing one and correcting the other's is no conflict" {
+  edits = typed(1, name: "ALEXANDR", phone: "9") + typed(2, name: "", phone: "")
+  merged = merge_numbered(edits, each(Overwrite.all))
+  expect merged.items == [person("ng", "Alexandria Ng", "9")] and merged.conflicts == []
+  expect merged.changes == [:changed("ng", :named("phone"), "1", "9"), :cleared("wu", 2)]
+}
+
+test "typing over a cut name and its number is a conflict, unless that makes a new item" {
+  edits = typed(1, name: "ZED", phone: "9")
+  expect merge_numbered(edits, :same_item) fails Conflicted {
+    conflicts: [:we_cut_they_changed("ng", :named("name"), "Alexandria Ng", "ZED")],
+  }
+
+  merged = merge_numbered(edits, :new_item)
+  expect merged.items == [numbered_wu, person("new", "ZED", "9")] and merged.conflicts == []
+  expect merged.changes == [:cleared("ng", 1), :added("new", 1)]
 }
 
 fn random_layout(edit rng: random.Rng) -> Layout {

@@ -26,6 +26,9 @@ pub fn people_layout(name_form: Form? = none) -> Layout {
   Layout([:open, :open], [name, phone])
 }
 
+// The same, for a partner that keeps names in upper case and cut to 8 characters.
+pub fn narrow_layout() -> Layout { people_layout(Form(:upper, width: 8)) }
+
 pub fn send(items: [Item]) -> Placement { place(people_layout(), items, none) }
 
 pub fn reloaded(placement: Placement) -> Placement {

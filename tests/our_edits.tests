@@ -1,12 +1,14 @@
 // A conflict only says that we changed an item if we did.
 
+import json
 import random
 import slots {
   Column, Conflicted, Field, Form, Item, Layout, MergeOptions, Merged, Overwrite, Placement, Record,
   Side, merge, numbered, place,
 }
 import ./helpers {
-  ann, bob, cy, merge_edits, merge_people, people_layout, person, reloaded, send, typed,
+  ann, bob, cy, merge_edits, merge_people, narrow_layout, people_layout, person, reloaded, send,
+  typed,
 }
 
 // The partner replaces Bob with just Cy's number, and then edits again before we send.
@@ -63,6 +65,53 @@ test "an item that comes back after we deleted it has just the partner's values"
   expect restored.items == [ann, person("cy", "", "4", "ask")]
   expect merge_edits(restored.items, restored.placement, typed(2, name: "", phone: "")).items
     == [ann]
+}
+
+const dorothy = person("cy", "Dorothy Day", "3", "ask")
+
+// The same promotion, of an item whose name is too long for its column.
+fn long_promotion() -> Merged {
+  items = [ann, bob, dorothy]
+  merge_edits(items, place(narrow_layout(), items, none), typed(2, name: "", phone: "3"))
+}
+
+test "a long name that a promotion left out was never sent cut, so the partner can replace it" {
+  promoted = long_promotion()
+  expect promoted.items == [ann, dorothy] and promoted.changes.has(:promoted("cy", 2))
+
+  merged = merge_edits(promoted.items, promoted.placement, typed(2, name: "DOT", phone: "3"))
+  expect merged.items == [ann, person("cy", "DOT", "3", "ask")] and merged.conflicts == []
+}
+
+test "blanking the name that a promotion left out is an edit of ours" {
+  items = [ann, person("cy", "", "3", "ask")]
+  edits = typed(2, name: "", phone: "")
+  expect merge_edits(items, long_promotion().placement, edits) fails Conflicted {
+    conflicts: [:we_changed_they_cleared("cy")],
+  }
+}
+
+test "a placement from before there were baselines loads, and blames us for nothing after `place`" {
+  promoted = long_promotion()
+  saved = json.encode(promoted.placement)
+  (without_baselines, _) = saved.cut_text(`,"baselines":`)
+  older = json.decode<Placement>(without_baselines + "}")
+  expect older.baselines == [] and promoted.placement.baselines != []
+
+  sent = place(narrow_layout(), promoted.items, older)
+  merged = merge_edits(promoted.items, sent, typed(2, name: "", phone: ""))
+  expect merged.changes == [:cleared("cy", 2)] and merged.conflicts == []
+}
+
+test "a new item gets its id even if the merge is then refused over an edit of ours" {
+  record: Record = Map.of_pairs(typed(1, name: "Anne") + typed(2, name: "Zed", phone: "9"))
+  var calls = 0
+  expect merge([person("ann", "Annie", "1", "yes")], send([ann]), record, () => {
+    calls += 1
+    "new"
+  }) fails Conflicted { conflicts: [:both_changed("ann", :named("name"), "Annie", "Anne")] }
+
+  expect calls == 1
 }
 
 const fields: List<Field> = [:kind, :named("name"), :named("phone"), :named("ext")]

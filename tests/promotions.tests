@@ -5,6 +5,7 @@ import slots {
   Change, Column, Conflicted, Field, Form, Item, Layout, MergeOptions, Overwrite, merge, numbered,
   place,
 }
+import /src/samples { with_field }
 import ./helpers { ann, bob, cy, merge_edits, merge_people, people_layout, person, typed }
 
 const nameless = person("cy", "", "3", "ask")
@@ -16,7 +17,17 @@ test "an overflow item that's typed in with one more detail is promoted, and gai
   expect merged.items == [ann, cy] and merged.placement.slots == [ann, cy]
 }
 
-test "such a promotion may have displaced a lower priority" {
+test "an overflow item can gain one detail, and keep another that its slot leaves out" {
+  ext = Column("ext", numbered("ext#", 2), :incidental)
+  sent = place(Layout([:open, :open], people_layout().columns + [ext]), [ann, bob, cy], none)
+  edits = typed(2, name: "", phone: "3") + [("ext2", "7")]
+  merged = merge_edits([ann, bob, cy], sent, edits, MergeOptions { overwrite: each(Overwrite.all) })
+  expect merged.items == [ann, with_field(cy, "ext", "7")] and merged.conflicts == []
+  expect merged.changes
+    == [:cleared("bob", 2), :promoted("cy", 2), :changed("cy", :named("ext"), "", "7")]
+}
+
+test "a promotion that gains a detail may have displaced a lower priority" {
   items = [ann, bob, Item { ..nameless, priority: 1 }]
   edits = typed(2, name: "Cy", phone: "3")
   expect merge_people(items, edits, each(Overwrite.all)) fails Conflicted {
