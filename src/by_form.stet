@@ -5,8 +5,8 @@ import ./layout { Layout }
 import ./merge_rules { has_value, is_returned_as }
 import ./placement { Placement }
 import ./recognize {
-  Origin, Overwrite, allows_kind, are_valid, is_agreed_edit, is_copy, is_echo, is_sent_copy,
-  origins, prefers_exact,
+  Origin, Overwrite, allows_kind, are_valid, is_match_as_listed, is_exact_match, is_echo,
+  is_match_as_sent, origins, prefers_exact,
 }
 
 // Each value is put in its form just once, since `origins` may compare it with every slot.
@@ -17,7 +17,7 @@ pub fn origins_by_form(
   overwrite: Overwrite,
 ) -> List<Origin?> {
   require rows.size == sent.slots.size
-  claim are_origins(result, items, sent, rows)
+  claim are_origins_by_form(result, items, sent, rows)
 
   layout = sent.layout
   if layout.columns.all(column => column.form is none) {
@@ -60,18 +60,23 @@ fn slots_in_form(layout: Layout, slots: [Item?]) -> List<Item?> {
 }
 
 // What `origins` claims of equal values, said of alike ones.
-pub spec fn are_origins(found: [Origin?], items: [Item], sent: Placement, rows: [Item?]) -> Bool {
+pub spec fn are_origins_by_form(
+  found: [Origin?],
+  items: [Item],
+  sent: Placement,
+  rows: [Item?],
+) -> Bool {
   found.size == rows.size
     and are_valid(found, items, sent)
     and (every at, origin in found { origin is none or rows[at] is not none })
     and (every at, origin in found {
-      if is_alike_echo(sent, rows, at) { origin is some(:sent(from)) and from == at }
+      if is_echo_by_form(sent, rows, at) { origin is some(:sent(from)) and from == at }
     })
-    and prefers_matches(found, items, sent, rows)
+    and prefers_exact_by_form(found, items, sent, rows)
 }
 
 // Each value of the row at `at` is alike to the one that was sent in that slot.
-pub spec fn is_alike_echo(sent: Placement, rows: [Item?], at: Int) -> Bool {
+pub spec fn is_echo_by_form(sent: Placement, rows: [Item?], at: Int) -> Bool {
   0 <= at < rows.size
     and at < sent.slots.size
     and sent.slots[at] is some(item)
@@ -82,24 +87,24 @@ pub spec fn is_alike_echo(sent: Placement, rows: [Item?], at: Int) -> Bool {
 }
 
 // A row is taken for an item that it matches, or else every such item has gone to another row.
-pub spec fn prefers_matches(
+pub spec fn prefers_exact_by_form(
   found: [Origin?],
   items: [Item],
   sent: Placement,
   rows: [Item?],
 ) -> Bool {
   every to, origin in found {
-    matches_origin(origin, items, sent, rows, to)
+    is_origin_match_by_form(origin, items, sent, rows, to)
       or ((every from in 0..rows.size {
-        if matches_sent(items, sent, rows, from, to) { found.has(:sent(from)) }
+        if is_sent_match_by_form(items, sent, rows, from, to) { found.has(:sent(from)) }
       })
         and every at in 0..items.size {
-          if matches_unsent(items, sent, rows, at, to) { found.has(:unsent(at)) }
+          if is_unsent_match_by_form(items, sent, rows, at, to) { found.has(:unsent(at)) }
         })
   }
 }
 
-pub spec fn matches_origin(
+pub spec fn is_origin_match_by_form(
   origin: Origin?,
   items: [Item],
   sent: Placement,
@@ -107,14 +112,14 @@ pub spec fn matches_origin(
   to: Int,
 ) -> Bool {
   match origin {
-    some(:sent(from)) => matches_sent(items, sent, rows, from, to)
-    some(:unsent(at)) => matches_unsent(items, sent, rows, at, to)
+    some(:sent(from)) => is_sent_match_by_form(items, sent, rows, from, to)
+    some(:unsent(at)) => is_unsent_match_by_form(items, sent, rows, at, to)
     none => false
   }
 }
 
 // The row at `to` matches the item that was sent at `from`, as it was then or as it is now.
-pub spec fn matches_sent(
+pub spec fn is_sent_match_by_form(
   items: [Item],
   sent: Placement,
   rows: [Item?],
@@ -126,13 +131,13 @@ pub spec fn matches_sent(
     and to < sent.slots.size
     and sent.slots[from] is some(base)
     and rows[to] is some(row)
-    and (matches_row(sent.layout, base, row)
+    and (is_exact_match_by_form(sent.layout, base, row)
       or (items.first_where(item => item.id == base.id) is some(ours)
-        and matches_row(sent.layout, ours, row)
+        and is_exact_match_by_form(sent.layout, ours, row)
         and (from == to or allows_kind(sent.layout, to, ours, row))))
 }
 
-pub spec fn matches_unsent(
+pub spec fn is_unsent_match_by_form(
   items: [Item],
   sent: Placement,
   rows: [Item?],
@@ -144,11 +149,11 @@ pub spec fn matches_unsent(
     and to < sent.slots.size
     and not sent.holds(items[at].id)
     and rows[to] is some(row)
-    and matches_row(sent.layout, items[at], row)
+    and is_exact_match_by_form(sent.layout, items[at], row)
     and allows_kind(sent.layout, to, items[at], row)
 }
 
-pub spec fn matches_row(layout: Layout, item: Item, row: Item) -> Bool {
+pub spec fn is_exact_match_by_form(layout: Layout, item: Item, row: Item) -> Bool {
   opaque
   every column in layout.columns { has_value(item, column, row.value(column.field)) }
 }
@@ -170,7 +175,7 @@ spec fn are_forms_of(layout: Layout, forms: [Item?], slots: [Item?]) -> Bool {
   }
 }
 
-proof fn copy_of_form_matches(
+proof fn forms_match_if_alike(
   layout: Layout,
   item: Item,
   row: Item,
@@ -178,7 +183,7 @@ proof fn copy_of_form_matches(
   row_form: Item,
 ) {
   require is_form_of(layout, item_form, item) and is_form_of(layout, row_form, row)
-  claim is_copy(layout, item_form, row_form) == matches_row(layout, item, row)
+  claim is_exact_match(layout, item_form, row_form) == is_exact_match_by_form(layout, item, row)
 }
 
 // Restates what `origins` says of the forms in terms of the whole values.
@@ -203,29 +208,29 @@ proof fn forms_decide(
     if is_echo(sent_forms, row_forms, at) { found[at] is some(:sent(from)) and from == at }
   }
 
-  claim are_origins(found, items, sent, rows)
+  claim are_origins_by_form(found, items, sent, rows)
 
   prove every item in items { sent_forms.holds(item.id) == sent.holds(item.id) }
   prove every at in 0..rows.size {
-    if is_alike_echo(sent, rows, at) { is_echo(sent_forms, row_forms, at) }
+    if is_echo_by_form(sent, rows, at) { is_echo(sent_forms, row_forms, at) }
   }
 
   prove every from in 0..rows.size {
     every to in 0..rows.size {
-      matches_sent(items, sent, rows, from, to)
-        == (is_sent_copy(sent_forms, row_forms, from, to)
-          or is_agreed_edit(item_forms, sent_forms, row_forms, from, to))
+      is_sent_match_by_form(items, sent, rows, from, to)
+        == (is_match_as_sent(sent_forms, row_forms, from, to)
+          or is_match_as_listed(item_forms, sent_forms, row_forms, from, to))
     }
   } by {
     if sent.slots[from] is some(base)
         and sent_forms.slots[from] is some(base_form)
         and rows[to] is some(row)
         and row_forms[to] is some(row_form) {
-      copy_of_form_matches(sent.layout, base, row, base_form, row_form)
+      forms_match_if_alike(sent.layout, base, row, base_form, row_form)
       prove items.find_where(item => item.id == base.id)
         == item_forms.find_where(item => item.id == base_form.id)
     }
   }
 
-  prove prefers_matches(found, items, sent, rows)
+  prove prefers_exact_by_form(found, items, sent, rows)
 }

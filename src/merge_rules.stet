@@ -284,7 +284,7 @@ pub spec fn is_to_be_deleted(
         and not is_missing_twin(ours.id, sent, returned)))
 }
 
-// The item with this id was sent and is missing, and one that was cut to its values came back.
+// The item with this id was sent and is missing, and a twin of it came back.
 pub spec fn is_missing_twin(id: Str, sent: Placement, returned: Placement) -> Bool {
   opaque
 
@@ -477,8 +477,8 @@ pub spec fn have_no_clash(items: [Item], sent: Placement, returned: Placement) -
     and every slot in returned.slots { not clashes_with_deletion(slot, items, sent) }
 }
 
-// They cleared an item that we changed, may have displaced or cut like another, or one of its
-// fields is in conflict.
+// They cleared an item that we changed, that we may have displaced or whose twin came back, or else
+// one of its fields is in conflict.
 pub spec fn clashes_with_edit(
   ours: Item,
   items: [Item],
@@ -582,8 +582,8 @@ pub spec fn reports_change(
   }
 }
 
-// Each change that was reported still is.
-pub spec fn still_list(changes: [Change], earlier: [Change]) -> Bool {
+// Each change that was reported earlier still is.
+pub spec fn keeps_changes(changes: [Change], earlier: [Change]) -> Bool {
   every change in earlier { changes.has(change) }
 }
 
@@ -597,15 +597,15 @@ pub spec fn reports_conflict(conflicts: [Conflict], id: Str) -> Bool {
   }
 }
 
-// Each item that was in conflict still is.
-pub spec fn still_report(conflicts: [Conflict], earlier: [Conflict]) -> Bool {
+// Each item that was in conflict earlier still is.
+pub spec fn keeps_conflicts(conflicts: [Conflict], earlier: [Conflict]) -> Bool {
   every id: Text {
     if reports_conflict(earlier, id) { reports_conflict(conflicts, id) }
   }
 }
 
 // Two lists of changes report the same additions and deletions.
-pub spec fn report_alike(a: [Change], b: [Change]) -> Bool {
+pub spec fn add_and_clear_the_same(a: [Change], b: [Change]) -> Bool {
   every id: Text {
     reports_added(a, id) == reports_added(b, id)
       and reports_cleared(a, id) == reports_cleared(b, id)

@@ -2,8 +2,8 @@
 
 import ./baselines { next_baselines, only_conflicts_look_edited }
 import ./by_form {
-  is_alike_echo, item_in_form, matches_origin, matches_row, matches_sent, matches_unsent,
-  origins_by_form, prefers_matches,
+  is_echo_by_form, item_in_form, is_origin_match_by_form, is_exact_match_by_form,
+  is_sent_match_by_form, is_unsent_match_by_form, origins_by_form, prefers_exact_by_form,
 }
 import ./codes {
   KindCode, accepted_kind, can_mean, has_no_blank, given_kind, is_given_kind, stands_for,
@@ -16,7 +16,7 @@ import ./merge_rules {
   our_kind, is_to_be_deleted, is_update_of, clashes_with_edit, is_missing_twin, have_no_clash,
 }
 import ./placement { Placement, has_no_id_twice }
-import ./recognize { Origin, Overwrite, allows_kind, is_copy }
+import ./recognize { Origin, Overwrite, allows_kind, is_exact_match }
 import ./reconcile { Change, Conflict, Side, reconcile }
 import ./record { MissingKey, Record, is_row, returned_value, unflatten }
 
@@ -257,7 +257,7 @@ fn returned_kind(
 // be the edit that brings back an item which we've deleted.
 fn move_sets_kind(items: [Item], layout: Layout, moved: Item, row: Item, to: Size) -> Bool {
   ours = items.first_where(item => item.id == moved.id)
-    else return not is_copy(layout, item_in_form(layout, moved), item_in_form(layout, row))
+    else return not is_exact_match(layout, item_in_form(layout, moved), item_in_form(layout, row))
   not layout.slots[to].accepts(ours.kind)
 }
 
@@ -452,7 +452,7 @@ proof fn unedited_row_is_echo(
     and 0 <= at < rows.size
     and is_row(rows[at], sent.layout, sent.slots[at], record, at, missing_key)
   claim if is_unedited(sent, record, at, missing_key) {
-    (sent.slots[at] is none and rows[at] is none) or is_alike_echo(sent, rows, at)
+    (sent.slots[at] is none and rows[at] is none) or is_echo_by_form(sent, rows, at)
   }
 
   prove every column in sent.layout.columns { has_no_blank(column.codes) }
@@ -575,7 +575,7 @@ proof fn exact_match_is_taken(
   require rows.size == sent.slots.size and found.size == rows.size and returned.size == rows.size
   require 0 <= at < rows.size
     and is_row(rows[at], sent.layout, sent.slots[at], record, at, missing_key)
-  require items.all_distinct(item => item.id) and prefers_matches(found, items, sent, rows)
+  require items.all_distinct(item => item.id) and prefers_exact_by_form(found, items, sent, rows)
   require every index, slot in returned {
     if slot is some(item) {
       rows[index] is not none and has_origin(item, found[index], items, sent)
@@ -591,18 +591,18 @@ proof fn exact_match_is_taken(
 
   if returned[at] is some(theirs) and rows[at] is some(row) {
     prove every item: Item {
-      matches_row(sent.layout, item, row) == matches(item, sent, record, at, missing_key)
+      is_exact_match_by_form(sent.layout, item, row) == matches(item, sent, record, at, missing_key)
     }
 
-    if not matches_origin(found[at], items, sent, rows, at) {
+    if not is_origin_match_by_form(found[at], items, sent, rows, at) {
       prove every from, slot in sent.slots {
-        if slot is some(base) and matches_sent(items, sent, rows, from, at) {
+        if slot is some(base) and is_sent_match_by_form(items, sent, rows, from, at) {
           is_seated(returned, base.id)
         }
       }
 
       prove every index, ours in items {
-        if matches_unsent(items, sent, rows, index, at) { is_seated(returned, ours.id) }
+        if is_unsent_match_by_form(items, sent, rows, index, at) { is_seated(returned, ours.id) }
       }
 
       prove every index, ours in items {

@@ -13,7 +13,7 @@ pub type Overwrite = same_item | new_item
 pub type Origin = sent(Size) | unsent(Size)
 
 // The evidence that the item which was sent in one slot came back in another, or in the same one.
-type Likeness {
+type Pairing {
   from: Size,
   to: Size,
   is_exact: Bool,
@@ -45,20 +45,20 @@ pub fn origins(
   claim every at, origin in result { origin is none or rows[at] is not none }
 
   var found = List<Origin?>.filled(rows.size, none)
-  likenesses = strongest_first(sent, rows)
-  for done, Likeness { from, to, is_exact, .. } in likenesses {
+  pairings = strongest_first(sent, rows)
+  for done, Pairing { from, to, is_exact, .. } in pairings {
     invariant every at, origin in found {
       if origin is some(given) {
         given is :sent(source)
-          and any pair in likenesses[..done] { pair.from == source and pair.to == at }
+          and any pair in pairings[..done] { pair.from == source and pair.to == at }
       }
     }
 
-    invariant every pair in likenesses[..done] {
+    invariant every pair in pairings[..done] {
       if pair.from == pair.to and is_echo(sent, rows, pair.to) { found[pair.to] == :sent(pair.to) }
     }
 
-    invariant every pair in likenesses[..done] {
+    invariant every pair in pairings[..done] {
       if pair.is_exact { is_settled(found, :sent(pair.from), pair.to) }
     }
 
@@ -67,20 +67,20 @@ pub fn origins(
 
   prove every from in 0..rows.size {
     every to in 0..rows.size {
-      if is_sent_copy(sent, rows, from, to) { is_settled(found, :sent(from), to) }
+      if is_match_as_sent(sent, rows, from, to) { is_settled(found, :sent(from), to) }
     }
   }
 
   spec as_sent = found
-  pair_agreed_edits(edit found, items, sent, rows)
+  pair_exact_as_listed(edit found, items, sent, rows)
   spec as_listed = found
-  pair_unsent_copies(edit found, items, sent, rows)
+  pair_exact_unsent(edit found, items, sent, rows)
   proof stays_settled(as_listed, as_sent)
 
   // Without this step, the next takes a long search.
   prove are_exact(found, items, sent, rows) and every from in 0..rows.size {
     every to in 0..rows.size {
-      if is_sent_copy(sent, rows, from, to) or is_agreed_edit(items, sent, rows, from, to) {
+      if is_match_as_sent(sent, rows, from, to) or is_match_as_listed(items, sent, rows, from, to) {
         is_settled(found, :sent(from), to)
       }
     }
@@ -90,7 +90,7 @@ pub fn origins(
   prove prefers_exact(found, items, sent, rows)
 
   spec exact = found
-  pair_partial_matches(edit found, likenesses, items, whole_items, sent, rows, overwrite)
+  pair_partial_matches(edit found, pairings, items, whole_items, sent, rows, overwrite)
   proof stays_settled(found, exact)
   found
 }
@@ -98,7 +98,7 @@ pub fn origins(
 // Tries each weaker way to match on the rows that are left, from the strongest down.
 fn pair_partial_matches(
   edit found: [Origin?],
-  likenesses: [Likeness],
+  pairings: [Pairing],
   items: [Item],
   whole_items: [Item],
   sent: Placement,
@@ -108,18 +108,18 @@ fn pair_partial_matches(
   require found.size == rows.size
     and rows.size == sent.slots.size
     and whole_items.size == items.size
-  proved require every pair in likenesses { is_evidence(pair, sent, rows) }
+  proved require every pair in pairings { is_scored(pair, sent, rows) }
   claim extends(found, old found) and fills_only_rows(found, old found, rows)
   claim if are_valid(old found, items, sent) { are_valid(found, items, sent) }
 
-  for Likeness { from, to, .. } in likenesses { pair_if_free(edit found, from, to) }
-  lookalikes = unsent_lookalikes(items, whole_items, sent, rows, found)
-  pair_unsent(edit found, lookalikes, sent.layout, rows, may_change: false)
-  for Likeness { from, to, .. } in corrections(sent, rows, found) {
+  for Pairing { from, to, .. } in pairings { pair_if_free(edit found, from, to) }
+  shortlist = shortlist_unsent(items, whole_items, sent, rows, found)
+  pair_unsent(edit found, shortlist, sent.layout, rows, may_change: false)
+  for Pairing { from, to, .. } in corrections(sent, rows, found) {
     pair_if_free(edit found, from, to)
   }
 
-  pair_unsent(edit found, lookalikes, sent.layout, rows, may_change: true)
+  pair_unsent(edit found, shortlist, sent.layout, rows, may_change: true)
   for to, row in rows {
     if overwrite == :same_item and row is not none and sent.slots[to] is not none {
       pair_if_free(edit found, to, to)
@@ -131,11 +131,11 @@ fn pair_if_free(edit found: [Origin?], from: Size, to: Size) {
   if found[to] is none and not found.has(:sent(from)) { found[to] = :sent(from) }
 }
 
-fn strongest_first(sent: Placement, rows: [Item?]) -> List<Likeness> {
+fn strongest_first(sent: Placement, rows: [Item?]) -> List<Pairing> {
   require rows.size == sent.slots.size
-  claim every pair in result { is_evidence(pair, sent, rows) }
+  claim every pair in result { is_scored(pair, sent, rows) }
   claim every from in 0..rows.size {
-    every to in 0..rows.size { lists_if_copy(result, sent, rows, from, to) }
+    every to in 0..rows.size { lists_if_exact(result, sent, rows, from, to) }
   }
 
   // No rival for an echo's item or slot comes before it.
@@ -148,23 +148,23 @@ fn strongest_first(sent: Placement, rows: [Item?]) -> List<Likeness> {
   }
 
   layout = sent.layout
-  var likenesses = List<Likeness>()
+  var pairings = List<Pairing>()
   for from, before in sent.slots {
     invariant every earlier in 0..from {
-      every at in 0..rows.size { lists_if_copy(likenesses, sent, rows, earlier, at) }
+      every at in 0..rows.size { lists_if_exact(pairings, sent, rows, earlier, at) }
     }
 
     for to, after in rows {
-      invariant every pair in likenesses { is_evidence(pair, sent, rows) }
+      invariant every pair in pairings { is_scored(pair, sent, rows) }
 
       if before is some(item) and after is some(row) and resembles(layout, item, row) {
-        likenesses.push(likeness(layout, from, item, to, row))
+        pairings.push(pairing(layout, from, item, to, row))
       }
     }
   }
 
-  prove every pair in likenesses {
-    every rival in likenesses {
+  prove every pair in pairings {
+    every rival in pairings {
       if pair.from == pair.to
           and is_echo(sent, rows, pair.to)
           and (rival.from == pair.from or rival.to == pair.to) {
@@ -176,60 +176,60 @@ fn strongest_first(sent: Placement, rows: [Item?]) -> List<Likeness> {
     echo_is_strongest(pair, rival, sent, rows)
   }
 
-  likenesses.sorted_by(rank)
+  pairings.sorted_by(rank)
 }
 
 // Pairs each sent item that hasn't turned up with each free row that corrects it, strongest first.
-fn corrections(sent: Placement, rows: [Item?], taken: [Origin?]) -> List<Likeness> {
+fn corrections(sent: Placement, rows: [Item?], taken: [Origin?]) -> List<Pairing> {
   require rows.size == sent.slots.size and taken.size == rows.size
-  claim every pair in result { is_evidence(pair, sent, rows) }
+  claim every pair in result { is_scored(pair, sent, rows) }
 
   layout = sent.layout
-  var likenesses = List<Likeness>()
+  var pairings = List<Pairing>()
   for from, slot in sent.slots {
     item = slot else continue
     if taken.has(:sent(from)) or not has_ordinary_value(layout, item) { continue }
     for to, returned in rows {
       if taken[to] is none and returned is some(row) and is_correction(layout, item, row) {
-        likenesses.push(likeness(layout, from, item, to, row))
+        pairings.push(pairing(layout, from, item, to, row))
       }
     }
   }
 
-  likenesses.sorted_by(rank)
+  pairings.sorted_by(rank)
 }
 
-fn likeness(layout: Layout, from: Size, item: Item, to: Size, row: Item) -> Likeness {
+fn pairing(layout: Layout, from: Size, item: Item, to: Size, row: Item) -> Pairing {
   require to < layout.slots.size
 
-  Likeness {
+  Pairing {
     from,
     to,
-    is_exact: is_copy(layout, item, row),
+    is_exact: is_exact_match(layout, item, row),
     shared_identifiers: layout.columns.count(column => identifies(column, item, row)),
     equal_columns: layout.columns.count(column => agree(column, item, row)),
     fits_slot: layout.slots[to].accepts(item.kind),
   }
 }
 
-// The strongest likeness has the lowest rank.
-fn rank(pair: Likeness) -> (Int, Int, Bool, Bool) {
+// The strongest pairing has the lowest rank.
+fn rank(pair: Pairing) -> (Int, Int, Bool, Bool) {
   (-pair.shared_identifiers, -pair.equal_columns, pair.from != pair.to, not pair.fits_slot)
 }
 
 // An item that both sides edited in the same way no longer looks as it was sent.
-fn pair_agreed_edits(edit found: [Origin?], items: [Item], sent: Placement, rows: [Item?]) {
+fn pair_exact_as_listed(edit found: [Origin?], items: [Item], sent: Placement, rows: [Item?]) {
   require found.size == rows.size and rows.size == sent.slots.size
   claim extends(found, old found) and are_all_sent(found) == are_all_sent(old found)
   claim if are_valid(old found, items, sent) { are_valid(found, items, sent) }
   claim if are_exact(old found, items, sent, rows) { are_exact(found, items, sent, rows) }
   claim every from in 0..rows.size {
     every to in 0..rows.size {
-      if is_agreed_edit(items, sent, rows, from, to) { is_settled(found, :sent(from), to) }
+      if is_match_as_listed(items, sent, rows, from, to) { is_settled(found, :sent(from), to) }
     }
   }
 
-  pairs = agreed_edits(items, sent, rows, found)
+  pairs = matches_as_listed(items, sent, rows, found)
   for done, (from, to) in pairs {
     invariant every pair in pairs[..done] { is_settled(found, :sent(pair.0), pair.1) }
 
@@ -239,17 +239,17 @@ fn pair_agreed_edits(edit found: [Origin?], items: [Item], sent: Placement, rows
 
 // Pairs the old slot of each item that hasn't turned up with each row that has its new values, and
 // lists first the pairs that aren't a move.
-fn agreed_edits(
+fn matches_as_listed(
   items: [Item],
   sent: Placement,
   rows: [Item?],
   taken: [Origin?],
 ) -> List<(Size, Size)> {
   require rows.size == sent.slots.size
-  claim every (from, to) in result { is_agreed_edit(items, sent, rows, from, to) }
+  claim every (from, to) in result { is_match_as_listed(items, sent, rows, from, to) }
   claim every from in 0..rows.size {
     every to in 0..rows.size {
-      if is_agreed_edit(items, sent, rows, from, to) {
+      if is_match_as_listed(items, sent, rows, from, to) {
         taken.has(:sent(from)) or any pair in result { pair.0 == from and pair.1 == to }
       }
     }
@@ -262,23 +262,23 @@ fn agreed_edits(
     if taken.has(:sent(from)) { continue }
     ours = items.first_where(item => item.id == base.id) else continue
     for to, returned in rows {
-      invariant every pair in pairs { is_agreed_edit(items, sent, rows, pair.0, pair.1) }
+      invariant every pair in pairs { is_match_as_listed(items, sent, rows, pair.0, pair.1) }
       invariant every earlier in 0..from {
         every at in 0..rows.size {
-          if is_agreed_edit(items, sent, rows, earlier, at) {
+          if is_match_as_listed(items, sent, rows, earlier, at) {
             taken.has(:sent(earlier)) or any pair in pairs { pair.0 == earlier and pair.1 == at }
           }
         }
       }
 
       invariant every at in 0..to {
-        if is_agreed_edit(items, sent, rows, from, at) {
+        if is_match_as_listed(items, sent, rows, from, at) {
           any pair in pairs { pair.0 == from and pair.1 == at }
         }
       }
 
       if returned is some(row)
-          and is_copy(layout, ours, row)
+          and is_exact_match(layout, ours, row)
           and (from == to or allows_kind(layout, to, ours, row)) {
         pairs.push((from, to))
       }
@@ -288,8 +288,8 @@ fn agreed_edits(
   pairs.sorted_by(((from, to)) => from != to)
 }
 
-// Gives each free row the first unsent item that it's a copy of, and that no earlier row has.
-fn pair_unsent_copies(edit found: [Origin?], items: [Item], sent: Placement, rows: [Item?]) {
+// Gives each free row the first unsent item that it matches exactly, and that no earlier row has.
+fn pair_exact_unsent(edit found: [Origin?], items: [Item], sent: Placement, rows: [Item?]) {
   require found.size == rows.size and rows.size == sent.slots.size
   claim extends(found, old found)
   claim if are_valid(old found, items, sent) and are_all_sent(old found) {
@@ -299,7 +299,7 @@ fn pair_unsent_copies(edit found: [Origin?], items: [Item], sent: Placement, row
   claim if are_exact(old found, items, sent, rows) { are_exact(found, items, sent, rows) }
   claim every at in 0..items.size {
     every to in 0..rows.size {
-      if is_unsent_copy(items, sent, rows, at, to) { is_settled(found, :unsent(at), to) }
+      if is_unsent_match(items, sent, rows, at, to) { is_settled(found, :unsent(at), to) }
     }
   }
 
@@ -318,7 +318,7 @@ fn pair_unsent_copies(edit found: [Origin?], items: [Item], sent: Placement, row
     invariant if are_exact(old found, items, sent, rows) { are_exact(found, items, sent, rows) }
     invariant every earlier in 0..at {
       every to in 0..rows.size {
-        if is_unsent_copy(items, sent, rows, earlier, to) {
+        if is_unsent_match(items, sent, rows, earlier, to) {
           is_settled(found, :unsent(earlier), to)
         }
       }
@@ -332,12 +332,12 @@ fn pair_unsent_copies(edit found: [Origin?], items: [Item], sent: Placement, row
     for to, returned in rows {
       invariant identical(found, before)
       invariant every earlier in 0..to {
-        if is_unsent_copy(items, sent, rows, at, earlier) { found[earlier] is not none }
+        if is_unsent_match(items, sent, rows, at, earlier) { found[earlier] is not none }
       }
 
       if found[to] is none
           and returned is some(row)
-          and is_copy(layout, item, row)
+          and is_exact_match(layout, item, row)
           and allows_kind(layout, to, item, row) {
         found[to] = :unsent(at)
         break
@@ -346,7 +346,7 @@ fn pair_unsent_copies(edit found: [Origin?], items: [Item], sent: Placement, row
 
     prove extends(found, before)
     prove every to in 0..rows.size {
-      if is_unsent_copy(items, sent, rows, at, to) { is_settled(found, :unsent(at), to) }
+      if is_unsent_match(items, sent, rows, at, to) { is_settled(found, :unsent(at), to) }
     }
   }
 }
@@ -371,7 +371,7 @@ fn free_values(layout: Layout, rows: [Item?], found: [Origin?]) -> Set<Text> {
 }
 
 // Returns the unsent items that may resemble a free row. That's seldom many, however long the list.
-fn unsent_lookalikes(
+fn shortlist_unsent(
   items: [Item],
   whole_items: [Item],
   sent: Placement,
@@ -382,17 +382,17 @@ fn unsent_lookalikes(
   claim are_unsent(result, items, sent)
 
   layout = sent.layout
-  var lookalikes = List<Unsent>()
+  var shortlist = List<Unsent>()
   values = free_values(layout, rows, found)
-  if values.is_empty() { return lookalikes }
+  if values.is_empty() { return shortlist }
 
   for at, item in items {
     if may_resemble(layout, item, values) and sent.slot_of(item.id) is none {
-      lookalikes.push(Unsent { at, item, whole: whole_items[at] })
+      shortlist.push(Unsent { at, item, whole: whole_items[at] })
     }
   }
 
-  lookalikes
+  shortlist
 }
 
 // This is true of every item that resembles a row with these values.
@@ -414,7 +414,7 @@ fn may_resemble(layout: Layout, item: Item, values: Set<Text>) -> Bool {
 // Gives each free row the first of these items that it can be, and that no earlier row has.
 fn pair_unsent(
   edit found: [Origin?],
-  lookalikes: [Unsent],
+  shortlist: [Unsent],
   layout: Layout,
   rows: [Item?],
   may_change: Bool,
@@ -424,14 +424,14 @@ fn pair_unsent(
   claim every at, origin in found {
     origin == (old found)[at]
       or (origin is some(:unsent(index))
-        and lookalikes.any(unsent => unsent.at == index)
+        and shortlist.any(unsent => unsent.at == index)
         and every other, rival in found { other == at or rival != origin })
   }
 
   for to, returned in rows {
     if found[to] is none
         and returned is some(row)
-        and find_unsent(lookalikes, layout, row, to, found, may_change) is some(at) {
+        and find_unsent(shortlist, layout, row, to, found, may_change) is some(at) {
       found[to] = :unsent(at)
     }
   }
@@ -441,7 +441,7 @@ fn pair_unsent(
 // out, and with `may_change` it may have some that the item lacks. But one that differs makes it
 // another item, such as a second extension on one switchboard.
 fn find_unsent(
-  lookalikes: [Unsent],
+  shortlist: [Unsent],
   layout: Layout,
   row: Item,
   to: Size,
@@ -450,7 +450,7 @@ fn find_unsent(
 ) -> Size? {
   require to < layout.slots.size
   claim if result is some(at) {
-    lookalikes.any(unsent => unsent.at == at) and not taken.has(:unsent(at))
+    shortlist.any(unsent => unsent.at == at) and not taken.has(:unsent(at))
   }
 
   var given = List<(Field, Str)>()
@@ -459,7 +459,7 @@ fn find_unsent(
     if value != "" and column.field != :kind { given.push((column.field, value)) }
   }
 
-  for Unsent { at, item, whole } in lookalikes {
+  for Unsent { at, item, whole } in shortlist {
     is_contradicted = given.any(((field, value)) => {
       item.value(field) != value and not (may_change and whole.lacks(field))
     })
@@ -496,19 +496,19 @@ pub fn allows_kind(layout: Layout, to: Int, item: Item, row: Item) -> Bool {
 }
 
 // Whether a row has just the item's values.
-pub fn is_copy(layout: Layout, item: Item, row: Item) -> Bool {
-  layout.columns.all(column => not column.codes.is_empty() or copies(column, item, row))
-    and copies_code(layout, item, row)
+pub fn is_exact_match(layout: Layout, item: Item, row: Item) -> Bool {
+  layout.columns.all(column => not column.codes.is_empty() or matches_column(column, item, row))
+    and matches_code(layout, item, row)
 }
 
 // A table is slow to look through, so a column that has one is compared after the others.
-fn copies_code(layout: Layout, item: Item, row: Item) -> Bool {
-  layout.columns.all(column => column.codes.is_empty() or copies(column, item, row))
+fn matches_code(layout: Layout, item: Item, row: Item) -> Bool {
+  layout.columns.all(column => column.codes.is_empty() or matches_column(column, item, row))
 }
 
 fn resembles(layout: Layout, item: Item, row: Item) -> Bool {
   layout.columns.any(column => identifies(column, item, row))
-    or layout.columns.all(column => column.role == :incidental or copies(column, item, row))
+    or layout.columns.all(column => column.role == :incidental or matches_column(column, item, row))
 }
 
 // The row has the item's ordinary values, and all of its identifying ones but one.
@@ -523,7 +523,7 @@ fn has_ordinary_value(layout: Layout, item: Item) -> Bool {
 }
 
 // A blank kind only means that the partner gave none.
-fn copies(column: Column, item: Item, row: Item) -> Bool {
+fn matches_column(column: Column, item: Item, row: Item) -> Bool {
   agree(column, item, row) or (column.field == :kind and row.value(:kind) == "")
 }
 
@@ -559,22 +559,23 @@ pub spec fn is_echo(sent: Placement, rows: [Item?], at: Int) -> Bool {
     }
 }
 
-// A row is taken for an item that it's a copy of, or else every such item has gone to another row.
+// A row is taken for an item that it matches exactly, or else every such item has gone elsewhere.
 pub spec fn prefers_exact(found: [Origin?], items: [Item], sent: Placement, rows: [Item?]) -> Bool {
   every to, origin in found {
-    is_exact_origin(origin, items, sent, rows, to)
+    is_origin_match(origin, items, sent, rows, to)
       or ((every from in 0..rows.size {
-        if is_sent_copy(sent, rows, from, to) or is_agreed_edit(items, sent, rows, from, to) {
+        if is_match_as_sent(sent, rows, from, to)
+            or is_match_as_listed(items, sent, rows, from, to) {
           found.has(:sent(from))
         }
       })
         and every at in 0..items.size {
-          if is_unsent_copy(items, sent, rows, at, to) { found.has(:unsent(at)) }
+          if is_unsent_match(items, sent, rows, at, to) { found.has(:unsent(at)) }
         })
   }
 }
 
-pub spec fn is_exact_origin(
+pub spec fn is_origin_match(
   origin: Origin?,
   items: [Item],
   sent: Placement,
@@ -583,28 +584,28 @@ pub spec fn is_exact_origin(
 ) -> Bool {
   match origin {
     some(:sent(from)) =>
-      is_sent_copy(sent, rows, from, to) or is_agreed_edit(items, sent, rows, from, to)
-    some(:unsent(at)) => is_unsent_copy(items, sent, rows, at, to)
+      is_match_as_sent(sent, rows, from, to) or is_match_as_listed(items, sent, rows, from, to)
+    some(:unsent(at)) => is_unsent_match(items, sent, rows, at, to)
     none => false
   }
 }
 
 spec fn are_exact(found: [Origin?], items: [Item], sent: Placement, rows: [Item?]) -> Bool {
   every to, origin in found {
-    origin is none or is_exact_origin(origin, items, sent, rows, to)
+    origin is none or is_origin_match(origin, items, sent, rows, to)
   }
 }
 
 // The three ways for the row at `to` to match an item exactly.
-pub spec fn is_sent_copy(sent: Placement, rows: [Item?], from: Int, to: Int) -> Bool {
+pub spec fn is_match_as_sent(sent: Placement, rows: [Item?], from: Int, to: Int) -> Bool {
   0 <= from < sent.slots.size
     and 0 <= to < rows.size
     and sent.slots[from] is some(base)
     and rows[to] is some(row)
-    and is_copy(sent.layout, base, row)
+    and is_exact_match(sent.layout, base, row)
 }
 
-pub spec fn is_agreed_edit(
+pub spec fn is_match_as_listed(
   items: [Item],
   sent: Placement,
   rows: [Item?],
@@ -617,11 +618,11 @@ pub spec fn is_agreed_edit(
     and sent.slots[from] is some(base)
     and rows[to] is some(row)
     and items.first_where(item => item.id == base.id) is some(ours)
-    and is_copy(sent.layout, ours, row)
+    and is_exact_match(sent.layout, ours, row)
     and (from == to or allows_kind(sent.layout, to, ours, row))
 }
 
-pub spec fn is_unsent_copy(
+pub spec fn is_unsent_match(
   items: [Item],
   sent: Placement,
   rows: [Item?],
@@ -633,7 +634,7 @@ pub spec fn is_unsent_copy(
     and to < sent.slots.size
     and not sent.holds(items[at].id)
     and rows[to] is some(row)
-    and is_copy(sent.layout, items[at], row)
+    and is_exact_match(sent.layout, items[at], row)
     and allows_kind(sent.layout, to, items[at], row)
 }
 
@@ -654,8 +655,8 @@ spec fn fills_only_rows(found: [Origin?], before: [Origin?], rows: [Item?]) -> B
     and every at, origin in found { rows[at] is not none or origin == before[at] }
 }
 
-spec fn are_unsent(lookalikes: [Unsent], items: [Item], sent: Placement) -> Bool {
-  every unsent in lookalikes {
+spec fn are_unsent(shortlist: [Unsent], items: [Item], sent: Placement) -> Bool {
+  every unsent in shortlist {
     unsent.at < items.size and not sent.holds(items[unsent.at].id)
   }
 }
@@ -664,23 +665,23 @@ spec fn are_all_sent(found: [Origin?]) -> Bool {
   every origin in found { origin is not some(:unsent(_)) }
 }
 
-spec fn lists_if_copy(
-  likenesses: [Likeness],
+spec fn lists_if_exact(
+  pairings: [Pairing],
   sent: Placement,
   rows: [Item?],
   from: Int,
   to: Int,
 ) -> Bool {
-  not is_sent_copy(sent, rows, from, to)
-    or any pair in likenesses { pair.from == from and pair.to == to }
+  not is_match_as_sent(sent, rows, from, to)
+    or any pair in pairings { pair.from == from and pair.to == to }
 }
 
-spec fn is_evidence(pair: Likeness, sent: Placement, rows: [Item?]) -> Bool {
+spec fn is_scored(pair: Pairing, sent: Placement, rows: [Item?]) -> Bool {
   pair.from < sent.slots.size
     and pair.to < rows.size
     and sent.slots[pair.from] is some(item)
     and rows[pair.to] is some(row)
-    and pair.is_exact == is_copy(sent.layout, item, row)
+    and pair.is_exact == is_exact_match(sent.layout, item, row)
     and pair.shared_identifiers
       == sent.layout.columns.count(column => identifies(column, item, row))
     and pair.equal_columns == sent.layout.columns.count(column => agree(column, item, row))
@@ -694,8 +695,8 @@ proof fn stays_settled(found: [Origin?], before: [Origin?]) {
 }
 
 // Nothing can be more like an item, or a row, than its echo.
-proof fn echo_is_strongest(echo: Likeness, rival: Likeness, sent: Placement, rows: [Item?]) {
-  require is_evidence(echo, sent, rows) and is_evidence(rival, sent, rows)
+proof fn echo_is_strongest(echo: Pairing, rival: Pairing, sent: Placement, rows: [Item?]) {
+  require is_scored(echo, sent, rows) and is_scored(rival, sent, rows)
   require echo.from == echo.to and is_echo(sent, rows, echo.to)
   require rival.from == echo.from or rival.to == echo.to
   claim rival.shared_identifiers <= echo.shared_identifiers

@@ -38,7 +38,7 @@ test "an unknown number is an edit, unless its slot's item turns up elsewhere" {
   expect from_numbers("9 2 3", :new_item) == "- b c"
 }
 
-test "a copy doesn't take the place of an item that stayed where it was" {
+test "a repeated number doesn't take the place of an item that stayed where it was" {
   expect from_numbers("2 2 3") == "a b c"
 }
 
@@ -77,19 +77,19 @@ test "a row that contradicts an overflow item is another item" {
   expect recognized(layout, items, [extension("", "3")], :new_item) == "-"
 }
 
-test "an overflow item that a row is a copy of comes before one that it gives a part of" {
+test "an overflow item that a row matches exactly comes before one that it gives a part of" {
   items = [phone("a", "1"), phone("b", "2"), extension("c", "7"), extension("d", "")]
   layout = detailed_layout([:open, :open])
   expect recognized(layout, items, [extension("", ""), none]) == "d -"
   expect recognized(layout, items[..3], [extension("", ""), extension("", "7")], :new_item) == "- c"
 }
 
-test "a copy that leaves the kind blank comes before a row that differs in another column" {
+test "an exact match that leaves the kind blank comes before a row that differs in another column" {
   rows: List<Item?> = [extension("", "9"), Item { ..extension("", "1"), kind: "" }]
   expect recognized(detailed_layout([:open, :open]), [extension("a", "1")], rows) == "- a"
 }
 
-test "rows that are copies of several overflow items take them in the list's order" {
+test "rows that exactly match several overflow items take them in the list's order" {
   items = [phone("a", "1"), phone("b", "2"), phone("c", "3"), phone("d", "3"), phone("e", "3")]
   row = phone("", "3", "")
   expect recognized(phone_layout([:open, :open]), items, [row, row]) == "c d"

@@ -6,11 +6,11 @@ import ./item { Field, Item, differ, is_same_field }
 import ./layout { Layout }
 import ./merge_rules {
   all_hold_the_same, is_listed_if_due, is_to_be_deleted, has_id, is_kept_or_cleared,
-  is_old_or_added, report_alike, reports_added, reports_cleared, survives, is_update_of, three_way,
-  values_clash, loses_no_cut_value_silently, spares_cut_values, clashes_with_deletion,
-  clashes_with_edit, have_no_clash, is_promoted, reports_conflict, still_report, blame_only_edits,
-  blames_only_edit, is_fair_to, is_gain, is_missing_twin, is_shared, reports_edits, still_list,
-  are_twins,
+  is_old_or_added, add_and_clear_the_same, reports_added, reports_cleared, survives, is_update_of,
+  three_way, values_clash, loses_no_cut_value_silently, spares_cut_values, clashes_with_deletion,
+  clashes_with_edit, have_no_clash, is_promoted, reports_conflict, keeps_conflicts,
+  blame_only_edits, blames_only_edit, is_fair_to, is_gain, is_missing_twin, is_shared,
+  reports_edits, keeps_changes, are_twins,
 }
 import ./placement { Placement, Seated }
 
@@ -40,7 +40,7 @@ Change is Shown {
 // item is maybe displaced if it's missing while a higher priority is promoted. Either the partner
 // replaced it, or we did, in a send whose placement wasn't saved. Changing a value that was sent
 // cut is a conflict too, since the partner never saw the rest of it. So is clearing one of two
-// items that were cut to the same values, since the record can't show which of them is left.
+// twins, which only a width makes the same, since the record can't show which of them is left.
 pub type Conflict =
   | both_changed(id: Text, field: Field, ours: Text, theirs: Text)
   | we_changed_they_cleared(id: Text)
@@ -282,7 +282,7 @@ fn highest_promoted_priority(items: [Item], sent: Placement, returned: Placement
   highest
 }
 
-// Returns the ids of the missing items that only a width makes the same as one that came back.
+// Returns the ids of the missing items whose twin came back.
 fn missing_twins(sent: Placement, returned: Placement) -> List<Text> {
   claim every id: Text { result.has(id) == is_missing_twin(id, sent, returned) }
 
@@ -315,7 +315,9 @@ fn missing_twins(sent: Placement, returned: Placement) -> List<Text> {
     item = slot else continue
     if returned.find(item.id) is not none { continue }
     values = layout.sent_values(item)
-    if survivors.any(((other, sent_as)) => are_cut_alike(layout, item, values, other, sent_as)) {
+    if survivors.any(
+      ((other, sent_as)) => are_sent_as_twins(layout, item, values, other, sent_as)
+    ) {
       twins.push(item.id)
     }
   }
@@ -324,7 +326,7 @@ fn missing_twins(sent: Placement, returned: Placement) -> List<Text> {
 }
 
 // Each item comes with its sent values, so that they aren't put in their forms for every pair.
-fn are_cut_alike(layout: Layout, a: Item, a_values: [Text], b: Item, b_values: [Text]) -> Bool {
+fn are_sent_as_twins(layout: Layout, a: Item, a_values: [Text], b: Item, b_values: [Text]) -> Bool {
   claim if layout.are_sent_values(a_values, a) and layout.are_sent_values(b_values, b) {
     result == are_twins(layout, a, b)
   }
@@ -341,7 +343,7 @@ fn Report.settle(edit self, take conflict: Conflict) -> Side {
 }
 
 // Returns what becomes of an item in the list, or none if it's deleted. It's `outranked` if the
-// merge promotes a higher priority, and `is_twin` if an item that was cut to its values came back.
+// merge promotes a higher priority, and `is_twin` if a twin of it came back.
 fn Report.merge_item(
   edit self,
   ours: Item,
@@ -360,8 +362,8 @@ fn Report.merge_item(
     }
   }
 
-  claim @winner == old @winner and still_report(@conflicts, old @conflicts)
-  claim still_list(@changes, old @changes)
+  claim @winner == old @winner and keeps_conflicts(@conflicts, old @conflicts)
+  claim keeps_changes(@changes, old @changes)
   claim if fields.all_distinct(field => field)
       and every field in fields { is_shared(layout, field) } {
     every conflict in @conflicts {
@@ -401,7 +403,10 @@ fn Report.merge_item(
   }
 
   claim if returned is not none { result is some(item) and item.id == ours.id }
-  claim if result is some(item) { item.id == ours.id and report_alike(@changes, old @changes) }
+  claim if result is some(item) {
+    item.id == ours.id and add_and_clear_the_same(@changes, old @changes)
+  }
+
   claim if result is none {
     sent is some(base) and @changes == old @changes + [:cleared(ours.id, base.slot)]
   }
@@ -469,7 +474,7 @@ fn Report.merge_item(
 // Returns what becomes of an item that the partner typed in without having been sent it.
 fn Report.promote(edit self, ours: Item, theirs: Seated, layout: Layout, fields: [Field]) -> Item {
   claim @winner == old @winner and @conflicts == old @conflicts
-  claim still_list(@changes, old @changes) and report_alike(@changes, old @changes)
+  claim keeps_changes(@changes, old @changes) and add_and_clear_the_same(@changes, old @changes)
   claim has_gained(result, ours, theirs.item, layout, fields)
     and reports_edits(@changes, result, ours)
 
@@ -535,7 +540,7 @@ fn Report.merge_field(
   theirs: Str,
 ) {
   claim @winner == old @winner and item.priority == old item.priority
-  claim still_report(@conflicts, old @conflicts) and still_list(@changes, old @changes)
+  claim keeps_conflicts(@conflicts, old @conflicts) and keeps_changes(@changes, old @changes)
   claim every conflict in @conflicts {
     (old @conflicts).has(conflict)
       or not is_shared(layout, field)
@@ -551,7 +556,7 @@ fn Report.merge_field(
     identical(item, old item) and identical(self, old self)
   }
 
-  claim item.id == old item.id and report_alike(@changes, old @changes)
+  claim item.id == old item.id and add_and_clear_the_same(@changes, old @changes)
   claim @conflicts.is_empty()
     == ((old @conflicts).is_empty()
       and not values_clash(layout, field, base, (old item).value(field), theirs))

@@ -182,7 +182,7 @@ fn people(count: Size, values_of: fn(Int) -> (Text, Text)) -> List<Item> {
   })
 }
 
-// Every slot needs one of the last steps of matching, or is missing beside a name that's cut alike.
+// Every slot needs one of the last steps of matching, or is missing beside its twin.
 fn check_people(limit: Duration, item_count: Size, slot_count: Size) {
   layout = people_layout(slot_count)
   items =
@@ -224,7 +224,7 @@ fn check_people(limit: Duration, item_count: Size, slot_count: Size) {
 
   options = MergeOptions { winner: :ours }
   check_time(
-    "{size}: one of each two that are cut alike removed",
+    "{size}: one of each two twins removed",
     limit,
     () => slots.merge(twins, sent_twins, halved, () => "new", options).conflicts.size
       == slot_count / 2,

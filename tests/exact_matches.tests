@@ -45,7 +45,7 @@ test "an unedited slot keeps its item, though an overflow item has the same valu
 
 fn shared_number(edit rng: random.Rng) -> Text { "555-020{rng.below(2)}" }
 
-// No two of these have both the same name and the same extension, so a full copy can only be one.
+// No two of these have both the same name and the same extension, so a slot matches at most one.
 fn colleague(edit rng: random.Rng, n: Size) -> Item {
   var item = person("item{n}", "name{n / 2}", shared_number(edit rng))
   if n % 2 == 1 { item.fields["ext"] = "1" }
@@ -54,7 +54,7 @@ fn colleague(edit rng: random.Rng, n: Size) -> Item {
 }
 
 // This knows which item is which, and so doesn't share a mistake in the rules, as the model would.
-test "a slot that's a copy of an item is that item, whatever is in the others" (seed: u64) {
+test "a slot that exactly matches an item is that item, whatever is in the others" (seed: u64) {
   var rng = random.new(seed)
   layout = Layout(
     [:open, :open, :open],

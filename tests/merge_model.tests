@@ -1,4 +1,4 @@
-// Compares `merge` with a model of the rules in NOTES.md, on items that often look alike.
+// Compares `merge` with a model of the rules in NOTES.md, on items that often resemble each other.
 
 import random
 import slots {
@@ -114,7 +114,7 @@ fn Case.shared_identifiers(self, a: Item, b: Item) -> Int {
   @alike_in(identifying.filter(name => @form_of(a, name) != ""), a, b)
 }
 
-fn Case.look_alike(self, a: Item, b: Item) -> Bool {
+fn Case.resemble(self, a: Item, b: Item) -> Bool {
   @shared_identifiers(a, b) > 0 or @alike_in(content, a, b) == content.size
 }
 
@@ -152,7 +152,7 @@ fn Case.shows_just(self, row: Item, item: Item) -> Bool {
   @shown_in(compared, item, row) == compared.size
 }
 
-// Pairs the sent items and the slots that are left, the most alike first.
+// Pairs the sent items and the slots that are left, the best score first.
 fn Case.pair_as_sent(self, edit found: List<Item?>, matches: fn(Item, Item) -> Bool) {
   loop {
     var best: ((Int, Int, Bool, Bool), Int, Item)? = none
@@ -217,10 +217,10 @@ fn Case.recognize(self) -> List<Item?> {
     @shows_just(row, item) and not @rules_out(at, row, item.kind)
   })
 
-  @pair_as_sent(edit found, (row, item) => @look_alike(item, row))
+  @pair_as_sent(edit found, (row, item) => @resemble(item, row))
   @pair_unsent(edit found, (at, row, item) => {
     given = @names.filter(name => get(row, name) != "")
-    @look_alike(item, row)
+    @resemble(item, row)
       and @shown_in(given, item, row) == given.size
       and not @rules_out(at, row, item.kind)
   })
@@ -228,7 +228,7 @@ fn Case.recognize(self) -> List<Item?> {
   @pair_as_sent(edit found, (row, item) => @corrects(row, item))
   @pair_unsent(edit found, (at, row, item) => {
     both_have = @names.filter(name => get(row, name) != "" and get(item, name) != "")
-    @look_alike(item, row)
+    @resemble(item, row)
       and @shown_in(both_have, item, row) == both_have.size
       and (get(item, "kind") == "" or get(row, "kind") != "" or @accepts(at, item.kind))
   })

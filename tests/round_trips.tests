@@ -23,7 +23,7 @@ fn World.unique(edit self) -> Text {
   "{@serial}"
 }
 
-// With so few values, items often look alike.
+// With so few values, items often resemble each other.
 fn World.common(edit self) -> Text { ["", " ", "fax", "work", "home"][@rng.below(5)] }
 
 fn World.item(edit self, number: Str) -> Item {

@@ -1,4 +1,5 @@
-// Two names are cut to the same text, so the record can't show which one the partner removed.
+// Twins are two items that only a width makes the same, so the record can't show which one the
+// partner removed.
 
 import random
 import slots {
@@ -20,7 +21,7 @@ fn merge_one_name(items: [Item], name: Text, winner: Side? = none) -> Merged {
   merge_edits(items, place(layout(), [ng, wu], none), edits, MergeOptions { winner })
 }
 
-test "neither of two names that were cut alike is deleted, unless the partner wins" {
+test "neither of two twins is deleted, unless the partner wins" {
   name = each("ALEXANDR", "Alexandria Wu")
   conflicts: List<Conflict> = [:we_cut_they_cleared("wu")]
   expect merge_one_name([ng, wu], name) fails Conflicted { conflicts }
@@ -70,7 +71,7 @@ fn merge_numbered(edits: [(Text, Text)], overwrite: Overwrite) -> Merged {
   merge_edits(items, place(narrow_layout(), items, none), edits, MergeOptions { overwrite })
 }
 
-test "if their numbers differ, removing one and correcting the other's is no conflict" {
+test "if two numbers differ, removing one item and correcting the other's is no conflict" {
   edits = typed(1, name: "ALEXANDR", phone: "9") + typed(2, name: "", phone: "")
   merged = merge_numbered(edits, each(Overwrite.all))
   expect merged.items == [person("ng", "Alexandria Ng", "9")] and merged.conflicts == []
