@@ -58,116 +58,10 @@ pub fn merge<E>(
   new_id: fn() -> Text fails E,
   options: MergeOptions = MergeOptions {},
 ) -> Merged fails DuplicateId | Conflicted | E {
-  // Unless the caller lets the partner win, no edit of ours is lost.
+  // With no winner, a merge only succeeds if it has no conflict, so either side would do here.
   spec winner = options.winner else Side.ours
 
-  claim if succeeds {
-    every item in items { rules.survives(item, sent, result.placement, result.items) }
-  }
-
-  // Nothing is repeated, and no item comes or goes without being reported.
-  claim if succeeds { result.items.all_distinct(kept => kept.id) }
-  claim if succeeds { result.placement.overflow_is_rest_of(result.items) }
-  claim if succeeds {
-    every item in items { rules.is_kept_or_cleared(item, result.items, result.changes) }
-  }
-
-  claim if succeeds {
-    every kept in result.items {
-      rules.is_old_or_added(kept, items, result.placement, result.changes)
-    }
-  }
-
-  // These say which items are deleted, which are added, and what happens to the rest.
-  claim if succeeds {
-    every ours in items {
-      rules.has_id(result.items, ours.id)
-        != rules.is_to_be_deleted(ours, items, sent, result.placement, winner)
-    }
-  }
-
-  claim if succeeds {
-    every slot in result.placement.slots {
-      rules.is_listed_if_due(slot, items, result.items, sent, winner)
-    }
-  }
-
-  claim if succeeds {
-    every ours in items {
-      every kept in result.items {
-        if kept.id == ours.id {
-          rules.is_update_of(kept, ours, sent, result.placement, winner)
-        }
-      }
-    }
-  }
-
-  // No edit gives way unless the caller picked a winner, and is told that there was a conflict.
-  claim if succeeds {
-    result.conflicts.is_empty() == rules.have_no_clash(items, sent, result.placement)
-      and (result.conflicts.is_empty() or options.winner is not none)
-  }
-
-  // A promotion never costs a lower priority its place in the list, unless the caller lets the
-  // partner win and is told which item was in conflict.
-  claim if succeeds {
-    every lower in items {
-      every higher in items {
-        if rules.is_promoted(higher, sent, result.placement) and higher.priority > lower.priority {
-          rules.has_id(result.items, lower.id)
-            or (options.winner == :theirs and rules.reports_conflict(result.conflicts, lower.id))
-        }
-      }
-    }
-  }
-
-  // Nor does a width cost an item its place, by hiding which of two the partner removed.
-  claim if succeeds {
-    every ours in items {
-      if rules.is_missing_twin(ours.id, sent, result.placement) {
-        rules.has_id(result.items, ours.id)
-          or (options.winner == :theirs and rules.reports_conflict(result.conflicts, ours.id))
-      }
-    }
-  }
-
-  // Whatever an item that wasn't sent gains is reported.
-  claim if succeeds {
-    every ours in items {
-      every kept in result.items {
-        if kept.id == ours.id and not sent.holds(ours.id) {
-          rules.reports_edits(result.changes, kept, ours)
-        }
-      }
-    }
-  }
-
-  // We're only said to have changed what looks edited. Nothing does after `place`, and a merge only
-  // makes it so by keeping our side of a conflict.
-  claim if succeeds { rules.blame_only_edits(result.conflicts, items, sent) }
-  claim if fails Conflicted { conflicts } { rules.blame_only_edits(conflicts, items, sent) }
-  claim if succeeds {
-    every kept in result.items {
-      every field: Field {
-        if rules.looks_edited(kept, field, result.placement) {
-          items.any(ours => ours.id == kept.id and rules.looks_edited(ours, field, sent))
-            or (options.winner == :ours and rules.reports_conflict(result.conflicts, kept.id))
-        }
-      }
-    }
-  }
-
-  // The part of a value that the partner never saw isn't overwritten, unless the caller lets the
-  // partner win and is told which item was in conflict.
-  claim if succeeds {
-    every ours in items {
-      every kept in result.items {
-        if kept.id == ours.id {
-          rules.loses_no_cut_value_silently(kept, ours, sent, winner, result.conflicts)
-        }
-      }
-    }
-  }
+  // Reading the record. The terms for these claims are in src/merge_rules/reading.stet.
 
   // A returned slot's values all go to one item.
   claim if succeeds {
@@ -223,6 +117,116 @@ pub fn merge<E>(
       and identical(result.items, items)
       and result.changes.is_empty()
       and result.conflicts.is_empty()
+  }
+
+  // Updating the list. The terms for these claims are in src/merge_rules/updating.stet.
+
+  // No id is repeated, and the overflow is just the items that have no slot.
+  claim if succeeds { result.items.all_distinct(kept => kept.id) }
+  claim if succeeds { result.placement.overflow_is_rest_of(result.items) }
+
+  // These say which items are deleted, which are added, and what happens to the rest.
+  claim if succeeds {
+    every ours in items {
+      rules.has_id(result.items, ours.id)
+        != rules.is_to_be_deleted(ours, items, sent, result.placement, winner)
+    }
+  }
+
+  claim if succeeds {
+    every slot in result.placement.slots {
+      rules.is_listed_if_due(slot, items, result.items, sent, winner)
+    }
+  }
+
+  claim if succeeds {
+    every ours in items {
+      every kept in result.items {
+        if kept.id == ours.id {
+          rules.is_update_of(kept, ours, sent, result.placement, winner)
+        }
+      }
+    }
+  }
+
+  // A promotion never costs a lower priority its place in the list, unless the caller lets the
+  // partner win and is told which item was in conflict.
+  claim if succeeds {
+    every lower in items {
+      every higher in items {
+        if rules.is_promoted(higher, sent, result.placement) and higher.priority > lower.priority {
+          rules.has_id(result.items, lower.id)
+            or (options.winner == :theirs and rules.reports_conflict(result.conflicts, lower.id))
+        }
+      }
+    }
+  }
+
+  // Nor does a width cost an item its place, by hiding which of two the partner removed.
+  claim if succeeds {
+    every ours in items {
+      if rules.is_missing_twin(ours.id, sent, result.placement) {
+        rules.has_id(result.items, ours.id)
+          or (options.winner == :theirs and rules.reports_conflict(result.conflicts, ours.id))
+      }
+    }
+  }
+
+  // The part of a value that the partner never saw isn't overwritten, unless the caller lets the
+  // partner win and is told which item was in conflict.
+  claim if succeeds {
+    every ours in items {
+      every kept in result.items {
+        if kept.id == ours.id {
+          rules.loses_no_cut_value_silently(kept, ours, sent, winner, result.conflicts)
+        }
+      }
+    }
+  }
+
+  // Reporting. The terms for these claims are in src/merge_rules/reporting.stet.
+
+  // No item comes or goes without being reported.
+  claim if succeeds {
+    every item in items { rules.is_kept_or_cleared(item, result.items, result.changes) }
+  }
+
+  claim if succeeds {
+    every kept in result.items {
+      rules.is_old_or_added(kept, items, result.placement, result.changes)
+    }
+  }
+
+  // Whatever an item that wasn't sent gains is reported.
+  claim if succeeds {
+    every ours in items {
+      every kept in result.items {
+        if kept.id == ours.id and not sent.holds(ours.id) {
+          rules.reports_edits(result.changes, kept, ours)
+        }
+      }
+    }
+  }
+
+  // No edit gives way unless the caller picked a winner, and is told that there was a conflict.
+  claim if succeeds {
+    result.conflicts.is_empty() == rules.have_no_clash(items, sent, result.placement)
+      and (result.conflicts.is_empty() or options.winner is not none)
+  }
+
+  // We're only said to have changed what looks edited. Nothing does after `place`, and a merge only
+  // makes it so by keeping our side of a conflict.
+  claim if succeeds { rules.blame_only_edits(result.conflicts, items, sent) }
+  claim if fails Conflicted { conflicts } { rules.blame_only_edits(conflicts, items, sent) }
+  claim if succeeds {
+    every kept in result.items {
+      every field: Field {
+        if rules.looks_edited(kept, field, result.placement) {
+          items.any(ours => ours.id == kept.id and rules.looks_edited(ours, field, sent))
+            or (options.winner == :ours and rules.reports_conflict(result.conflicts, kept.id))
+        }
+      }
+    }
   }
 
   merging.merge(items, sent, record, new_id, options)

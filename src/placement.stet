@@ -99,7 +99,6 @@ fn Placement.index_of(self, id: Str) -> Size? {
 pub fn place(layout: Layout, items: [Item], previous: Placement?) -> Placement fails DuplicateId {
   claim terminates
   claim succeeds == items.all_distinct(item => item.id)
-  claim if succeeds { result.holds_nothing_twice() }
   claim if succeeds {
     identical(result.layout, layout) and result.holds_only_qualified(items)
   }
@@ -129,14 +128,7 @@ pub fn place(layout: Layout, items: [Item], previous: Placement?) -> Placement f
   _ = distinct_ids(items)
   candidates = candidates_for(layout, items, previous)
   seats = seating.assign(layout.slots, candidates)
-  slots = seated_items(seats, items)
-
-  // Placement checks these too, but a call that broke them would panic there and escape the claims.
-  prove slots.size == layout.slots.size and has_no_id_twice(slots) and every slot in slots {
-    if slot is some(item) { layout.has_content(item) }
-  }
-
-  Placement.of_slots(layout, slots, items)
+  Placement.of_slots(layout, seated_items(seats, items), items)
 }
 
 fn candidates_for(layout: Layout, items: [Item], previous: Placement?) -> List<Candidate> {
@@ -161,6 +153,12 @@ internal fn Placement.of_slots(
   items: [Item],
   baselines: [Item] = [],
 ) -> Placement {
+  // Placement checks these too, but a call that broke them would panic and so escape its claims.
+  proved require slots.size == layout.slots.size and has_no_id_twice(slots)
+  proved require every slot in slots {
+    if slot is some(item) { layout.shows_something(item) }
+  }
+
   claim identical(result.layout, layout) and identical(result.slots, slots)
   claim identical(result.baselines, baselines)
   claim every item in items { result.overflow.has(item.id) != result.holds(item.id) }
@@ -183,8 +181,6 @@ pub spec fn Placement.holds(self, id: Str) -> Bool {
 pub spec fn Placement.overflow_is_rest_of(self, items: [Item]) -> Bool {
   @overflow == items.filter(item => not @holds(item.id)).map(item => item.id)
 }
-
-spec fn Placement.holds_nothing_twice(self) -> Bool { has_no_id_twice(@slots) }
 
 pub spec fn has_no_id_twice(slots: [Item?]) -> Bool {
   every at, slot in slots {

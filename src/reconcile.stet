@@ -5,14 +5,15 @@ import ./codes { share_a_code }
 import ./item { Field, Item, differ, is_same_field }
 import ./layout { Layout }
 import ./merge_rules {
-  all_hold_the_same, is_listed_if_due, is_to_be_deleted, has_id, is_kept_or_cleared,
-  is_old_or_added, add_and_clear_the_same, reports_added, reports_cleared, survives, is_update_of,
-  three_way, values_clash, loses_no_cut_value_silently, spares_cut_values, clashes_with_deletion,
-  clashes_with_edit, have_no_clash, is_promoted, reports_conflict, keeps_conflicts,
-  blame_only_edits, blames_only_edit, is_fair_to, is_gain, is_missing_twin, is_shared,
-  reports_edits, keeps_changes, are_twins,
+  are_twins, blame_only_edits, blames_only_edit, clashes_with_deletion, clashes_with_edit, has_id,
+  have_no_clash, have_same_values, hold_the_same, is_gain, is_kept_or_cleared, is_listed_if_due,
+  is_missing_twin, is_old_or_added, is_promoted, is_shared, is_to_be_deleted, is_update_of,
+  loses_no_cut_value_silently, reports_added, reports_cleared, reports_conflict, reports_edits,
+  spares_cut_values, three_way, values_clash,
 }
 import ./placement { Placement, Seated }
+
+part reconcile_proofs
 
 // Something that the partner did, and that the merge accepted. Slots are numbered from 1. An item
 // is promoted if it was in the list with no slot, and the partner typed it into one.
@@ -77,7 +78,6 @@ pub data Outcome {
 pub fn reconcile(items: [Item], sent: Placement, returned: Placement, winner: Side) -> Outcome {
   spec are_distinct = items.all_distinct(item => item.id)
 
-  claim every item in items { survives(item, sent, returned, result.items) }
   claim if are_distinct { result.items.all_distinct(kept => kept.id) }
   claim if are_distinct {
     every item in items { is_kept_or_cleared(item, result.items, result.changes) }
@@ -213,7 +213,7 @@ pub fn reconcile(items: [Item], sent: Placement, returned: Placement, winner: Si
   }
 
   for at, slot in returned.slots {
-    invariant every item in items { survives(item, sent, returned, merged) }
+    invariant every item in items { not returned.holds(item.id) or has_id(merged, item.id) }
     invariant blame_only_edits(report.conflicts, items, sent)
     invariant if are_distinct { merged.all_distinct(kept => kept.id) }
 
@@ -498,37 +498,6 @@ fn promotion_sets(layout: Layout, field: Field, ours: Str, theirs: Str) -> Bool 
 
   if theirs == "" or theirs == ours { return false }
   ours == "" or (field == :kind and share_a_code(layout.codes(), ours, theirs))
-}
-
-// `item` is `ours`, with what it gains in just these fields.
-spec fn has_gained(item: Item, ours: Item, theirs: Item, layout: Layout, fields: [Field]) -> Bool {
-  item.id == ours.id and item.priority == ours.priority and every field: Field {
-    if fields.has(field) and is_gain(layout, field, ours.value(field), theirs.value(field)) {
-      item.value(field) == theirs.value(field)
-    } else {
-      is_same_field(item, ours, field)
-    }
-  }
-}
-
-// `item` is `ours`, with just these fields merged.
-spec fn has_merged(
-  item: Item,
-  base: Seated,
-  ours: Item,
-  theirs: Item,
-  layout: Layout,
-  fields: [Field],
-  winner: Side,
-) -> Bool {
-  item.priority == ours.priority and every field: Field {
-    if fields.has(field) {
-      item.value(field)
-        == three_way(layout, field, base, ours.value(field), theirs.value(field), winner)
-    } else {
-      is_same_field(item, ours, field)
-    }
-  }
 }
 
 fn Report.merge_field(
