@@ -5,13 +5,14 @@ import ./codes { share_a_code }
 import ./item { Field, Item, differ, is_same_field }
 import ./layout { Layout }
 import ./merge_rules {
-  are_twins, blame_only_edits, blames_only_edit, clashes_with_deletion, clashes_with_edit, has_id,
+  blame_only_edits, blames_only_edit, clashes_with_deletion, clashes_with_edit, has_id,
   have_no_clash, have_same_values, hold_the_same, is_gain, is_kept_or_cleared, is_listed_if_due,
-  is_missing_twin, is_old_or_added, is_promoted, is_shared, is_to_be_deleted, is_update_of,
-  loses_no_cut_value_silently, reports_added, reports_cleared, reports_conflict, reports_edits,
-  spares_cut_values, three_way, values_clash,
+  is_old_or_added, is_shared, is_to_be_deleted, is_update_of, loses_no_cut_value_silently,
+  reports_added, reports_cleared, reports_conflict, reports_edits, spares_cut_values, three_way,
+  values_clash,
 }
 import ./placement { Placement, Seated }
+import ./sides { Sides, are_shared_fields }
 
 part reconcile_proofs
 
@@ -125,9 +126,7 @@ pub fn reconcile(items: [Item], sent: Placement, returned: Placement, winner: Si
     identical(result.items, items) and result.changes.is_empty() and result.conflicts.is_empty()
   }
 
-  fields = sent.layout.shared_fields()
-  top_promotion = highest_promoted_priority(items, sent, returned)
-  twins = missing_twins(sent, returned)
+  sides = Sides(items, sent, returned)
   var report = Report { winner }, merged = List<Item>()
   for done, ours in items {
     invariant if are_distinct { merged.all_distinct(kept => kept.id) }
@@ -182,29 +181,7 @@ pub fn reconcile(items: [Item], sent: Placement, returned: Placement, winner: Si
       }
     }
 
-    outranked = top_promotion is some(priority) and priority > ours.priority
-    spec before = report
-    kept = report.merge_item(
-      ours,
-      sent.find(ours.id),
-      returned.find(ours.id),
-      sent.layout,
-      fields,
-      outranked,
-      twins.has(ours.id),
-    )
-    prove report.conflicts.is_empty()
-          == (before.conflicts.is_empty() and not clashes_with_edit(ours, items, sent, returned))
-        and if clashes_with_edit(ours, items, sent, returned) {
-          reports_conflict(report.conflicts, ours.id)
-        } by {
-      unfold clashes_with_edit(ours, items, sent, returned)
-    }
-
-    prove kept is none or is_update_of(kept else ours, ours, sent, returned, winner) by {
-      unfold is_update_of(kept else ours, ours, sent, returned, winner)
-    }
-
+    kept = report.merge_item(ours, sides)
     prove every conflict in report.conflicts { blames_only_edit(conflict, items, sent) } by {
       unfold blames_only_edit(conflict, items, sent)
     }
@@ -244,12 +221,12 @@ pub fn reconcile(items: [Item], sent: Placement, returned: Placement, winner: Si
     prove clashes_with_deletion(slot, items, sent)
       == (not items.any(ours => ours.id == theirs.id)
         and sent.find(theirs.id) is some(base)
-        and differ(base.item, theirs, fields))
+        and differ(base.item, theirs, sides.fields))
 
     if items.any(ours => ours.id == theirs.id) { continue }
     if sent.find(theirs.id) is some(base) {
       // It's been deleted from the list since, and merely coming back doesn't undo that.
-      if not differ(base.item, theirs, fields) { continue }
+      if not differ(base.item, theirs, sides.fields) { continue }
       if report.settle(:we_deleted_they_changed(theirs.id)) == :ours { continue }
     }
 
@@ -260,80 +237,6 @@ pub fn reconcile(items: [Item], sent: Placement, returned: Placement, winner: Si
   Outcome { items: merged, changes: report.changes, conflicts: report.conflicts }
 }
 
-// Goes by the priorities that are in the list now, and returns none if nothing is promoted.
-fn highest_promoted_priority(items: [Item], sent: Placement, returned: Placement) -> Int? {
-  claim every item in items {
-    if is_promoted(item, sent, returned) { result is some(top) and top >= item.priority }
-  }
-
-  claim if result is some(top) {
-    any item in items { is_promoted(item, sent, returned) and item.priority == top }
-  }
-
-  var highest: Int? = none
-  for slot in returned.slots {
-    theirs = slot else continue
-    if sent.find(theirs.id) is not none { continue }
-    for ours in items {
-      if ours.id == theirs.id { highest = max(highest else ours.priority, ours.priority) }
-    }
-  }
-
-  highest
-}
-
-// Returns the ids of the missing items whose twin came back.
-fn missing_twins(sent: Placement, returned: Placement) -> List<Text> {
-  claim every id: Text { result.has(id) == is_missing_twin(id, sent, returned) }
-
-  layout = sent.layout
-  var twins = List<Text>()
-  if layout.columns.all(column => column.form?.width is none) { return twins }
-
-  var survivors = List<(Item, List<Text>)>()
-  for done, slot in sent.slots {
-    invariant every (item, values) in survivors {
-      returned.holds(item.id)
-        and layout.are_sent_values(values, item)
-        and any other in sent.slots { identical(other, some(item)) }
-    }
-
-    invariant every earlier in sent.slots[..done] {
-      if earlier is some(item) and returned.holds(item.id) {
-        any pair in survivors { identical(pair.0, item) }
-      }
-    }
-
-    if slot is some(item) and returned.find(item.id) is not none {
-      survivors.push((item, layout.sent_values(item)))
-    }
-  }
-
-  for slot in sent.slots {
-    invariant every id in twins { is_missing_twin(id, sent, returned) }
-
-    item = slot else continue
-    if returned.find(item.id) is not none { continue }
-    values = layout.sent_values(item)
-    if survivors.any(
-      ((other, sent_as)) => are_sent_as_twins(layout, item, values, other, sent_as)
-    ) {
-      twins.push(item.id)
-    }
-  }
-
-  twins
-}
-
-// Each item comes with its sent values, so that they aren't put in their forms for every pair.
-fn are_sent_as_twins(layout: Layout, a: Item, a_values: [Text], b: Item, b_values: [Text]) -> Bool {
-  claim if layout.are_sent_values(a_values, a) and layout.are_sent_values(b_values, b) {
-    result == are_twins(layout, a, b)
-  }
-
-  a_values == b_values and layout.differ_uncut(a, b)
-}
-
 type Report { winner: Side, changes: List<Change> = [], conflicts: List<Conflict> = [] }
 
 // Records a conflict, and returns the side that wins it.
@@ -342,133 +245,23 @@ fn Report.settle(edit self, take conflict: Conflict) -> Side {
   @winner
 }
 
-// Returns what becomes of an item in the list, or none if it's deleted. It's `outranked` if the
-// merge promotes a higher priority, and `is_twin` if a twin of it came back.
-fn Report.merge_item(
-  edit self,
-  ours: Item,
-  sent: Seated?,
-  returned: Seated?,
-  layout: Layout,
-  fields: [Field],
-  outranked: Bool,
-  is_twin: Bool,
-) -> Item? {
-  spec is_in_conflict = match (sent, returned) {
-    (none, _) => false
-    (some(base), none) => outranked or is_twin or differ(base.baseline, ours, fields)
-    (some(base), some(theirs)) => any field in fields {
-      values_clash(layout, field, base, ours.value(field), theirs.item.value(field))
-    }
+// Returns what becomes of an item in the list, or none if it's deleted.
+fn Report.merge_item(edit self, ours: Item, sides: Sides) -> Item? {
+  claim @winner == old @winner and is_merged_item(result, ours, sides, self)
+  claim @adds_changes_of(old self, ours, result, sides)
+    and @adds_conflicts_of(old self, ours, sides)
+  claim if all_hold_the_same(sides.sent, sides.returned) {
+    identical(result, some(ours)) and identical(self, old self)
   }
 
-  claim @winner == old @winner and keeps_conflicts(@conflicts, old @conflicts)
-  claim keeps_changes(@changes, old @changes)
-  claim if fields.all_distinct(field => field)
-      and every field in fields { is_shared(layout, field) } {
-    every conflict in @conflicts {
-      (old @conflicts).has(conflict)
-        or (sent is some(base) and is_fair_to(conflict, ours, base.baseline, layout))
-    }
+  proof clashes_by_fields(ours, sides)
+  layout = sides.sent.layout
+  match (sides.sent.find(ours.id), sides.returned.find(ours.id)) {
+    (none, none) => ours
+    (none, some(theirs)) => @promote(ours, theirs, layout, sides.fields)
+    (some(base), none) => @merge_missing(ours, base, sides.conflict_if_cleared(ours, base))
+    (some(base), some(theirs)) => @merge_returned(ours, base, theirs, layout, sides.fields)
   }
-
-  claim if sent is none {
-    result is some(item) and @conflicts == old @conflicts and reports_edits(@changes, item, ours)
-  }
-
-  claim if sent is none and returned is some(theirs) and result is some(item) {
-    has_gained(item, ours, theirs.item, layout, fields)
-  }
-
-  claim if sent is some(base) and returned is none {
-    (result is none)
-      == (@winner == :theirs or not (outranked or is_twin or differ(base.baseline, ours, fields)))
-  }
-
-  claim if fields.all_distinct(field => field) and is_in_conflict {
-    reports_conflict(@conflicts, ours.id)
-  }
-
-  claim if returned is none and result is some(item) { identical(item, ours) }
-  claim if fields.all_distinct(field => field)
-      and sent is some(base)
-      and returned is some(theirs)
-      and result is some(item) {
-    has_merged(item, base, ours, theirs.item, layout, fields, @winner)
-  }
-
-  claim if fields.all_distinct(field => field) and sent is some(base) and result is some(item) {
-    spares_cut_values(item, ours, base.item, layout)
-      or (@winner == :theirs and reports_conflict(@conflicts, ours.id))
-  }
-
-  claim if returned is not none { result is some(item) and item.id == ours.id }
-  claim if result is some(item) {
-    item.id == ours.id and add_and_clear_the_same(@changes, old @changes)
-  }
-
-  claim if result is none {
-    sent is some(base) and @changes == old @changes + [:cleared(ours.id, base.slot)]
-  }
-
-  claim if sent is none and returned is none { identical(self, old self) }
-  claim if sent is some(base)
-      and returned is some(theirs)
-      and not differ(base.item, theirs.item, fields) {
-    result is some(item)
-      and identical(item, ours)
-      and (base.slot != theirs.slot or identical(self, old self))
-  }
-
-  claim if fields.all_distinct(field => field) {
-    @conflicts.is_empty() == ((old @conflicts).is_empty() and not is_in_conflict)
-  }
-
-  base = sent else {
-    theirs = returned else return ours
-    return @promote(ours, theirs, layout, fields)
-  }
-
-  theirs = returned else {
-    if differ(base.baseline, ours, fields) {
-      if @settle(:we_changed_they_cleared(ours.id)) == :ours { return ours }
-    } else if outranked {
-      if @settle(:maybe_displaced(ours.id)) == :ours { return ours }
-    } else if is_twin {
-      if @settle(:we_cut_they_cleared(ours.id)) == :ours { return ours }
-    }
-
-    @changes.push(:cleared(ours.id, base.slot))
-    return none
-  }
-
-  if base.slot != theirs.slot { @changes.push(:moved(ours.id, base.slot, theirs.slot)) }
-  var item = ours
-  for done, field in fields {
-    invariant if fields.all_distinct(other => other) {
-      has_merged(item, base, ours, theirs.item, layout, fields[..done], @winner)
-        and @conflicts.is_empty()
-          == ((old @conflicts).is_empty() and every earlier in fields[..done] {
-            not values_clash(layout, earlier, base, ours.value(earlier), theirs.item.value(earlier))
-          })
-    }
-
-    invariant if fields.all_distinct(other => other) {
-      spares_cut_values(item, ours, base.item, layout)
-        or (@winner == :theirs and reports_conflict(@conflicts, ours.id))
-    }
-
-    invariant every earlier in fields[..done] {
-      if fields.all_distinct(other => other)
-          and values_clash(layout, earlier, base, ours.value(earlier), theirs.item.value(earlier)) {
-        reports_conflict(@conflicts, ours.id)
-      }
-    }
-
-    @merge_field(edit item, layout, field, base, theirs.item.value(field))
-  }
-
-  item
 }
 
 // Returns what becomes of an item that the partner typed in without having been sent it.
@@ -500,6 +293,55 @@ fn promotion_sets(layout: Layout, field: Field, ours: Str, theirs: Str) -> Bool 
   ours == "" or (field == :kind and share_a_code(layout.codes(), ours, theirs))
 }
 
+// An item that was sent and didn't come back is cleared, unless we win a conflict over it.
+fn Report.merge_missing(edit self, ours: Item, base: Seated, take conflict: Conflict?) -> Item? {
+  if conflict is some(reason) and @settle(reason) == :ours { return ours }
+  @changes.push(:cleared(ours.id, base.slot))
+  none
+}
+
+// Returns what becomes of an item that was sent and came back, perhaps moved or edited.
+fn Report.merge_returned(
+  edit self,
+  ours: Item,
+  base: Seated,
+  theirs: Seated,
+  layout: Layout,
+  fields: [Field],
+) -> Item {
+  proved require are_shared_fields(fields, layout)
+  claim @winner == old @winner and result.id == ours.id
+  claim has_merged(result, base, ours, theirs.item, layout, fields, @winner)
+  claim spares_cut_values(result, ours, base.item, layout)
+    or (@winner == :theirs and reports_conflict(@conflicts, ours.id))
+  claim keeps_changes(@changes, old @changes) and add_and_clear_the_same(@changes, old @changes)
+  claim @adds_conflicts(old self, ours.id, any_clash(layout, fields, base, ours, theirs.item))
+  claim every conflict in @conflicts {
+    (old @conflicts).has(conflict) or is_fair_to(conflict, ours, base.baseline, layout)
+  }
+
+  claim if not differ(base.item, theirs.item, fields) {
+    identical(result, ours) and (base.slot != theirs.slot or identical(self, old self))
+  }
+
+  if base.slot != theirs.slot { @changes.push(:moved(ours.id, base.slot, theirs.slot)) }
+  var item = ours
+  for done, field in fields {
+    invariant has_merged(item, base, ours, theirs.item, layout, fields[..done], @winner)
+    invariant @adds_conflicts(
+      old self,
+      ours.id,
+      any_clash(layout, fields[..done], base, ours, theirs.item),
+    )
+    invariant spares_cut_values(item, ours, base.item, layout)
+      or (@winner == :theirs and reports_conflict(@conflicts, ours.id))
+
+    @merge_field(edit item, layout, field, base, theirs.item.value(field))
+  }
+
+  item
+}
+
 fn Report.merge_field(
   edit self,
   edit item: Item,
@@ -508,8 +350,10 @@ fn Report.merge_field(
   base: Seated,
   theirs: Str,
 ) {
+  spec clashes = values_clash(layout, field, base, (old item).value(field), theirs)
+
   claim @winner == old @winner and item.priority == old item.priority
-  claim keeps_conflicts(@conflicts, old @conflicts) and keeps_changes(@changes, old @changes)
+  claim keeps_changes(@changes, old @changes)
   claim every conflict in @conflicts {
     (old @conflicts).has(conflict)
       or not is_shared(layout, field)
@@ -526,12 +370,7 @@ fn Report.merge_field(
   }
 
   claim item.id == old item.id and add_and_clear_the_same(@changes, old @changes)
-  claim @conflicts.is_empty()
-    == ((old @conflicts).is_empty()
-      and not values_clash(layout, field, base, (old item).value(field), theirs))
-  claim if values_clash(layout, field, base, (old item).value(field), theirs) {
-    reports_conflict(@conflicts, item.id)
-  }
+  claim @adds_conflicts(old self, item.id, clashes)
 
   (sent, ours) = (base.item.value(field), item.value(field))
   if theirs == sent or theirs == ours { return }
