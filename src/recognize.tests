@@ -1,4 +1,4 @@
-import ./layout { numbered }
+import ./layout { Column, numbered }
 import ./placement { place }
 import ./samples { detailed_layout, only, phone, phone_layout, with_field }
 
@@ -10,7 +10,7 @@ fn recognized(
   overwrite: Overwrite = :same_item,
 ) -> Text {
   sent = place(layout, items, none)
-  ids: List<Text> = origins(items, items, sent, rows, overwrite).map(origin => match origin {
+  ids: List<Text> = origins(items, sent, rows, overwrite).map(origin => match origin {
     some(:sent(from)) => "{sent.slots[from]?.id else "?"}"
     some(:unsent(at)) => "{items[at].id}"
     none => "-"
@@ -49,16 +49,15 @@ test "an edit of ours only identifies a row that has all of its values, and its 
     place(detailed_layout([:open, :open, only("fax")]), [phone("a", "1"), phone("b", "2")], none)
   items = [phone("a", "1"), phone("b", "9")]
   row = phone("", "9", "")
-  expect origins(items, items, sent, [row, row, none], :same_item) == [:sent(0), :sent(1), none]
-  expect origins(items, items, sent, [with_field(row, "ext", "7"), none, none], :same_item)[0]
-    == :sent(0)
-  expect origins(items, items, sent, [none, none, row], :same_item)[2] is none
+  expect origins(items, sent, [row, row, none], :same_item) == [:sent(0), :sent(1), none]
+  expect origins(items, sent, [with_field(row, "ext", "7"), none, none], :same_item)[0] == :sent(0)
+  expect origins(items, sent, [none, none, row], :same_item)[2] is none
 }
 
 test "an edit that both sides made is found in its own slot, even if our new kind doesn't fit" {
   sent = place(phone_layout([only("fax")]), [phone("a", "1", "fax")], none)
   items = [phone("a", "9", "home")]
-  expect origins(items, items, sent, [phone("", "9", "")], :new_item) == [:sent(0)]
+  expect origins(items, sent, [phone("", "9", "")], :new_item) == [:sent(0)]
 }
 
 fn extension(id: Str, ext: Str) -> Item { with_field(phone(id, "100"), "ext", ext) }
@@ -103,7 +102,7 @@ test "of two items that look the same, the one that a reserved slot accepts move
   items = [phone("a", "1"), phone("b", "1", "fax")]
   layout = phone_layout([:open, :open, only("fax")])
   sent = place(layout, items, place(phone_layout([:open, :open]), items, none))
-  expect origins(items, items, sent, [none, none, phone("", "1", "")], :same_item)[2] == :sent(1)
+  expect origins(items, sent, [none, none, phone("", "1", "")], :same_item)[2] == :sent(1)
 }
 
 fn contact(id: Str, name: Str, email: Str) -> Item {

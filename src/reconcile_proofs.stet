@@ -131,6 +131,9 @@ proof fn clashes_by_fields(ours: Item, sides: Sides) {
         any_clash(sides.sent.layout, sides.fields, base, ours, theirs.item)
     }
 
-  prove every field: Field { sides.fields.has(field) == is_shared(sides.sent.layout, field) }
+  prove every field: Field {
+    sides.fields.has(field) == is_shared(sides.sent.layout, field)
+  }
+
   unfold clashes_with_edit(ours, sides.items, sides.sent, sides.returned)
 }

@@ -2,12 +2,12 @@
 
 import ./by_form {
   are_origins_by_form, is_echo_by_form, is_exact_match_by_form, is_origin_match_by_form,
-  is_sent_match_by_form, is_unsent_match_by_form, item_in_form, origins_by_form,
-  prefers_exact_by_form,
+  is_sent_match_by_form, is_unsent_match_by_form, item_in_form, prefers_exact_by_form,
 }
 import ./codes {
   KindCode, accepted_kind, can_mean, given_kind, has_no_blank, is_given_kind, stands_for,
 }
+import ./compare { is_exact_match, slot_rules_out_kind }
 import ./item { DuplicateId, Item, distinct_ids, unless_blank }
 import ./layout { Column, Layout, Slot }
 import ./merge_rules {
@@ -17,7 +17,7 @@ import ./merge_rules {
 }
 import ./merging { MergeOptions }
 import ./placement { Placement, has_no_id_twice }
-import ./recognize { Origin, allows_kind, are_valid, is_exact_match }
+import ./recognize { Origin, are_valid, origins }
 import ./record { MissingKey, Record, is_row, returned_value, unflatten }
 
 part rows_proofs
@@ -41,7 +41,7 @@ pub fn returned_slots<E>(
 
   used_ids = ids_in_use(items, sent)
   rows = unflatten(sent.layout, sent.slots, record, options.missing_key)
-  found = origins_by_form(items, sent, rows, options.overwrite)
+  found = origins(items, sent, rows, options.overwrite)
   proof unedited_rows_stay(items, sent, record, options.missing_key, rows, found)
 
   var slots = known_items(items, sent, rows, found, used_ids, new_id, options)

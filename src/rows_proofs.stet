@@ -396,7 +396,7 @@ proof fn whole_values_are_taken(
   }
 }
 
-// Restates what `origins_by_form` says of rows and origins in terms of the record and ids.
+// Restates what `origins` says of rows and origins in terms of the record and ids.
 proof fn exact_match_is_taken(
   items: [Item],
   sent: Placement,
@@ -443,7 +443,8 @@ proof fn exact_match_is_taken(
       prove every index, ours in items {
         if sent.holds(ours.id)
             and matches(ours, sent, record, at, missing_key)
-            and (allows_kind(sent.layout, at, ours, row) or sent.slots[at]?.id == ours.id) {
+            and (not slot_rules_out_kind(sent.layout, at, ours, row)
+              or sent.slots[at]?.id == ours.id) {
           is_seated(returned, ours.id)
         }
       }
