@@ -24,19 +24,22 @@ pub fn Forms.compared(self) -> Compared { Compared { items: @items, sent: @sent,
 // no column has a form, since the values can then be compared as they are.
 pub fn put_in_form(items: [Item], sent: Placement, rows: [Item?]) -> Forms? {
   require rows.size == sent.slots.size
-  claim are_in_form(
-    if result is some(forms) { forms.compared() } else { Compared { items, sent, rows } },
-    items,
-    sent,
-    rows,
-  )
+  claim if result is some(forms) { are_in_form(forms.compared(), items, sent, rows) }
+  claim if result is none {
+    are_in_form(Compared { items, sent, rows }, items, sent, rows)
+  }
 
   layout = sent.layout
   if layout.columns.all(column => column.form is none) { return none }
 
+  slots = slots_in_form(layout, sent.slots)
+  prove every slot in slots {
+    if slot is some(item) { layout.shows_something(item) }
+  }
+
   Forms {
     items: items.map(item => item_in_form(layout, item)),
-    sent: Placement.of_slots(layout, slots_in_form(layout, sent.slots), []),
+    sent: Placement.of_slots(layout, slots, []),
     rows: slots_in_form(layout, rows),
   }
 }

@@ -72,6 +72,7 @@ pub spec fn are_twins(layout: Layout, a: Item, b: Item) -> Bool {
 }
 
 spec fn overwrites_cut(layout: Layout, field: Field, base: Str, theirs: Str) -> Bool {
+  opaque
   theirs != "" and any column in layout.columns {
     column.field == field and column.form is some(form) and form.cuts(base)
   }

@@ -128,7 +128,15 @@ pub fn place(layout: Layout, items: [Item], previous: Placement?) -> Placement f
   _ = distinct_ids(items)
   candidates = candidates_for(layout, items, previous)
   seats = seating.assign(layout.slots, candidates)
-  Placement.of_slots(layout, seated_items(seats, items), items)
+  slots = seated_items(seats, items)
+
+  // This is what shows that no item is in two slots. Placement checks these too, but a call that
+  // broke them would panic there and escape the claims.
+  prove slots.size == layout.slots.size and has_no_id_twice(slots) and every slot in slots {
+    if slot is some(item) { layout.has_content(item) }
+  }
+
+  Placement.of_slots(layout, slots, items)
 }
 
 fn candidates_for(layout: Layout, items: [Item], previous: Placement?) -> List<Candidate> {
@@ -153,12 +161,6 @@ internal fn Placement.of_slots(
   items: [Item],
   baselines: [Item] = [],
 ) -> Placement {
-  // Placement checks these too, but a call that broke them would panic and so escape its claims.
-  proved require slots.size == layout.slots.size and has_no_id_twice(slots)
-  proved require every slot in slots {
-    if slot is some(item) { layout.shows_something(item) }
-  }
-
   claim identical(result.layout, layout) and identical(result.slots, slots)
   claim identical(result.baselines, baselines)
   claim every item in items { result.overflow.has(item.id) != result.holds(item.id) }

@@ -34,17 +34,19 @@ pub fn origins(
   compared = if forms is some(formed) { formed.compared() } else { Compared { items, sent, rows } }
   resemblances = resembling_pairs(compared)
 
-  // Every exact match comes before any partial one, since items may share an identifying value.
-  var found = pair_exact_as_sent(resemblances, compared)  // Step 1
-  pair_exact_as_listed(edit found, compared)              // Step 2
-  pair_exact_unsent(edit found, compared)                 // Step 3
+  // Steps 1 to 3 make every exact match first, since different items may share an identifying
+  // value.
+  var found = pair_exact_as_sent(resemblances, compared)
+  pair_exact_as_listed(edit found, compared)
+  pair_exact_unsent(edit found, compared)
 
-  pair_resembling_sent(edit found, resemblances, compared)  // Step 4
+  // Steps 4 to 8 try each weaker way to match, from the strongest down.
+  pair_resembling_sent(edit found, resemblances, compared)
   shortlist = shortlist_unsent(compared, found)
-  pair_resembling_unsent(edit found, shortlist, compared)               // Step 5
-  pair_corrected(edit found, compared)                                  // Step 6
-  pair_gaining_unsent(edit found, shortlist, compared, items)           // Step 7
-  if overwrite == :same_item { pair_typed_over(edit found, compared) }  // Step 8
+  pair_resembling_unsent(edit found, shortlist, compared)
+  pair_corrected(edit found, compared)
+  pair_gaining_unsent(edit found, shortlist, compared, items)
+  if overwrite == :same_item { pair_typed_over(edit found, compared) }
 
   proof forms_decide(found, items, sent, rows, compared)
   found
@@ -81,9 +83,9 @@ fn pair_exact_as_sent(resemblances: [Pairing], compared: Compared) -> List<Origi
 
 // Step 2: the row has just the values that a sent item has now, since both sides made one edit.
 fn pair_exact_as_listed(edit found: [Origin?], compared: Compared) {
-  proved require are_exact(found, compared)
-    and are_all_sent(found)
-    and settles_as_sent(found, compared)
+  require found.size == compared.rows.size
+  proved require are_exact(found, compared) and are_all_sent(found)
+  proved require settles_as_sent(found, compared)
   claim are_exact(found, compared) and are_all_sent(found)
   claim settles_as_sent(found, compared) and settles_as_listed(found, compared)
 
@@ -99,6 +101,7 @@ fn pair_exact_as_listed(edit found: [Origin?], compared: Compared) {
 // Step 3: the row has just the values of an item that wasn't sent. The list's first gets the lowest
 // such row.
 fn pair_exact_unsent(edit found: [Origin?], compared: Compared) {
+  require found.size == compared.rows.size
   proved require are_exact(found, compared) and are_all_sent(found)
   proved require settles_as_sent(found, compared) and settles_as_listed(found, compared)
   claim are_origins(found, compared)
@@ -121,7 +124,8 @@ fn pair_exact_unsent(edit found: [Origin?], compared: Compared) {
 
 // Step 4: the row resembles an item as it was sent.
 fn pair_resembling_sent(edit found: [Origin?], resemblances: [Pairing], compared: Compared) {
-  proved require found.size == compared.rows.size and are_scored(resemblances, compared)
+  require found.size == compared.rows.size
+  proved require are_scored(resemblances, compared)
   claim only_adds(found, old found, compared)
 
   for Pairing { from, to, .. } in resemblances { pair_if_free(edit found, from, to) }
@@ -130,7 +134,8 @@ fn pair_resembling_sent(edit found: [Origin?], resemblances: [Pairing], compared
 // Step 5: the row resembles an item that wasn't sent, and only leaves values out. One that differs
 // makes it another item, such as a second extension on one switchboard.
 fn pair_resembling_unsent(edit found: [Origin?], shortlist: [Size], compared: Compared) {
-  proved require found.size == compared.rows.size and are_unsent(shortlist, compared)
+  require found.size == compared.rows.size
+  proved require are_unsent(shortlist, compared)
   claim only_adds(found, old found, compared)
 
   layout = compared.sent.layout
@@ -152,7 +157,7 @@ fn pair_resembling_unsent(edit found: [Origin?], shortlist: [Size], compared: Co
 
 // Step 6: the row is a sent item with one identifying value corrected.
 fn pair_corrected(edit found: [Origin?], compared: Compared) {
-  proved require found.size == compared.rows.size
+  require found.size == compared.rows.size
   claim only_adds(found, old found, compared)
 
   for Pairing { from, to, .. } in corrections(compared, found) {
@@ -168,8 +173,8 @@ fn pair_gaining_unsent(
   compared: Compared,
   items: [Item],
 ) {
-  proved require found.size == compared.rows.size and are_unsent(shortlist, compared)
-  proved require items.size == compared.items.size
+  require found.size == compared.rows.size and items.size == compared.items.size
+  proved require are_unsent(shortlist, compared)
   claim only_adds(found, old found, compared)
 
   layout = compared.sent.layout
@@ -190,7 +195,7 @@ fn pair_gaining_unsent(
 
 // Step 8: the row was typed over its slot's own item. Any that's still free after this is new.
 fn pair_typed_over(edit found: [Origin?], compared: Compared) {
-  proved require found.size == compared.rows.size
+  require found.size == compared.rows.size
   claim only_adds(found, old found, compared)
 
   for to, row in compared.rows {
@@ -203,10 +208,6 @@ fn pair_if_free(edit found: [Origin?], from: Size, to: Size) {
 }
 
 fn first_free_unsent(shortlist: [Size], found: [Origin?], fits: fn(Size) -> Bool) -> Origin? {
-  claim if result is some(origin) {
-    origin is :unsent(at) and shortlist.has(at) and not found.has(origin)
-  }
-
   for at in shortlist {
     if fits(at) and not found.has(:unsent(at)) { return :unsent(at) }
   }

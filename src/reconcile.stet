@@ -247,9 +247,13 @@ fn Report.settle(edit self, take conflict: Conflict) -> Side {
 
 // Returns what becomes of an item in the list, or none if it's deleted.
 fn Report.merge_item(edit self, ours: Item, sides: Sides) -> Item? {
-  claim @winner == old @winner and is_merged_item(result, ours, sides, self)
-  claim @adds_changes_of(old self, ours, result, sides)
-    and @adds_conflicts_of(old self, ours, sides)
+  claim @winner == old @winner
+  claim if sides.lists_twins() {
+    is_merged_item(result, ours, sides, self)
+      and @adds_changes_of(old self, ours, result, sides)
+      and @adds_conflicts_of(old self, ours, sides)
+  }
+
   claim if all_hold_the_same(sides.sent, sides.returned) {
     identical(result, some(ours)) and identical(self, old self)
   }

@@ -121,15 +121,17 @@ spec fn add_and_clear_the_same(a: [Change], b: [Change]) -> Bool {
   }
 }
 
-// Restates when an item is in conflict in terms of the list of shared fields.
+// Restates when an item is in conflict in terms of what `sides` has worked out.
 proof fn clashes_by_fields(ours: Item, sides: Sides) {
-  claim clashes_with_edit(ours, sides.items, sides.sent, sides.returned)
-    == match (sides.sent.find(ours.id), sides.returned.find(ours.id)) {
-      (none, _) => false
-      (some(base), none) => sides.conflict_if_cleared(ours, base) is not none
-      (some(base), some(theirs)) =>
-        any_clash(sides.sent.layout, sides.fields, base, ours, theirs.item)
-    }
+  claim if sides.lists_twins() {
+    clashes_with_edit(ours, sides.items, sides.sent, sides.returned)
+      == match (sides.sent.find(ours.id), sides.returned.find(ours.id)) {
+        (none, _) => false
+        (some(base), none) => sides.conflict_if_cleared(ours, base) is not none
+        (some(base), some(theirs)) =>
+          any_clash(sides.sent.layout, sides.fields, base, ours, theirs.item)
+      }
+  }
 
   prove every field: Field {
     sides.fields.has(field) == is_shared(sides.sent.layout, field)

@@ -17,9 +17,11 @@ pub type Sides {
 }
   claim are_shared_fields(@fields, @sent.layout)
   claim is_top_promotion(@top_promotion, @items, @sent, @returned)
-  claim every id: Text { @twins.has(id) == is_missing_twin(id, @sent, @returned) }
 
 pub fn Sides.new(items: [Item], sent: Placement, returned: Placement) -> Sides {
+  claim result.lists_twins() and identical(result.items, items)
+  claim identical(result.sent, sent) and identical(result.returned, returned)
+
   Sides {
     items,
     sent,
@@ -104,6 +106,12 @@ fn are_sent_as_twins(layout: Layout, a: Item, a_values: [Text], b: Item, b_value
   }
 
   a_values == b_values and layout.differ_uncut(a, b)
+}
+
+// This isn't a claim on the type, since it calls a form's code. Every proof that relied on such a
+// claim would have to assume that the call returns.
+pub spec fn Sides.lists_twins(self) -> Bool {
+  every id: Text { @twins.has(id) == is_missing_twin(id, @sent, @returned) }
 }
 
 // `fields` lists each field that the partner can change, just once.
