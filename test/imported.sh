@@ -20,7 +20,10 @@ run_readme_example() {
   stet run src/main.stet
 }
 
-[ "$(run_readme_example 1)" = '["555-0103", "555-0102", ""]' ]
+# The page shows what its first example prints.
+shown=$(awk '/^```/ { inside = ($0 == "```text"); next } inside' "$package/README.md")
+[ -n "$shown" ]
+[ "$(run_readme_example 1)" = "$shown" ]
 [ "$(run_readme_example 2)" = '["ALEXANDR", "5550101"]
 ["Alexandria Ng", "555-0199"]' ]
 [ "$(run_readme_example 3)" = '["M", "101", "H", "102"]
