@@ -1,4 +1,4 @@
-// Terms that only the proofs of a three-way merge use. None of this runs.
+// Terms and a lemma that only the proofs of a three-way merge use. None of this runs.
 
 part of reconcile
 
