@@ -140,8 +140,6 @@ fn pair_resembling_unsent(edit found: [Origin?], shortlist: [Size], compared: Co
 
   layout = compared.sent.layout
   for to, returned in compared.rows {
-    invariant only_adds(found, old found, compared)
-
     if found[to] is not none { continue }
     row = returned else continue
     given = given_values(layout, row)
@@ -179,8 +177,6 @@ fn pair_gaining_unsent(
 
   layout = compared.sent.layout
   for to, returned in compared.rows {
-    invariant only_adds(found, old found, compared)
-
     if found[to] is not none { continue }
     row = returned else continue
     given = given_values(layout, row)

@@ -106,11 +106,9 @@ fn known_items<E>(
 // Gives the item in each slot the kind and the values of its row.
 fn take_rows(edit slots: [Item?], items: [Item], layout: Layout, rows: [Item?], found: [Origin?]) {
   require slots.size == rows.size and found.size == rows.size and layout.slots.size == rows.size
-  claim have_taken_rows(slots, old slots, items, layout, rows, found, rows.size)
+  claim have_taken_rows(slots, old slots, items, layout, rows, found)
 
   for at, origin in found {
-    invariant have_taken_rows(slots, old slots, items, layout, rows, found, at)
-
     row = rows[at] else continue
     if edit slots[at] is some(item) { take_row(edit item, items, layout, origin, row, at) }
   }

@@ -94,7 +94,7 @@ spec fn has_origin(item: Item, origin: Origin?, items: [Item], sent: Placement) 
   }
 }
 
-// The first `count` items of `known` have taken their rows, and nothing else has changed.
+// Each item of `known` has taken its row, and nothing else has changed.
 spec fn have_taken_rows(
   slots: [Item?],
   known: [Item?],
@@ -102,14 +102,13 @@ spec fn have_taken_rows(
   layout: Layout,
   rows: [Item?],
   found: [Origin?],
-  count: Int,
 ) -> Bool {
   slots.size == known.size
     and known.size == rows.size
     and found.size == rows.size
     and layout.slots.size == rows.size
     and every at, slot in slots {
-      if at < count and known[at] is some(before) and rows[at] is some(row) {
+      if known[at] is some(before) and rows[at] is some(row) {
         slot is some(item) and has_taken_row(item, before, items, layout, found[at], row, at)
       } else {
         identical(slot, known[at])
@@ -255,21 +254,8 @@ proof fn rows_are_read(
   require are_rows(rows, sent, record, missing_key)
     and are_origins_by_form(found, items, sent, rows)
   require are_known(known, items, sent, rows, found, rows.size)
-  require have_taken_rows(returned, known, items, sent.layout, rows, found, rows.size)
+  require have_taken_rows(returned, known, items, sent.layout, rows, found)
   claim are_returned_slots(returned, items, sent, record, missing_key)
-
-  prove every at, slot in returned {
-    if slot is some(item) {
-      known[at] is some(before)
-        and before.id == item.id
-        and rows[at] is not none
-        and has_origin(item, found[at], items, sent)
-    } else {
-      rows[at] is none and found[at] is none
-    }
-  }
-
-  prove has_no_id_twice(returned)
 
   unedited_rows_stay(items, sent, record, missing_key, rows, found)
   prove every at, slot in returned {
