@@ -18,6 +18,7 @@
 15. An item whose kind is in the table is always sent with that kind's code.
 16. If two items were sent with just the same values, only because of a width, and just one of them comes back, neither is deleted unless I picked `:theirs` and the conflict is reported.
 17. No conflict says that we changed an item, unless we did, or kept our side by picking `:ours`.
+18. A program that uses the package as README.md shows can be proved and released. If it has no claims of its own, it has none of the package's to prove.
 
 ## Other rules
 These add to README.md, which defines their terms.
