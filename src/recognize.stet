@@ -20,7 +20,8 @@ pub type Overwrite = same_item | new_item
 pub type Origin = sent(Size) | unsent(Size)
 
 // Returns each row's origin, or none if it's empty or new. No two rows get the same one. The steps
-// are numbered as in NOTES.md, and each only pairs the rows and items that are still free.
+// are numbered as in NOTES.md, and each only pairs the rows and items that are still free. One
+// that's given a list of positions is `inline`, since they're only known to be in range here.
 pub fn origins(
   items: [Item],
   sent: Placement,
@@ -53,9 +54,10 @@ pub fn origins(
 }
 
 // Step 1: the row has just the values that an item was sent with.
-fn pair_exact_as_sent(resemblances: [Pairing], compared: Compared) -> List<Origin?> {
-  proved require are_resemblances(resemblances, compared)
-  claim are_exact(result, compared) and are_all_sent(result) and settles_as_sent(result, compared)
+inline fn pair_exact_as_sent(resemblances: [Pairing], compared: Compared) -> List<Origin?> {
+  spec are_ranked = are_resemblances(resemblances, compared)
+
+  claim if are_ranked { is_paired_as_sent(result, compared) }
 
   var found = List<Origin?>.filled(compared.rows.size, none)
   for done, Pairing { from, to, is_exact, .. } in resemblances {
@@ -68,7 +70,9 @@ fn pair_exact_as_sent(resemblances: [Pairing], compared: Compared) -> List<Origi
     }
 
     invariant every pair in resemblances[..done] {
-      if pair.from == pair.to and is_echo(compared, pair.to) { found[pair.to] == :sent(pair.to) }
+      if are_ranked and pair.from == pair.to and is_echo(compared, pair.to) {
+        found[pair.to] == :sent(pair.to)
+      }
     }
 
     invariant every pair in resemblances[..done] {
@@ -83,15 +87,15 @@ fn pair_exact_as_sent(resemblances: [Pairing], compared: Compared) -> List<Origi
 
 // Step 2: the row has just the values that a sent item has now, since both sides made one edit.
 fn pair_exact_as_listed(edit found: [Origin?], compared: Compared) {
+  spec follows_step_1 = is_paired_as_sent(old found, compared)
+
   require found.size == compared.rows.size
-  proved require are_exact(found, compared) and are_all_sent(found)
-  proved require settles_as_sent(found, compared)
-  claim are_exact(found, compared) and are_all_sent(found)
-  claim settles_as_sent(found, compared) and settles_as_listed(found, compared)
+  claim if follows_step_1 { is_paired_as_listed(found, compared) }
 
   pairs = matches_as_listed(compared, found)
   for done, (from, to) in pairs {
-    invariant extends(found, old found) and are_exact(found, compared) and are_all_sent(found)
+    invariant extends(found, old found)
+    invariant if follows_step_1 { are_exact(found, compared) and are_all_sent(found) }
     invariant every pair in pairs[..done] { is_settled(found, :sent(pair.0), pair.1) }
 
     pair_if_free(edit found, from, to)
@@ -101,18 +105,20 @@ fn pair_exact_as_listed(edit found: [Origin?], compared: Compared) {
 // Step 3: the row has just the values of an item that wasn't sent. The list's first gets the lowest
 // such row.
 fn pair_exact_unsent(edit found: [Origin?], compared: Compared) {
+  spec follows_step_2 = is_paired_as_listed(old found, compared)
+
   require found.size == compared.rows.size
-  proved require are_exact(found, compared) and are_all_sent(found)
-  proved require settles_as_sent(found, compared) and settles_as_listed(found, compared)
-  claim are_origins(found, compared)
+  claim if follows_step_2 { are_origins(found, compared) }
 
   layout = compared.sent.layout
   values = free_values(layout, compared.rows, found)
   if values.is_empty() { return }
 
   for at, item in compared.items {
-    invariant extends(found, old found) and are_exact(found, compared)
-    invariant settles_first_unsent(found, compared, at)
+    invariant extends(found, old found)
+    invariant if follows_step_2 {
+      are_exact(found, compared) and settles_first_unsent(found, compared, at)
+    }
 
     // This rules out most items, without comparing them with every row.
     may_match =
@@ -123,20 +129,18 @@ fn pair_exact_unsent(edit found: [Origin?], compared: Compared) {
 }
 
 // Step 4: the row resembles an item as it was sent.
-fn pair_resembling_sent(edit found: [Origin?], resemblances: [Pairing], compared: Compared) {
+inline fn pair_resembling_sent(edit found: [Origin?], resemblances: [Pairing], compared: Compared) {
   require found.size == compared.rows.size
-  proved require are_scored(resemblances, compared)
-  claim only_adds(found, old found, compared)
+  claim if are_scored(resemblances, compared) { only_adds(found, old found, compared) }
 
   for Pairing { from, to, .. } in resemblances { pair_if_free(edit found, from, to) }
 }
 
 // Step 5: the row resembles an item that wasn't sent, and only leaves values out. One that differs
 // makes it another item, such as a second extension on one switchboard.
-fn pair_resembling_unsent(edit found: [Origin?], shortlist: [Size], compared: Compared) {
+inline fn pair_resembling_unsent(edit found: [Origin?], shortlist: [Size], compared: Compared) {
   require found.size == compared.rows.size
-  proved require are_unsent(shortlist, compared)
-  claim only_adds(found, old found, compared)
+  claim if are_unsent(shortlist, compared) { only_adds(found, old found, compared) }
 
   layout = compared.sent.layout
   for to, returned in compared.rows {
@@ -165,15 +169,14 @@ fn pair_corrected(edit found: [Origin?], compared: Compared) {
 
 // Step 7: the row resembles an item that wasn't sent, and has values or a kind for it to gain. Text
 // that a form blanks is still our value, so it's the list's own `items` that show what's lacking.
-fn pair_gaining_unsent(
+inline fn pair_gaining_unsent(
   edit found: [Origin?],
   shortlist: [Size],
   compared: Compared,
   items: [Item],
 ) {
   require found.size == compared.rows.size and items.size == compared.items.size
-  proved require are_unsent(shortlist, compared)
-  claim only_adds(found, old found, compared)
+  claim if are_unsent(shortlist, compared) { only_adds(found, old found, compared) }
 
   layout = compared.sent.layout
   for to, returned in compared.rows {

@@ -134,9 +134,10 @@ fn matches_as_listed(compared: Compared, taken: [Origin?]) -> List<(Size, Size)>
 // Returns the lowest free row that matches the item at `at` exactly, and doesn't rule out its kind.
 fn first_exact_row(compared: Compared, at: Size, taken: [Origin?]) -> Size? {
   require at < compared.items.size and taken.size == compared.rows.size
-  proved require not compared.sent.holds(compared.items[at].id)
   claim if result is some(to) {
-    is_unsent_match(compared, at, to) and taken[to] is none
+    to < taken.size
+      and taken[to] is none
+      and if not compared.sent.holds(compared.items[at].id) { is_unsent_match(compared, at, to) }
   } else {
     every to in 0..taken.size {
       if is_unsent_match(compared, at, to) { taken[to] is not none }

@@ -24,6 +24,16 @@ spec fn are_exact(found: [Origin?], compared: Compared) -> Bool {
     and every to, origin in found { origin is none or is_origin_match(origin, compared, to) }
 }
 
+// What step 1 leaves.
+spec fn is_paired_as_sent(found: [Origin?], compared: Compared) -> Bool {
+  are_exact(found, compared) and are_all_sent(found) and settles_as_sent(found, compared)
+}
+
+// What step 2 leaves.
+spec fn is_paired_as_listed(found: [Origin?], compared: Compared) -> Bool {
+  is_paired_as_sent(found, compared) and settles_as_listed(found, compared)
+}
+
 // What each step from 4 on does: it gives free rows that are in use a free origin.
 spec fn only_adds(found: [Origin?], before: [Origin?], compared: Compared) -> Bool {
   claim if result and are_origins(before, compared) { are_origins(found, compared) } by {

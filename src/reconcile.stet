@@ -313,15 +313,18 @@ fn Report.merge_returned(
   layout: Layout,
   fields: [Field],
 ) -> Item {
-  proved require are_shared_fields(fields, layout)
+  spec are_shared = are_shared_fields(fields, layout)
+
   claim @winner == old @winner and result.id == ours.id
-  claim has_merged(result, base, ours, theirs.item, layout, fields, @winner)
-  claim spares_cut_values(result, ours, base.item, layout)
-    or (@winner == :theirs and reports_conflict(@conflicts, ours.id))
   claim keeps_changes(@changes, old @changes) and add_and_clear_the_same(@changes, old @changes)
-  claim @adds_conflicts(old self, ours.id, any_clash(layout, fields, base, ours, theirs.item))
-  claim every conflict in @conflicts {
-    (old @conflicts).has(conflict) or is_fair_to(conflict, ours, base.baseline, layout)
+  claim if are_shared {
+    has_merged(result, base, ours, theirs.item, layout, fields, @winner)
+      and (spares_cut_values(result, ours, base.item, layout)
+        or (@winner == :theirs and reports_conflict(@conflicts, ours.id)))
+      and @adds_conflicts(old self, ours.id, any_clash(layout, fields, base, ours, theirs.item))
+      and every conflict in @conflicts {
+        (old @conflicts).has(conflict) or is_fair_to(conflict, ours, base.baseline, layout)
+      }
   }
 
   claim if not differ(base.item, theirs.item, fields) {
@@ -331,14 +334,16 @@ fn Report.merge_returned(
   if base.slot != theirs.slot { @changes.push(:moved(ours.id, base.slot, theirs.slot)) }
   var item = ours
   for done, field in fields {
-    invariant has_merged(item, base, ours, theirs.item, layout, fields[..done], @winner)
-    invariant @adds_conflicts(
-      old self,
-      ours.id,
-      any_clash(layout, fields[..done], base, ours, theirs.item),
-    )
-    invariant spares_cut_values(item, ours, base.item, layout)
-      or (@winner == :theirs and reports_conflict(@conflicts, ours.id))
+    invariant if are_shared {
+      has_merged(item, base, ours, theirs.item, layout, fields[..done], @winner)
+        and (spares_cut_values(item, ours, base.item, layout)
+          or (@winner == :theirs and reports_conflict(@conflicts, ours.id)))
+        and @adds_conflicts(
+          old self,
+          ours.id,
+          any_clash(layout, fields[..done], base, ours, theirs.item),
+        )
+    }
 
     @merge_field(edit item, layout, field, base, theirs.item.value(field))
   }

@@ -75,19 +75,23 @@ fn known_items<E>(
   new_id: fn() -> Text fails E,
   options: MergeOptions,
 ) -> List<Item?> fails DuplicateId | E {
-  require found.size == rows.size
-  proved require items.all_distinct(item => item.id) and are_valid(found, items, sent)
-  proved require has_ids_of(used_ids, items, sent.slots)
-  claim if succeeds {
-    result.size == rows.size and are_known(result, items, sent, rows, found, rows.size)
-  }
+  spec are_consistent = items.all_distinct(item => item.id)
+    and are_valid(found, items, sent)
+    and has_ids_of(old used_ids, items, sent.slots)
 
+  require found.size == rows.size
+  claim if succeeds { result.size == rows.size }
+  claim if succeeds and are_consistent { are_known(result, items, sent, rows, found, rows.size) }
   claim if every at, row in rows { row is none or found[at] is not none } { succeeds }
 
   var known = List<Item?>.filled(rows.size, none)
   for at, origin in found {
-    invariant known.size == rows.size and are_known(known, items, sent, rows, found, at)
-    invariant has_ids_of(used_ids, items, sent.slots) and has_ids_of(used_ids, items, known)
+    invariant known.size == rows.size
+    invariant if are_consistent {
+      are_known(known, items, sent, rows, found, at)
+        and has_ids_of(used_ids, items, sent.slots)
+        and has_ids_of(used_ids, items, known)
+    }
 
     if rows[at] is none { continue }
     item: Item = match origin {
