@@ -17,20 +17,25 @@ pub data Turn { candidate: Size, priority: Int, move: Move }
 // Returns the candidate in each slot. The lookahead only chooses among the slots that are free for
 // a candidate, so no mistake in it could put an item where it doesn't belong.
 pub fn assign(slots: [Slot], candidates: [Candidate]) -> List<Size?> {
-  proved require no_slot_held_twice(candidates)
-  claim is_legal(slots, candidates, result)
-  claim every at in 0..candidates.size {
-    keeps_slot_unless_outranked(slots, candidates, result, at)
-  }
+  spec hold_one_each = no_slot_held_twice(candidates)
 
-  claim every at in 0..candidates.size { is_seated_unless_full(slots, candidates, result, at) }
+  claim is_legal(slots, candidates, result)
+  claim if hold_one_each {
+    every at in 0..candidates.size {
+      keeps_slot_unless_outranked(slots, candidates, result, at)
+        and is_seated_unless_full(slots, candidates, result, at)
+    }
+  }
 
   turns = turns_in_order(candidates)
   best = lookahead.best_seats(slots, candidates, turns)
   var seats = List<Size?>.filled(slots.size, none)
   for done, turn in turns {
     invariant is_legal(slots, candidates, seats)
-    invariant every at in 0..done { was_honored(slots, candidates, seats, turns[at]) }
+    invariant if hold_one_each {
+      every at in 0..done { was_honored(slots, candidates, seats, turns[at]) }
+    }
+
     invariant every at in done..turns.size { outranks_none_seated(candidates, seats, turns[at]) }
 
     if seats.has(turn.candidate) { continue }
